@@ -1,0 +1,48 @@
+fn entry(id: Str, parent: Str? = none) -> CategoryEntry { CategoryEntry { id, name: id, parent } }
+
+fn is_within(tree: Tree, inner: Str, outer: Str) -> Bool {
+  category = tree.find(inner) else panic("the test lists it")
+  category.is_within(tree.find(outer) else panic("the test lists it"))
+}
+
+test "a category is within itself and its ancestors, even those that are listed later" {
+  tree = Tree.of([entry("beans", "coffee"), entry("coffee", "food"), entry("food"), entry("mugs")])
+  expect ["beans", "coffee", "food"].all(outer => is_within(tree, "beans", outer))
+  expect not is_within(tree, "food", "beans") and not is_within(tree, "beans", "mugs")
+  expect tree.find("tea") is none
+}
+
+test "a list that isn't a tree is refused" {
+  expect Tree.of([entry("a"), entry("a")]) fails TreeError.repeated("a")
+  expect Tree.of([entry("a", "b")]) fails TreeError.unknown_parent("a", "b")
+  expect Tree.of([entry("a", "a")]) fails TreeError.circular("a")
+  expect Tree.of([entry("a"), entry("b", "c"), entry("c", "b")]) fails TreeError.circular("b")
+}
+
+test "a very deep tree is read" {
+  tree = Tree.of(List.filled_by(50_000, n => entry("{n}", if n > 0 { "{n - 1}" } else { none })))
+  expect is_within(tree, "49999", "0")
+}
+
+test "agrees with following the parents" (choices: [u8; 8], is_reversed: Bool) {
+  // Each category's parent is an earlier one, or else itself, which stands for none.
+  parents = List.filled_by(8, n => Int(choices[n]) % (n + 1))
+  var entries = List.filled_by(8, n => {
+    entry("{n}", if parents[n] < n { "{parents[n]}" } else { none })
+  })
+
+  if is_reversed { entries.reverse() }
+  tree = Tree.of(entries)
+
+  for inner in 0..8 {
+    var ancestors: List<Int> = [inner], at = inner
+    while parents[at] < at {
+      at = parents[at]
+      ancestors.push(at)
+    }
+
+    for outer in 0..8 {
+      expect is_within(tree, "{inner}", "{outer}") == ancestors.has(outer)
+    }
+  }
+}
