@@ -1,0 +1,55 @@
+// What the shopper is buying, at the catalog's prices.
+
+import json { Json }
+import ./catalog { Catalog, Count, Money, Price, Product }
+
+pub type Quantity = Int where it >= 1, "must be at least 1"
+
+// A line as the store's checkout gives it.
+pub data Item is Json { sku: Text, quantity: Quantity = 1 }
+
+pub data Line { product: Product, quantity: Quantity }
+
+pub fn Line.cost(self) -> Money { @product.price * @quantity }
+
+pub type BasketError = unknown_product(Text) | too_large
+
+pub BasketError is Shown {
+  fn text(self) -> Text {
+    match self {
+      :unknown_product(sku) => "the product \"{sku}\" isn't in the catalog"
+      :too_large => "the basket is too large to add up"
+    }
+  }
+}
+
+// A product may be on several lines. The totals are checked here, so that no later sum over some of
+// the lines can overflow.
+pub type Basket {
+  pub readonly lines: List<Line>,
+  pub readonly cost: Price,
+  pub readonly units: Count,
+}
+
+pub fn Basket.of(items: [Item], catalog: Catalog) -> Basket {
+  lines = items.map(item => {
+    product = catalog.find(item.sku) else fail BasketError.unknown_product(item.sku)
+    Line { product, quantity: item.quantity }
+  })
+
+  Basket { lines: [], cost: 0, units: 0 }.plus(lines)
+}
+
+// Returns this basket with more lines at its end.
+pub fn Basket.plus(self, additions: [Line]) -> Basket {
+  claim if succeeds { result.lines == @lines + additions }
+
+  var cents = @cost.units, units = @units
+  for line in additions {
+    line_cents = line.product.price.units.checked_mul(line.quantity) else fail BasketError.too_large
+    cents = cents.checked_add(line_cents) else fail BasketError.too_large
+    units = units.checked_add(line.quantity) else fail BasketError.too_large
+  }
+
+  Basket { lines: @lines + additions, cost: Money.units(cents), units }
+}

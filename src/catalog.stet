@@ -1,0 +1,68 @@
+// The products that the store sells.
+
+import json { Json }
+import unicode
+import ./categories { Category, Tree }
+
+pub type Money = Decimal(2)
+pub type Price = Money where it >= 0, "can't be negative"
+pub type Count = Int where it >= 0, "can't be negative"
+
+// Brands are compared by `key`, so that excluding "ACME" also excludes "Acme".
+pub type Brand { pub readonly name: Text, pub readonly key: Text }
+
+pub fn Brand.new(name: Str) -> Brand { Brand { name, key: unicode.name_key(name) } }
+
+// A product as the store lists it.
+pub data ProductEntry is Json {
+  sku: Text,
+  name: Text,
+  category: Text,
+  price: Price,
+  brand: Text? = none,
+  stock: Count? = none,
+}
+
+pub data Product {
+  sku: Text,
+  name: Text,
+  category: Category,
+  price: Price,
+  brand: Brand?,
+  stock: Count?,  // This is none if the product never runs out.
+}
+
+pub type CatalogError = repeated(Text) | unknown_category(sku: Text, category: Text)
+
+pub CatalogError is Shown {
+  fn text(self) -> Text {
+    match self {
+      :repeated(sku) => "the product \"{sku}\" is listed twice"
+      :unknown_category(sku, id) => "the product \"{sku}\" is in the unknown category \"{id}\""
+    }
+  }
+}
+
+pub type Catalog { pub readonly products: List<Product>, rows: Map<Text, Int> }
+
+pub fn Catalog.of(entries: [ProductEntry], tree: Tree) -> Catalog {
+  var products = List<Product>(), rows = Map<Text, Int>()
+  for row, entry in entries {
+    if rows.has(entry.sku) { fail CatalogError.repeated(entry.sku) }
+    category =
+      tree.find(entry.category) else fail CatalogError.unknown_category(entry.sku, entry.category)
+    rows[entry.sku] = row
+    products.push(Product {
+      sku: entry.sku,
+      name: entry.name,
+      category,
+      price: entry.price,
+      brand: entry.brand.map(name => Brand(name)),
+      stock: entry.stock,
+    })
+  }
+
+  Catalog { products, rows }
+}
+
+pub fn Catalog.find(self, sku: Str) -> read Product? { @products[try @rows.get(sku)] }

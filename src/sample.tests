@@ -1,0 +1,40 @@
+// A small coffee shop that the tests share.
+
+import json
+import ./basket { Basket, Item }
+import ./catalog { Catalog, ProductEntry }
+import ./categories { CategoryEntry, Tree }
+
+pub const categories_json = """
+  [
+    \{"id": "coffee", "name": "Coffee"},
+    \{"id": "beans", "name": "Beans", "parent": "coffee"},
+    \{"id": "pods", "name": "Pods", "parent": "coffee"},
+    \{"id": "gear", "name": "Gear"},
+    \{"id": "mugs", "name": "Mugs", "parent": "gear"},
+    \{"id": "gifts", "name": "Gift cards"}
+  ]
+  """
+
+pub const catalog_json = """
+  [
+    \{"sku": "house", "name": "House Blend", "category": "beans", "price": 12, "brand": "Ember"},
+    \{"sku": "taster", "name": "Taster", "category": "beans", "price": 4, "stock": 2},
+    \{"sku": "lux", "name": "Lux Pods", "category": "pods", "price": 9, "brand": "Lux"},
+    \{"sku": "mug", "name": "Ember Mug", "category": "mugs", "price": 8, "brand": "Ember"},
+    \{"sku": "cup", "name": "Tin Cup", "category": "mugs", "price": 5, "stock": 0},
+    \{"sku": "filters", "name": "Filters", "category": "gear", "price": 3.50},
+    \{"sku": "leaflet", "name": "Leaflet", "category": "gear", "price": 0},
+    \{"sku": "card", "name": "Gift Card", "category": "gifts", "price": 25}
+  ]
+  """
+
+pub fn tree() -> Tree { Tree.of(json.decode<List<CategoryEntry>>(categories_json)) }
+
+pub fn catalog() -> Catalog {
+  Catalog.of(json.decode<List<ProductEntry>>(catalog_json), tree())
+}
+
+pub fn basket(items: [(Str, Int)]) -> Basket {
+  Basket.of(items.map(((sku, quantity)) => Item { sku, quantity }), catalog())
+}
