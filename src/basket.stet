@@ -30,6 +30,8 @@ pub type Basket {
   pub readonly cost: Price,
   pub readonly units: Count,
 }
+  claim @cost.units == @lines.sum(line => line.product.price.units * line.quantity)
+  claim @units == @lines.sum(line => line.quantity)
 
 pub fn Basket.of(items: [Item], catalog: Catalog) -> Basket {
   lines = items.map(item => {

@@ -2,8 +2,8 @@
 
 import json
 import ./basket { Basket, Item }
-import ./catalog { Catalog, ProductEntry }
-import ./categories { CategoryEntry, Tree }
+import ./catalog { Catalog, Product, ProductEntry }
+import ./categories { Category, CategoryEntry, Tree }
 
 pub const categories_json = """
   [
@@ -38,3 +38,7 @@ pub fn catalog() -> Catalog {
 pub fn basket(items: [(Str, Int)]) -> Basket {
   Basket.of(items.map(((sku, quantity)) => Item { sku, quantity }), catalog())
 }
+
+pub fn category(id: Str) -> Category { tree().find(id) else panic("the sample lists it") }
+
+pub fn product(sku: Str) -> Product { catalog().find(sku) else panic("the sample lists it") }
