@@ -1,6 +1,7 @@
 // A small coffee shop that the tests share.
 
 import json
+import time { Date }
 import ./basket { Basket, Item }
 import ./catalog { Catalog, Product, ProductEntry }
 import ./categories { Category, CategoryEntry, Tree }
@@ -42,3 +43,5 @@ pub fn basket(items: [(Str, Int)]) -> Basket {
 pub fn category(id: Str) -> Category { tree().find(id) else panic("the sample lists it") }
 
 pub fn product(sku: Str) -> Product { catalog().find(sku) else panic("the sample lists it") }
+
+pub fn date(text: Str) -> Date { Date.read(text) else panic("the test gives a real date") }

@@ -1,0 +1,72 @@
+// Tests a shopper and their basket against all of a promotion's conditions.
+
+import time { Date }
+import ./allocation { Grid }
+import ./basket { Basket, Line }
+import ./catalog { Count }
+import ./combination { Filling, Place, completes }
+import ./selection { Exclusions }
+import ./spending { Minimum, Spending, cents_toward }
+
+pub data Promotion {
+  code: Text,
+  first_order_only: Bool = false,
+  starts: Date? = none,  // The code works on both of these days.
+  ends: Date? = none,
+  exclusions: Exclusions = Exclusions {},
+  minimums: List<Minimum> = [],
+  combination: List<Place> = [],
+}
+
+// Who is trying the code, and on which day of the store's calendar.
+pub data Shopper { previous_orders: Count, date: Date }
+
+// A reason for a refusal that no purchase can change.
+pub type Obstacle = not_first_order | not_started(Date) | expired(Date)
+
+pub data Assessment {
+  obstacles: List<Obstacle>,
+  spending: List<Spending>,  // There's one for each of the promotion's minimums.
+  filling: Filling,
+}
+
+pub fn Assessment.is_accepted(self) -> Bool {
+  @obstacles.is_empty() and @spending.all(each => each.shortfall == 0) and @filling.is_complete()
+}
+
+// Tests every condition, even after one has failed, so that the shopper learns all the reasons.
+pub fn Promotion.assess(self, shopper: Shopper, basket: Basket) -> Assessment {
+  claim result.obstacles.is_empty() == is_eligible(self, shopper)
+  claim result.is_accepted() == qualifies(self, shopper, basket.lines)
+
+  Assessment {
+    obstacles: @obstacles(shopper),
+    spending: @minimums.map(minimum => minimum.test(basket, @exclusions)),
+    filling: combination.fill(@combination, basket, @exclusions),
+  }
+}
+
+fn Promotion.obstacles(self, shopper: Shopper) -> List<Obstacle> {
+  var found = List<Obstacle>()
+  if @first_order_only and shopper.previous_orders > 0 { found.push(:not_first_order) }
+  if @starts is some(first) and shopper.date < first { found.push(:not_started(first)) }
+  if @ends is some(last) and shopper.date > last { found.push(:expired(last)) }
+  found
+}
+
+pub spec fn is_eligible(promotion: Promotion, shopper: Shopper) -> Bool {
+  (shopper.previous_orders == 0 or not promotion.first_order_only)
+    and (if promotion.starts is some(first) { first <= shopper.date })
+    and (if promotion.ends is some(last) { shopper.date <= last })
+}
+
+// What it means for a code to be valid.
+pub spec fn qualifies(promotion: Promotion, shopper: Shopper, lines: [Line]) -> Bool {
+  is_eligible(promotion, shopper)
+    and (every minimum in promotion.minimums {
+      cents_toward(lines, minimum.scope, promotion.exclusions) >= minimum.amount.units
+    })
+    and any used: Grid {
+      completes(used, promotion.combination, lines, promotion.exclusions)
+    }
+}
