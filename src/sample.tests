@@ -6,29 +6,29 @@ import ./basket { Basket, Item }
 import ./catalog { Catalog, Product, ProductEntry }
 import ./categories { Category, CategoryEntry, Tree }
 
-pub const categories_json = """
+pub const categories_json = `
   [
-    \{"id": "coffee", "name": "Coffee"},
-    \{"id": "beans", "name": "Beans", "parent": "coffee"},
-    \{"id": "pods", "name": "Pods", "parent": "coffee"},
-    \{"id": "gear", "name": "Gear"},
-    \{"id": "mugs", "name": "Mugs", "parent": "gear"},
-    \{"id": "gifts", "name": "Gift cards"}
+    {"id": "coffee", "name": "Coffee"},
+    {"id": "beans", "name": "Beans", "parent": "coffee"},
+    {"id": "pods", "name": "Pods", "parent": "coffee"},
+    {"id": "gear", "name": "Gear"},
+    {"id": "mugs", "name": "Mugs", "parent": "gear"},
+    {"id": "gifts", "name": "Gift cards"}
   ]
-  """
+  `
 
-pub const catalog_json = """
+pub const catalog_json = `
   [
-    \{"sku": "house", "name": "House Blend", "category": "beans", "price": 12, "brand": "Ember"},
-    \{"sku": "taster", "name": "Taster", "category": "beans", "price": 4, "stock": 2},
-    \{"sku": "lux", "name": "Lux Pods", "category": "pods", "price": 9, "brand": "Lux"},
-    \{"sku": "mug", "name": "Ember Mug", "category": "mugs", "price": 8, "brand": "Ember"},
-    \{"sku": "cup", "name": "Tin Cup", "category": "mugs", "price": 5, "stock": 0},
-    \{"sku": "filters", "name": "Filters", "category": "gear", "price": 3.50},
-    \{"sku": "leaflet", "name": "Leaflet", "category": "gear", "price": 0},
-    \{"sku": "card", "name": "Gift Card", "category": "gifts", "price": 25}
+    {"sku": "house", "name": "House Blend", "category": "beans", "price": 12, "brand": "Ember"},
+    {"sku": "taster", "name": "Taster", "category": "beans", "price": 4, "stock": 2},
+    {"sku": "lux", "name": "Lux Pods", "category": "pods", "price": 9, "brand": "Lux"},
+    {"sku": "mug", "name": "Ember Mug", "category": "mugs", "price": 8, "brand": "Ember"},
+    {"sku": "cup", "name": "Tin Cup", "category": "mugs", "price": 5, "stock": 0},
+    {"sku": "filters", "name": "Filters", "category": "gear", "price": 3.50},
+    {"sku": "leaflet", "name": "Leaflet", "category": "gear", "price": 0},
+    {"sku": "card", "name": "Gift Card", "category": "gifts", "price": 25}
   ]
-  """
+  `
 
 pub fn tree() -> Tree { Tree.of(json.decode<List<CategoryEntry>>(categories_json)) }
 
@@ -45,3 +45,8 @@ pub fn category(id: Str) -> Category { tree().find(id) else panic("the sample li
 pub fn product(sku: Str) -> Product { catalog().find(sku) else panic("the sample lists it") }
 
 pub fn date(text: Str) -> Date { Date.read(text) else panic("the test gives a real date") }
+
+// `promotions` is the inside of a JSON list.
+pub fn store_json(promotions: Str) -> Text {
+  "\{\"categories\": {categories_json}, \"catalog\": {catalog_json}, \"promotions\": [{promotions}]}"
+}

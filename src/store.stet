@@ -1,0 +1,161 @@
+// Reads what the store supplies, and checks that its parts refer to each other correctly.
+
+import json { Json }
+import time { Date }
+import unicode
+import ./basket { Quantity }
+import ./catalog { Brand, Catalog, ProductEntry }
+import ./categories { Category, CategoryEntry, Tree }
+import ./combination { Place }
+import ./promotion { Promotion }
+import ./selection { Exclusions, Scope }
+import ./spending { Amount, Minimum }
+
+pub data StoreEntry is Json {
+  currency_symbol: Text = "$",
+  categories: List<CategoryEntry>,
+  catalog: List<ProductEntry>,
+  promotions: List<PromotionEntry>,
+}
+
+pub data PromotionEntry {
+  code: Text,
+  first_order_only: Bool = false,
+  starts: Date? = none,
+  ends: Date? = none,
+  excludes: ExclusionsEntry = ExclusionsEntry {},
+  minimums: List<MinimumEntry> = [],
+  combination: List<PlaceEntry> = [],
+}
+
+pub data ExclusionsEntry {
+  categories: List<Text> = [],
+  brands: List<Text> = [],
+  skus: List<Text> = [],
+}
+
+pub data MinimumEntry { amount: Amount, of: ScopeEntry = ScopeEntry {} }
+pub data PlaceEntry { quantity: Quantity = 1, of: ScopeEntry = ScopeEntry {} }
+pub data ScopeEntry { categories: Names? = none, brands: Names? = none, skus: Names? = none }
+
+// An empty list could mean everything or nothing, and the wrong guess would give discounts away.
+pub type Names = List<Text> where not it.is_empty(), "can't be empty; leave it out to allow any"
+
+pub data PromotionError { code: Text, problem: Problem }
+pub type Problem = repeated | ends_before_start | unknown_category(Text) | unknown_product(Text)
+
+pub PromotionError is Shown {
+  fn text(self) -> Text {
+    problem: Text = match @problem {
+      :repeated => "is listed twice"
+      :ends_before_start => "ends before it starts"
+      :unknown_category(id) => "names the unknown category \"{id}\""
+      :unknown_product(sku) => "names the unknown product \"{sku}\""
+    }
+
+    "the promotion \"{@code}\" {problem}"
+  }
+}
+
+pub type Store {
+  pub readonly currency_symbol: Text,
+  pub readonly catalog: Catalog,
+  promotions: Map<Text, Promotion>,
+}
+
+// Unknown fields are refused, since a misspelled condition would otherwise be dropped unnoticed.
+pub fn Store.from_json(source: [u8]) -> Store { Store.of(json.decode_strict<StoreEntry>(source)) }
+
+pub fn Store.of(entry: StoreEntry) -> Store {
+  tree = Tree.of(entry.categories)
+  catalog = Catalog.of(entry.catalog, tree)
+  var promotions = Map<Text, Promotion>()
+  for each in entry.promotions {
+    key = unicode.name_key(each.code)
+    if promotions.has(key) { fail PromotionError { code: each.code, problem: :repeated } }
+    promotions[key] = each.resolve(tree, catalog) catch problem {
+      fail PromotionError { code: each.code, problem }
+    }
+  }
+
+  Store { currency_symbol: entry.currency_symbol, catalog, promotions }
+}
+
+// Shoppers type their codes, so case and surrounding spaces don't matter.
+pub fn Store.promotion(self, code: Str) -> read Promotion? {
+  @promotions.get(unicode.name_key(code))
+}
+
+fn PromotionEntry.resolve(self, tree: Tree, catalog: Catalog) -> Promotion {
+  if @starts is some(first) and @ends is some(last) and last < first {
+    fail Problem.ends_before_start
+  }
+
+  exclusions = Exclusions {
+    categories: find_categories(@excludes.categories, tree),
+    brands: @excludes.brands.map(name => Brand(name)),
+    skus: find_skus(@excludes.skus, catalog),
+  }
+
+  minimums =
+    @minimums.map(each => Minimum { amount: each.amount, scope: each.of.resolve(tree, catalog) })
+  var places = @combination.map(each => Place {
+    quantity: each.quantity,
+    scope: each.of.resolve(tree, catalog),
+  })
+
+  // Even a code that asks for nothing else needs one item that isn't excluded to apply to.
+  if minimums.is_empty() and places.is_empty() { places.push(Place {}) }
+
+  Promotion {
+    code: @code,
+    first_order_only: @first_order_only,
+    starts: @starts,
+    ends: @ends,
+    exclusions,
+    minimums,
+    combination: places,
+  }
+}
+
+fn ScopeEntry.resolve(self, tree: Tree, catalog: Catalog) -> Scope {
+  categories = find_categories(@categories else [], tree)
+  brands = (@brands else []).map(name => Brand(name))
+  skus = find_skus(@skus else [], catalog)
+  Scope { description: describe(categories, brands, skus, catalog), categories, brands, skus }
+}
+
+fn find_categories(ids: [Text], tree: Tree) -> List<Category> {
+  ids.map(id => tree.find(id) else fail Problem.unknown_category(id))
+}
+
+fn find_skus(skus: [Text], catalog: Catalog) -> Set<Text> {
+  if skus.first_where(sku => catalog.find(sku) is none) is some(unknown) {
+    fail Problem.unknown_product(unknown)
+  }
+
+  Set.of(skus)
+}
+
+const most_products_named = 5
+
+// Words a scope for the shopper, as in "any item in Beans or Pods from Ember".
+fn describe(categories: [Category], brands: [Brand], skus: Set<Text>, catalog: Catalog) -> Text {
+  var words: Text = if skus.is_empty() {
+    "any item"
+  } else if skus.size > most_products_named {
+    "any of {skus.size} selected products"
+  } else {
+    skus.map(sku => (catalog.find(sku) else panic("find_skus found it")).name).join(" or ")
+  }
+
+  if not categories.is_empty() {
+    words += " in " + categories.map(each => each.name).join(" or ")
+  }
+
+  if not brands.is_empty() {
+    words += " from " + brands.map(each => each.name).join(" or ")
+  }
+
+  words
+}

@@ -1,0 +1,95 @@
+import ./promotion { Shopper }
+import ./sample { category, date }
+
+fn load(promotions: Str) -> Store { Store.from_json(sample.store_json(promotions)) }
+
+fn only(promotion: Str) -> Promotion {
+  load(promotion).promotion("A") else panic("the test's code is A")
+}
+
+fn description(scope: Str) -> Text {
+  only(`{"code": "A", "combination": [{"of": ` + scope + `}]}`).combination[0].scope.description
+}
+
+test "every kind of condition is read" {
+  source = `
+    {
+      "code": "A", "first_order_only": true, "starts": "2027-01-01", "ends": "2027-01-31",
+      "excludes": {"brands": ["Lux"], "categories": ["gifts"], "skus": ["cup"]},
+      "minimums": [{"amount": 19.99}],
+      "combination": [
+        {"quantity": 2, "of": {"categories": ["beans"], "brands": ["Ember"], "skus": ["house"]}}
+      ]
+    }
+    `
+  scope = Scope {
+    description: "House Blend in Beans from Ember",
+    categories: [category("beans")],
+    brands: [Brand("Ember")],
+    skus: Set.of(["house"]),
+  }
+
+  expect only(source) == Promotion {
+    code: "A",
+    first_order_only: true,
+    starts: date("2027-01-01"),
+    ends: date("2027-01-31"),
+    exclusions: Exclusions {
+      categories: [category("gifts")],
+      brands: [Brand("Lux")],
+      skus: Set.of(["cup"]),
+    },
+    minimums: [Minimum { amount: 19.99 }],
+    combination: [Place { quantity: 2, scope }],
+  }
+}
+
+test "a scope is put in words" {
+  expect description(`{}`) == "any item"
+  expect description(`{"categories": ["beans", "pods"]}`) == "any item in Beans or Pods"
+  expect description(`{"skus": ["mug", "cup"]}`) == "Ember Mug or Tin Cup"
+  expect description(`{"skus": ["mug", "cup", "lux", "house", "card", "taster"]}`)
+    == "any of 6 selected products"
+}
+
+test "a code is found however it's typed" {
+  store = load(`{"code": "Save10"}`)
+  expect store.promotion(" sAVE10 ")?.code == "Save10" and store.promotion("save1") is none
+}
+
+test "a code with no minimum or combination needs one item that isn't excluded" {
+  promotion = only(`{"code": "A", "excludes": {"brands": ["Lux", "Not sold here"]}}`)
+  shopper = Shopper { previous_orders: 0, date: date("2027-01-06") }
+  expect not promotion.assess(shopper, sample.basket([])).is_accepted()
+  expect not promotion.assess(shopper, sample.basket([("lux", 2)])).is_accepted()
+  expect promotion.assess(shopper, sample.basket([("lux", 2), ("mug", 1)])).is_accepted()
+}
+
+test "a promotion that can't be what the store meant is refused" {
+  expect load(`{"code": "A"}, {"code": "a"}`) fails PromotionError { code: "a", problem: :repeated }
+  expect load(`{"code": "A", "starts": "2027-01-02", "ends": "2027-01-01"}`) fails PromotionError {
+    problem: :ends_before_start,
+    ..,
+  }
+
+  expect load(`{"code": "A", "excludes": {"categories": ["gift"]}}`) fails PromotionError {
+    problem: :unknown_category("gift"),
+    ..,
+  }
+
+  expect load(`{"code": "A", "combination": [{"of": {"skus": ["jug"]}}]}`) fails PromotionError {
+    problem: :unknown_product("jug"),
+    ..,
+  }
+}
+
+test "a misspelled field, an empty list or a number out of range is refused" {
+  field = each(
+    `"exclude": {"brands": ["Lux"]}`,
+    `"minimums": [{"amount": 5, "of": {"skus": []}}]`,
+    `"minimums": [{"amount": 0}]`,
+    `"minimums": [{"amount": 5.001}]`,
+    `"combination": [{"quantity": 0}]`,
+  )
+  expect load(`{"code": "A", ` + field + `}`) fails json.Error { .. }
+}
