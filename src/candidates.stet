@@ -1,0 +1,66 @@
+// Sorts the catalog into the products that could help a basket. Most of them differ only in name or
+// price, so the search can decide on a kind and a price before it looks at any product.
+
+import ./basket { Basket, Quantity }
+import ./catalog { Catalog, Price, Product }
+import ./combination { Place }
+import ./selection { Exclusions, mark }
+import ./spending { Minimum }
+
+// The products that help with just the same conditions.
+pub data Kind {
+  counts: List<Bool>,  // There's a flag for each minimum,
+  fits: List<Bool>,    // and one for each place.
+  tiers: List<Tier>,   // The cheapest is first, and there's at least one.
+}
+
+// The products of one kind that have the same price, in the catalog's order.
+pub data Tier { price: Price, offers: List<Offer> }
+
+// `available` is the stock that the basket hasn't taken, or none if there's no limit.
+pub data Offer { catalog_row: Size, available: Quantity? }
+
+// Returns the kinds in order of their lowest price. Products that help with nothing, cost more than
+// `budget` or can't be had are left out.
+pub fn find_kinds(
+  catalog: Catalog,
+  basket: Basket,
+  minimums: [Minimum],
+  places: [Place],
+  exclusions: Exclusions,
+  budget: Price,
+) -> List<Kind> {
+  var in_basket = Map<Text, Int>()
+  for line in basket.lines {
+    in_basket.get_or_insert(line.product.sku, 0) += line.quantity
+  }
+
+  var groups = Map<(List<Bool>, List<Bool>), Map<Price, List<Offer>>>()
+  for catalog_row, product in catalog.products {
+    if product.price > budget { continue }
+
+    var available: Quantity? = none
+    if product.stock is some(stock) {
+      available = Quantity.of(stock - (in_basket.get(product.sku) else 0)) else continue
+    }
+
+    counts = minimums.map(minimum => helps_reach(minimum, product, exclusions))
+    fits = combination.fits(product, places, exclusions)
+    if not counts.has(true) and not fits.has(true) { continue }
+
+    edit by_price = groups.get_or_insert((counts, fits), Map())
+    by_price.get_or_insert(product.price, []).push(Offer { catalog_row, available })
+  }
+
+  var kinds = groups.map(((counts, fits), by_price) => {
+    tiers = by_price.map((price, offers) => Tier { price, offers })
+    Kind { counts, fits, tiers: tiers.sorted_by(tier => tier.price) }
+  })
+
+  kinds.sort_by(kind => kind.tiers[0].price)
+  kinds
+}
+
+fn helps_reach(minimum: Minimum, product: Product, exclusions: Exclusions) -> Bool {
+  product.price > 0 and mark(product, minimum.scope, exclusions) is :counts
+}
