@@ -1,0 +1,269 @@
+// Finds the cheapest small sets of additions that meet a promotion's remaining conditions.
+//
+// It tries sets of one unit, then of two, and so on. For each size it chooses the units' kinds,
+// which settles the combination, then their prices, which settles the minimums, and only then the
+// products. A choice is dropped as soon as it can't beat the sets that have been found.
+
+import ./allocation { Supply }
+import ./basket { Basket, Line, Quantity }
+import ./candidates { Kind }
+import ./catalog { Catalog, Count, Money, Price }
+import ./combination { Place }
+import ./promotion { Assessment, Promotion }
+import ./spending { Minimum }
+
+pub type Few = Int where 1 <= it <= 10
+
+// What counts as a near miss, and how hard to look.
+pub data Limits {
+  max_units: Few = 3,
+  max_cost: Price? = none,  // With none, additions may cost as much as the basket already does.
+  max_suggestions: Few = 3,
+  max_steps: Count = 5_000_000,
+}
+
+pub data Suggestion { additions: List<Line>, cost: Price }
+
+pub data Findings {
+  // The cheapest is first, and a tie goes to fewer units. None has a unit that it could do without.
+  suggestions: List<Suggestion>,
+
+  // The search used up `max_steps`, so it may have missed suggestions, or cheaper ones.
+  was_cut_short: Bool,
+}
+
+// Several prices may add up to more than Money holds.
+type Cents = i128
+
+// What the basket lacks, and what could make up for it.
+data Problem {
+  gaps: List<Cents>,       // There's one for each minimum that isn't met.
+  needs: List<Quantity>,   // This is empty if the combination is complete.
+  supplies: List<Supply>,  // These are the basket's own units.
+  kinds: List<Kind>,
+}
+
+// One added unit, whose later fields are filled in by the later stages.
+data Pick {
+  kind: Size,
+  is_needed_for_place: Bool = false,
+  tier: Size = 0,
+  cents: Cents = 0,
+  offer: Size = 0,
+}
+
+data Found { cents: Cents, picks: List<Pick> }
+
+// `ceiling` is the most that another set may cost and still be kept.
+data Best { found: List<Found>, room: Few, ceiling: Cents, steps_left: Count }
+
+data OutOfSteps {}
+
+// `assessment` is the promotion's, of this basket.
+pub fn find_additions(
+  promotion: Promotion,
+  assessment: Assessment,
+  basket: Basket,
+  catalog: Catalog,
+  limits: Limits,
+) -> Findings {
+  // A basket that's too large to add up is refused, so additions that made one wouldn't help.
+  budget: Price = min(limits.max_cost else basket.cost, Money.units(Int.max_value()) - basket.cost)
+  max_units = min(limits.max_units, Int.max_value() - basket.units)
+
+  problem = Problem.of(promotion, assessment, basket, catalog, budget)
+  var best = Best {
+    found: [],
+    room: limits.max_suggestions,
+    ceiling: budget.units,
+    steps_left: limits.max_steps,
+  }
+
+  var was_cut_short = false
+  for size in 1..=max_units {
+    problem.choose_kinds([], size, edit best) catch OutOfSteps {} {
+      was_cut_short = true
+      break
+    }
+  }
+
+  suggestions = best.found.map(found => problem.suggestion(found.picks, catalog))
+  Findings { suggestions, was_cut_short }
+}
+
+fn Problem.of(
+  promotion: Promotion,
+  assessment: Assessment,
+  basket: Basket,
+  catalog: Catalog,
+  budget: Price,
+) -> Problem {
+  var gaps = List<Cents>(), unmet = List<Minimum>()
+  for at, spending in assessment.spending {
+    if spending.shortfall == 0 { continue }
+    gaps.push(spending.shortfall.units)
+    unmet.push(promotion.minimums[at])
+  }
+
+  // Lines that fit the same places are merged, so that a long basket doesn't slow every step.
+  places: [Place] = if assessment.filling.is_complete() { [] } else { promotion.combination }
+  var units_by_fit = Map<List<Bool>, Int>()
+  for line in basket.lines {
+    fits = combination.fits(line.product, places, promotion.exclusions)
+    if fits.has(true) { units_by_fit.get_or_insert(fits, 0) += line.quantity }
+  }
+
+  Problem {
+    gaps,
+    needs: places.map(place => place.quantity),
+    supplies: units_by_fit.map((fits, units) => Supply { units, fits }),
+    kinds: candidates.find_kinds(catalog, basket, unmet, places, promotion.exclusions, budget),
+  }
+}
+
+// Extends `picks` to `size` units. Each stage keeps its choices in order, to try each set only
+// once.
+fn Problem.choose_kinds(self, picks: [Pick], size: Int, edit best: Best) {
+  if @unfilled(picks, edit best) > size - picks.size { return }
+
+  if picks.size == size {
+    var chosen = copy picks
+    for at in 0..size {
+      chosen[at].is_needed_for_place = @unfilled(picks[..at] + picks[at + 1..], edit best) > 0
+    }
+
+    return @choose_prices(edit chosen, 0, edit best)
+  }
+
+  for kind in (picks.last()?.kind else 0)..@kinds.size {
+    cents: Cents = @kinds[kind].tiers[0].price.units
+    if total(picks) + cents * (size - picks.size) > best.ceiling { break }
+    @choose_kinds(picks + [Pick { kind, cents }], size, edit best)
+  }
+}
+
+// Returns how many units the combination would still lack.
+fn Problem.unfilled(self, picks: [Pick], edit best: Best) -> i128 {
+  best.spend(1 + (@supplies.size + picks.size) * @needs.size)
+
+  added = picks.map(pick => Supply { units: 1, fits: @kinds[pick.kind].fits })
+  used = allocation.allocate(@supplies + added, @needs)
+  var units: i128 = 0
+  for place, need in @needs { units += need - allocation.filled(used, place) }
+  units
+}
+
+// Gives a price to each of `picks[at..]`.
+fn Problem.choose_prices(self, edit picks: List<Pick>, at: Size, edit best: Best) {
+  if at == picks.size { return @choose_products(edit picks, 0, edit best) }
+
+  best.spend(1)
+  lowest = @lowest_useful_price(picks, at) else return
+  tiers = @kinds[picks[at].kind].tiers
+  var first = tiers.partition_point(tier => tier.price.units < lowest)
+  if at > 0 and picks[at - 1].kind == picks[at].kind { first = max(first, picks[at - 1].tier) }
+
+  for tier in first..tiers.size {
+    best.spend(1)
+    picks[at].tier = tier
+    picks[at].cents = tiers[tier].price.units
+
+    // If either is true at this price, it's true at every higher one.
+    if @least_total(picks, at) > best.ceiling or @has_spare_unit(picks[..at + 1]) { break }
+    @choose_prices(edit picks, at + 1, edit best)
+  }
+}
+
+// Returns the price below which `picks[at]` leaves some minimum out of reach, however dear the
+// later picks are, or none if it does at any price.
+fn Problem.lowest_useful_price(self, picks: [Pick], at: Size) -> Cents? {
+  var lowest: Cents = 0
+  for minimum in 0..@gaps.size {
+    var gap = @gap_after(picks[..at], minimum)
+    for later in picks[at + 1..] {
+      kind = @kinds[later.kind]
+      if kind.counts[minimum] { gap -= kind.tiers[kind.tiers.size - 1].price.units }
+    }
+
+    if gap > 0 and not @kinds[picks[at].kind].counts[minimum] { return none }
+    lowest = max(lowest, gap)
+  }
+
+  lowest
+}
+
+// Returns the least that the whole set can cost, given the prices up to and including `picks[at]`.
+fn Problem.least_total(self, picks: [Pick], at: Size) -> Cents {
+  var rest: Cents = 0
+  for later in picks[at + 1..] {
+    is_same_kind = later.kind == picks[at].kind
+    rest += if is_same_kind { picks[at].cents } else { @kinds[later.kind].tiers[0].price.units }
+  }
+
+  for minimum in 0..@gaps.size { rest = max(rest, @gap_after(picks[..at + 1], minimum)) }
+  total(picks[..at + 1]) + rest
+}
+
+// Returns whether some pick could be left out with no condition missing it.
+fn Problem.has_spare_unit(self, picks: [Pick]) -> Bool {
+  picks.any(pick => not pick.is_needed_for_place and not @is_needed_for_minimum(pick, picks))
+}
+
+fn Problem.is_needed_for_minimum(self, pick: Pick, picks: [Pick]) -> Bool {
+  for minimum, counts in @kinds[pick.kind].counts {
+    if counts and @gap_after(picks, minimum) + pick.cents > 0 { return true }
+  }
+
+  false
+}
+
+// The result is negative if the picks go past the minimum.
+fn Problem.gap_after(self, picks: [Pick], minimum: Size) -> Cents {
+  var gap = @gaps[minimum]
+  for pick in picks {
+    if @kinds[pick.kind].counts[minimum] { gap -= pick.cents }
+  }
+
+  gap
+}
+
+// Gives a product to each of `picks[at..]`.
+fn Problem.choose_products(self, edit picks: List<Pick>, at: Size, edit best: Best) {
+  if at == picks.size { return best.keep(picks) }
+
+  offers = @kinds[picks[at].kind].tiers[picks[at].tier].offers
+  first = if at > 0 and picks[at - 1].is_in_tier_of(picks[at]) { picks[at - 1].offer } else { 0 }
+  for offer in first..offers.size {
+    if total(picks) > best.ceiling { break }
+    best.spend(1)
+    picks[at].offer = offer
+    taken = picks[..at].count(pick => pick.is_in_tier_of(picks[at]) and pick.offer == offer)
+    if offers[offer].available is some(units) and taken >= units { continue }
+    @choose_products(edit picks, at + 1, edit best)
+  }
+}
+
+fn Pick.is_in_tier_of(self, other: Pick) -> Bool { @kind == other.kind and @tier == other.tier }
+
+fn total(picks: [Pick]) -> Cents { picks.sum(pick => pick.cents) }
+
+fn Best.spend(edit self, steps: Count) {
+  @steps_left = Count.of(@steps_left - steps) else fail OutOfSteps {}
+}
+
+// Smaller sets are found first, so a new set goes after those that cost the same.
+fn Best.keep(edit self, picks: [Pick]) {
+  cents = total(picks)
+  @found.insert(@found.partition_point(found => found.cents <= cents), Found { cents, picks })
+  @found.truncate(@room)
+  if @found.size == @room { @ceiling = @found[@room - 1].cents - 1 }
+}
+
+fn Problem.suggestion(self, picks: [Pick], catalog: Catalog) -> Suggestion {
+  rows = picks.map(pick => @kinds[pick.kind].tiers[pick.tier].offers[pick.offer].catalog_row)
+  additions = rows.sorted().chunks_by(row => row).map(same => {
+    Line { product: catalog.products[same[0]], quantity: same.size }
+  })
+
+  Suggestion { additions, cost: additions.sum(line => line.cost()) }
+}

@@ -1,0 +1,65 @@
+import ./promotion { Shopper }
+import ./sample
+import ./store { Store }
+
+// `conditions` are a promotion's fields in JSON.
+fn search(conditions: Str, items: [(Str, Int)], limits: Limits = Limits {}) -> Findings {
+  shop = Store.from_json(sample.store_json(`{"code": "A", ` + conditions + `}`))
+  offer = shop.promotion("A") else panic("the code is A")
+  basket = sample.basket(items)
+  shopper = Shopper { previous_orders: 0, date: sample.date("2027-01-06") }
+  find_additions(offer, offer.assess(shopper, basket), basket, shop.catalog, limits)
+}
+
+fn Findings.sets(self) -> List<Text> {
+  @suggestions.map(each => {
+    lines = each.additions.map(line => "{line.quantity} {line.product.sku}")
+    "{lines.join(" + ")} = {each.cost}"
+  })
+}
+
+const spend_31 = `"minimums": [{"amount": 31}]`
+
+test "the cheapest sets come first, and a tie goes to fewer units" {
+  expect search(spend_31, [("house", 2)], Limits { max_suggestions: 4 }).sets()
+    == ["2 filters = 7.00", "1 taster + 1 filters = 7.50", "1 mug = 8.00", "2 taster = 8.00"]
+}
+
+test "the limits say what's a near miss" {
+  expect search(spend_31, [("house", 2)], Limits { max_cost: 7 }).sets() == ["2 filters = 7.00"]
+  expect search(spend_31, [("house", 2)], Limits { max_units: 1 }).sets()
+    == ["1 mug = 8.00", "1 lux = 9.00", "1 house = 12.00"]
+
+  // Any set would cost more than the basket does.
+  expect search(spend_31, [("house", 1)]) == Findings { suggestions: [], was_cut_short: false }
+}
+
+test "nothing is suggested that's excluded or out of stock" {
+  conditions = `"excludes": {"brands": ["Lux"]}, `
+    + `"minimums": [{"amount": 12, "of": {"categories": ["coffee"]}}]`
+  expect search(conditions, [("taster", 1), ("card", 1)]).sets() == ["1 house = 12.00"]
+}
+
+test "one addition may fill a place and reach a minimum together" {
+  conditions = spend_31 + `, "combination": [{"of": {"categories": ["mugs"]}}]`
+  expect search(conditions, [("house", 2)]).sets() == ["1 mug = 8.00"]
+}
+
+test "an addition may free a unit for the place that's short" {
+  conditions = `"combination": [{"of": {"categories": ["gear"]}}, {"of": {"skus": ["mug"]}}]`
+  expect search(conditions, [("mug", 1)]).sets()
+    == ["1 leaflet = 0.00", "1 filters = 3.50", "1 mug = 8.00"]
+}
+
+test "a search that runs out of steps says so, and keeps what it found" {
+  findings = search(spend_31, [("house", 2)], Limits { max_steps: 7 })
+  expect findings.was_cut_short and findings.sets() == ["1 mug = 8.00"]
+}
+
+test "nothing is suggested that would make the basket too large to add up" {
+  most = Int.max_value()
+  mug = `"combination": [{"of": {"skus": ["mug"]}}]`
+  expect search(mug, [("leaflet", most)], Limits { max_cost: 8 }).sets().is_empty()
+  expect search(mug, [("leaflet", most - 1)], Limits { max_cost: 8 }).sets() == ["1 mug = 8.00"]
+  expect search(mug, [("house", most / 1200)]).sets().is_empty()
+}
