@@ -1,0 +1,60 @@
+// The library's entry point: says whether a code works, why not, and what would make it work.
+
+import ./basket { Basket }
+import ./catalog { Catalog }
+import ./promotion { Assessment, Promotion, Shopper, is_eligible, qualifies }
+import ./search { Limits, Suggestion }
+
+pub type Verdict = accepted | ineligible | falls_short
+
+pub data Explanation {
+  verdict: Verdict,
+  assessment: Assessment,
+  suggestions: List<Suggestion> = [],  // Any one of these is enough. The cheapest is first.
+  search_was_cut_short: Bool = false,  // It used up `max_steps`, and may have missed some.
+}
+
+pub fn explain(
+  promotion: Promotion,
+  shopper: Shopper,
+  basket: Basket,
+  catalog: Catalog,
+  limits: Limits = Limits {},
+) -> Explanation {
+  claim (result.verdict is :accepted) == qualifies(promotion, shopper, basket.lines)
+  claim (result.verdict is :ineligible) == not is_eligible(promotion, shopper)
+
+  // Adding a suggested set always makes the basket qualify.
+  claim every suggestion in result.suggestions {
+    qualifies(promotion, shopper, basket.lines + suggestion.additions)
+  }
+
+  // Nobody is told to buy something for a code that they can't use, or that already works.
+  claim if result.verdict is not :falls_short { result.suggestions.is_empty() }
+  claim if promotion.first_order_only and shopper.previous_orders > 0 {
+    result.suggestions.is_empty()
+  }
+
+  assessment = promotion.assess(shopper, basket)
+  if assessment.is_accepted() { return Explanation { verdict: :accepted, assessment } }
+  if not assessment.obstacles.is_empty() { return Explanation { verdict: :ineligible, assessment } }
+
+  // The search isn't proved, so each set is put to the same test that the checkout will apply.
+  findings = search.find_additions(promotion, assessment, basket, catalog, limits)
+  for suggestion in findings.suggestions {
+    larger = basket.plus(suggestion.additions) catch _ {
+      panic("the search stays within what a basket can add up")
+    }
+
+    if not promotion.assess(shopper, larger).is_accepted() {
+      panic("the search only finds sets that qualify")
+    }
+  }
+
+  Explanation {
+    verdict: :falls_short,
+    assessment,
+    suggestions: findings.suggestions,
+    search_was_cut_short: findings.was_cut_short,
+  }
+}
