@@ -5,7 +5,7 @@ import ./categories { Category }
 
 // The products that a condition asks for. A product has to match each list that isn't empty.
 pub data Scope {
-  description: Text = "any item",
+  description: Text = "anything",
   categories: List<Category> = [],
   brands: List<Brand> = [],
   skus: Set<Text> = Set(),

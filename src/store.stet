@@ -139,10 +139,10 @@ fn find_skus(skus: [Text], catalog: Catalog) -> Set<Text> {
 
 const most_products_named = 5
 
-// Words a scope for the shopper, as in "any item in Beans or Pods from Ember".
+// Words a scope for the shopper, as in "anything in Beans or Pods from Ember".
 fn describe(categories: [Category], brands: [Brand], skus: Set<Text>, catalog: Catalog) -> Text {
   var words: Text = if skus.is_empty() {
-    "any item"
+    "anything"
   } else if skus.size > most_products_named {
     "any of {skus.size} selected products"
   } else {

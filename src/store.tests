@@ -45,8 +45,8 @@ test "every kind of condition is read" {
 }
 
 test "a scope is put in words" {
-  expect description(`{}`) == "any item"
-  expect description(`{"categories": ["beans", "pods"]}`) == "any item in Beans or Pods"
+  expect description(`{}`) == "anything"
+  expect description(`{"categories": ["beans", "pods"]}`) == "anything in Beans or Pods"
   expect description(`{"skus": ["mug", "cup"]}`) == "Ember Mug or Tin Cup"
   expect description(`{"skus": ["mug", "cup", "lux", "house", "card", "taster"]}`)
     == "any of 6 selected products"

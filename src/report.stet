@@ -1,0 +1,157 @@
+// Puts an explanation in words for the shopper.
+
+import printf
+import unicode
+import ./basket { Basket, Line }
+import ./catalog { Money }
+import ./combination { Filling }
+import ./coupon { Explanation }
+import ./promotion { Obstacle, Promotion }
+import ./search { Suggestion }
+import ./selection { Mark }
+import ./spending { Minimum, Spending }
+
+type Writer { promotion: read Promotion, basket: read Basket, currency_symbol: Str }
+
+// `promotion` and `basket` are the ones that were explained.
+pub fn describe(
+  explanation: Explanation,
+  promotion: Promotion,
+  basket: Basket,
+  currency_symbol: Str,
+) -> Text {
+  writer = Writer { promotion, basket, currency_symbol }
+  paragraphs: List<Text> = match explanation.verdict {
+    :accepted =>
+      [sentence("{promotion.code} works with this basket.")] + writer.conditions(explanation)
+
+    // The conditions are left out, since "you're $2 short" would invite a useless purchase.
+    :ineligible => [
+      sentence("{promotion.code} can't be used, and changing the basket won't help."),
+      explanation.assessment.obstacles.map(describe_obstacle).join(""),
+    ]
+    :falls_short => [sentence("{promotion.code} doesn't work with this basket yet.")]
+      + writer.conditions(explanation)
+      + [writer.advice(explanation)]
+  }
+
+  paragraphs.join("\n")
+}
+
+pub fn describe_unknown_code(code: Str) -> Text {
+  sentence("There's no promotion with the code \"{code}\". Please check its spelling.")
+}
+
+fn describe_obstacle(obstacle: Obstacle) -> Text {
+  match obstacle {
+    :not_first_order => "It's only for a first order, and you've ordered before.\n"
+    :not_started(first) => "It doesn't start until {first}.\n"
+    :expired(last) => "It ended on {last}.\n"
+  }
+}
+
+fn Writer.conditions(self, explanation: Explanation) -> List<Text> {
+  var paragraphs = List<Text>()
+  for at, spending in explanation.assessment.spending {
+    paragraphs.push(@minimum(@promotion.minimums[at], spending))
+  }
+
+  for at in 0..@promotion.combination.size {
+    paragraphs.push(@place(at, explanation.assessment.filling))
+  }
+
+  paragraphs
+}
+
+fn Writer.minimum(self, minimum: Minimum, spending: Spending) -> Text {
+  rule = "spend {@money(minimum.amount)} on {minimum.scope.description}"
+  counted = "{@money(spending.counted)} counts"
+  heading = if spending.shortfall == 0 {
+    "Met: {rule}. {counted}."
+  } else {
+    "Not met: {rule}. {counted}, so you're {@money(spending.shortfall)} short."
+  }
+
+  sentence(heading) + @lines(row => describe_mark(spending.marks[row]))
+}
+
+fn Writer.place(self, at: Size, filling: Filling) -> Text {
+  place = @promotion.combination[at]
+  rule = "buy {place.quantity} of {place.scope.description}"
+  missing = filling.missing[at]
+  heading = if missing == 0 { "Met: {rule}." } else { "Not met: {rule}. You need {missing} more." }
+  sentence(heading) + @lines(row => {
+    mark = filling.marks[row][at]
+    if mark is not :counts { return describe_mark(mark) }
+    here = filling.used[row][at]
+    describe_use(@basket.lines[row].quantity, here, filling.used[row].sum() - here)
+  })
+}
+
+fn describe_mark(mark: Mark) -> Text {
+  match mark {
+    :counts => "counts"
+    :out_of_scope => "doesn't match"
+    :excluded(:brand(name)) => "excluded: the brand {name} doesn't count"
+    :excluded(:category(name)) => "excluded: nothing in {name} counts"
+    :excluded(:product) => "excluded: this product doesn't count"
+  }
+}
+
+// Says what became of a line's units, which all fit the place.
+fn describe_use(quantity: Int, here: Int, elsewhere: Int) -> Text {
+  shares: List<(Int, Text)> = [
+    (here, if here == 1 or here == quantity { "counts" } else { "count" }),
+    (elsewhere, "already used for another part of the combination"),
+    (quantity - here - elsewhere, "not needed"),
+  ]
+  shares
+    .filter(((units, _)) => units > 0)
+    .map(((units, words)) => if units == quantity { words } else { "{units} {words}" })
+    .join(", ")
+}
+
+// Lists the basket, with a remark on each line.
+fn Writer.lines(self, remark: fn(Size) -> Text) -> Text {
+  indented_table(
+    List.filled_by(@basket.lines.size, row => {
+      line = @basket.lines[row]
+      [describe_line(line), @money(line.cost()), remark(row)]
+    }),
+    [:left, :right, :left],
+  )
+}
+
+fn Writer.advice(self, explanation: Explanation) -> Text {
+  if explanation.suggestions.is_empty() {
+    return if explanation.search_was_cut_short {
+      "The search for a small addition stopped early, before it had found one.\n"
+    } else {
+      "No small addition would make the code work.\n"
+    }
+  }
+
+  choice = if explanation.suggestions.size == 1 { "this" } else { "any one of these" }
+  rows = explanation.suggestions.map(suggestion => @suggestion(suggestion))
+  var text = "Add {choice}, and the code will work:\n" + indented_table(rows, [:right, :left])
+  if explanation.search_was_cut_short {
+    text += "The search stopped early, so there may be cheaper ways.\n"
+  }
+
+  text
+}
+
+fn Writer.suggestion(self, suggestion: Suggestion) -> List<Text> {
+  [@money(suggestion.cost), suggestion.additions.map(describe_line).join(" + ")]
+}
+
+fn describe_line(line: Line) -> Text { "{line.quantity} x {line.product.name}" }
+
+fn Writer.money(self, amount: Money) -> Text { "{@currency_symbol}{amount.text().with_commas()}" }
+
+// Names and codes come from outside, so they mustn't be able to start a line or move the cursor.
+fn sentence(text: Str) -> Text { printf.replace_control_chars(text) + "\n" }
+
+fn indented_table(rows: [List<Text>], alignments: [unicode.Align]) -> Text {
+  unicode.format_table(rows, alignments).lines().map(line => "  {line}\n").join("")
+}

@@ -1,0 +1,77 @@
+import ./promotion { Shopper }
+import ./sample
+import ./search { Limits }
+import ./store { Store }
+
+// `conditions` are a promotion's fields in JSON. The shopper has ordered before.
+fn report(conditions: Str, items: [(Str, Int)], limits: Limits = Limits {}) -> Text {
+  shop = Store.from_json(sample.store_json(`{"code": "BREW", ` + conditions + `}`))
+  brew = shop.promotion("BREW") else panic("the code is BREW")
+  basket = sample.basket(items)
+  shopper = Shopper { previous_orders: 1, date: sample.date("2027-01-06") }
+  describe(coupon.explain(brew, shopper, basket, shop.catalog, limits), brew, basket, "$")
+}
+
+test "a minimum marks each line, and a near miss is told what to add" {
+  conditions = `
+    "excludes": {"brands": ["Lux"], "categories": ["gifts"], "skus": ["cup"]},
+    "minimums": [{"amount": 30, "of": {"categories": ["coffee"]}}]
+    `
+  expect report(conditions, [("house", 2), ("lux", 1), ("card", 40), ("cup", 1), ("mug", 1)]) == """
+    BREW doesn't work with this basket yet.
+
+    Not met: spend $30.00 on anything in Coffee. $24.00 counts, so you're $6.00 short.
+      2 x House Blend     $24.00  counts
+      1 x Lux Pods         $9.00  excluded: the brand Lux doesn't count
+      40 x Gift Card   $1,000.00  excluded: nothing in Gift cards counts
+      1 x Tin Cup          $5.00  excluded: this product doesn't count
+      1 x Ember Mug        $8.00  doesn't match
+
+    Add any one of these, and the code will work:
+       $8.00  2 x Taster
+      $12.00  1 x House Blend
+
+    """
+}
+
+test "a combination says where each unit went" {
+  conditions = `"combination": [{"of": {"brands": ["Ember"]}}, {"of": {"categories": ["mugs"]}}]`
+  expect report(conditions, [("mug", 1)]) == """
+    BREW doesn't work with this basket yet.
+
+    Met: buy 1 of anything from Ember.
+      1 x Ember Mug  $8.00  counts
+
+    Not met: buy 1 of anything in Mugs. You need 1 more.
+      1 x Ember Mug  $8.00  already used for another part of the combination
+
+    Add this, and the code will work:
+      $8.00  1 x Ember Mug
+
+    """
+  expect report(conditions, [("mug", 4)]).starts_with("BREW works with this basket.\n")
+  expect report(conditions, [("mug", 4)])
+    .ends_with("1 counts, 1 already used for another part of the combination, 2 not needed\n")
+}
+
+test "a shopper who is ineligible hears why, and nothing about buying more" {
+  conditions = `"first_order_only": true, "ends": "2027-01-05", "minimums": [{"amount": 25}]`
+  expect report(conditions, [("house", 2)]) == """
+    BREW can't be used, and changing the basket won't help.
+
+    It's only for a first order, and you've ordered before.
+    It ended on 2027-01-05.
+
+    """
+  expect report(`"starts": "2027-01-07"`, []).ends_with("It doesn't start until 2027-01-07.\n")
+}
+
+test "finding nothing is told apart from stopping early" {
+  spend = `"minimums": [{"amount": 31}]`
+  expect report(spend, []).ends_with("short.\n\nNo small addition would make the code work.\n")
+  expect report(spend, [("house", 2)], Limits { max_steps: 0 })
+    .ends_with("before it had found one.\n")
+  expect report(spend, [("house", 2)], Limits { max_steps: 7 }).ends_with("may be cheaper ways.\n")
+}
+
+expect describe_unknown_code("A\nB").lines().size == 1
