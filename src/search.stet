@@ -14,12 +14,16 @@ import ./spending { Minimum }
 
 pub type Few = Int where 1 <= it <= 10
 
+pub const default_units = 3
+pub const default_suggestions = 3
+pub const default_steps = 5_000_000
+
 // What counts as a near miss, and how hard to look.
 pub data Limits {
-  max_units: Few = 3,
+  max_units: Few = default_units,
   max_cost: Price? = none,  // With none, additions may cost as much as the basket already does.
-  max_suggestions: Few = 3,
-  max_steps: Count = 5_000_000,
+  max_suggestions: Few = default_suggestions,
+  max_steps: Count = default_steps,
 }
 
 pub data Suggestion { additions: List<Line>, cost: Price }
