@@ -1,0 +1,48 @@
+#!/bin/sh
+# Runs the built program, $PROGRAM, on 200,000 products in 5,000 categories.
+set -eu
+
+# Every price ends in .99, so no few of them land exactly on a minimum and end the search early.
+awk 'BEGIN {
+  printf "{\"categories\": [{\"id\": \"c0\", \"name\": \"C0\"}"
+  for (n = 1; n < 5000; n++)
+    printf ",{\"id\": \"c%d\", \"name\": \"C%d\", \"parent\": \"c%d\"}", n, n, int((n - 1) / 8)
+  printf "], \"catalog\": ["
+  for (n = 0; n < 200000; n++)
+    printf "%s{\"sku\": \"p%d\", \"name\": \"P%d\", \"category\": \"c%d\", \"brand\": \"B%d\", \"price\": %d.99}",
+      n ? "," : "", n, n, n % 5000, n % 97, n % 499
+  printf "], \"promotions\": ["
+  printf "{\"code\": \"SPEND\", \"excludes\": {\"brands\": [\"B1\"]}, \"minimums\": [{\"amount\": 1000.50}]},"
+  printf "{\"code\": \"SET\", \"minimums\": [{\"amount\": 700}, {\"amount\": 90, \"of\": {\"categories\": [\"c2\"]}}],"
+  printf " \"combination\": [{\"of\": {\"categories\": [\"c3\"]}}, {\"quantity\": 2, \"of\": {\"brands\": [\"B5\"]}}]},"
+  printf "{\"code\": \"BULK\", \"combination\": [{\"quantity\": 1000}"
+  for (n = 0; n < 10; n++) printf ",{\"quantity\": %d, \"of\": {\"brands\": [\"B%d\"]}}", n ? 20 : 23, n
+  printf "]}]}"
+}' > store.json
+
+basket() { printf '{"date": "2027-01-06", "previous_orders": 0, "items": [%s]}' "$1"; }
+basket '{"sku": "p498"}, {"sku": "p1"}, {"sku": "p100"}' > small.json
+basket "$(awk 'BEGIN { for (n = 0; n < 2000; n++) printf "%s{\"sku\": \"p%d\"}", n ? "," : "", n }')" > long.json
+
+# Expects a refusal with three suggestions from a finished search, and then follows the first.
+expect_near_miss() {
+  code=0
+  "$PROGRAM" store.json "$1" "$2" > out || code=$?
+  first=$(tail -n 3 out | head -n 1)
+  if [ "$code" != 1 ] || ! tail -n 4 out | head -n 1 | grep -q '^Add any one' ||
+    ! echo "$first" | grep -qF " $3  "; then
+    echo "$2: expected suggestions from $3, but got exit code $code and: $(tail -n 5 out)"
+    exit 1
+  fi
+
+  additions=$(echo "$first" | grep -o '[0-9]* x P[0-9]*' |
+    awk '{ printf "{\"sku\": \"p%s\", \"quantity\": %s},", substr($3, 2), $1 }')
+  sed "s/\"items\": \[/&$additions/" "$1" | "$PROGRAM" store.json - "$2" > out
+}
+
+# The baskets are $400.52 and $98.03 short, and three prices add up to something and 97 cents.
+expect_near_miss small.json SPEND '$400.97'
+expect_near_miss small.json SET '$98.97'
+
+# This one has 21 of the 23 units that it needs from B0, whose cheapest product is $0.99.
+expect_near_miss long.json BULK '$1.98'
