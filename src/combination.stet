@@ -3,7 +3,7 @@
 import ./allocation { Grid, Supply, units_in }
 import ./basket { Basket, Line, Quantity }
 import ./catalog { Count, Product }
-import ./selection { Exclusions, Mark, Scope, counts_toward, mark }
+import ./selection { Exclusions, Mark, Scope, counts_toward, is_right_mark, mark }
 
 pub data Place { quantity: Quantity = 1, scope: Scope = Scope {} }
 
@@ -19,6 +19,12 @@ pub fn fill(places: [Place], basket: Basket, exclusions: Exclusions) -> Filling 
   claim is_fair(result.used, places, basket.lines, exclusions)
   claim result.missing.size == places.size and every at, place in places {
     result.missing[at] == place.quantity - units_in(result.used, at)
+  }
+
+  claim result.marks.size == basket.lines.size and every row, line in basket.lines {
+    result.marks[row].size == places.size and every at, place in places {
+      is_right_mark(result.marks[row][at], line.product, place.scope, exclusions)
+    }
   }
 
   // If the basket can fill every place in any way, nothing is reported missing.

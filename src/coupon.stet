@@ -23,6 +23,7 @@ pub fn explain(
 ) -> Explanation {
   claim (result.verdict is :accepted) == qualifies(promotion, shopper, basket.lines)
   claim (result.verdict is :ineligible) == not is_eligible(promotion, shopper)
+  claim result.assessment == promotion.assess(shopper, basket)
 
   // Adding a suggested set always makes the basket qualify.
   claim every suggestion in result.suggestions {

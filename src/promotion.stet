@@ -38,6 +38,9 @@ pub fn Assessment.is_accepted(self) -> Bool {
 pub fn Promotion.assess(self, shopper: Shopper, basket: Basket) -> Assessment {
   claim result.obstacles.is_empty() == is_eligible(self, shopper)
   claim result.is_accepted() == qualifies(self, shopper, basket.lines)
+  claim result.spending.size == @minimums.size
+    and every at, minimum in @minimums { result.spending[at] == minimum.test(basket, @exclusions) }
+  claim result.filling == combination.fill(@combination, basket, @exclusions)
 
   Assessment {
     obstacles: @obstacles(shopper),

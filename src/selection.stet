@@ -49,14 +49,23 @@ pub fn Exclusions.reason(self, product: Product) -> Exclusion? {
 pub type Mark = counts | excluded(Exclusion) | out_of_scope
 
 pub fn mark(product: Product, scope: Scope, exclusions: Exclusions) -> Mark {
-  claim (result is :counts) == counts_toward(product, scope, exclusions)
-  claim (result is :excluded(_)) == is_excluded(product, exclusions)
+  claim is_right_mark(result, product, scope, exclusions)
 
   if exclusions.reason(product) is some(reason) { return :excluded(reason) }
   if scope.covers(product) { :counts } else { :out_of_scope }
 }
 
 // The claims here and in other modules use these terms, which share nothing with the code.
+pub spec fn is_right_mark(
+  given: Mark,
+  product: Product,
+  scope: Scope,
+  exclusions: Exclusions,
+) -> Bool {
+  (given is :counts) == counts_toward(product, scope, exclusions)
+    and (given is :excluded(_)) == is_excluded(product, exclusions)
+}
+
 pub spec fn counts_toward(product: Product, scope: Scope, exclusions: Exclusions) -> Bool {
   not is_excluded(product, exclusions)
     and (scope.categories.size == 0 or is_under_any(product, scope.categories))

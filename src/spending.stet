@@ -2,7 +2,7 @@
 
 import ./basket { Basket, Line }
 import ./catalog { Money, Price }
-import ./selection { Exclusions, Mark, Scope, counts_toward, is_excluded, mark }
+import ./selection { Exclusions, Mark, Scope, counts_toward, is_excluded, is_right_mark, mark }
 
 pub type Amount = Money where it > 0, "must be more than 0"
 
@@ -19,8 +19,7 @@ pub fn Minimum.test(self, basket: Basket, exclusions: Exclusions) -> Spending {
   claim result.shortfall.units == max(@amount.units - result.counted.units, 0)
   claim result.marks.size == basket.lines.size
   claim every row, line in basket.lines {
-    (result.marks[row] is :counts) == counts_toward(line.product, @scope, exclusions)
-      and (result.marks[row] is :excluded(_)) == is_excluded(line.product, exclusions)
+    is_right_mark(result.marks[row], line.product, @scope, exclusions)
   }
 
   var marks = List<Mark>(), counted: Price = 0
