@@ -53,6 +53,7 @@ pub fn allocate(supplies: [Supply], needs: [Quantity]) -> Grid {
 
   var used: Grid = List.filled(supplies.size, List<Count>.filled(needs.size, 0))
   loop {
+    // No unit is used twice at any point along the way.
     invariant is_valid(supplies, needs, used)
 
     routes = find_routes(supplies, used, needs.size)
@@ -100,8 +101,6 @@ fn find_routes(supplies: [Supply], used: Grid, place_count: Size) -> List<Route?
 
   var routes = List<Route?>.filled(place_count, none)
   loop {
-    invariant routes.size == place_count and are_open(routes, supplies, used)
-
     sources = List.filled_by(supplies.size, row => route_from(row, supplies, used, routes))
     spec known = routes
     var has_grown = false

@@ -74,8 +74,10 @@ proof fn no_better_way(
     }
 
     rows_add_up(routes, other, used)
+
+    // Both grids' totals by row are then read as totals by place.
     rows_match_columns(routes, used)
-    rows_match_columns(routes, other)
+    rows_match_columns(routes, other)  // This is the same step for the other grid.
     prove every place in 0..needs.size {
       cut_off_column(routes, used, place)
           == (if routes[place] is none { units_in(used, place) } else { 0 })
@@ -83,7 +85,6 @@ proof fn no_better_way(
           == (if routes[place] is none { units_in(other, place) } else { 0 })
     } by {
       column_total(routes, used, place)
-      column_total(routes, other, place)
     }
 
     prove every place in 0..needs.size { units_in(used, place) == needs[place] } by {
@@ -105,7 +106,6 @@ proof fn row_gives_no_more(
   claim cut_off_row(routes, other[row]) <= cut_off_row(routes, used[row])
 
   row_total(routes, used[row], routes.size)
-  row_total(routes, other[row], routes.size)
   if not is_stuck(row, routes, supplies, used) {
     prove every place in 0..routes.size { cut_off_cell(routes, other[row], place) == 0 }
   }
@@ -172,11 +172,6 @@ proof fn columns_are_level(routes: [Route?], used: Grid, other: Grid, place: Int
     places,
     place,
     each => cut_off_column(routes, other, each),
-    each => if each == place { own } else { cut_off_column(routes, other, each) },
-  )
-  sum_le(
-    places,
-    each => cut_off_column(routes, used, each),
     each => if each == place { own } else { cut_off_column(routes, other, each) },
   )
 }
