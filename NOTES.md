@@ -16,3 +16,21 @@
 4. If no basket could make the code work for me, I'm not told to buy anything.
 5. If my basket meets every condition, the code isn't refused, whatever order its items are in.
 6. I'm never told to buy something that's out of stock, or that the code doesn't need.
+
+## Other rules
+- A code with no minimum and no combination still needs one item that isn't excluded.
+- A code works on the day that it `starts` and the day that it `ends`. The basket gives the date.
+- A code that hasn't started or has ended makes the shopper ineligible, as a first-order limit does.
+- An ineligible shopper is told every reason, but the wording leaves out what the basket lacks, since
+  that would invite a purchase. The library's assessment still has it.
+- Spending is at the catalog's prices, which have two decimal places. The exact amount is enough.
+- Codes and brands ignore case and surrounding spaces. SKUs and category ids are exact.
+- A promotion that names an unknown category or SKU makes the whole store invalid. It may name a
+  brand that the store doesn't sell, so a misspelled brand isn't caught.
+- An empty list in `of` is refused, since it could mean everything or nothing.
+- Suggestions are listed cheapest first, and a tie goes to fewer units.
+- Stock only limits suggestions, after the basket's own units are taken from it. A basket that holds
+  more than the stock isn't refused for that.
+- If a unit fits several places and there aren't enough, the earlier place usually gets it. A
+  suggestion may then be for that place, to free the unit for the one that's shown as short.
+- A basket whose cents or units don't fit in a 64-bit integer is refused as bad input.

@@ -1,0 +1,24 @@
+// The library example in README.md.
+
+import time { Date }
+import ./basket { Basket, Item }
+import ./coupon
+import ./promotion { Shopper }
+import ./report
+import ./sample
+import ./store { Store }
+
+fn answer(shop: Store, code: Str, items: [Item], previous_orders: Size, date: Date) -> Text {
+  promotion = shop.promotion(code) else return report.describe_unknown_code(code)
+  basket = Basket.of(items, shop.catalog)
+  explanation = coupon.explain(promotion, Shopper { previous_orders, date }, basket, shop.catalog)
+  report.describe(explanation, promotion, basket, shop.currency_symbol)
+}
+
+test "the README's example answers a shopper" {
+  shop = Store.from_json(sample.store_json(`{"code": "TEN", "minimums": [{"amount": 10}]}`))
+  items = [Item { sku: "house" }]
+  today = sample.date("2027-01-06")
+  expect answer(shop, "ten", items, 0, today).starts_with("TEN works with this basket.")
+  expect answer(shop, "nine", items, 0, today).starts_with("There's no promotion")
+}
