@@ -1,11 +1,12 @@
 // Compares the whole library with a slow model on small generated stores. The model reads the
 // store's own entries, tries every arrangement and every set, and calls nothing of the library's.
 
+import time { Date }
 import ./basket { Basket, Item }
 import ./catalog { Money, ProductEntry }
 import ./categories { CategoryEntry }
-import ./coupon
-import ./promotion { Shopper }
+import ./coupon { Explanation }
+import ./promotion { Obstacle, Promotion, Shopper }
 import ./sample
 import ./search { Limits }
 import ./store {
@@ -17,33 +18,51 @@ import random { Rng }
 type Units = List<Int>
 
 data World {
+  categories: List<CategoryEntry>,
   products: List<ProductEntry>,
   rules: PromotionEntry,
+  other_promotions: List<PromotionEntry>,
+  typed_code: Text,
   basket: Units,
   previous_orders: Int,
+  date: Date,
   limits: Limits,
 }
 
-// A category's id begins with its parent's.
-const category_ids: List<Text> = ["a", "aa", "aaa", "ab", "b"]
+// Each row has the spellings of one brand. An accent makes a different brand, however it's typed.
+const brand_spellings: List<List<Text>> = [
+  ["Acme", "ACME", " acme\u{a0}"],
+  ["Café", "CAFÉ ", "cafe\u{301}"],
+  ["Cafe", " CAFE"],
+]
 
-fn is_in_any(product: ProductEntry, categories: [Text]) -> Bool {
-  categories.any(id => product.category.starts_with(id))
+fn is_same_brand(one: Str, other: Str) -> Bool {
+  brand_spellings.any(spellings => spellings.has(one) and spellings.has(other))
 }
 
 fn is_from_any(product: ProductEntry, brands: [Text]) -> Bool {
-  product.brand is some(brand) and brands.has(brand)
+  product.brand is some(own) and brands.any(brand => is_same_brand(own, brand))
+}
+
+fn World.category(self, id: Str) -> CategoryEntry {
+  @categories.first_where(category => category.id == id) else panic("the world lists it")
+}
+
+fn World.is_in_any(self, id: Str, outer_ids: [Text]) -> Bool {
+  outer_ids.has(id) or (@category(id).parent is some(parent) and @is_in_any(parent, outer_ids))
+}
+
+fn World.is_excluded(self, row: Int) -> Bool {
+  product = @products[row]
+  @is_in_any(product.category, @rules.excludes.categories)
+    or is_from_any(product, @rules.excludes.brands)
+    or @rules.excludes.skus.has(product.sku)
 }
 
 fn World.counts(self, row: Int, scope: ScopeEntry) -> Bool {
   product = @products[row]
-  excludes = @rules.excludes
-  if is_in_any(product, excludes.categories) or is_from_any(product, excludes.brands) {
-    return false
-  }
-
-  if excludes.skus.has(product.sku) { return false }
-  if scope.categories is some(ids) and not is_in_any(product, ids) { return false }
+  if @is_excluded(row) { return false }
+  if scope.categories is some(ids) and not @is_in_any(product.category, ids) { return false }
   if scope.brands is some(brands) and not is_from_any(product, brands) { return false }
   if scope.skus is some(skus) and not skus.has(product.sku) { return false }
   true
@@ -62,7 +81,16 @@ fn World.can_fill(self, places: [ScopeEntry], units: [Int]) -> Bool {
   false
 }
 
-fn World.is_eligible(self) -> Bool { not @rules.first_order_only or @previous_orders == 0 }
+// Dates are compared as they're written, year first.
+fn World.obstacles(self) -> List<Obstacle> {
+  var found = List<Obstacle>()
+  if @rules.first_order_only and @previous_orders != 0 { found.push(:not_first_order) }
+  if @rules.starts is some(first) and "{@date}" < "{first}" { found.push(:not_started(first)) }
+  if @rules.ends is some(last) and "{last}" < "{@date}" { found.push(:expired(last)) }
+  found
+}
+
+fn World.is_eligible(self) -> Bool { @obstacles().is_empty() }
 
 fn World.qualifies_with(self, additions: [Int]) -> Bool {
   units = @basket + additions
@@ -113,8 +141,28 @@ fn some_of(edit rng: Rng, names: [Text], odds: Int) -> List<Text>? {
   List.filled_by(1 + rng.below(2), _ => one_of(edit rng, names))
 }
 
-const all_brands: List<Text> = ["x", "y", "z"]
+const category_ids: List<Text> = ["a", "A", "aa", "b", "c", "d"]
+const all_brands: List<Text> = brand_spellings.flat_map(spellings => spellings)
 const all_skus: List<Text> = ["0", "1", "2", "3", "4", "5", "6", "7"]
+
+// These are in order, and have neighbors across the end of a year and of a month.
+const all_days: List<Text> = [
+  "1969-07-20", "2026-12-31", "2027-01-01", "2027-01-31", "2027-02-01", "9999-12-31",
+]
+
+// Makes a forest of any shape, and lists it in any order.
+fn random_categories(edit rng: Rng) -> List<CategoryEntry> {
+  var ids = copy category_ids
+  rng.shuffle(edit ids)
+  var entries = List.filled_by(ids.size, at => CategoryEntry {
+    id: ids[at],
+    name: "Aisle {ids[at]}",
+    parent: if at == 0 or one_in(edit rng, 5) { none } else { one_of(edit rng, ids[..at]) },
+  })
+
+  rng.shuffle(edit entries)
+  entries
+}
 
 fn random_scope(edit rng: Rng) -> ScopeEntry {
   ScopeEntry {
@@ -124,22 +172,15 @@ fn random_scope(edit rng: Rng) -> ScopeEntry {
   }
 }
 
-// Prices are a few cents, so that ties and exact totals are common.
-fn random_world(edit rng: Rng) -> World {
-  products = all_skus.map(sku => ProductEntry {
-    sku,
-    name: sku,
-    category: one_of(edit rng, category_ids),
-    price: Money.units(rng.below(9)),
-    brand: if one_in(edit rng, 5) { none } else { one_of(edit rng, all_brands) },
-    stock: if one_in(edit rng, 3) { rng.below(3) } else { none },
-  })
-
-  rules = PromotionEntry {
-    code: "A",
+fn random_rules(edit rng: Rng, code: Str) -> PromotionEntry {
+  days = [one_of(edit rng, all_days), one_of(edit rng, all_days)].sorted()
+  PromotionEntry {
+    code,
     first_order_only: one_in(edit rng, 4),
+    starts: if one_in(edit rng, 4) { sample.date(days[0]) } else { none },
+    ends: if one_in(edit rng, 4) { sample.date(days[1]) } else { none },
     excludes: ExclusionsEntry {
-      categories: some_of(edit rng, category_ids[1..], 6) else [],
+      categories: some_of(edit rng, category_ids, 6) else [],
       brands: some_of(edit rng, all_brands, 6) else [],
       skus: some_of(edit rng, all_skus, 4) else [],
     },
@@ -150,12 +191,28 @@ fn random_world(edit rng: Rng) -> World {
       PlaceEntry { quantity: 1 + rng.below(2), of: random_scope(edit rng) }
     }),
   }
+}
+
+// Prices are a few cents, so that ties and exact totals are common.
+fn random_world(edit rng: Rng) -> World {
+  products = all_skus.map(sku => ProductEntry {
+    sku,
+    name: "Product {sku}",
+    category: one_of(edit rng, category_ids),
+    price: Money.units(rng.below(9)),
+    brand: if one_in(edit rng, 5) { none } else { one_of(edit rng, all_brands) },
+    stock: if one_in(edit rng, 3) { rng.below(3) } else { none },
+  })
 
   World {
+    categories: random_categories(edit rng),
     products,
-    rules,
+    rules: random_rules(edit rng, one_of(edit rng, ["Été", "ÉTÉ "])),
+    other_promotions: [random_rules(edit rng, "Ete"), random_rules(edit rng, "Été2")],
+    typed_code: one_of(edit rng, ["Été", " été", "E\u{301}TE\u{301}"]),
     basket: List.filled_by(rng.below(5), _ => rng.below(all_skus.size)),
-    previous_orders: rng.below(2),
+    previous_orders: if one_in(edit rng, 2) { 0 } else { 1 + rng.below(2) },
+    date: sample.date(one_of(edit rng, all_days)),
     limits: Limits {
       max_units: 1 + rng.below(4),
       max_cost: if one_in(edit rng, 3) { none } else { Money.units(rng.below(40)) },
@@ -164,26 +221,33 @@ fn random_world(edit rng: Rng) -> World {
   }
 }
 
+fn World.store_entry(self) -> StoreEntry {
+  promotions = @other_promotions[..1] + [@rules] + @other_promotions[1..]
+  StoreEntry { categories: @categories, catalog: @products, promotions }
+}
+
+fn World.items(self) -> List<Item> {
+  @basket.chunks_by(row => row).map(same => Item { sku: all_skus[same[0]], quantity: same.size })
+}
+
+// What the library made of a world.
+data Outcome { promotion: Promotion, basket: Basket, explanation: Explanation }
+
+fn World.run(self) -> Outcome {
+  shop = Store.of(@store_entry())
+  promotion = shop.promotion(@typed_code) else panic("that's a spelling of the code")
+  basket = Basket.of(@items(), shop.catalog)
+  shopper = Shopper { previous_orders: @previous_orders, date: @date }
+  explanation = coupon.explain(promotion, shopper, basket, shop.catalog, @limits)
+  Outcome { promotion, basket, explanation }
+}
+
 // Returns how many suggestions were made.
 fn compare(world: World) -> Int {
-  categories = category_ids.map(id => {
-    CategoryEntry { id, name: id, parent: if id.size > 1 { id[..id.size - 1] } else { none } }
-  })
-
-  shop = Store.of(StoreEntry { categories, catalog: world.products, promotions: [world.rules] })
-  items = world.basket
-    .chunks_by(row => row)
-    .map(same => Item { sku: all_skus[same[0]], quantity: same.size })
-  explanation = coupon.explain(
-    shop.promotion("A") else panic("the code is A"),
-    Shopper { previous_orders: world.previous_orders, date: sample.date("2027-01-06") },
-    Basket.of(items, shop.catalog),
-    shop.catalog,
-    world.limits,
-  )
-
+  explanation = world.run().explanation
   expect (explanation.verdict == :accepted) == world.qualifies_with([])
   expect (explanation.verdict == :ineligible) == not world.is_eligible()
+  expect explanation.assessment.obstacles == world.obstacles()
   expect explanation.assessment.spending.map(each => each.counted.units)
     == world.rules.minimums.map(minimum => {
       world.cents(world.basket.filter(row => world.counts(row, minimum.of)))
@@ -212,10 +276,11 @@ test "agrees with the model" (seed: u64) {
 }
 
 test "agrees with the model on fixed stores, many of which are near misses" {
+  set_time_limit(120s)
   var rng = random.new(1), near_misses = 0
-  for _ in 0..3_000 {
+  for _ in 0..4_000 {
     if compare(random_world(edit rng)) > 0 { near_misses += 1 }
   }
 
-  expect near_misses > 400
+  expect near_misses > 600
 }
