@@ -253,21 +253,57 @@ fn compare(world: World) -> Int {
       world.cents(world.basket.filter(row => world.counts(row, minimum.of)))
     })
 
-  // Where sets tie on both cost and size, any of them will do.
-  good = world.good_sets()
+  expect not explanation.search_was_cut_short
+  expect world.ranks_of(explanation) == world.best_ranks()
+  explanation.suggestions.size
+}
+
+// Suggestions are in order of cost and then of size. Where sets tie on both, any of them will do.
+type Rank = (Int, Int)
+
+fn World.best_ranks(self) -> List<Rank> {
+  @good_sets().map(set => (@cents(set), set.size)).sorted().first_items(@limits.max_suggestions)
+}
+
+// Returns the rank of each suggestion, having checked that they're all good and all different.
+fn World.ranks_of(self, explanation: Explanation) -> List<Rank> {
   sets: List<Units> = explanation.suggestions.map(suggestion => {
     suggestion.additions.flat_map(line => {
       List.filled(line.quantity, all_skus.find(line.product.sku) else panic("it's in the catalog"))
     })
   })
 
-  best = good.map(set => (world.cents(set), set.size)).sorted()
-  expect sets.map(set => (world.cents(set), set.size))
-    == best.first_items(world.limits.max_suggestions)
-  expect sets.all(set => good.has(set)) and Set.of(sets).size == sets.size
-  expect explanation.suggestions.map(each => each.cost.units) == sets.map(set => world.cents(set))
-  expect not explanation.search_was_cut_short
-  sets.size
+  expect sets.all(set => set.is_sorted() and 1 <= set.size <= @limits.max_units)
+  expect sets.all(set => @is_worth_suggesting(set)) and Set.of(sets).size == sets.size
+  expect explanation.suggestions.map(each => each.cost.units) == sets.map(set => @cents(set))
+  sets.map(set => (@cents(set), set.size))
+}
+
+// Gives the search more and more steps, until it finishes. Returns how many of the runs that were
+// cut short had a suggestion.
+fn compare_when_hurried(take world: World) -> Int {
+  best = world.best_ranks()
+  var earlier = List<Rank>(), partial_answers = 0
+  world.limits.max_steps = 0
+  loop {
+    explanation = world.run().explanation
+    expect (explanation.verdict == :accepted) == world.qualifies_with([])
+    ranks = world.ranks_of(explanation)
+
+    // A search that doesn't say that it stopped early has missed nothing.
+    if not explanation.search_was_cut_short {
+      expect ranks == best
+      return partial_answers
+    }
+
+    // One that does is still in order, and is no worse for having had more steps.
+    expect explanation.verdict == :falls_short
+    expect ranks.is_sorted() and earlier.size <= ranks.size <= best.size
+    for at, rank in earlier { expect ranks[at] <= rank }
+    if not ranks.is_empty() { partial_answers += 1 }
+    earlier = ranks
+    world.limits.max_steps += 1 + world.limits.max_steps / 3
+  }
 }
 
 test "agrees with the model" (seed: u64) {
@@ -283,4 +319,19 @@ test "agrees with the model on fixed stores, many of which are near misses" {
   }
 
   expect near_misses > 600
+}
+
+test "a search that runs out of steps only makes good suggestions, and says so" (seed: u64) {
+  var rng = random.new(seed)
+  _ = compare_when_hurried(random_world(edit rng))
+}
+
+test "searches of fixed stores run out of steps, many of them with a suggestion in hand" {
+  set_time_limit(120s)
+  var rng = random.new(2), partial_answers = 0
+  for _ in 0..500 {
+    partial_answers += compare_when_hurried(random_world(edit rng))
+  }
+
+  expect partial_answers > 100
 }
