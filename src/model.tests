@@ -15,9 +15,9 @@ import ./store {
 import random { Rng }
 
 // A basket or a set of additions, as a product's row in the catalog for each unit.
-type Units = List<Int>
+pub type Units = List<Int>
 
-data World {
+pub data World {
   categories: List<CategoryEntry>,
   products: List<ProductEntry>,
   rules: PromotionEntry,
@@ -40,26 +40,26 @@ fn is_same_brand(one: Str, other: Str) -> Bool {
   brand_spellings.any(spellings => spellings.has(one) and spellings.has(other))
 }
 
-fn is_from_any(product: ProductEntry, brands: [Text]) -> Bool {
+pub fn is_from_any(product: ProductEntry, brands: [Text]) -> Bool {
   product.brand is some(own) and brands.any(brand => is_same_brand(own, brand))
 }
 
-fn World.category(self, id: Str) -> CategoryEntry {
+pub fn World.category(self, id: Str) -> CategoryEntry {
   @categories.first_where(category => category.id == id) else panic("the world lists it")
 }
 
-fn World.is_in_any(self, id: Str, outer_ids: [Text]) -> Bool {
+pub fn World.is_in_any(self, id: Str, outer_ids: [Text]) -> Bool {
   outer_ids.has(id) or (@category(id).parent is some(parent) and @is_in_any(parent, outer_ids))
 }
 
-fn World.is_excluded(self, row: Int) -> Bool {
+pub fn World.is_excluded(self, row: Int) -> Bool {
   product = @products[row]
   @is_in_any(product.category, @rules.excludes.categories)
     or is_from_any(product, @rules.excludes.brands)
     or @rules.excludes.skus.has(product.sku)
 }
 
-fn World.counts(self, row: Int, scope: ScopeEntry) -> Bool {
+pub fn World.counts(self, row: Int, scope: ScopeEntry) -> Bool {
   product = @products[row]
   if @is_excluded(row) { return false }
   if scope.categories is some(ids) and not @is_in_any(product.category, ids) { return false }
@@ -68,7 +68,7 @@ fn World.counts(self, row: Int, scope: ScopeEntry) -> Bool {
   true
 }
 
-fn World.cents(self, units: [Int]) -> Int { units.sum(row => @products[row].price.units) }
+pub fn World.cents(self, units: [Int]) -> Int { units.sum(row => @products[row].price.units) }
 
 fn without(units: [Int], at: Int) -> Units { units[..at] + units[at + 1..] }
 
@@ -82,7 +82,7 @@ fn World.can_fill(self, places: [ScopeEntry], units: [Int]) -> Bool {
 }
 
 // Dates are compared as they're written, year first.
-fn World.obstacles(self) -> List<Obstacle> {
+pub fn World.obstacles(self) -> List<Obstacle> {
   var found = List<Obstacle>()
   if @rules.first_order_only and @previous_orders != 0 { found.push(:not_first_order) }
   if @rules.starts is some(first) and "{@date}" < "{first}" { found.push(:not_started(first)) }
@@ -92,7 +92,7 @@ fn World.obstacles(self) -> List<Obstacle> {
 
 fn World.is_eligible(self) -> Bool { @obstacles().is_empty() }
 
-fn World.qualifies_with(self, additions: [Int]) -> Bool {
+pub fn World.qualifies_with(self, additions: [Int]) -> Bool {
   units = @basket + additions
   @is_eligible()
     and units.any(row => @counts(row, ScopeEntry {}))
@@ -105,7 +105,7 @@ fn World.qualifies_with(self, additions: [Int]) -> Bool {
     )
 }
 
-fn World.is_worth_suggesting(self, set: [Int]) -> Bool {
+pub fn World.is_worth_suggesting(self, set: [Int]) -> Bool {
   for at, row in set {
     if @qualifies_with(without(set, at)) { return false }
     wanted = (@basket + set).count(other => other == row)
@@ -172,7 +172,7 @@ fn random_scope(edit rng: Rng) -> ScopeEntry {
   }
 }
 
-fn random_rules(edit rng: Rng, code: Str) -> PromotionEntry {
+fn random_rules(edit rng: Rng, code: Str, coin: Int) -> PromotionEntry {
   days = [one_of(edit rng, all_days), one_of(edit rng, all_days)].sorted()
   PromotionEntry {
     code,
@@ -185,7 +185,7 @@ fn random_rules(edit rng: Rng, code: Str) -> PromotionEntry {
       skus: some_of(edit rng, all_skus, 4) else [],
     },
     minimums: List.filled_by(rng.below(3), _ => {
-      MinimumEntry { amount: Money.units(1 + rng.below(20)), of: random_scope(edit rng) }
+      MinimumEntry { amount: Money.units(coin * (1 + rng.below(20))), of: random_scope(edit rng) }
     }),
     combination: List.filled_by(rng.below(4), _ => {
       PlaceEntry { quantity: 1 + rng.below(2), of: random_scope(edit rng) }
@@ -193,13 +193,13 @@ fn random_rules(edit rng: Rng, code: Str) -> PromotionEntry {
   }
 }
 
-// Prices are a few cents, so that ties and exact totals are common.
-fn random_world(edit rng: Rng) -> World {
+// Every amount is a few coins, so that ties and exact totals are common. `coin` is in cents.
+pub fn random_world(edit rng: Rng, coin: Int = 1) -> World {
   products = all_skus.map(sku => ProductEntry {
     sku,
     name: "Product {sku}",
     category: one_of(edit rng, category_ids),
-    price: Money.units(rng.below(9)),
+    price: Money.units(coin * rng.below(9)),
     brand: if one_in(edit rng, 5) { none } else { one_of(edit rng, all_brands) },
     stock: if one_in(edit rng, 3) { rng.below(3) } else { none },
   })
@@ -207,33 +207,33 @@ fn random_world(edit rng: Rng) -> World {
   World {
     categories: random_categories(edit rng),
     products,
-    rules: random_rules(edit rng, one_of(edit rng, ["Été", "ÉTÉ "])),
-    other_promotions: [random_rules(edit rng, "Ete"), random_rules(edit rng, "Été2")],
+    rules: random_rules(edit rng, one_of(edit rng, ["Été", "ÉTÉ "]), coin),
+    other_promotions: [random_rules(edit rng, "Ete", coin), random_rules(edit rng, "Été2", coin)],
     typed_code: one_of(edit rng, ["Été", " été", "E\u{301}TE\u{301}"]),
     basket: List.filled_by(rng.below(5), _ => rng.below(all_skus.size)),
     previous_orders: if one_in(edit rng, 2) { 0 } else { 1 + rng.below(2) },
     date: sample.date(one_of(edit rng, all_days)),
     limits: Limits {
       max_units: 1 + rng.below(4),
-      max_cost: if one_in(edit rng, 3) { none } else { Money.units(rng.below(40)) },
+      max_cost: if one_in(edit rng, 3) { none } else { Money.units(coin * rng.below(40)) },
       max_suggestions: 1 + rng.below(6),
     },
   }
 }
 
-fn World.store_entry(self) -> StoreEntry {
+pub fn World.store_entry(self) -> StoreEntry {
   promotions = @other_promotions[..1] + [@rules] + @other_promotions[1..]
   StoreEntry { categories: @categories, catalog: @products, promotions }
 }
 
-fn World.items(self) -> List<Item> {
+pub fn World.items(self) -> List<Item> {
   @basket.chunks_by(row => row).map(same => Item { sku: all_skus[same[0]], quantity: same.size })
 }
 
 // What the library made of a world.
-data Outcome { promotion: Promotion, basket: Basket, explanation: Explanation }
+pub data Outcome { promotion: Promotion, basket: Basket, explanation: Explanation }
 
-fn World.run(self) -> Outcome {
+pub fn World.run(self) -> Outcome {
   shop = Store.of(@store_entry())
   promotion = shop.promotion(@typed_code) else panic("that's a spelling of the code")
   basket = Basket.of(@items(), shop.catalog)

@@ -1,0 +1,258 @@
+// Reads the printed text as a shopper would, on the model's generated stores. Every mark, amount
+// and item in it has to be the explanation's, and to be true by the model.
+
+import random
+import ./basket { Line }
+import ./combination { Filling }
+import ./model { Outcome, Units, World, is_from_any, random_world }
+import ./promotion { Obstacle }
+import ./report
+import ./search { Suggestion }
+import ./selection { Mark }
+import ./spending { Spending }
+import ./store { MinimumEntry, PlaceEntry, ScopeEntry }
+
+fn printed(outcome: Outcome) -> Text {
+  report.describe(outcome.explanation, outcome.promotion, outcome.basket, "€")
+}
+
+fn euros(cents: Int) -> Text { "€{(cents / 100).with_commas()}.{(cents % 100).zero_pad(2)}" }
+
+fn pieces(text: Str, separator: Str) -> List<Text> {
+  var found = List<Text>()
+  for piece in text.split_text(separator) {
+    if not piece.is_blank() { found.push(piece.trim()) }
+  }
+
+  found
+}
+
+// Returns a line's first column, and the rest. Only the last column may have two spaces in it.
+fn first_column(line: Str) -> (Str, Str) {
+  (first, rest) = line.cut_text("  ")
+  (first, (rest else panic("\"{line}\" should have another column")).trim())
+}
+
+fn number(text: Str) -> Int { text.to_int() else panic("\"{text}\" should be a number") }
+
+// Reads "2 x Mug + 1 x Cup".
+fn read_units(world: World, text: Str) -> Units {
+  pieces(text, " + ").flat_map(item => {
+    [quantity, name] = pieces(item, " x ") else panic("\"{item}\" should be an item")
+    row = world.products.find_where(product => product.name == name) else panic("no \"{name}\"")
+    List.filled(number(quantity), row)
+  })
+}
+
+fn units_of(world: World, lines: [Line]) -> Units {
+  lines.flat_map(line => {
+    row = world.products.find_where(each => each.sku == line.product.sku) else panic("it's listed")
+    List.filled(line.quantity, row)
+  })
+}
+
+fn words_for(world: World, scope: ScopeEntry) -> Text {
+  var words: Text = "anything"
+  if scope.skus is some(skus) {
+    words = Set.of(skus).map(sku => world.products[number(sku)].name).join(" or ")
+  }
+
+  if scope.categories is some(ids) {
+    words += " in " + ids.map(id => world.category(id).name).join(" or ")
+  }
+
+  if scope.brands is some(brands) { words += " from " + brands.join(" or ") }
+  words
+}
+
+// One line of the basket, as it's listed under a condition.
+data Listed { row: Int, quantity: Int, remark: Text }
+
+fn read_basket(world: World, table: [Text]) -> List<Listed> {
+  listed = table.map(line => {
+    (item, rest) = first_column(line)
+    (cost, remark) = first_column(rest)
+    units = read_units(world, item)
+    expect cost == euros(world.cents(units))
+    Listed { row: units[0], quantity: units.size, remark }
+  })
+
+  expect listed.map(each => (world.products[each.row].sku, each.quantity))
+    == world.items().map(item => (item.sku, Int(item.quantity)))
+  listed
+}
+
+// A line that doesn't count has to be given a reason that's true.
+fn check_refusal(world: World, line: Listed, mark: Mark) {
+  product = world.products[line.row]
+  excludes = world.rules.excludes
+  match mark {
+    :counts => panic("the model says that this line doesn't count")
+    :out_of_scope => expect line.remark == "doesn't match" and not world.is_excluded(line.row)
+    :excluded(:product) => {
+      expect line.remark == "excluded: this product doesn't count"
+      expect excludes.skus.has(product.sku)
+    }
+    :excluded(:brand(name)) => {
+      expect line.remark == "excluded: the brand {name} doesn't count"
+      expect excludes.brands.has(name) and is_from_any(product, [name])
+    }
+    :excluded(:category(name)) => {
+      expect line.remark == "excluded: nothing in {name} counts"
+      named = excludes.categories.filter(id => world.category(id).name == name)
+      expect world.is_in_any(product.category, named)
+    }
+  }
+}
+
+fn check_minimum(world: World, paragraph: [Text], minimum: MinimumEntry, spending: Spending) {
+  var counted = 0
+  for at, line in read_basket(world, paragraph[1..]) {
+    if world.counts(line.row, minimum.of) {
+      expect line.remark == "counts" and spending.marks[at] == :counts
+      counted += world.cents([line.row]) * line.quantity
+    } else {
+      check_refusal(world, line, spending.marks[at])
+    }
+  }
+
+  shortfall = max(minimum.amount.units - counted, 0)
+  expect (spending.counted.units, spending.shortfall.units) == (counted, shortfall)
+  rule = "spend {euros(minimum.amount.units)} on {words_for(world, minimum.of)}"
+  expect paragraph[0]
+    == if shortfall == 0 {
+      "Met: {rule}. {euros(counted)} counts."
+    } else {
+      "Not met: {rule}. {euros(counted)} counts, so you're {euros(shortfall)} short."
+    }
+}
+
+// Returns how many of the line's units are said to have this fate. With no number, they all do.
+fn units_said(line: Listed, fate: Str) -> Int {
+  pieces(line.remark, ", ").sum(share => {
+    if share.starts_with(fate) { return line.quantity }
+    (units, words) = share.cut(' ')
+    if words is some(said) and said.starts_with(fate) { number(units) } else { 0 }
+  })
+}
+
+fn check_place(world: World, paragraph: [Text], place: PlaceEntry, at: Int, filling: Filling) {
+  var missing = Int(place.quantity)
+  for row, line in read_basket(world, paragraph[1..]) {
+    if not world.counts(line.row, place.of) {
+      check_refusal(world, line, filling.marks[row][at])
+      continue
+    }
+
+    here = units_said(line, "count")
+    elsewhere = units_said(line, "already used")
+    expect here == filling.used[row][at] and here + elsewhere == filling.used[row].sum()
+    spare = units_said(line, "not needed")
+    expect here + elsewhere + spare == line.quantity
+    expect spare == 0 or filling.missing[at] == 0
+    missing -= here
+  }
+
+  expect missing == filling.missing[at]
+  rule = "buy {place.quantity} of {words_for(world, place.of)}"
+  expect paragraph[0]
+    == if missing == 0 { "Met: {rule}." } else { "Not met: {rule}. You need {missing} more." }
+}
+
+// Buys what a line of the advice says to, and tries the code again.
+fn check_suggestion(world: World, line: Str, suggestion: Suggestion) {
+  (cost, items) = first_column(line)
+  units = read_units(world, items)
+  expect units == units_of(world, suggestion.additions) and world.is_worth_suggesting(units)
+  expect cost == euros(world.cents(units))
+
+  followed = World { ..world, basket: world.basket + units }
+  expect printed(followed.run()).starts_with("{world.rules.code} works with this basket.\n")
+}
+
+fn check_advice(world: World, paragraph: [Text], suggestions: [Suggestion], was_cut_short: Bool) {
+  if suggestions.is_empty() {
+    expect paragraph.size == 1 and paragraph[0].contains("stopped early") == was_cut_short
+    expect paragraph[0].starts_with("No small addition") == not was_cut_short
+    return
+  }
+
+  expect paragraph[0].starts_with(if suggestions.size == 1 { "Add this," } else { "Add any one" })
+  for at, suggestion in suggestions { check_suggestion(world, paragraph[at + 1], suggestion) }
+  expect paragraph[suggestions.size + 1..].join("")
+    == if was_cut_short { "The search stopped early, so there may be cheaper ways." } else { "" }
+}
+
+fn words_for_obstacle(obstacle: Obstacle) -> Text {
+  match obstacle {
+    :not_first_order => "It's only for a first order, and you've ordered before."
+    :not_started(first) => "It doesn't start until {first}."
+    :expired(last) => "It ended on {last}."
+  }
+}
+
+// Returns how many suggestions were followed.
+fn check_text(world: World) -> Int {
+  outcome = world.run()
+  explanation = outcome.explanation
+  paragraphs = pieces(printed(outcome), "\n\n").map(paragraph => pieces(paragraph, "\n"))
+  code = world.rules.code
+
+  // This is the whole text, so there's nothing in it about what to buy.
+  if not world.obstacles().is_empty() {
+    expect paragraphs.size == 2 and paragraphs[1] == world.obstacles().map(words_for_obstacle)
+    expect paragraphs[0].join("\n") == "{code} can't be used, and changing the basket won't help."
+    return 0
+  }
+
+  minimums = world.rules.minimums
+  for at, minimum in minimums {
+    check_minimum(world, paragraphs[1 + at], minimum, explanation.assessment.spending[at])
+  }
+
+  var places = copy world.rules.combination
+  if minimums.is_empty() and places.is_empty() { places.push(PlaceEntry {}) }
+  for at, place in places {
+    check_place(
+      world,
+      paragraphs[1 + minimums.size + at],
+      place,
+      at,
+      explanation.assessment.filling,
+    )
+  }
+
+  rest = paragraphs[1 + minimums.size + places.size..]
+  if world.qualifies_with([]) {
+    expect paragraphs[0].join("\n") == "{code} works with this basket." and rest.is_empty()
+  } else {
+    expect paragraphs[0].join("\n") == "{code} doesn't work with this basket yet."
+      and rest.size == 1
+    check_advice(world, rest[0], explanation.suggestions, explanation.search_was_cut_short)
+  }
+
+  explanation.suggestions.size
+}
+
+// The largest coin makes amounts with commas, and columns of different widths.
+fn check_random_text(edit rng: random.Rng) -> Int {
+  var world = random_world(edit rng, coin: [1, 35, 54_321][rng.below(3)])
+  if rng.below(4) == 0 { world.limits.max_steps = rng.below(60) }
+  if rng.below(4) == 0 {
+    world.basket = world.basket.flat_map(row => List.filled(3, row))
+  }
+
+  check_text(world)
+}
+
+test "the text says what the explanation does, and following it works" (seed: u64) {
+  var rng = random.new(seed)
+  _ = check_random_text(edit rng)
+}
+
+test "the text is right for fixed stores, many of which have advice to follow" {
+  set_time_limit(120s)
+  var rng = random.new(3), followed = 0
+  for _ in 0..2_000 { followed += check_random_text(edit rng) }
+  expect followed > 500
+}
