@@ -66,3 +66,17 @@ pub fn Catalog.of(entries: [ProductEntry], tree: Tree) -> Catalog {
 }
 
 pub fn Catalog.find(self, sku: Str) -> read Product? { @products[try @rows.get(sku)] }
+
+// Returns those of the names that more than one product has.
+pub fn Catalog.shared_names(self, names: Set<Text>) -> Set<Text> {
+  var seen = Set<Text>(), shared_by_several = Set<Text>()
+  if names.is_empty() { return shared_by_several }
+
+  for product in @products {
+    if names.has(product.name) and not seen.add(product.name) {
+      _ = shared_by_several.add(product.name)
+    }
+  }
+
+  shared_by_several
+}

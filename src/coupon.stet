@@ -12,6 +12,10 @@ pub data Explanation {
   assessment: Assessment,
   suggestions: List<Suggestion> = [],  // Any one of these is enough. The cheapest is first.
   search_was_cut_short: Bool = false,  // It used up `max_steps`, and may have missed some.
+
+  // The names of suggested products that other products have too. A shopper who was told only the
+  // name might buy one that doesn't count.
+  ambiguous_names: Set<Text> = Set(),
 }
 
 pub fn explain(
@@ -52,10 +56,12 @@ pub fn explain(
     }
   }
 
+  names = findings.suggestions.flat_map(each => each.additions.map(line => line.product.name))
   Explanation {
     verdict: :falls_short,
     assessment,
     suggestions: findings.suggestions,
     search_was_cut_short: findings.was_cut_short,
+    ambiguous_names: catalog.shared_names(Set.of(names)),
   }
 }

@@ -197,7 +197,7 @@ fn random_rules(edit rng: Rng, code: Str, coin: Int) -> PromotionEntry {
 pub fn random_world(edit rng: Rng, coin: Int = 1) -> World {
   products = all_skus.map(sku => ProductEntry {
     sku,
-    name: "Product {sku}",
+    name: if one_in(edit rng, 5) { "Plain" } else { "Product {sku}" },
     category: one_of(edit rng, category_ids),
     price: Money.units(coin * rng.below(9)),
     brand: if one_in(edit rng, 5) { none } else { one_of(edit rng, all_brands) },

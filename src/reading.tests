@@ -33,22 +33,25 @@ fn first_column(line: Str) -> (Str, Str) {
   (first, (rest else panic("\"{line}\" should have another column")).trim())
 }
 
+// This also reads a generated product's SKU, which is its row in the catalog.
 fn number(text: Str) -> Int { text.to_int() else panic("\"{text}\" should be a number") }
 
-// Reads "2 x Mug + 1 x Cup".
+// Reads "2 x Mug + 1 x Cup (SKU 7)". Each item has to pick out one product, with a SKU only where
+// the name isn't enough.
 fn read_units(world: World, text: Str) -> Units {
   pieces(text, " + ").flat_map(item => {
-    [quantity, name] = pieces(item, " x ") else panic("\"{item}\" should be an item")
-    row = world.products.find_where(product => product.name == name) else panic("no \"{name}\"")
-    List.filled(number(quantity), row)
+    [quantity, label] = pieces(item, " x ") else panic("\"{item}\" should be an item")
+    (name, sku) = label.cut_text(" (SKU ")
+    named = world.products.filter(product => product.name == name)
+    expect (named.size > 1) == (sku is not none)
+    [product] = named.filter(each => sku is none or sku == "{each.sku})")
+      else panic("\"{label}\" should be one product")
+    List.filled(number(quantity), number(product.sku))
   })
 }
 
-fn units_of(world: World, lines: [Line]) -> Units {
-  lines.flat_map(line => {
-    row = world.products.find_where(each => each.sku == line.product.sku) else panic("it's listed")
-    List.filled(line.quantity, row)
-  })
+fn units_of(lines: [Line]) -> Units {
+  lines.flat_map(line => List.filled(line.quantity, number(line.product.sku)))
 }
 
 fn words_for(world: World, scope: ScopeEntry) -> Text {
@@ -69,17 +72,17 @@ fn words_for(world: World, scope: ScopeEntry) -> Text {
 data Listed { row: Int, quantity: Int, remark: Text }
 
 fn read_basket(world: World, table: [Text]) -> List<Listed> {
-  listed = table.map(line => {
-    (item, rest) = first_column(line)
+  items = world.items()
+  expect table.size == items.size
+  List.filled_by(items.size, at => {
+    (item, rest) = first_column(table[at])
     (cost, remark) = first_column(rest)
-    units = read_units(world, item)
-    expect cost == euros(world.cents(units))
-    Listed { row: units[0], quantity: units.size, remark }
+    row = number(items[at].sku)
+    quantity = items[at].quantity
+    expect item == "{quantity} x {world.products[row].name}"
+    expect cost == euros(world.cents([row]) * quantity)
+    Listed { row, quantity, remark }
   })
-
-  expect listed.map(each => (world.products[each.row].sku, each.quantity))
-    == world.items().map(item => (item.sku, Int(item.quantity)))
-  listed
 }
 
 // A line that doesn't count has to be given a reason that's true.
@@ -163,7 +166,7 @@ fn check_place(world: World, paragraph: [Text], place: PlaceEntry, at: Int, fill
 fn check_suggestion(world: World, line: Str, suggestion: Suggestion) {
   (cost, items) = first_column(line)
   units = read_units(world, items)
-  expect units == units_of(world, suggestion.additions) and world.is_worth_suggesting(units)
+  expect units == units_of(suggestion.additions) and world.is_worth_suggesting(units)
   expect cost == euros(world.cents(units))
 
   followed = World { ..world, basket: world.basket + units }

@@ -132,7 +132,8 @@ fn Writer.advice(self, explanation: Explanation) -> Text {
   }
 
   choice = if explanation.suggestions.size == 1 { "this" } else { "any one of these" }
-  rows = explanation.suggestions.map(suggestion => @suggestion(suggestion))
+  rows =
+    explanation.suggestions.map(suggestion => @suggestion(suggestion, explanation.ambiguous_names))
   var text = "Add {choice}, and the code will work:\n" + indented_table(rows, [:right, :left])
   if explanation.search_was_cut_short {
     text += "The search stopped early, so there may be cheaper ways.\n"
@@ -141,8 +142,17 @@ fn Writer.advice(self, explanation: Explanation) -> Text {
   text
 }
 
-fn Writer.suggestion(self, suggestion: Suggestion) -> List<Text> {
-  [@money(suggestion.cost), suggestion.additions.map(describe_line).join(" + ")]
+fn Writer.suggestion(self, suggestion: Suggestion, ambiguous_names: Set<Text>) -> List<Text> {
+  items = suggestion.additions.map(line => {
+    is_ambiguous = ambiguous_names.has(line.product.name)
+    if is_ambiguous {
+      "{describe_line(line)} (SKU {line.product.sku})"
+    } else {
+      describe_line(line)
+    }
+  })
+
+  [@money(suggestion.cost), items.join(" + ")]
 }
 
 fn describe_line(line: Line) -> Text { "{line.quantity} x {line.product.name}" }

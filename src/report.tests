@@ -1,3 +1,4 @@
+import ./basket { Item }
 import ./promotion { Shopper }
 import ./sample
 import ./search { Limits }
@@ -64,6 +65,26 @@ test "a shopper who is ineligible hears why, and nothing about buying more" {
 
     """
   expect report(`"starts": "2027-01-07"`, []).ends_with("It doesn't start until 2027-01-07.\n")
+}
+
+test "a suggested product is given by its SKU too, if another has its name" {
+  source = `
+    {
+      "categories": [{"id": "mugs", "name": "Mugs"}],
+      "catalog": [
+        {"sku": "lux-mug", "name": "Mug", "category": "mugs", "price": 5, "brand": "Lux"},
+        {"sku": "tin-mug", "name": "Mug", "category": "mugs", "price": 5},
+        {"sku": "cup", "name": "Cup", "category": "mugs", "price": 6}
+      ],
+      "promotions": [{"code": "TEN", "excludes": {"brands": ["Lux"]}, "minimums": [{"amount": 10}]}]
+    }
+    `
+  shop = Store.from_json(source)
+  ten = shop.promotion("TEN") else panic("the code is TEN")
+  basket = Basket.of([Item { sku: "cup" }], shop.catalog)
+  shopper = Shopper { previous_orders: 0, date: sample.date("2027-01-06") }
+  expect describe(coupon.explain(ten, shopper, basket, shop.catalog), ten, basket, "$")
+    .ends_with("  $5.00  1 x Mug (SKU tin-mug)\n  $6.00  1 x Cup\n")
 }
 
 test "finding nothing is told apart from stopping early" {
