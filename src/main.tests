@@ -1,6 +1,9 @@
 // These tests run the real main on a simulated machine.
+import random
 import server/scenarios { CommandResult, run_command, start_command, write_file }
+import ./model
 import ./sample
+import ./store { StoreEntry }
 
 const welcome = `{"code": "WELCOME", "first_order_only": true, "minimums": [{"amount": 25}]}`
 
@@ -59,6 +62,29 @@ test "each option reaches the search" with scenarios {
     expect run_command("store far WELCOME").stdout.contains("2 x Taster + 1 x Filters")
     expect not run_command("store far WELCOME --max-units 1").stdout.contains(" + ")
     expect run_command("store near WELCOME --max-units 0").exit_code == 2
+  })
+}
+
+test "the command prints what the library does for a generated store" (seed: u64) with scenarios {
+  var rng = random.new(seed)
+  world = model.random_world(edit rng)
+  outcome = world.run()
+  stdout = report.describe(outcome.explanation, outcome.promotion, outcome.basket, "£")
+
+  limits = world.limits
+  var options = "--max-units {limits.max_units} --max-suggestions {limits.max_suggestions}"
+  if limits.max_cost is some(cost) { options += " --max-cost {cost}" }
+
+  file = BasketFile {
+    date: world.date,
+    previous_orders: world.previous_orders,
+    items: world.items(),
+  }
+
+  scenarios.run(main, autostart: false, () => {
+    write_file("store", json.encode(StoreEntry { ..world.store_entry(), currency_symbol: "£" }))
+    expect run_command("store - {world.typed_code.trim()} {options}", input: json.encode(file))
+      == CommandResult { exit_code: if world.qualifies_with([]) { 0 } else { 1 }, stdout }
   })
 }
 
