@@ -51,7 +51,18 @@ pub fn allocate(supplies: [Supply], needs: [Quantity]) -> Grid {
     if is_valid(supplies, needs, other) and is_full(needs, other) { is_full(needs, result) }
   }
 
-  var used: Grid = List.filled(supplies.size, List<Count>.filled(needs.size, 0))
+  top_up(supplies, needs, List.filled(supplies.size, List<Count>.filled(needs.size, 0)))
+}
+
+// Carries on from an allocation that's been begun, which is quick if little is left to fill.
+pub fn top_up(supplies: [Supply], needs: [Quantity], take begun: Grid) -> Grid {
+  proved require is_valid(supplies, needs, begun)
+  claim is_valid(supplies, needs, result)
+  claim every other: Grid {
+    if is_valid(supplies, needs, other) and is_full(needs, other) { is_full(needs, result) }
+  }
+
+  var used = begun
   loop {
     // No unit is used twice at any point along the way.
     invariant is_valid(supplies, needs, used)

@@ -14,6 +14,10 @@ test "units are moved along a chain to make room" {
     == [[0, 0, 1], [1, 0, 0], [0, 1, 0]]
 }
 
+test "an allocation that's been begun is rearranged if it has to be" {
+  expect top_up([supply(1, "xx"), supply(1, "x.")], [1, 1], [[1, 0], [0, 0]]) == [[0, 1], [1, 0]]
+}
+
 test "the largest quantities are moved at once" {
   most = Int.max_value()
   expect allocate([supply(most, "xx"), supply(most, "x.")], [most, most]) == [[0, most], [most, 0]]

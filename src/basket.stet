@@ -39,8 +39,10 @@ pub fn Basket.of(items: [Item], catalog: Catalog) -> Basket {
     Line { product, quantity: item.quantity }
   })
 
-  Basket { lines: [], cost: 0, units: 0 }.plus(lines)
+  Basket.empty().plus(lines)
 }
+
+pub fn Basket.empty() -> Basket { Basket { lines: [], cost: 0, units: 0 } }
 
 // Returns this basket with more lines at its end.
 pub fn Basket.plus(self, additions: [Line]) -> Basket {

@@ -33,14 +33,38 @@ pub fn fill(places: [Place], basket: Basket, exclusions: Exclusions) -> Filling 
   }
 
   marks = basket.lines.map(line => places.map(place => mark(line.product, place.scope, exclusions)))
-  supplies = basket.lines.map(line => {
-    Supply { units: line.quantity, fits: fits(line.product, places, exclusions) }
-  })
-
   needs = places.map(place => place.quantity)
-  used = allocation.allocate(supplies, needs)
+  used = allocation.allocate(supplies_of(basket.lines, places, exclusions), needs)
   missing = List<Count>.filled_by(places.size, at => needs[at] - allocation.filled(used, at))
   Filling { marks, used, missing }
+}
+
+// Returns whether the lines and the additions can fill every place between them. It carries on from
+// `used`, which is for the lines alone, so that a long basket isn't shared out all over again.
+pub fn can_complete_with(
+  places: [Place],
+  lines: [Line],
+  exclusions: Exclusions,
+  used: Grid,
+  additions: [Line],
+) -> Bool {
+  proved require is_fair(used, places, lines, exclusions)
+  claim result == any other: Grid { completes(other, places, lines + additions, exclusions) }
+
+  supplies = supplies_of(lines, places, exclusions) + supplies_of(additions, places, exclusions)
+  needs = places.map(place => place.quantity)
+  begun = used + List.filled(additions.size, List<Count>.filled(places.size, 0))
+  finished = allocation.top_up(supplies, needs, begun)
+  for at, need in needs {
+    if allocation.filled(finished, at) < need { return false }
+  }
+
+  prove completes(finished, places, lines + additions, exclusions)
+  true
+}
+
+fn supplies_of(lines: [Line], places: [Place], exclusions: Exclusions) -> List<Supply> {
+  lines.map(line => Supply { units: line.quantity, fits: fits(line.product, places, exclusions) })
 }
 
 // Returns a flag for each place, which says whether the product may fill it.

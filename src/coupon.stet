@@ -44,14 +44,17 @@ pub fn explain(
   if assessment.is_accepted() { return Explanation { verdict: :accepted, assessment } }
   if not assessment.obstacles.is_empty() { return Explanation { verdict: :ineligible, assessment } }
 
-  // The search isn't proved, so each set is put to the same test that the checkout will apply.
+  // The search isn't proved, so each set is put to a test that is.
   findings = search.find_additions(promotion, assessment, basket, catalog, limits)
   for suggestion in findings.suggestions {
-    larger = basket.plus(suggestion.additions) catch _ {
+    additions = {
+      _ = basket.plus(suggestion.additions)
+      Basket.empty().plus(suggestion.additions)
+    } catch _ {
       panic("the search stays within what a basket can add up")
     }
 
-    if not promotion.assess(shopper, larger).is_accepted() {
+    if not promotion.would_accept(shopper, basket, assessment, additions) {
       panic("the search only finds sets that qualify")
     }
   }

@@ -4,7 +4,7 @@ import time { Date }
 import ./allocation { Grid }
 import ./basket { Basket, Line }
 import ./catalog { Count }
-import ./combination { Filling, Place, completes }
+import ./combination { Filling, Place, completes, is_fair }
 import ./selection { Exclusions }
 import ./spending { Minimum, Spending, cents_toward }
 
@@ -38,6 +38,7 @@ pub fn Assessment.is_accepted(self) -> Bool {
 pub fn Promotion.assess(self, shopper: Shopper, basket: Basket) -> Assessment {
   claim result.obstacles.is_empty() == is_eligible(self, shopper)
   claim result.is_accepted() == qualifies(self, shopper, basket.lines)
+  claim is_sound(result, self, basket.lines)
   claim result.spending.size == @minimums.size
     and every at, minimum in @minimums { result.spending[at] == minimum.test(basket, @exclusions) }
   claim result.filling == combination.fill(@combination, basket, @exclusions)
@@ -47,6 +48,30 @@ pub fn Promotion.assess(self, shopper: Shopper, basket: Basket) -> Assessment {
     spending: @minimums.map(minimum => minimum.test(basket, @exclusions)),
     filling: combination.fill(@combination, basket, @exclusions),
   }
+}
+
+// Returns whether the code would work with more lines in the basket. It gives the answer that
+// `assess` would for the larger basket, but starts from the work that's in `assessment`.
+pub fn Promotion.would_accept(
+  self,
+  shopper: Shopper,
+  basket: Basket,
+  assessment: Assessment,
+  additions: Basket,
+) -> Bool {
+  proved require is_sound(assessment, self, basket.lines)
+  claim result == qualifies(self, shopper, basket.lines + additions.lines)
+
+  for at, minimum in @minimums {
+    added = minimum.test(additions, @exclusions).counted
+    if added < assessment.spending[at].shortfall { return false }
+  }
+
+  used = assessment.filling.used
+  @obstacles(shopper).is_empty()
+    and combination.can_complete_with(
+      @combination, basket.lines, @exclusions, used, additions.lines,
+    )
 }
 
 fn Promotion.obstacles(self, shopper: Shopper) -> List<Obstacle> {
@@ -72,4 +97,14 @@ pub spec fn qualifies(promotion: Promotion, shopper: Shopper, lines: [Line]) -> 
     and any used: Grid {
       completes(used, promotion.combination, lines, promotion.exclusions)
     }
+}
+
+// The assessment has the right shortfalls for these lines, and shares out their units fairly.
+pub spec fn is_sound(assessment: Assessment, promotion: Promotion, lines: [Line]) -> Bool {
+  assessment.spending.size == promotion.minimums.size
+    and (every at, minimum in promotion.minimums {
+      assessment.spending[at].shortfall.units
+        == max(minimum.amount.units - cents_toward(lines, minimum.scope, promotion.exclusions), 0)
+    })
+    and is_fair(assessment.filling.used, promotion.combination, lines, promotion.exclusions)
 }

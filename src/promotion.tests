@@ -1,3 +1,5 @@
+import random
+import ./model
 import ./sample { date }
 import ./selection { Scope }
 
@@ -38,4 +40,21 @@ test "every condition has to be met, and a unit may count toward several" {
   expect not promotion.assess(shopper, sample.basket([("house", 1), ("cup", 1)])).is_accepted()
   expect not promotion.assess(shopper, sample.basket([("mug", 3)])).is_accepted()
   expect not promotion.assess(shopper, sample.basket([("house", 2)])).is_accepted()
+}
+
+test "trying additions agrees with assessing the larger basket" (seed: u64, split: u8) {
+  var rng = random.new(seed)
+  world = model.random_world(edit rng)
+  outcome = world.run()
+  lines = outcome.basket.lines
+  at = Int(split) % (lines.size + 1)
+  smaller = Basket.empty().plus(lines[..at])
+  shopper = Shopper { previous_orders: world.previous_orders, date: world.date }
+  assessment = outcome.promotion.assess(shopper, smaller)
+  expect outcome.promotion.would_accept(
+    shopper,
+    smaller,
+    assessment,
+    Basket.empty().plus(lines[at..]),
+  ) == world.qualifies_with([])
 }
