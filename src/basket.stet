@@ -34,6 +34,8 @@ pub type Basket {
   claim @units == @lines.sum(line => line.quantity)
 
 pub fn Basket.of(items: [Item], catalog: Catalog) -> Basket {
+  claim if succeeds { are_lines_of(result.lines, items, catalog) }
+
   lines = items.map(item => {
     product = catalog.find(item.sku) else fail BasketError.unknown_product(item.sku)
     Line { product, quantity: item.quantity }
@@ -56,4 +58,13 @@ pub fn Basket.plus(self, additions: [Line]) -> Basket {
   }
 
   Basket { lines: @lines + additions, cost: Money.units(cents), units }
+}
+
+// There's a line for each item, with its quantity and the catalog's product for its SKU.
+pub spec fn are_lines_of(lines: [Line], items: [Item], catalog: Catalog) -> Bool {
+  lines.size == items.size and every at, item in items {
+    lines[at].quantity == item.quantity
+      and lines[at].product.sku == item.sku
+      and catalog.products.has(lines[at].product)
+  }
 }

@@ -10,6 +10,7 @@ pub type Count = Int where it >= 0, "can't be negative"
 
 // Brands are compared by `key`, so that excluding "ACME" also excludes "Acme".
 pub type Brand { pub readonly name: Text, pub readonly key: Text }
+  claim @key == unicode.name_key(@name)
 
 pub fn Brand.new(name: Str) -> Brand { Brand { name, key: unicode.name_key(name) } }
 
@@ -44,8 +45,13 @@ pub CatalogError is Shown {
 }
 
 pub type Catalog { pub readonly products: List<Product>, rows: Map<Text, Int> }
+  // No two products have the same SKU, and each is found by its own.
+  claim every row, product in @products { @rows.get(product.sku) == row }
+  claim every sku, row in @rows { 0 <= row < @products.size and @products[row].sku == sku }
 
 pub fn Catalog.of(entries: [ProductEntry], tree: Tree) -> Catalog {
+  claim if succeeds { is_catalog_of(result, entries, tree) }
+
   var products = List<Product>(), rows = Map<Text, Int>()
   for row, entry in entries {
     if rows.has(entry.sku) { fail CatalogError.repeated(entry.sku) }
@@ -65,7 +71,14 @@ pub fn Catalog.of(entries: [ProductEntry], tree: Tree) -> Catalog {
   Catalog { products, rows }
 }
 
-pub fn Catalog.find(self, sku: Str) -> read Product? { @products[try @rows.get(sku)] }
+pub fn Catalog.find(self, sku: Str) -> read Product? {
+  claim if result is some(product) { product.sku == sku and @products.has(product) }
+  claim every product in @products {
+    if product.sku == sku { result == product }
+  }
+
+  @products[try @rows.get(sku)]
+}
 
 // Returns those of the names that more than one product has.
 pub fn Catalog.shared_names(self, names: Set<Text>) -> Set<Text> {
@@ -79,4 +92,19 @@ pub fn Catalog.shared_names(self, names: Set<Text>) -> Set<Text> {
   }
 
   shared_by_several
+}
+
+// The catalog has the entries' products and no others, with all that the store said of each.
+pub spec fn is_catalog_of(catalog: Catalog, entries: [ProductEntry], tree: Tree) -> Bool {
+  catalog.products.size == entries.size
+    and every row, entry in entries { is_product_of(catalog.products[row], entry, tree) }
+}
+
+pub spec fn is_product_of(product: Product, entry: ProductEntry, tree: Tree) -> Bool {
+  product.sku == entry.sku
+    and product.name == entry.name
+    and tree.gives(entry.category, product.category)
+    and product.price == entry.price
+    and product.brand?.name == entry.brand
+    and product.stock == entry.stock
 }

@@ -68,4 +68,10 @@ pub fn Tree.of(entries: [CategoryEntry]) -> Tree {
   Tree { by_id }
 }
 
-pub fn Tree.find(self, id: Str) -> read Category? { @by_id.get(id) }
+pub fn Tree.find(self, id: Str) -> read Category? {
+  claim if result is some(category) { @gives(id, category) }
+
+  @by_id.get(id)
+}
+
+pub spec fn Tree.gives(self, id: Str, category: Category) -> Bool { @by_id.get(id) == category }
