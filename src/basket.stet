@@ -49,6 +49,7 @@ pub fn Basket.empty() -> Basket { Basket { lines: [], cost: 0, units: 0 } }
 // Returns this basket with more lines at its end.
 pub fn Basket.plus(self, additions: [Line]) -> Basket {
   claim if succeeds { result.lines == @lines + additions }
+  claim fails == (max(cents_of(@lines + additions), units_of(@lines + additions)) > Int.max_value())
 
   var cents = @cost.units, units = @units
   for line in additions {
@@ -60,6 +61,11 @@ pub fn Basket.plus(self, additions: [Line]) -> Basket {
   Basket { lines: @lines + additions, cost: Money.units(cents), units }
 }
 
+// Returns how many units of a product the basket has, on all of its lines.
+pub fn Basket.units_with(self, sku: Str) -> Count {
+  @lines.sum(line => if line.product.sku == sku { line.quantity } else { 0 })
+}
+
 // There's a line for each item, with its quantity and the catalog's product for its SKU.
 pub spec fn are_lines_of(lines: [Line], items: [Item], catalog: Catalog) -> Bool {
   lines.size == items.size and every at, item in items {
@@ -67,4 +73,10 @@ pub spec fn are_lines_of(lines: [Line], items: [Item], catalog: Catalog) -> Bool
       and lines[at].product.sku == item.sku
       and catalog.products.has(lines[at].product)
   }
+}
+
+pub spec fn units_of(lines: [Line]) -> Int { lines.sum(line => line.quantity) }
+
+pub spec fn cents_of(lines: [Line]) -> Int {
+  lines.sum(line => line.product.price.units * line.quantity)
 }

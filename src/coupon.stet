@@ -4,6 +4,7 @@ import ./basket { Basket }
 import ./catalog { Catalog }
 import ./promotion { Assessment, Promotion, Shopper, is_eligible, qualifies }
 import ./search { Limits, Suggestion }
+import ./vetting { Request, can_be_bought, has_nothing_needless, is_within_limits }
 
 pub type Verdict = accepted | ineligible | falls_short
 
@@ -34,6 +35,14 @@ pub fn explain(
     qualifies(promotion, shopper, basket.lines + suggestion.additions)
   }
 
+  // Nobody is told to buy what they can't get, at the wrong price, or more than the code needs.
+  claim result.suggestions.size <= limits.max_suggestions
+  claim every suggestion in result.suggestions {
+    can_be_bought(suggestion, basket.lines, catalog)
+      and is_within_limits(suggestion, basket.lines, limits)
+      and has_nothing_needless(suggestion.additions, promotion, shopper, basket.lines)
+  }
+
   // Nobody is told to buy something for a code that they can't use, or that already works.
   claim if result.verdict is not :falls_short { result.suggestions.is_empty() }
   claim if promotion.first_order_only and shopper.previous_orders > 0 {
@@ -46,17 +55,10 @@ pub fn explain(
 
   // The search isn't proved, so each set is put to a test that is.
   findings = search.find_additions(promotion, assessment, basket, catalog, limits)
-  for suggestion in findings.suggestions {
-    additions = {
-      _ = basket.plus(suggestion.additions)
-      Basket.empty().plus(suggestion.additions)
-    } catch _ {
-      panic("the search stays within what a basket can add up")
-    }
-
-    if not promotion.would_accept(shopper, basket, assessment, additions) {
-      panic("the search only finds sets that qualify")
-    }
+  request = Request { promotion, shopper, basket, assessment, catalog, limits }
+  if findings.suggestions.size > limits.max_suggestions
+      or not findings.suggestions.all(suggestion => request.approves(suggestion)) {
+    panic("the search only finds sets that are worth suggesting, and no more than were asked for")
   }
 
   names = findings.suggestions.flat_map(each => each.additions.map(line => line.product.name))

@@ -1,0 +1,109 @@
+// Checks the search's suggestions before they're offered. The search isn't proved, and this is.
+
+import ./basket { Basket, Line, cents_of, units_of }
+import ./catalog { Catalog, Product }
+import ./promotion { Assessment, Promotion, Shopper, is_sound, qualifies }
+import ./search { Limits, Suggestion }
+
+// What a suggestion is for. `assessment` is the promotion's, of this basket.
+pub data Request {
+  promotion: read Promotion,
+  shopper: Shopper,
+  basket: read Basket,
+  assessment: read Assessment,
+  catalog: read Catalog,
+  limits: Limits,
+}
+
+pub fn Request.approves(self, suggestion: Suggestion) -> Bool {
+  proved require is_sound(@assessment, @promotion, @basket.lines)
+  claim result
+    == (can_be_bought(suggestion, @basket.lines, @catalog)
+      and is_within_limits(suggestion, @basket.lines, @limits)
+      and qualifies(@promotion, @shopper, @basket.lines + suggestion.additions)
+      and has_nothing_needless(suggestion.additions, @promotion, @shopper, @basket.lines))
+
+  added = Basket.empty().plus(suggestion.additions) catch _ { return false }
+  added.cost == suggestion.cost
+    and @is_within_limits(added)
+    and added.lines.all(line => @is_available(line, added))
+    and @promotion.would_accept(@shopper, @basket, @assessment, added)
+    and @needs_every_unit(added)
+}
+
+fn Request.is_within_limits(self, added: Basket) -> Bool {
+  added.units <= @limits.max_units
+    and added.cost <= (@limits.max_cost else @basket.cost)
+    and added.units <= Int.max_value() - @basket.units
+    and added.cost.units <= Int.max_value() - @basket.cost.units
+}
+
+fn Request.is_available(self, line: Line, added: Basket) -> Bool {
+  claim result == is_available(line.product, @basket.lines + added.lines, @catalog)
+
+  if @catalog.find(line.product.sku) != line.product { return false }
+  stock = line.product.stock else return true
+  added.units_with(line.product.sku) <= stock - @basket.units_with(line.product.sku)
+}
+
+fn Request.needs_every_unit(self, added: Basket) -> Bool {
+  proved require is_sound(@assessment, @promotion, @basket.lines)
+  claim result == has_nothing_needless(added.lines, @promotion, @shopper, @basket.lines)
+
+  for at in 0..added.lines.size {
+    if @promotion.would_accept(@shopper, @basket, @assessment, with_one_fewer(added, at)) {
+      return false
+    }
+  }
+
+  true
+}
+
+fn with_one_fewer(added: Basket, at: Size) -> Basket {
+  require at < added.lines.size
+  claim result.lines == less_one_unit(added.lines, at)
+
+  var lines = copy added.lines
+  if lines[at].quantity > 1 { lines[at].quantity -= 1 } else { _ = lines.remove(at) }
+  Basket.empty().plus(lines) catch _ { panic("it's smaller than a basket that could be added up") }
+}
+
+// Each addition is a product of the catalog, with enough in stock, and the price is their total.
+pub spec fn can_be_bought(suggestion: Suggestion, lines: [Line], catalog: Catalog) -> Bool {
+  suggestion.cost.units == cents_of(suggestion.additions) and every line in suggestion.additions {
+    is_available(line.product, lines + suggestion.additions, catalog)
+  }
+}
+
+pub spec fn is_available(product: Product, wanted: [Line], catalog: Catalog) -> Bool {
+  catalog.products.has(product)
+    and if product.stock is some(stock) {
+      wanted.sum(line => if line.product.sku == product.sku { line.quantity } else { 0 }) <= stock
+    }
+}
+
+// It's a near miss by the caller's limits, and the larger basket can still be added up.
+pub spec fn is_within_limits(suggestion: Suggestion, lines: [Line], limits: Limits) -> Bool {
+  units_of(suggestion.additions) <= limits.max_units
+    and cents_of(suggestion.additions) <= (limits.max_cost?.units else cents_of(lines))
+    and units_of(lines + suggestion.additions) <= Int.max_value()
+    and cents_of(lines + suggestion.additions) <= Int.max_value()
+}
+
+// If any one unit were left out, the code wouldn't work.
+pub spec fn has_nothing_needless(
+  additions: [Line],
+  promotion: Promotion,
+  shopper: Shopper,
+  lines: [Line],
+) -> Bool {
+  every at in 0..additions.size {
+    not qualifies(promotion, shopper, lines + less_one_unit(additions, at))
+  }
+}
+
+pub spec fn less_one_unit(lines: [Line], at: Int) -> [Line] {
+  line = lines.get(at) else return lines
+  if line.quantity == 1 { return lines.without(at) }
+  lines.with_item_at(at, Line { ..line, quantity: line.quantity - 1 })
+}

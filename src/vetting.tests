@@ -1,0 +1,86 @@
+// The search never gives the check a bad suggestion, so these tests do.
+
+import random
+import ./catalog { Money, Price }
+import ./model
+import ./sample { product }
+import ./spending { Minimum }
+import ./store
+
+// The code needs $31 of anything.
+fn is_approved(
+  items: [(Str, Int)],
+  additions: [Line],
+  cost: Price,
+  limits: Limits = Limits {},
+) -> Bool {
+  promotion = Promotion { code: "A", minimums: [Minimum { amount: 31 }] }
+  shopper = Shopper { previous_orders: 0, date: sample.date("2027-01-06") }
+  basket = sample.basket(items)
+  assessment = promotion.assess(shopper, basket)
+  catalog = sample.catalog()
+  request = Request { promotion, shopper, basket, assessment, catalog, limits }
+  request.approves(Suggestion { additions, cost })
+}
+
+fn line(sku: Str, quantity: Int = 1) -> Line { Line { product: product(sku), quantity } }
+
+test "a suggestion has to be enough, with nothing to spare" {
+  expect is_approved([("house", 2)], [line("filters", 2)], 7)
+  expect not is_approved([("house", 2)], [line("filters")], 3.5)
+  expect not is_approved([("house", 2)], [line("filters", 3)], 10.5)
+  expect not is_approved([("house", 2)], [line("filters", 2), line("leaflet")], 7)
+  expect not is_approved([("house", 2)], [], 0)
+}
+
+test "it has to be the catalog's product, at the catalog's price" {
+  mug = product("mug")
+  expect is_approved([("house", 2)], [line("mug")], 8)
+  expect not is_approved([("house", 2)], [line("mug")], each(7.99, 8.01))
+
+  fake = each(Product { ..mug, sku: "jug" }, Product { ..mug, price: 7 })
+  expect not is_approved([("house", 2)], [Line { product: fake, quantity: 1 }], fake.price)
+}
+
+test "the stock has to cover the basket and every line of the suggestion" {
+  expect is_approved([("house", 2)], [line("taster"), line("taster")], 8)
+  expect not is_approved([("house", 2), ("filters", 1)], [line("cup")], 5)
+  expect not is_approved([("taster", 1), ("house", 1), ("mug", 1)], [line("taster", 2)], 8)
+  expect not is_approved([("house", 1), ("mug", 1)], [line("taster", 2), line("taster")], 12)
+}
+
+test "it has to be within the limits, and within what a basket can add up" {
+  expect is_approved([("house", 2)], [line("filters", 2)], 7, Limits { max_units: 2, max_cost: 7 })
+  expect not is_approved([("house", 2)], [line("filters", 2)], 7, Limits { max_units: 1 })
+  expect not is_approved([("house", 2)], [line("filters", 2)], 7, Limits { max_cost: 6.99 })
+  expect not is_approved([("house", 1)], [line("card")], 25)
+
+  most = Int.max_value()
+  expect is_approved([("house", 2), ("leaflet", most - 3)], [line("mug")], 8)
+  expect not is_approved([("house", 2), ("leaflet", most - 2)], [line("mug")], 8)
+  expect not is_approved([("house", 2)], [line("mug", most)], 8)
+}
+
+test "agrees with the model on every set of up to two units" (seed: u64) {
+  var rng = random.new(seed)
+  world = model.random_world(edit rng)
+  shop = store.Store.of(world.store_entry())
+  outcome = world.run()
+  request = Request {
+    promotion: outcome.promotion,
+    shopper: Shopper { previous_orders: world.previous_orders, date: world.date },
+    basket: outcome.basket,
+    assessment: outcome.explanation.assessment,
+    catalog: shop.catalog,
+    limits: world.limits,
+  }
+
+  for first in 0..world.products.size {
+    for second in first..=world.products.size {
+      set = [first, second].filter(row => row < world.products.size)
+      additions = set.map(row => Line { product: shop.catalog.products[row], quantity: 1 })
+      expect request.approves(Suggestion { additions, cost: Money.units(world.cents(set)) })
+        == (set.size <= world.limits.max_units and world.is_worth_suggesting(set))
+    }
+  }
+}
