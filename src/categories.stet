@@ -1,5 +1,7 @@
 // The store's category tree.
 
+part proofs/categories
+
 import json { Json }
 
 // A category as the store lists it. One with no parent is at the top of the tree.
@@ -25,47 +27,120 @@ pub TreeError is Shown {
 
 pub type Tree { by_id: Map<Text, Category> }
 
-type Visit = enter(Int) | leave(row: Int, position: Int)
-
 // The entries may come in any order.
 pub fn Tree.of(entries: [CategoryEntry]) -> Tree {
-  var rows = Map<Text, Int>()
+  claim if succeeds { is_tree_of(result, entries) }
+  claim if succeeds {
+    every entry in entries { result.by_id.get(entry.id)?.name == entry.name }
+  }
+
+  var rows = Map<Text, Size>()
   for row, entry in entries {
+    invariant every id, at in rows { at < row and entries[at].id == id }
+    invariant every at in 0..row { rows.get(entries[at].id) == at }
+
     if rows.has(entry.id) { fail TreeError.repeated(entry.id) }
     rows[entry.id] = row
   }
 
-  var children = List.filled(entries.size, List<Int>()), pending = List<Visit>()
+  var parents = List<Size?>()
   for row, entry in entries {
+    invariant parents.size == row and every at in 0..row { is_parent_row(parents[at], entries, at) }
+
     if entry.parent is some(parent) {
-      parent_row = rows.get(parent) else fail TreeError.unknown_parent(entry.id, parent)
+      parents.push(rows.get(parent) else fail TreeError.unknown_parent(entry.id, parent))
+    } else {
+      parents.push(none)
+    }
+  }
+
+  spans = number_depth_first(parents)
+  var by_id = Map<Text, Category>()
+  for row, entry in entries {
+    invariant every at in 0..row {
+      spans[at] is not none and by_id.get(entries[at].id)?.name == entries[at].name
+    }
+
+    invariant every id, category in by_id {
+      rows.get(id) is some(at) and is_numbered(category, spans[at])
+    }
+
+    // Every parent exists, so only a circle keeps a category from being reached from the top.
+    span = spans[row] else fail TreeError.circular(entry.id)
+    by_id[entry.id] = Category { name: entry.name, position: span.position, end: span.end }
+  }
+
+  prove every inner in 0..entries.size {
+    every outer in 0..entries.size {
+      is_inside(spans, inner, outer) == is_below(entries, entries[inner].id, entries[outer].id)
+    }
+  } by {
+    spans_follow_parents(entries, parents, spans, inner, outer)
+  }
+
+  Tree { by_id }
+}
+
+data Span { position: Int, end: Int }
+
+type Visit = enter(Size) | leave(row: Size, position: Int)
+
+// `parents` has the row of each row's parent. A row that isn't reached from the top gets no span.
+fn number_depth_first(parents: [Size?]) -> List<Span?> {
+  proved require every parent in parents {
+    if parent is some(row) { row < parents.size }
+  }
+
+  claim are_nested(result, parents)
+
+  var children = List.filled(parents.size, List<Size>()), pending = List<Visit>()
+  spec var stages = List.filled(parents.size, Stage.waiting)
+  for row, parent in parents {
+    invariant are_children(children, parents, row)
+    invariant is_walk(parents, pending, stages, 0)
+    invariant every at, stage in stages { stage is :waiting or (at < row and stage is :queued(_)) }
+
+    if parent is some(parent_row) {
       children[parent_row].push(row)
     } else {
+      proof after_queuing(parents, pending, stages, 0, row)
+      spec stages[row] = :queued(pending.size)
       pending.push(:enter(row))
     }
   }
 
-  var by_id = Map<Text, Category>(), next_position = 0
-  while pending.pop() is some(visit) {
+  var spans = List<Span?>.filled(parents.size, none), next_position = 0
+  loop {
+    invariant is_walk(parents, pending, stages, next_position)
+    invariant are_recorded(spans, stages)
+
+    spec before = pending
+    visit = pending.pop() else return spans
     match visit {
       :enter(row) => {
+        proof after_entering(parents, before, stages, next_position, row)
+        spec stages[row] = :open(pending.size, next_position)
         pending.push(:leave(row, next_position))
         next_position += 1
-        for child in children[row] { pending.push(:enter(child)) }
+        for at, child in children[row] {
+          invariant is_walk(parents, pending, stages, next_position)
+          invariant are_recorded(spans, stages) and is_innermost(stages, row)
+          invariant every later in at..children[row].size {
+            stages[children[row][later]] is :waiting
+          }
+
+          proof after_queuing(parents, pending, stages, next_position, child)
+          spec stages[child] = :queued(pending.size)
+          pending.push(:enter(child))
+        }
       }
       :leave(row, position) => {
-        entry = entries[row]
-        by_id[entry.id] = Category { name: entry.name, position, end: next_position }
+        proof after_leaving(parents, before, stages, next_position, row, position)
+        spec stages[row] = :closed(position, next_position)
+        spans[row] = Span { position, end: next_position }
       }
     }
   }
-
-  // Every parent exists, so only a circle keeps a category from being reached from the top.
-  if entries.first_where(entry => not by_id.has(entry.id)) is some(unreached) {
-    fail TreeError.circular(unreached.id)
-  }
-
-  Tree { by_id }
 }
 
 pub fn Tree.find(self, id: Str) -> read Category? {
@@ -75,3 +150,26 @@ pub fn Tree.find(self, id: Str) -> read Category? {
 }
 
 pub spec fn Tree.gives(self, id: Str, category: Category) -> Bool { @by_id.get(id) == category }
+
+// The tree's numbers put one category within another exactly when the store's list does.
+pub spec fn is_tree_of(tree: Tree, entries: [CategoryEntry]) -> Bool {
+  every inner_id, inner in tree.by_id {
+    every outer_id, outer in tree.by_id {
+      (outer.position <= inner.position < outer.end) == is_below(entries, inner_id, outer_id)
+    }
+  }
+}
+
+// `inner` is `outer`, or its parent is, or its parent's parent, and so on.
+pub spec fn is_below(entries: [CategoryEntry], inner: Str, outer: Str) -> Bool {
+  opaque
+  any levels: Levels { climbs_to(entries, inner, outer, levels.count) }
+}
+
+pub spec data Levels { count: Int }
+
+pub spec fn climbs_to(entries: [CategoryEntry], inner: Str, outer: Str, levels: Int) -> Bool {
+  if levels <= 0 { return inner == outer }
+  entry = entries.first_where(each => each.id == inner) else return false
+  entry.parent is some(parent) and climbs_to(entries, parent, outer, levels - 1)
+}

@@ -46,3 +46,19 @@ test "agrees with following the parents" (choices: [u8; 8], is_reversed: Bool) {
     }
   }
 }
+
+test "any four categories are read, unless their parents go round in a circle" {
+  for shape in 0..5.pow(4) {
+    // A parent of 4 stands for none, and four steps up reach it if anything does.
+    parents = List.filled_by(5, n => if n < 4 { shape / 5.pow(n) % 5 } else { 4 })
+    entries = List.filled_by(4, n => {
+      entry("{n}", if parents[n] < 4 { "{parents[n]}" } else { none })
+    })
+
+    if parents.all(parent => parents[parents[parents[parent]]] == 4) {
+      expect Tree.of(entries) succeeds
+    } else {
+      expect Tree.of(entries) fails TreeError.circular(_)
+    }
+  }
+}
