@@ -4,8 +4,8 @@ import json { Json }
 import time { Date }
 import unicode
 import ./basket { Quantity }
-import ./catalog { Brand, Catalog, ProductEntry }
-import ./categories { Category, CategoryEntry, Tree }
+import ./catalog { Brand, Catalog, ProductEntry, is_catalog_of }
+import ./categories { Category, CategoryEntry, Tree, is_tree_of }
 import ./combination { Place }
 import ./promotion { Promotion }
 import ./selection { Exclusions, Scope }
@@ -61,16 +61,21 @@ pub type Store {
   pub readonly currency_symbol: Text,
   pub readonly catalog: Catalog,
   promotions: Map<Text, Promotion>,
+  pub readonly tree: ProofOnly<Tree>,  // The products' and promotions' categories came from this.
 }
 
 // Unknown fields are refused, since a misspelled condition would otherwise be dropped unnoticed.
 pub fn Store.from_json(source: [u8]) -> Store { Store.of(json.decode_strict<StoreEntry>(source)) }
 
 pub fn Store.of(entry: StoreEntry) -> Store {
+  claim if succeeds { is_store_of(result, entry) }
+
   tree = Tree.of(entry.categories)
   catalog = Catalog.of(entry.catalog, tree)
   var promotions = Map<Text, Promotion>()
-  for each in entry.promotions {
+  for at, each in entry.promotions {
+    invariant are_promotions_of(promotions, entry.promotions[..at], tree)
+
     key = unicode.name_key(each.code)
     if promotions.has(key) { fail PromotionError { code: each.code, problem: :repeated } }
     promotions[key] = each.resolve(tree, catalog) catch problem {
@@ -78,7 +83,7 @@ pub fn Store.of(entry: StoreEntry) -> Store {
     }
   }
 
-  Store { currency_symbol: entry.currency_symbol, catalog, promotions }
+  Store { currency_symbol: entry.currency_symbol, catalog, promotions, tree: proof_only(tree) }
 }
 
 // Shoppers type their codes, so case and surrounding spaces don't matter.
@@ -87,6 +92,8 @@ pub fn Store.promotion(self, code: Str) -> read Promotion? {
 }
 
 fn PromotionEntry.resolve(self, tree: Tree, catalog: Catalog) -> Promotion {
+  claim if succeeds { is_promotion_of(result, self, tree) }
+
   if @starts is some(first) and @ends is some(last) and last < first {
     fail Problem.ends_before_start
   }
@@ -119,6 +126,8 @@ fn PromotionEntry.resolve(self, tree: Tree, catalog: Catalog) -> Promotion {
 }
 
 fn ScopeEntry.resolve(self, tree: Tree, catalog: Catalog) -> Scope {
+  claim if succeeds { is_scope_of(result, self, tree) }
+
   categories = find_categories(@categories else [], tree)
   brands = (@brands else []).map(name => Brand(name))
   skus = find_skus(@skus else [], catalog)
@@ -158,4 +167,74 @@ fn describe(categories: [Category], brands: [Brand], skus: Set<Text>, catalog: C
   }
 
   words
+}
+
+// These say that loading drops nothing, adds nothing and changes nothing.
+pub spec fn is_store_of(shop: Store, entry: StoreEntry) -> Bool {
+  shop.currency_symbol == entry.currency_symbol
+    and is_tree_of(shop.tree, entry.categories)
+    and is_catalog_of(shop.catalog, entry.catalog, shop.tree)
+    and are_promotions_of(shop.promotions, entry.promotions, shop.tree)
+}
+
+spec fn are_promotions_of(
+  by_key: Map<Text, Promotion>,
+  entries: [PromotionEntry],
+  tree: Tree,
+) -> Bool {
+  (every entry in entries {
+    by_key.get(unicode.name_key(entry.code)) is some(promotion)
+      and is_promotion_of(promotion, entry, tree)
+  })
+    and every key, _ in by_key {
+      any entry in entries { unicode.name_key(entry.code) == key }
+    }
+}
+
+pub spec fn is_promotion_of(promotion: Promotion, entry: PromotionEntry, tree: Tree) -> Bool {
+  places = places_of(entry)
+  promotion.code == entry.code
+    and promotion.first_order_only == entry.first_order_only
+    and promotion.starts == entry.starts
+    and promotion.ends == entry.ends
+    and are_exclusions_of(promotion.exclusions, entry.excludes, tree)
+    and promotion.minimums.size == entry.minimums.size
+    and (every at, minimum in promotion.minimums {
+      minimum.amount == entry.minimums[at].amount
+        and is_scope_of(minimum.scope, entry.minimums[at].of, tree)
+    })
+    and promotion.combination.size == places.size
+    and every at, place in promotion.combination {
+      place.quantity == places[at].quantity and is_scope_of(place.scope, places[at].of, tree)
+    }
+}
+
+// A code that asks for nothing else asks for one of anything.
+pub spec fn places_of(entry: PromotionEntry) -> [PlaceEntry] {
+  asks_for_nothing = entry.minimums.size == 0 and entry.combination.size == 0
+  if asks_for_nothing { [PlaceEntry { quantity: 1, of: ScopeEntry {} }] } else { entry.combination }
+}
+
+pub spec fn are_exclusions_of(exclusions: Exclusions, entry: ExclusionsEntry, tree: Tree) -> Bool {
+  are_categories_of(exclusions.categories, entry.categories, tree)
+    and are_brands_of(exclusions.brands, entry.brands)
+    and are_skus_of(exclusions.skus, entry.skus)
+}
+
+pub spec fn is_scope_of(scope: Scope, entry: ScopeEntry, tree: Tree) -> Bool {
+  are_categories_of(scope.categories, entry.categories else [], tree)
+    and are_brands_of(scope.brands, entry.brands else [])
+    and are_skus_of(scope.skus, entry.skus else [])
+}
+
+pub spec fn are_categories_of(categories: [Category], ids: [Text], tree: Tree) -> Bool {
+  categories.size == ids.size and every at, id in ids { tree.gives(id, categories[at]) }
+}
+
+pub spec fn are_brands_of(brands: [Brand], names: [Text]) -> Bool {
+  brands.size == names.size and every at, name in names { brands[at].name == name }
+}
+
+pub spec fn are_skus_of(skus: Set<Text>, listed: [Text]) -> Bool {
+  (every sku in listed { skus.has(sku) }) and every sku in skus { listed.has(sku) }
 }
