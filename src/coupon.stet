@@ -2,7 +2,9 @@
 
 import ./basket { Basket }
 import ./catalog { Catalog }
-import ./promotion { Assessment, Promotion, Shopper, is_eligible, qualifies }
+import ./promotion {
+  Assessment, Promotion, Shopper, is_eligible, is_rightly_marked, is_sound, qualifies,
+}
 import ./search { Limits, Suggestion }
 import ./vetting { Request, can_be_bought, has_nothing_needless, is_within_limits }
 
@@ -29,6 +31,8 @@ pub fn explain(
   claim (result.verdict is :accepted) == qualifies(promotion, shopper, basket.lines)
   claim (result.verdict is :ineligible) == not is_eligible(promotion, shopper)
   claim result.assessment == promotion.assess(shopper, basket)
+  claim is_sound(result.assessment, promotion, basket.lines)
+  claim is_rightly_marked(result.assessment, promotion, basket.lines)
 
   // Adding a suggested set always makes the basket qualify.
   claim every suggestion in result.suggestions {

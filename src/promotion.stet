@@ -5,7 +5,7 @@ import ./allocation { Grid }
 import ./basket { Basket, Line }
 import ./catalog { Count }
 import ./combination { Filling, Place, completes, is_fair }
-import ./selection { Exclusions }
+import ./selection { Exclusions, is_right_mark }
 import ./spending { Minimum, Spending, cents_toward }
 
 pub data Promotion {
@@ -38,7 +38,7 @@ pub fn Assessment.is_accepted(self) -> Bool {
 pub fn Promotion.assess(self, shopper: Shopper, basket: Basket) -> Assessment {
   claim result.obstacles.is_empty() == is_eligible(self, shopper)
   claim result.is_accepted() == qualifies(self, shopper, basket.lines)
-  claim is_sound(result, self, basket.lines)
+  claim is_sound(result, self, basket.lines) and is_rightly_marked(result, self, basket.lines)
   claim result.spending.size == @minimums.size
     and every at, minimum in @minimums { result.spending[at] == minimum.test(basket, @exclusions) }
   claim result.filling == combination.fill(@combination, basket, @exclusions)
@@ -107,4 +107,23 @@ pub spec fn is_sound(assessment: Assessment, promotion: Promotion, lines: [Line]
         == max(minimum.amount.units - cents_toward(lines, minimum.scope, promotion.exclusions), 0)
     })
     and is_fair(assessment.filling.used, promotion.combination, lines, promotion.exclusions)
+}
+
+// Each line has the right mark under each condition, and each minimum has the right total.
+pub spec fn is_rightly_marked(assessment: Assessment, promotion: Promotion, lines: [Line]) -> Bool {
+  exclusions = promotion.exclusions
+  assessment.spending.size == promotion.minimums.size
+    and (every at, spending in assessment.spending {
+      spending.counted.units == cents_toward(lines, promotion.minimums[at].scope, exclusions)
+        and spending.marks.size == lines.size
+        and every row, given in spending.marks {
+          is_right_mark(given, lines[row].product, promotion.minimums[at].scope, exclusions)
+        }
+    })
+    and assessment.filling.marks.size == lines.size
+    and every row, marks in assessment.filling.marks {
+      marks.size == promotion.combination.size and every at, given in marks {
+        is_right_mark(given, lines[row].product, promotion.combination[at].scope, exclusions)
+      }
+    }
 }

@@ -186,8 +186,9 @@ spec fn are_promotions_of(
     by_key.get(unicode.name_key(entry.code)) is some(promotion)
       and is_promotion_of(promotion, entry, tree)
   })
-    and every key, _ in by_key {
-      any entry in entries { unicode.name_key(entry.code) == key }
+    and every key, promotion in by_key {
+      unicode.name_key(promotion.code) == key
+        and any entry in entries { entry.code == promotion.code }
     }
 }
 

@@ -1,0 +1,174 @@
+// What the library promises, in the terms of the store's and the shopper's own lists: parents' ids,
+// brands as they're spelled, and SKUs. These terms know nothing of how any of that is loaded, so
+// the claims at the end cover the whole way from the lists to the explanation.
+
+part proofs/listing
+
+import unicode
+import ./allocation { Grid, units_in }
+import ./basket { Basket, Item, Line, are_lines_of }
+import ./catalog { Product, ProductEntry }
+import ./categories { is_below }
+import ./coupon
+import ./promotion { Assessment, Promotion, Shopper }
+import ./search { Limits }
+import ./selection { Exclusions, Mark, Scope }
+import ./store { PromotionEntry, ScopeEntry, Store, StoreEntry, places_of }
+
+// One of a store's promotions.
+pub spec data Listing { store: StoreEntry, rules: PromotionEntry }
+
+pub spec fn Listing.product(self, sku: Str) -> ProductEntry? {
+  @store.catalog.first_where(product => product.sku == sku)
+}
+
+pub spec fn Listing.is_in_any(self, product: ProductEntry, ids: [Text]) -> Bool {
+  any id in ids { is_below(@store.categories, product.category, id) }
+}
+
+pub spec fn is_from_any(product: ProductEntry, brands: [Text]) -> Bool {
+  product.brand is some(own)
+    and any brand in brands { unicode.name_key(brand) == unicode.name_key(own) }
+}
+
+pub spec fn Listing.is_excluded(self, sku: Str) -> Bool {
+  opaque
+  product = @product(sku) else return false
+  @is_in_any(product, @rules.excludes.categories)
+    or is_from_any(product, @rules.excludes.brands)
+    or @rules.excludes.skus.has(product.sku)
+}
+
+pub spec fn Listing.counts(self, sku: Str, scope: ScopeEntry) -> Bool {
+  opaque
+  product = @product(sku) else return false
+  not @is_excluded(sku)
+    and (if scope.categories is some(ids) { @is_in_any(product, ids) })
+    and (if scope.brands is some(brands) { is_from_any(product, brands) })
+    and (if scope.skus is some(skus) { skus.has(product.sku) })
+}
+
+pub spec fn Listing.cents_from(self, item: Item, scope: ScopeEntry) -> Int {
+  product = @product(item.sku) else return 0
+  if @counts(item.sku, scope) { product.price.units * item.quantity } else { 0 }
+}
+
+pub spec fn Listing.cents_toward(self, items: [Item], scope: ScopeEntry) -> Int {
+  items.sum(item => @cents_from(item, scope))
+}
+
+// No item gives more units than it has, or gives any to a place that it doesn't count toward.
+pub spec fn Listing.is_fair(self, items: [Item], used: Grid) -> Bool {
+  places = places_of(@rules)
+  used.size == items.size and every row, item in items {
+    used[row].size == places.size
+      and used[row].sum() <= item.quantity
+      and every at, place in places { used[row][at] == 0 or @counts(item.sku, place.of) }
+  }
+}
+
+pub spec fn Listing.completes(self, items: [Item], used: Grid) -> Bool {
+  @is_fair(items, used)
+    and every at, place in places_of(@rules) { units_in(used, at) == place.quantity }
+}
+
+pub spec fn Listing.is_eligible(self, shopper: Shopper) -> Bool {
+  not (@rules.first_order_only and shopper.previous_orders > 0)
+    and not (@rules.starts is some(first) and shopper.date < first)
+    and not (@rules.ends is some(last) and last < shopper.date)
+}
+
+pub spec fn Listing.qualifies(self, shopper: Shopper, items: [Item]) -> Bool {
+  @is_eligible(shopper)
+    and (every minimum in @rules.minimums {
+      @cents_toward(items, minimum.of) >= minimum.amount.units
+    })
+    and any used: Grid { @completes(items, used) }
+}
+
+pub spec fn Listing.is_right_mark(self, given: Mark, sku: Str, scope: ScopeEntry) -> Bool {
+  (given is :counts) == @counts(sku, scope) and (given is :excluded(_)) == @is_excluded(sku)
+}
+
+pub spec fn items_of(lines: [Line]) -> [Item] {
+  lines.map(line => Item { sku: line.product.sku, quantity: line.quantity })
+}
+
+// Each item has the right mark under each condition, each minimum has the right total, and the
+// combination is filled fairly.
+pub spec fn Listing.is_assessed_by(self, assessment: Assessment, items: [Item]) -> Bool {
+  assessment.spending.size == @rules.minimums.size
+    and (every at, spending in assessment.spending {
+      spending.counted.units == @cents_toward(items, @rules.minimums[at].of)
+        and spending.marks.size == items.size
+        and every row, given in spending.marks {
+          @is_right_mark(given, items[row].sku, @rules.minimums[at].of)
+        }
+    })
+    and @is_fair(items, assessment.filling.used)
+    and assessment.filling.marks.size == items.size
+    and every row, marks in assessment.filling.marks {
+      marks.size == places_of(@rules).size and every at, given in marks {
+        @is_right_mark(given, items[row].sku, places_of(@rules)[at].of)
+      }
+    }
+}
+
+// A code finds a promotion exactly when the store listed one under some spelling of it.
+pub proof fn codes_find_their_promotions(entry: StoreEntry, code: Str) {
+  claim if Store.of(entry) returns shop and shop.promotion(code) returns found {
+    match found {
+      some(offer) => unicode.name_key(offer.code) == unicode.name_key(code)
+        and any rules in entry.promotions { rules.code == offer.code }
+      none => every rules in entry.promotions {
+        unicode.name_key(rules.code) != unicode.name_key(code)
+      }
+    }
+  }
+}
+
+// Load a store, look up a code, make a basket and ask for an explanation. If they all succeed, the
+// explanation is right by the lists that went in.
+pub proof fn explanations_follow_the_lists(
+  entry: StoreEntry,
+  rules: PromotionEntry,
+  code: Str,
+  items: [Item],
+  shopper: Shopper,
+  limits: Limits,
+) {
+  require entry.promotions.has(rules) and unicode.name_key(rules.code) == unicode.name_key(code)
+
+  spec listing = Listing { store: entry, rules }
+  claim if Store.of(entry) returns shop
+      and shop.promotion(code) returns some(offer)
+      and Basket.of(items, shop.catalog) returns basket
+      and coupon.explain(offer, shopper, basket, shop.catalog, limits) returns explanation {
+    (explanation.verdict is :accepted) == listing.qualifies(shopper, items)
+      and (explanation.verdict is :ineligible) == not listing.is_eligible(shopper)
+      and listing.is_assessed_by(explanation.assessment, items)
+      and every suggestion in explanation.suggestions {
+        listing.qualifies(shopper, items + items_of(suggestion.additions))
+      }
+  }
+
+  if Store.of(entry) returns shop
+      and shop.promotion(code) returns some(offer)
+      and Basket.of(items, shop.catalog) returns basket
+      and coupon.explain(offer, shopper, basket, shop.catalog, limits) returns explanation {
+    same_verdict(listing, shop, offer, shopper, basket.lines, items)
+    same_assessment(listing, shop, offer, basket.lines, items, explanation.assessment)
+    prove every suggestion in explanation.suggestions {
+      listing.qualifies(shopper, items + items_of(suggestion.additions))
+    } by {
+      same_verdict(
+        listing,
+        shop,
+        offer,
+        shopper,
+        basket.lines + suggestion.additions,
+        items + items_of(suggestion.additions),
+      )
+    }
+  }
+}

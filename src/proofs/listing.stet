@@ -1,0 +1,148 @@
+// Shows that each term on the loaded store means what its namesake on the lists does.
+
+part of listing
+
+import ../spending
+import ../combination
+
+spec fn is_loaded(listing: Listing, shop: Store, offer: Promotion) -> Bool {
+  store.is_store_of(shop, listing.store) and store.is_promotion_of(offer, listing.rules, shop.tree)
+}
+
+proof fn same_product(listing: Listing, shop: Store, product: Product) {
+  require store.is_store_of(shop, listing.store) and shop.catalog.products.has(product)
+  claim listing.product(product.sku) is some(entry)
+    and catalog.is_product_of(product, entry, shop.tree)
+}
+
+proof fn same_marks(
+  listing: Listing,
+  shop: Store,
+  offer: Promotion,
+  product: Product,
+  scope: Scope,
+  of: ScopeEntry,
+) {
+  require is_loaded(listing, shop, offer) and shop.catalog.products.has(product)
+  require store.is_scope_of(scope, of, shop.tree)
+  claim selection.is_excluded(product, offer.exclusions) == listing.is_excluded(product.sku)
+  claim selection.counts_toward(product, scope, offer.exclusions) == listing.counts(product.sku, of)
+
+  same_product(listing, shop, product)
+}
+
+proof fn same_cents(
+  listing: Listing,
+  shop: Store,
+  offer: Promotion,
+  lines: [Line],
+  items: [Item],
+  scope: Scope,
+  of: ScopeEntry,
+) {
+  require is_loaded(listing, shop, offer) and are_lines_of(lines, items, shop.catalog)
+  require store.is_scope_of(scope, of, shop.tree)
+  claim spending.cents_toward(lines, scope, offer.exclusions) == listing.cents_toward(items, of)
+
+  if lines.size > 0 {
+    spec last = lines.size - 1
+    same_product(listing, shop, lines[last].product)
+    same_marks(listing, shop, offer, lines[last].product, scope, of)
+    same_cents(listing, shop, offer, lines[..last], items[..last], scope, of)
+  }
+}
+
+proof fn same_terms(listing: Listing, shop: Store, offer: Promotion, lines: [Line], items: [Item]) {
+  require is_loaded(listing, shop, offer) and are_lines_of(lines, items, shop.catalog)
+  claim every at, minimum in offer.minimums {
+    spending.cents_toward(lines, minimum.scope, offer.exclusions)
+      == listing.cents_toward(items, listing.rules.minimums[at].of)
+  } by {
+    same_cents(listing, shop, offer, lines, items, minimum.scope, listing.rules.minimums[at].of)
+  }
+
+  claim every row, line in lines {
+    every at, minimum in offer.minimums {
+      selection.is_excluded(line.product, offer.exclusions) == listing.is_excluded(items[row].sku)
+        and selection.counts_toward(line.product, minimum.scope, offer.exclusions)
+          == listing.counts(items[row].sku, listing.rules.minimums[at].of)
+    }
+  } by {
+    same_marks(listing, shop, offer, line.product, minimum.scope, listing.rules.minimums[at].of)
+  }
+
+  claim every row, line in lines {
+    every at, place in offer.combination {
+      selection.is_excluded(line.product, offer.exclusions) == listing.is_excluded(items[row].sku)
+        and selection.counts_toward(line.product, place.scope, offer.exclusions)
+          == listing.counts(items[row].sku, places_of(listing.rules)[at].of)
+    }
+  } by {
+    same_marks(listing, shop, offer, line.product, place.scope, places_of(listing.rules)[at].of)
+  }
+}
+
+proof fn same_verdict(
+  listing: Listing,
+  shop: Store,
+  offer: Promotion,
+  shopper: Shopper,
+  lines: [Line],
+  items: [Item],
+) {
+  require is_loaded(listing, shop, offer) and are_lines_of(lines, items, shop.catalog)
+  claim promotion.is_eligible(offer, shopper) == listing.is_eligible(shopper)
+  claim promotion.qualifies(offer, shopper, lines) == listing.qualifies(shopper, items)
+
+  same_terms(listing, shop, offer, lines, items)
+  prove every used: Grid {
+    combination.completes(used, offer.combination, lines, offer.exclusions)
+      == listing.completes(items, used)
+  } by {
+    same_fairness(listing, offer, lines, items, used)
+  }
+}
+
+proof fn same_fairness(
+  listing: Listing,
+  offer: Promotion,
+  lines: [Line],
+  items: [Item],
+  used: Grid,
+) {
+  spec places = places_of(listing.rules)
+
+  require lines.size == items.size and offer.combination.size == places.size
+  require every at, place in offer.combination { place.quantity == places[at].quantity }
+  require every row, line in lines { line.quantity == items[row].quantity }
+  require every row, line in lines {
+    every at, place in offer.combination {
+      selection.counts_toward(line.product, place.scope, offer.exclusions)
+        == listing.counts(items[row].sku, places[at].of)
+    }
+  }
+
+  claim if combination.is_fair(used, offer.combination, lines, offer.exclusions) {
+    listing.is_fair(items, used)
+  }
+
+  claim combination.completes(used, offer.combination, lines, offer.exclusions)
+    == listing.completes(items, used)
+}
+
+proof fn same_assessment(
+  listing: Listing,
+  shop: Store,
+  offer: Promotion,
+  lines: [Line],
+  items: [Item],
+  assessment: Assessment,
+) {
+  require is_loaded(listing, shop, offer) and are_lines_of(lines, items, shop.catalog)
+  require promotion.is_sound(assessment, offer, lines)
+  require promotion.is_rightly_marked(assessment, offer, lines)
+  claim listing.is_assessed_by(assessment, items)
+
+  same_terms(listing, shop, offer, lines, items)
+  same_fairness(listing, offer, lines, items, assessment.filling.used)
+}
