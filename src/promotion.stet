@@ -37,6 +37,10 @@ pub fn Assessment.is_accepted(self) -> Bool {
 // Tests every condition, even after one has failed, so that the shopper learns all the reasons.
 pub fn Promotion.assess(self, shopper: Shopper, basket: Basket) -> Assessment {
   claim result.obstacles.is_empty() == is_eligible(self, shopper)
+  claim every obstacle: Obstacle {
+    result.obstacles.has(obstacle) == applies(obstacle, self, shopper)
+  }
+
   claim result.is_accepted() == qualifies(self, shopper, basket.lines)
   claim is_sound(result, self, basket.lines) and is_rightly_marked(result, self, basket.lines)
   claim result.spending.size == @minimums.size
@@ -86,6 +90,14 @@ pub spec fn is_eligible(promotion: Promotion, shopper: Shopper) -> Bool {
   (shopper.previous_orders == 0 or not promotion.first_order_only)
     and (if promotion.starts is some(first) { first <= shopper.date })
     and (if promotion.ends is some(last) { shopper.date <= last })
+}
+
+pub spec fn applies(obstacle: Obstacle, promotion: Promotion, shopper: Shopper) -> Bool {
+  match obstacle {
+    :not_first_order => promotion.first_order_only and shopper.previous_orders != 0
+    :not_started(first) => promotion.starts == first and shopper.date < first
+    :expired(last) => promotion.ends == last and last < shopper.date
+  }
 }
 
 // What it means for a code to be valid.

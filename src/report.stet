@@ -38,6 +38,21 @@ pub fn describe(
   paragraphs.join("\n")
 }
 
+// What an ineligible shopper reads has nothing to do with their basket, or with any suggestion.
+pub proof fn the_ineligible_only_hear_why(
+  one: Explanation,
+  other: Explanation,
+  promotion: Promotion,
+  one_basket: Basket,
+  other_basket: Basket,
+  symbol: Str,
+) {
+  require one.verdict is :ineligible and other.verdict is :ineligible
+  require one.assessment.obstacles == other.assessment.obstacles
+  claim describe(one, promotion, one_basket, symbol)
+    == describe(other, promotion, other_basket, symbol)
+}
+
 pub fn describe_unknown_code(code: Str) -> Text {
   sentence("There's no promotion with the code \"{code}\". Please check its spelling.")
 }

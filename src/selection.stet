@@ -33,6 +33,7 @@ pub type Exclusion = brand(Text) | category(Text) | product
 
 pub fn Exclusions.reason(self, product: Product) -> Exclusion? {
   claim (result is not none) == is_excluded(product, self)
+  claim if result is some(reason) { is_true_reason(reason, product, self) }
 
   if @brands.first_where(brand => is_from(product, brand)) is some(brand) {
     return :brand(brand.name)
@@ -64,6 +65,20 @@ pub spec fn is_right_mark(
 ) -> Bool {
   (given is :counts) == counts_toward(product, scope, exclusions)
     and (given is :excluded(_)) == is_excluded(product, exclusions)
+    and if given is :excluded(reason) { is_true_reason(reason, product, exclusions) }
+}
+
+// The promotion excludes what the reason names, and that's what the product is.
+pub spec fn is_true_reason(reason: Exclusion, product: Product, exclusions: Exclusions) -> Bool {
+  match reason {
+    :brand(name) => any brand in exclusions.brands {
+      brand.name == name and product.brand is some(own) and own.key == brand.key
+    }
+    :category(name) => any category in exclusions.categories {
+      category.name == name and category.position <= product.category.position < category.end
+    }
+    :product => exclusions.skus.has(product.sku)
+  }
 }
 
 pub spec fn counts_toward(product: Product, scope: Scope, exclusions: Exclusions) -> Bool {
