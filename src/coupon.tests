@@ -1,5 +1,11 @@
+import random { Rng }
+import ./basket { BasketError, Item }
+import ./catalog { Money }
+import ./model
 import ./sample { date }
 import ./spending { Minimum }
+import ./store { Store }
+import ./report
 
 fn try_welcome(items: [(Str, Int)], previous_orders: Int, day: Str = "2027-01-06") -> Explanation {
   welcome = Promotion {
@@ -31,4 +37,48 @@ test "the same basket gets none from a returning shopper, or after the code has 
 
   expect explanation.verdict == :ineligible and explanation.suggestions.is_empty()
   expect explanation.assessment.spending[0].shortfall == 1
+}
+
+// Half of the time, returns a number at or near the largest, or a half or a third of it.
+fn perhaps_huge(edit rng: Rng, usual: Int) -> Int {
+  if rng.below(2) == 0 { usual } else { Int.max_value() / (1 + rng.below(3)) - rng.below(3) }
+}
+
+// The model can't count this high. But a bad suggestion is a panic, and so is an overflow.
+test "the largest prices, amounts and quantities are explained, and the advice works" {
+  set_time_limit(120s)
+  var rng = random.new(4), followed = 0
+  for _ in 0..4_000 {
+    var world = model.random_world(edit rng)
+    for edit product in world.products {
+      product.price = Money.units(perhaps_huge(edit rng, product.price.units))
+      if product.stock is some(stock) { product.stock = perhaps_huge(edit rng, stock) }
+    }
+
+    for edit minimum in world.rules.minimums {
+      minimum.amount = Money.units(perhaps_huge(edit rng, minimum.amount.units))
+    }
+
+    var items = world.items()
+    if rng.below(4) == 0 {
+      for edit item in items { item.quantity = perhaps_huge(edit rng, item.quantity) }
+      for edit place in world.rules.combination {
+        place.quantity = perhaps_huge(edit rng, place.quantity)
+      }
+    }
+
+    shop = Store.of(world.store_entry())
+    offer = shop.promotion(world.typed_code) else panic("that's a spelling of the code")
+    basket = Basket.of(items, shop.catalog) catch BasketError.too_large { continue }
+    shopper = Shopper { previous_orders: world.previous_orders, date: world.date }
+    limits = Limits { ..world.limits, max_cost: Money.units(Int.max_value()) }
+    explanation = explain(offer, shopper, basket, shop.catalog, limits)
+    expect report.describe(explanation, offer, basket, "$").starts_with(offer.code)
+    for suggestion in explanation.suggestions {
+      expect offer.assess(shopper, basket.plus(suggestion.additions)).is_accepted()
+      followed += 1
+    }
+  }
+
+  expect followed > 500
 }
