@@ -116,6 +116,7 @@ fn find_routes(supplies: [Supply], used: Grid, place_count: Size) -> List<Route?
     spec known = routes
     var has_grown = false
     for place in 0..place_count {
+      // A route that has been found stays usable as others are added.
       invariant routes.size == place_count and are_open(routes, supplies, used)
       invariant every row, source in sources {
         if source is some(route) { route.row == row and is_open(route, routes, supplies, used) }

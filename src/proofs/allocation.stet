@@ -73,6 +73,7 @@ proof fn no_better_way(
       row_gives_no_more(supplies, used, routes, other, row)
     }
 
+    // No row gives the cut-off places more in the other grid, so neither do all the rows together.
     rows_add_up(routes, other, used)
 
     // Both grids' totals by row are then read as totals by place.

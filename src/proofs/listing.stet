@@ -3,7 +3,6 @@
 part of listing
 
 import ../spending
-import ../combination
 
 spec fn is_loaded(listing: Listing, shop: Store, offer: Promotion) -> Bool {
   store.is_store_of(shop, listing.store) and store.is_promotion_of(offer, listing.rules, shop.tree)
@@ -95,39 +94,6 @@ proof fn same_verdict(
   claim promotion.qualifies(offer, shopper, lines) == listing.qualifies(shopper, items)
 
   same_terms(listing, shop, offer, lines, items)
-  prove every used: Grid {
-    combination.completes(used, offer.combination, lines, offer.exclusions)
-      == listing.completes(items, used)
-  } by {
-    same_fairness(listing, offer, lines, items, used)
-  }
-}
-
-proof fn same_fairness(
-  listing: Listing,
-  offer: Promotion,
-  lines: [Line],
-  items: [Item],
-  used: Grid,
-) {
-  spec places = places_of(listing.rules)
-
-  require lines.size == items.size and offer.combination.size == places.size
-  require every at, place in offer.combination { place.quantity == places[at].quantity }
-  require every row, line in lines { line.quantity == items[row].quantity }
-  require every row, line in lines {
-    every at, place in offer.combination {
-      selection.counts_toward(line.product, place.scope, offer.exclusions)
-        == listing.counts(items[row].sku, places[at].of)
-    }
-  }
-
-  claim if combination.is_fair(used, offer.combination, lines, offer.exclusions) {
-    listing.is_fair(items, used)
-  }
-
-  claim combination.completes(used, offer.combination, lines, offer.exclusions)
-    == listing.completes(items, used)
 }
 
 proof fn same_assessment(
@@ -144,5 +110,4 @@ proof fn same_assessment(
   claim listing.is_assessed_by(assessment, items)
 
   same_terms(listing, shop, offer, lines, items)
-  same_fairness(listing, offer, lines, items, assessment.filling.used)
 }
