@@ -70,25 +70,43 @@ fn answer(shop: Store, code: Str, items: [Item], previous_orders: Size, date: Da
 
 `Store.from_json` reads a store, and `Store.of` takes the same data as records. To show an
 `Explanation` your own way, read its `verdict`, its `suggestions`, and its `assessment`, which has a
-mark for every line under every condition. A last argument of `search.Limits` sets the options above.
+mark for every line under every condition. If a suggested product's name is in `ambiguous_names`,
+another product has it too, so show more than the name. A last argument of `search.Limits` sets the
+options above.
 
 ## How far it's checked
-**Proved** of `coupon.explain`, whenever it returns, for any loaded promotion and basket:
+**Proved,** from the records given to `Store.of` and `Basket.of` to the `Explanation`, whenever those
+calls and `coupon.explain` return. src/listing.stet has the main claims, in the store's own terms.
 - A code is accepted exactly when the shopper is eligible, every minimum is reached, and there's some
   way to fill the combination.
-- An excluded item never contributes a cent toward a minimum.
+- An excluded item never contributes a cent toward a minimum. That covers an item at any depth below
+  an excluded category, and any spelling of an excluded brand.
 - One unit never fills two places, and an excluded item fills none.
-- A line is marked as counting, or as excluded, exactly when it is.
-- No purchase is suggested to a shopper who is ineligible, or whose code already works.
+- A line is marked as counting, or as excluded, exactly when it is, and the reason given is true.
+- An ineligible shopper is given every reason that applies, and no other.
+- No purchase is suggested to a shopper who is ineligible, or whose code already works. The text for
+  an ineligible shopper doesn't depend on the basket or on any suggestion.
+- Loading keeps every product's price and stock, every condition and every quantity, and a code finds
+  the promotion that was listed under it.
 
-**Checked on every call:** adding a suggested set makes the basket qualify. Each set is put through
-the proved test before it's returned, and one that failed would be a panic. That this check can't be
-skipped is proved.
+The proofs take it from the standard library which spellings are the same (`unicode.name_key`) and
+which of two dates is earlier. They don't say that a call returns, rather than panics or runs forever.
+
+**Checked on every call,** of each suggestion:
+- Adding it makes the basket qualify, and it wouldn't with any one unit fewer.
+- Its products are the catalog's, and its cost is their total at the catalog's prices.
+- The stock covers it, on top of what's in the basket.
+- It's within the limits on units and cost, and there are no more suggestions than were asked for.
+
+The search itself isn't proved, and a suggestion that failed this check would be a panic. It's proved
+that the check (src/vetting.stet) passes just those that meet these rules, and can't be skipped.
 
 **Only tested:**
-- That suggestions are found when they exist, and are the cheapest, in stock, within the limits,
-  correctly priced and free of needless items. They're compared with a brute-force model on thousands
-  of small stores, and test/large.sh tries 200,000 products.
-- Loading: reading the JSON, working out which categories are below which, matching the spellings of
-  brands and codes, and looking up a basket's products.
-- The reasons that are given for an exclusion or for being ineligible, the wording, and the command.
+- That the search's suggestions pass the check, are found when they exist, and are the cheapest, in
+  order and all different, and that it says when it stopped early. src/model.tests compares them with
+  a brute-force model on thousands of small stores, with any tree, several spellings, dates and limits
+  on steps. Other tests try the largest numbers, and test/large.sh tries 200,000 products.
+- The rest of the text. src/reading.tests reads its marks, amounts and items back on those stores,
+  and buys what it suggests. That includes telling apart products with the same name.
+- Reading the JSON, that a valid store or basket is loaded, and why an invalid one is refused.
+- The command.
