@@ -67,24 +67,44 @@ test "a shopper who is ineligible hears why, and nothing about buying more" {
   expect report(`"starts": "2027-01-07"`, []).ends_with("It doesn't start until 2027-01-07.\n")
 }
 
-test "a suggested product is given by its SKU too, if another has its name" {
+// Explains the code TEN, whose fields in JSON are `conditions`, in a store with two kinds of mug.
+fn report_on_mugs(tin_name: Str, conditions: Str, sku: Str) -> Text {
   source = `
     {
       "categories": [{"id": "mugs", "name": "Mugs"}],
       "catalog": [
         {"sku": "lux-mug", "name": "Mug", "category": "mugs", "price": 5, "brand": "Lux"},
-        {"sku": "tin-mug", "name": "Mug", "category": "mugs", "price": 5},
+        {"sku": "tin-mug", "name": "TIN_NAME", "category": "mugs", "price": 5},
         {"sku": "cup", "name": "Cup", "category": "mugs", "price": 6}
       ],
-      "promotions": [{"code": "TEN", "excludes": {"brands": ["Lux"]}, "minimums": [{"amount": 10}]}]
+      "promotions": [{"code": "TEN", CONDITIONS}]
     }
     `
-  shop = Store.from_json(source)
+  shop = Store.from_json(source.replace("TIN_NAME", tin_name).replace("CONDITIONS", conditions))
   ten = shop.promotion("TEN") else panic("the code is TEN")
-  basket = Basket.of([Item { sku: "cup" }], shop.catalog)
+  basket = Basket.of([Item { sku }], shop.catalog)
   shopper = Shopper { previous_orders: 0, date: sample.date("2027-01-06") }
-  expect describe(coupon.explain(ten, shopper, basket, shop.catalog), ten, basket, "$")
-    .ends_with("  $5.00  1 x Mug (SKU tin-mug)\n  $6.00  1 x Cup\n")
+  describe(coupon.explain(ten, shopper, basket, shop.catalog), ten, basket, "$")
+}
+
+test "a suggested product is given by its SKU too, if another's name looks the same" {
+  name = each("Mug", "Mug ", "Mug\u{200b}", "MUG")
+  conditions = `"excludes": {"brands": ["Lux"]}, "minimums": [{"amount": 10}]`
+  expect report_on_mugs(name, conditions, "cup")
+    .ends_with("  $5.00  1 x {name} (SKU tin-mug)\n  $6.00  1 x Cup\n")
+}
+
+test "a condition says which of two products with the same name it asks for" {
+  expect report_on_mugs("Mug", `"combination": [{"of": {"skus": ["tin-mug"]}}]`, "lux-mug") == """
+    TEN doesn't work with this basket yet.
+
+    Not met: buy 1 of Mug (SKU tin-mug). You need 1 more.
+      1 x Mug (SKU lux-mug)  $5.00  doesn't match
+
+    Add this, and the code will work:
+      $5.00  1 x Mug (SKU tin-mug)
+
+    """
 }
 
 test "finding nothing is told apart from stopping early" {
