@@ -44,6 +44,17 @@ pub fn is_from_any(product: ProductEntry, brands: [Text]) -> Bool {
   product.brand is some(own) and brands.any(brand => is_same_brand(own, brand))
 }
 
+// The names in a row look the same to a shopper, and those in different rows don't.
+const lookalike_names: List<List<Text>> = [
+  ["Tin Mug", "Tin Mug ", "TIN  MUG", "Tin\u{a0}Mug", "Tin\tMug", "Tin Mug\u{200b}", "Ｔin Mug"],
+  ["Zoé's", "Zoe\u{301}'s", "Zoé\u{2019}s", "\u{200f}Zoé's\u{fe0f}"],
+  ["Zoe's"],
+]
+
+pub fn look_the_same(one: Str, other: Str) -> Bool {
+  one == other or lookalike_names.any(names => names.has(one) and names.has(other))
+}
+
 pub fn World.category(self, id: Str) -> CategoryEntry {
   @categories.first_where(category => category.id == id) else panic("the world lists it")
 }
@@ -143,6 +154,7 @@ fn some_of(edit rng: Rng, names: [Text], odds: Int) -> List<Text>? {
 
 const category_ids: List<Text> = ["a", "A", "aa", "b", "c", "d"]
 const all_brands: List<Text> = brand_spellings.flat_map(spellings => spellings)
+const common_names: List<Text> = lookalike_names.flat_map(names => names)
 const all_skus: List<Text> = ["0", "1", "2", "3", "4", "5", "6", "7"]
 
 // These are in order, and have neighbors across the end of a year and of a month.
@@ -197,7 +209,7 @@ fn random_rules(edit rng: Rng, code: Str, coin: Int) -> PromotionEntry {
 pub fn random_world(edit rng: Rng, coin: Int = 1) -> World {
   products = all_skus.map(sku => ProductEntry {
     sku,
-    name: if one_in(edit rng, 5) { "Plain" } else { "Product {sku}" },
+    name: if one_in(edit rng, 3) { one_of(edit rng, common_names) } else { "Product {sku}" },
     category: one_of(edit rng, category_ids),
     price: Money.units(coin * rng.below(9)),
     brand: if one_in(edit rng, 5) { none } else { one_of(edit rng, all_brands) },
@@ -314,7 +326,7 @@ test "agrees with the model" (seed: u64) {
 test "agrees with the model on fixed stores, many of which are near misses" {
   set_time_limit(120s)
   var rng = random.new(1), near_misses = 0
-  for _ in 0..4_000 {
+  for _ in 0..4_500 {
     if compare(random_world(edit rng)) > 0 { near_misses += 1 }
   }
 

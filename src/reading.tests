@@ -4,7 +4,7 @@
 import random
 import ./basket { Line }
 import ./combination { Filling }
-import ./model { Outcome, Units, World, is_from_any, random_world }
+import ./model { Outcome, Units, World, is_from_any, look_the_same, random_world }
 import ./promotion { Obstacle }
 import ./report
 import ./search { Suggestion }
@@ -36,17 +36,29 @@ fn first_column(line: Str) -> (Str, Str) {
 // This also reads a generated product's SKU, which is its row in the catalog.
 fn number(text: Str) -> Int { text.to_int() else panic("\"{text}\" should be a number") }
 
-// Reads "2 x Mug + 1 x Cup (SKU 7)". Each item has to pick out one product, with a SKU only where
-// the name isn't enough.
+// Undoes what printing does to the characters that aren't safe to print.
+fn legible(text: Str) -> Text {
+  text.replace("\t", "").replace("\u{200f}", "").replace("\u{fffd}", "").trim()
+}
+
+// Reads "Mug" or "Cup (SKU 7)", and returns the product's row. The words have to pick out one
+// product for a shopper, with a SKU only where the name isn't enough.
+fn read_product(world: World, words: Str) -> Int {
+  (name, sku) = words.cut_text(" (SKU ")
+  meant = world.products.first_where(each => {
+    legible(each.name) == legible(name) and (sku is none or sku == "{each.sku})")
+  }) else panic("\"{words}\" should be a product")
+
+  alike = world.products.count(each => look_the_same(each.name, meant.name))
+  expect (alike > 1) == (sku is not none)
+  number(meant.sku)
+}
+
+// Reads "2 x Mug + 1 x Cup (SKU 7)".
 fn read_units(world: World, text: Str) -> Units {
   pieces(text, " + ").flat_map(item => {
-    [quantity, label] = pieces(item, " x ") else panic("\"{item}\" should be an item")
-    (name, sku) = label.cut_text(" (SKU ")
-    named = world.products.filter(product => product.name == name)
-    expect (named.size > 1) == (sku is not none)
-    [product] = named.filter(each => sku is none or sku == "{each.sku})")
-      else panic("\"{label}\" should be one product")
-    List.filled(number(quantity), number(product.sku))
+    [quantity, product] = pieces(item, " x ") else panic("\"{item}\" should be an item")
+    List.filled(number(quantity), read_product(world, product))
   })
 }
 
@@ -54,18 +66,26 @@ fn units_of(lines: [Line]) -> Units {
   lines.flat_map(line => List.filled(line.quantity, number(line.product.sku)))
 }
 
-fn words_for(world: World, scope: ScopeEntry) -> Text {
-  var words: Text = "anything"
+// Returns what's between the start and the end that the text has to have.
+fn between(text: Str, start: Str, end: Str) -> Text {
+  text.strip_prefix(start)?.strip_suffix(end)
+    else panic("\"{text}\" should start with \"{start}\" and end with \"{end}\"")
+}
+
+// Reads "Mug or Cup in Gear from Acme", which has to be just what the condition asks for.
+fn check_scope(world: World, words: Str, scope: ScopeEntry) {
+  (goods, brands) = words.cut_text(" from ")
+  (products, categories) = goods.cut_text(" in ")
   if scope.skus is some(skus) {
-    words = Set.of(skus).map(sku => world.products[number(sku)].name).join(" or ")
+    expect pieces(products, " or ").map(each => read_product(world, each))
+      == Set.of(skus).map(sku => number(sku))
+  } else {
+    expect products == "anything"
   }
 
-  if scope.categories is some(ids) {
-    words += " in " + ids.map(id => world.category(id).name).join(" or ")
-  }
-
-  if scope.brands is some(brands) { words += " from " + brands.join(" or ") }
-  words
+  expect (categories else "")
+    == (scope.categories else []).map(id => world.category(id).name).join(" or ")
+  expect (brands else "") == (scope.brands else []).join(" or ")
 }
 
 // One line of the basket, as it's listed under a condition.
@@ -75,11 +95,11 @@ fn read_basket(world: World, table: [Text]) -> List<Listed> {
   items = world.items()
   expect table.size == items.size
   List.filled_by(items.size, at => {
-    (item, rest) = first_column(table[at])
-    (cost, remark) = first_column(rest)
+    cost_at = table[at].bytes.find_bytes("€") else panic("\"{table[at]}\" should have a cost")
+    (cost, remark) = first_column(table[at][cost_at..])
     row = number(items[at].sku)
     quantity = items[at].quantity
-    expect item == "{quantity} x {world.products[row].name}"
+    expect read_units(world, table[at][..cost_at]) == List.filled(quantity, row)
     expect cost == euros(world.cents([row]) * quantity)
     Listed { row, quantity, remark }
   })
@@ -121,13 +141,15 @@ fn check_minimum(world: World, paragraph: [Text], minimum: MinimumEntry, spendin
 
   shortfall = max(minimum.amount.units - counted, 0)
   expect (spending.counted.units, spending.shortfall.units) == (counted, shortfall)
-  rule = "spend {euros(minimum.amount.units)} on {words_for(world, minimum.of)}"
-  expect paragraph[0]
-    == if shortfall == 0 {
-      "Met: {rule}. {euros(counted)} counts."
-    } else {
-      "Not met: {rule}. {euros(counted)} counts, so you're {euros(shortfall)} short."
-    }
+  rule = "spend {euros(minimum.amount.units)} on "
+  total = ". {euros(counted)} counts"
+  scope = if shortfall == 0 {
+    between(paragraph[0], "Met: {rule}", "{total}.")
+  } else {
+    between(paragraph[0], "Not met: {rule}", "{total}, so you're {euros(shortfall)} short.")
+  }
+
+  check_scope(world, scope, minimum.of)
 }
 
 // Returns how many of the line's units are said to have this fate. With no number, they all do.
@@ -157,9 +179,14 @@ fn check_place(world: World, paragraph: [Text], place: PlaceEntry, at: Int, fill
   }
 
   expect missing == filling.missing[at]
-  rule = "buy {place.quantity} of {words_for(world, place.of)}"
-  expect paragraph[0]
-    == if missing == 0 { "Met: {rule}." } else { "Not met: {rule}. You need {missing} more." }
+  rule = "buy {place.quantity} of "
+  scope = if missing == 0 {
+    between(paragraph[0], "Met: {rule}", ".")
+  } else {
+    between(paragraph[0], "Not met: {rule}", ". You need {missing} more.")
+  }
+
+  check_scope(world, scope, place.of)
 }
 
 // Buys what a line of the advice says to, and tries the code again.
