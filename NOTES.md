@@ -29,7 +29,8 @@
   brand that the store doesn't sell, so a misspelled brand isn't caught.
 - An empty list in `of` is refused, since it could mean everything or nothing.
 - Suggestions are listed cheapest first, and a tie goes to fewer units.
-- If another product has exactly the same name as a suggested one, the advice gives its SKU too.
+- If another product's name looks the same, a product is shown with its SKU too. Names look the same
+  if they differ only in case, spacing, punctuation, invisible characters or how they were typed.
 - Stock only limits suggestions, after the basket's own units are taken from it. A basket that holds
   more than the stock isn't refused for that.
 - If a unit fits several places and there aren't enough, the earlier place usually gets it. A

@@ -3,6 +3,7 @@
 import json { Json }
 import unicode
 import ./categories { Category, Tree }
+import ./lookalikes
 
 pub type Money = Decimal(2)
 pub type Price = Money where it >= 0, "can't be negative"
@@ -27,6 +28,7 @@ pub data ProductEntry is Json {
 pub data Product {
   sku: Text,
   name: Text,
+  label: Text,  // What to show a shopper: the name, and the SKU if another name looks the same.
   category: Category,
   price: Price,
   brand: Brand?,
@@ -52,6 +54,7 @@ pub type Catalog { pub readonly products: List<Product>, rows: Map<Text, Int> }
 pub fn Catalog.of(entries: [ProductEntry], tree: Tree) -> Catalog {
   claim if succeeds { is_catalog_of(result, entries, tree) }
 
+  has_lookalike = lookalikes.find(entries.map(entry => entry.name[..]))
   var products = List<Product>(), rows = Map<Text, Int>()
   for row, entry in entries {
     if rows.has(entry.sku) { fail CatalogError.repeated(entry.sku) }
@@ -61,6 +64,7 @@ pub fn Catalog.of(entries: [ProductEntry], tree: Tree) -> Catalog {
     products.push(Product {
       sku: entry.sku,
       name: entry.name,
+      label: if has_lookalike[row] { "{entry.name} (SKU {entry.sku})" } else { entry.name },
       category,
       price: entry.price,
       brand: entry.brand.map(name => Brand(name)),
@@ -78,20 +82,6 @@ pub fn Catalog.find(self, sku: Str) -> read Product? {
   }
 
   @products[try @rows.get(sku)]
-}
-
-// Returns those of the names that more than one product has.
-pub fn Catalog.shared_names(self, names: Set<Text>) -> Set<Text> {
-  var seen = Set<Text>(), shared_by_several = Set<Text>()
-  if names.is_empty() { return shared_by_several }
-
-  for product in @products {
-    if names.has(product.name) and not seen.add(product.name) {
-      _ = shared_by_several.add(product.name)
-    }
-  }
-
-  shared_by_several
 }
 
 // The catalog has the entries' products and no others, with all that the store said of each.

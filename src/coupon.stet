@@ -15,10 +15,6 @@ pub data Explanation {
   assessment: Assessment,
   suggestions: List<Suggestion> = [],  // Any one of these is enough. The cheapest is first.
   search_was_cut_short: Bool = false,  // It used up `max_steps`, and may have missed some.
-
-  // The names of suggested products that other products have too. A shopper who was told only the
-  // name might buy one that doesn't count.
-  ambiguous_names: Set<Text> = Set(),
 }
 
 pub fn explain(
@@ -65,12 +61,10 @@ pub fn explain(
     panic("the search only finds sets that are worth suggesting, and no more than were asked for")
   }
 
-  names = findings.suggestions.flat_map(each => each.additions.map(line => line.product.name))
   Explanation {
     verdict: :falls_short,
     assessment,
     suggestions: findings.suggestions,
     search_was_cut_short: findings.was_cut_short,
-    ambiguous_names: catalog.shared_names(Set.of(names)),
   }
 }

@@ -283,6 +283,6 @@ test "the text says what the explanation does, and following it works" (seed: u6
 test "the text is right for fixed stores, many of which have advice to follow" {
   set_time_limit(120s)
   var rng = random.new(3), followed = 0
-  for _ in 0..2_000 { followed += check_random_text(edit rng) }
+  for _ in 0..2_500 { followed += check_random_text(edit rng) }
   expect followed > 500
 }

@@ -147,8 +147,7 @@ fn Writer.advice(self, explanation: Explanation) -> Text {
   }
 
   choice = if explanation.suggestions.size == 1 { "this" } else { "any one of these" }
-  rows =
-    explanation.suggestions.map(suggestion => @suggestion(suggestion, explanation.ambiguous_names))
+  rows = explanation.suggestions.map(suggestion => @suggestion(suggestion))
   var text = "Add {choice}, and the code will work:\n" + indented_table(rows, [:right, :left])
   if explanation.search_was_cut_short {
     text += "The search stopped early, so there may be cheaper ways.\n"
@@ -157,20 +156,11 @@ fn Writer.advice(self, explanation: Explanation) -> Text {
   text
 }
 
-fn Writer.suggestion(self, suggestion: Suggestion, ambiguous_names: Set<Text>) -> List<Text> {
-  items = suggestion.additions.map(line => {
-    is_ambiguous = ambiguous_names.has(line.product.name)
-    if is_ambiguous {
-      "{describe_line(line)} (SKU {line.product.sku})"
-    } else {
-      describe_line(line)
-    }
-  })
-
-  [@money(suggestion.cost), items.join(" + ")]
+fn Writer.suggestion(self, suggestion: Suggestion) -> List<Text> {
+  [@money(suggestion.cost), suggestion.additions.map(describe_line).join(" + ")]
 }
 
-fn describe_line(line: Line) -> Text { "{line.quantity} x {line.product.name}" }
+fn describe_line(line: Line) -> Text { "{line.quantity} x {line.product.label}" }
 
 fn Writer.money(self, amount: Money) -> Text { "{@currency_symbol}{amount.text().with_commas()}" }
 

@@ -155,7 +155,7 @@ fn describe(categories: [Category], brands: [Brand], skus: Set<Text>, catalog: C
   } else if skus.size > most_products_named {
     "any of {skus.size} selected products"
   } else {
-    skus.map(sku => (catalog.find(sku) else panic("find_skus found it")).name).join(" or ")
+    skus.map(sku => (catalog.find(sku) else panic("find_skus found it")).label).join(" or ")
   }
 
   if not categories.is_empty() {
