@@ -107,6 +107,43 @@ test "a condition says which of two products with the same name it asks for" {
     """
 }
 
+test "categories with the same name are told apart by the ones above them" {
+  source = `
+    {
+      "categories": [
+        {"id": "men", "name": "Men"}, {"id": "men-shoes", "name": "Shoes", "parent": "men"},
+        {"id": "women", "name": "Women"}, {"id": "women-shoes", "name": "Shoes", "parent": "women"},
+        {"id": "kids", "name": "Kids"}, {"id": "kids-shoes", "name": "Shoes", "parent": "kids"}
+      ],
+      "catalog": [
+        {"sku": "brogues", "name": "Brogues", "category": "men-shoes", "price": 60},
+        {"sku": "heels", "name": "Heels", "category": "women-shoes", "price": 60},
+        {"sku": "wellies", "name": "Wellies", "category": "kids-shoes", "price": 20}
+      ],
+      "promotions": [{
+        "code": "STEP",
+        "excludes": {"categories": ["kids-shoes"]},
+        "minimums": [{"amount": 50, "of": {"categories": ["women-shoes"]}}]
+      }]
+    }
+    `
+  shop = Store.from_json(source)
+  step = shop.promotion("STEP") else panic("the code is STEP")
+  basket = Basket.of([Item { sku: "brogues" }, Item { sku: "wellies" }], shop.catalog)
+  shopper = Shopper { previous_orders: 0, date: sample.date("2027-01-06") }
+  expect describe(coupon.explain(step, shopper, basket, shop.catalog), step, basket, "$") == """
+    STEP doesn't work with this basket yet.
+
+    Not met: spend $50.00 on anything in Women > Shoes. $0.00 counts, so you're $50.00 short.
+      1 x Brogues  $60.00  doesn't match
+      1 x Wellies  $20.00  excluded: nothing in Kids > Shoes counts
+
+    Add this, and the code will work:
+      $60.00  1 x Heels
+
+    """
+}
+
 test "finding nothing is told apart from stopping early" {
   spend = `"minimums": [{"amount": 31}]`
   expect report(spend, []).ends_with("short.\n\nNo small addition would make the code work.\n")
