@@ -168,7 +168,7 @@ fn random_categories(edit rng: Rng) -> List<CategoryEntry> {
   rng.shuffle(edit ids)
   var entries = List.filled_by(ids.size, at => CategoryEntry {
     id: ids[at],
-    name: "Aisle {ids[at]}",
+    name: if one_in(edit rng, 2) { one_of(edit rng, common_names) } else { "Aisle {at}" },
     parent: if at == 0 or one_in(edit rng, 5) { none } else { one_of(edit rng, ids[..at]) },
   })
 

@@ -54,6 +54,32 @@ fn read_product(world: World, words: Str) -> Int {
   number(meant.sku)
 }
 
+// Returns whether these could be taken for the names that lead down to the category.
+fn leads_to(world: World, names: [Text], id: Str) -> Bool {
+  category = world.category(id)
+  above = names[..names.size - 1]
+  look_the_same(category.name, names[above.size])
+    and (above.is_empty() or (category.parent is some(parent) and leads_to(world, above, parent)))
+}
+
+// Reads "Shoes", "Men > Shoes" or "Shoes (category 7)", and returns the category's id. The words
+// have to fit just one category, and to be its name alone if that's enough.
+fn read_category(world: World, words: Str) -> Text {
+  (path, id) = words.cut_text(" (category ")
+  names: List<Text> = pieces(path, " > ").map(shown => {
+    named = world.categories.first_where(each => legible(each.name) == legible(shown))
+    (named else panic("\"{shown}\" should be a category")).name
+  })
+
+  [meant] = world.categories.filter(
+    each => leads_to(world, names, each.id) and (id is none or id == "{each.id})")
+  ) else panic("\"{words}\" should be one category")
+
+  alike = world.categories.count(each => look_the_same(each.name, meant.name))
+  expect (alike > 1) == (names.size > 1 or id is not none)
+  meant.id
+}
+
 // Reads "2 x Mug + 1 x Cup (SKU 7)".
 fn read_units(world: World, text: Str) -> Units {
   pieces(text, " + ").flat_map(item => {
@@ -83,8 +109,8 @@ fn check_scope(world: World, words: Str, scope: ScopeEntry) {
     expect products == "anything"
   }
 
-  expect (categories else "")
-    == (scope.categories else []).map(id => world.category(id).name).join(" or ")
+  expect pieces(categories else "", " or ").map(each => read_category(world, each))
+    == (scope.categories else [])
   expect (brands else "") == (scope.brands else []).join(" or ")
 }
 
@@ -121,9 +147,9 @@ fn check_refusal(world: World, line: Listed, mark: Mark) {
       expect excludes.brands.has(name) and is_from_any(product, [name])
     }
     :excluded(:category(name)) => {
-      expect line.remark == "excluded: nothing in {name} counts"
-      named = excludes.categories.filter(id => world.category(id).name == name)
-      expect world.is_in_any(product.category, named)
+      id = read_category(world, between(line.remark, "excluded: nothing in ", " counts"))
+      expect id == read_category(world, name)
+      expect excludes.categories.has(id) and world.is_in_any(product.category, [id])
     }
   }
 }
