@@ -31,6 +31,8 @@
 - Suggestions are listed cheapest first, and a tie goes to fewer units.
 - If another product's name looks the same, a product is shown with its SKU too. Names look the same
   if they differ only in case, spacing, punctuation, invisible characters or how they were typed.
+- If another category's name looks the same, a category is shown with those above it, as in
+  "Women > Shoes". If five levels don't tell them apart, it's shown with its id too.
 - Stock only limits suggestions, after the basket's own units are taken from it. A basket that holds
   more than the stock isn't refused for that.
 - If a unit fits several places and there aren't enough, the earlier place usually gets it. A

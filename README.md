@@ -70,8 +70,9 @@ fn answer(shop: Store, code: Str, items: [Item], previous_orders: Size, date: Da
 
 `Store.from_json` reads a store, and `Store.of` takes the same data as records. To show an
 `Explanation` your own way, read its `verdict`, its `suggestions`, and its `assessment`, which has a
-mark for every line under every condition. Show a product by its `label`, which adds the SKU if
-another product's name looks the same. A last argument of `search.Limits` sets the options above.
+mark for every line under every condition. Show a product or a category by its `label`, which says
+more than its name if another's looks the same. A last argument of `search.Limits` sets the options
+above.
 
 ## How far it's checked
 **Proved,** from the records given to `Store.of` and `Basket.of` to the `Explanation`, whenever those
@@ -106,6 +107,7 @@ that the check (src/vetting.stet) passes just those that meet these rules, and c
   a brute-force model on thousands of small stores, with any tree, several spellings, dates and limits
   on steps. Other tests try the largest numbers, and test/large.sh tries 200,000 products.
 - The rest of the text. src/reading.tests reads its marks, amounts and items back on those stores,
-  and buys what it suggests. That includes telling apart products whose names look the same.
+  and buys what it suggests. That includes telling apart products, and categories, whose names
+  look the same.
 - Reading the JSON, that a valid store or basket is loaded, and why an invalid one is refused.
 - The command.

@@ -3,12 +3,18 @@
 part proofs/categories
 
 import json { Json }
+import ./lookalikes
 
 // A category as the store lists it. One with no parent is at the top of the tree.
 pub data CategoryEntry is Json { id: Text, name: Text, parent: Text? = none }
 
 // The categories are numbered depth first, so this one and those below it are `position..end`.
-pub data Category { name: Text, position: Int, end: Int }
+pub data Category {
+  name: Text,
+  label: Text,  // What to show a shopper: the name, and more if another name looks the same.
+  position: Int,
+  end: Int,
+}
 
 // Returns whether this is `other`, or is anywhere below it.
 pub fn Category.is_within(self, other: Category) -> Bool { other.position <= @position < other.end }
@@ -55,6 +61,7 @@ pub fn Tree.of(entries: [CategoryEntry]) -> Tree {
   }
 
   spans = number_depth_first(parents)
+  labels = labels_of(entries, parents)
   var by_id = Map<Text, Category>()
   for row, entry in entries {
     invariant every at in 0..row {
@@ -67,7 +74,12 @@ pub fn Tree.of(entries: [CategoryEntry]) -> Tree {
 
     // Every parent exists, so only a circle keeps a category from being reached from the top.
     span = spans[row] else fail TreeError.circular(entry.id)
-    by_id[entry.id] = Category { name: entry.name, position: span.position, end: span.end }
+    by_id[entry.id] = Category {
+      name: entry.name,
+      label: labels[row],
+      position: span.position,
+      end: span.end,
+    }
   }
 
   prove every inner in 0..entries.size {
@@ -79,6 +91,33 @@ pub fn Tree.of(entries: [CategoryEntry]) -> Tree {
   }
 
   Tree { by_id }
+}
+
+// Without a limit, a long chain of categories with one name would have huge labels.
+const most_levels_named = 5
+
+// A name that isn't enough gets those above it, up to one that is, as in "Men > Clothes > Tops". If
+// that still doesn't pick out one category, it gets its id too.
+fn labels_of(entries: [CategoryEntry], parents: [Size?]) -> List<Text> {
+  is_name_shared = lookalikes.find(entries.map(entry => entry.name[..]))
+  var paths = List<Text>(), is_top_shared = List<Bool>()
+  for row, entry in entries {
+    var path = copy entry.name, top = row
+    for _ in 1..most_levels_named {
+      if not is_name_shared[top] { break }
+      top = parents[top] else break
+      path = "{entries[top].name} > {path}"
+    }
+
+    paths.push(path)
+    is_top_shared.push(is_name_shared[top])
+  }
+
+  is_path_shared = lookalikes.find(paths.map(path => path[..]))
+  List.filled_by(entries.size, row => {
+    needs_id = is_top_shared[row] or is_path_shared[row]
+    if needs_id { "{paths[row]} (category {entries[row].id})" } else { paths[row] }
+  })
 }
 
 data Span { position: Int, end: Int }

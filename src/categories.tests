@@ -19,6 +19,31 @@ test "a list that isn't a tree is refused" {
   expect Tree.of([entry("a"), entry("b", "c"), entry("c", "b")]) fails TreeError.circular("b")
 }
 
+test "a label has as much as it takes to tell a category from the others" {
+  tree = Tree.of([
+    entry("Men"),
+    entry("Women"),
+    CategoryEntry { id: "1", name: "Clothes", parent: "Men" },
+    CategoryEntry { id: "2", name: "Clothes", parent: "Women" },
+    CategoryEntry { id: "3", name: "Tops", parent: "1" },
+    CategoryEntry { id: "4", name: "Tops", parent: "2" },
+    CategoryEntry { id: "5", name: "Tops", parent: "2" },
+    CategoryEntry { id: "6", name: "Tops" },
+    entry("Socks", "1"),
+  ])
+
+  expect tree.find("Socks")?.label == "Socks" and tree.find("1")?.label == "Men > Clothes"
+  expect tree.find("3")?.label == "Men > Clothes > Tops"
+  expect tree.find("4")?.label == "Women > Clothes > Tops (category 4)"
+  expect tree.find("6")?.label == "Tops (category 6)"
+}
+
+test "a long chain of categories with one name has short labels" {
+  chain = List.filled_by(100, n => entry("{n}", if n > 0 { "{n - 1}" } else { none }))
+  tree = Tree.of(chain.map(each => CategoryEntry { ..each, name: "A" }))
+  expect tree.find("99")?.label == "A > A > A > A > A (category 99)"
+}
+
 test "a very deep tree is read" {
   tree = Tree.of(List.filled_by(50_000, n => entry("{n}", if n > 0 { "{n - 1}" } else { none })))
   expect is_within(tree, "49999", "0")

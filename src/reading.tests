@@ -146,9 +146,9 @@ fn check_refusal(world: World, line: Listed, mark: Mark) {
       expect line.remark == "excluded: the brand {name} doesn't count"
       expect excludes.brands.has(name) and is_from_any(product, [name])
     }
-    :excluded(:category(name)) => {
+    :excluded(:category(label)) => {
       id = read_category(world, between(line.remark, "excluded: nothing in ", " counts"))
-      expect id == read_category(world, name)
+      expect id == read_category(world, label)
       expect excludes.categories.has(id) and world.is_in_any(product.category, [id])
     }
   }

@@ -108,7 +108,7 @@ fn describe_mark(mark: Mark) -> Text {
     :counts => "counts"
     :out_of_scope => "doesn't match"
     :excluded(:brand(name)) => "excluded: the brand {name} doesn't count"
-    :excluded(:category(name)) => "excluded: nothing in {name} counts"
+    :excluded(:category(label)) => "excluded: nothing in {label} counts"
     :excluded(:product) => "excluded: this product doesn't count"
   }
 }

@@ -28,7 +28,7 @@ pub data Exclusions {
   skus: Set<Text> = Set(),
 }
 
-// Why a product is excluded. A brand or a category is given by its name.
+// Why a product is excluded. A brand is given by its name, and a category by its label.
 pub type Exclusion = brand(Text) | category(Text) | product
 
 pub fn Exclusions.reason(self, product: Product) -> Exclusion? {
@@ -40,7 +40,7 @@ pub fn Exclusions.reason(self, product: Product) -> Exclusion? {
   }
 
   if @categories.first_where(category => product.category.is_within(category)) is some(category) {
-    return :category(category.name)
+    return :category(category.label)
   }
 
   if @skus.has(product.sku) { :product } else { none }
@@ -74,8 +74,8 @@ pub spec fn is_true_reason(reason: Exclusion, product: Product, exclusions: Excl
     :brand(name) => any brand in exclusions.brands {
       brand.name == name and product.brand is some(own) and own.key == brand.key
     }
-    :category(name) => any category in exclusions.categories {
-      category.name == name and category.position <= product.category.position < category.end
+    :category(label) => any category in exclusions.categories {
+      category.label == label and category.position <= product.category.position < category.end
     }
     :product => exclusions.skus.has(product.sku)
   }

@@ -159,7 +159,7 @@ fn describe(categories: [Category], brands: [Brand], skus: Set<Text>, catalog: C
   }
 
   if not categories.is_empty() {
-    words += " in " + categories.map(each => each.name).join(" or ")
+    words += " in " + categories.map(each => each.label).join(" or ")
   }
 
   if not brands.is_empty() {
