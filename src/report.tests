@@ -67,6 +67,22 @@ test "a shopper who is ineligible hears why, and nothing about buying more" {
   expect report(`"starts": "2027-01-07"`, []).ends_with("It doesn't start until 2027-01-07.\n")
 }
 
+test "a code that no basket could meet says so, and nothing about buying more" {
+  // The store doesn't sell Gone, all of its pods are from Lux, and the leaflet is free.
+  (condition, words) = each(
+    (`{"amount": 5, "of": {"skus": ["leaflet"]}}]`, "Leaflet"),
+    (`{"amount": 5, "of": {"categories": ["pods"]}}]`, "anything in Pods"),
+    (`{"amount": 5}], "combination": [{"of": {"brands": ["Gone"]}}]`, "anything from Gone"),
+  )
+  conditions = `"excludes": {"brands": ["Lux"]}, "minimums": [{"amount": 25}, ` + condition
+  expect report(conditions, [("house", 2)]) == """
+    BREW can't be used, and changing the basket won't help.
+
+    It asks for {words}, but nothing that the store sells counts toward that.
+
+    """
+}
+
 // Explains the code TEN, whose fields in JSON are `conditions`, in a store with two kinds of mug.
 fn report_on_mugs(tin_name: Str, conditions: Str, sku: Str) -> Text {
   source = `
