@@ -116,6 +116,20 @@ pub fn World.qualifies_with(self, additions: [Int]) -> Bool {
     )
 }
 
+// Returns what's asked for by each condition that plenty of every product wouldn't meet.
+pub fn World.hopeless_scopes(self) -> List<ScopeEntry> {
+  one_of_each = List.filled_by(@products.size, row => row)
+  minimums = @rules.minimums.map(minimum => minimum.of)
+  places = @places().map(place => place.of)
+  minimums.filter(scope => @cents(one_of_each.filter(row => @counts(row, scope))) == 0)
+    + places.filter(scope => not @can_fill([scope], one_of_each))
+}
+
+pub fn World.places(self) -> List<PlaceEntry> {
+  asks_for_nothing = @rules.minimums.is_empty() and @rules.combination.is_empty()
+  if asks_for_nothing { [PlaceEntry {}] } else { @rules.combination }
+}
+
 pub fn World.is_worth_suggesting(self, set: [Int]) -> Bool {
   for at, row in set {
     if @qualifies_with(without(set, at)) { return false }
@@ -331,6 +345,15 @@ test "agrees with the model on fixed stores, many of which are near misses" {
   }
 
   expect near_misses > 600
+}
+
+// No generated price is under a cent, and no condition asks for more than 20 cents or 2 units.
+test "a basket is only said to fall short if a larger one would work" (seed: u64) {
+  var rng = random.new(seed)
+  world = random_world(edit rng)
+  plenty = List.filled_by(all_skus.size, row => List.filled(20, row)).flat_map(units => units)
+  could_work = World { ..world, basket: plenty }.run().explanation.verdict == :accepted
+  expect (world.run().explanation.verdict is :accepted | :falls_short) == could_work
 }
 
 test "a search that runs out of steps only makes good suggestions, and says so" (seed: u64) {

@@ -254,10 +254,24 @@ fn check_text(world: World) -> Int {
   paragraphs = pieces(printed(outcome), "\n\n").map(paragraph => pieces(paragraph, "\n"))
   code = world.rules.code
 
-  // This is the whole text, so there's nothing in it about what to buy.
+  // In these two cases that's the whole text, so there's nothing in it about what to buy.
+  no_use = "{code} can't be used, and changing the basket won't help."
   if not world.obstacles().is_empty() {
     expect paragraphs.size == 2 and paragraphs[1] == world.obstacles().map(words_for_obstacle)
-    expect paragraphs[0].join("\n") == "{code} can't be used, and changing the basket won't help."
+    expect paragraphs[0].join("\n") == no_use
+    return 0
+  }
+
+  hopeless = world.hopeless_scopes()
+  if not hopeless.is_empty() {
+    expect paragraphs.size == 2 and paragraphs[0].join("\n") == no_use
+    expect paragraphs[1].size == hopeless.size
+    for at, line in paragraphs[1] {
+      words =
+        between(line, "It asks for ", ", but nothing that the store sells counts toward that.")
+      check_scope(world, words, hopeless[at])
+    }
+
     return 0
   }
 
@@ -266,8 +280,7 @@ fn check_text(world: World) -> Int {
     check_minimum(world, paragraphs[1 + at], minimum, explanation.assessment.spending[at])
   }
 
-  var places = copy world.rules.combination
-  if minimums.is_empty() and places.is_empty() { places.push(PlaceEntry {}) }
+  places = world.places()
   for at, place in places {
     check_place(
       world,
