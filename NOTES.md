@@ -23,6 +23,8 @@
 - A code that hasn't started or has ended makes the shopper ineligible, as a first-order limit does.
 - An ineligible shopper is told every reason, but the wording leaves out what the basket lacks, since
   that would invite a purchase. The library's assessment still has it.
+- If nothing that the store sells counts toward some condition, the shopper is told just that, and
+  not what the basket lacks. A free product doesn't help with a minimum.
 - Spending is at the catalog's prices, which have two decimal places. The exact amount is enough.
 - Codes and brands ignore case and surrounding spaces. SKUs and category ids are exact.
 - A promotion that names an unknown category or SKU makes the whole store invalid. It may name a

@@ -70,7 +70,9 @@ fn answer(shop: Store, code: Str, items: [Item], previous_orders: Size, date: Da
 
 `Store.from_json` reads a store, and `Store.of` takes the same data as records. To show an
 `Explanation` your own way, read its `verdict`, its `suggestions`, and its `assessment`, which has a
-mark for every line under every condition. Show a product or a category by its `label`, which says
+mark for every line under every condition. If the verdict is `unattainable`, no purchase could help,
+and `dead_ends` says what the code asks for that the store doesn't sell.
+Show a product or a category by its `label`, which says
 more than its name if another's looks the same. A last argument of `search.Limits` sets the options
 above.
 
@@ -86,6 +88,8 @@ calls and `coupon.explain` return. src/listing.stet has the main claims, in the 
 - An ineligible shopper is given every reason that applies, and no other.
 - No purchase is suggested to a shopper who is ineligible, or whose code already works. The text for
   an ineligible shopper doesn't depend on the basket or on any suggestion.
+- A code is only called `unattainable` if no basket of the store's products would qualify. A basket is
+  only said to fall short if the store sells something, in stock or not, that helps with each condition.
 - Loading keeps every product's price and stock, every condition and every quantity, and a code finds
   the promotion that was listed under it.
 

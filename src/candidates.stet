@@ -2,9 +2,9 @@
 // price, so the search can decide on a kind and a price before it looks at any product.
 
 import ./basket { Basket, Quantity }
-import ./catalog { Catalog, Price, Product }
+import ./catalog { Catalog, Price }
 import ./combination { Place }
-import ./selection { Exclusions, mark }
+import ./selection { Exclusions }
 import ./spending { Minimum }
 
 // The products that help with just the same conditions.
@@ -44,7 +44,7 @@ pub fn find_kinds(
       available = Quantity.of(stock - (in_basket.get(product.sku) else 0)) else continue
     }
 
-    counts = minimums.map(minimum => helps_reach(minimum, product, exclusions))
+    counts = minimums.map(minimum => minimum.is_helped_by(product, exclusions))
     fits = combination.fits(product, places, exclusions)
     if not counts.has(true) and not fits.has(true) { continue }
 
@@ -59,8 +59,4 @@ pub fn find_kinds(
 
   kinds.sort_by(kind => kind.tiers[0].price)
   kinds
-}
-
-fn helps_reach(minimum: Minimum, product: Product, exclusions: Exclusions) -> Bool {
-  product.price > 0 and mark(product, minimum.scope, exclusions) is :counts
 }

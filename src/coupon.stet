@@ -1,20 +1,24 @@
 // The library's entry point: says whether a code works, why not, and what would make it work.
 
-import ./basket { Basket }
+import ./basket { Basket, Line }
 import ./catalog { Catalog }
 import ./promotion {
-  Assessment, Promotion, Shopper, is_eligible, is_rightly_marked, is_sound, qualifies,
+  Assessment, Promotion, Shopper, is_attainable, is_eligible, is_rightly_marked, is_sound,
+  products_of, qualifies,
 }
 import ./search { Limits, Suggestion }
+import ./selection { Scope }
 import ./vetting { Request, can_be_bought, has_nothing_needless, is_within_limits }
 
-pub type Verdict = accepted | ineligible | falls_short
+// A code is unattainable if the shopper is eligible, but no purchase could meet it.
+pub type Verdict = accepted | ineligible | unattainable | falls_short
 
 pub data Explanation {
   verdict: Verdict,
   assessment: Assessment,
   suggestions: List<Suggestion> = [],  // Any one of these is enough. The cheapest is first.
   search_was_cut_short: Bool = false,  // It used up `max_steps`, and may have missed some.
+  dead_ends: List<Scope> = [],         // What an unattainable code asks for that can't be bought.
 }
 
 pub fn explain(
@@ -49,9 +53,23 @@ pub fn explain(
     result.suggestions.is_empty()
   }
 
+  // Nobody is led on by a code that can't be met, or turned away from one that can.
+  claim if result.verdict is :falls_short { is_attainable(promotion, basket.lines, catalog) }
+  claim every lines: List<Line> {
+    if result.verdict is :unattainable
+        and lines.all(line => products_of(basket.lines, catalog).has(line.product)) {
+      not qualifies(promotion, shopper, lines)
+    }
+  }
+
   assessment = promotion.assess(shopper, basket)
   if assessment.is_accepted() { return Explanation { verdict: :accepted, assessment } }
   if not assessment.obstacles.is_empty() { return Explanation { verdict: :ineligible, assessment } }
+
+  dead_ends = promotion.dead_ends(basket, catalog)
+  if not dead_ends.is_empty() {
+    return Explanation { verdict: :unattainable, assessment, dead_ends }
+  }
 
   // The search isn't proved, so each set is put to a test that is.
   findings = search.find_additions(promotion, assessment, basket, catalog, limits)

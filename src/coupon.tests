@@ -1,6 +1,7 @@
 import random { Rng }
 import ./basket { BasketError, Item }
-import ./catalog { Money }
+import ./catalog { Money, ProductEntry }
+import ./combination { Place }
 import ./model
 import ./sample { date }
 import ./spending { Minimum }
@@ -37,6 +38,24 @@ test "the same basket gets none from a returning shopper, or after the code has 
 
   expect explanation.verdict == :ineligible and explanation.suggestions.is_empty()
   expect explanation.assessment.spending[0].shortfall == 1
+}
+
+test "a code whose product is only sold out still falls short" {
+  cups = Minimum { amount: 5, scope: Scope { skus: Set.of(["cup"]) } }
+  shopper = Shopper { previous_orders: 0, date: date("2027-01-06") }
+  offer = Promotion { code: "CUP", minimums: [cups] }
+  explanation = explain(offer, shopper, sample.basket([("house", 1)]), sample.catalog())
+  expect explanation.verdict == :falls_short and explanation.suggestions.is_empty()
+}
+
+test "a product in the basket still helps after it has left the catalog" {
+  mug = Place { scope: Scope { skus: Set.of(["mug"]) } }
+  offer = Promotion { code: "MUG", minimums: [Minimum { amount: 10 }], combination: [mug] }
+  shopper = Shopper { previous_orders: 0, date: date("2027-01-06") }
+  filters = ProductEntry { sku: "filters", name: "Filters", category: "gear", price: 3.50 }
+  smaller = Catalog.of([filters], sample.tree())
+  expect explain(offer, shopper, sample.basket([("mug", 1)]), smaller).suggestions.size == 1
+  expect explain(offer, shopper, sample.basket([("house", 1)]), smaller).verdict == :unattainable
 }
 
 // Half of the time, returns a number at or near the largest, or a half or a third of it.

@@ -3,9 +3,9 @@
 import time { Date }
 import ./allocation { Grid }
 import ./basket { Basket, Line }
-import ./catalog { Count }
+import ./catalog { Catalog, Count, Product }
 import ./combination { Filling, Place, completes, is_fair }
-import ./selection { Exclusions, is_right_mark }
+import ./selection { Exclusions, Scope, counts_toward, is_right_mark, mark }
 import ./spending { Minimum, Spending, cents_toward }
 
 pub data Promotion {
@@ -78,6 +78,36 @@ pub fn Promotion.would_accept(
     )
 }
 
+// Returns what's asked for by each condition that no purchase could meet. Stock is left out of it,
+// since a basket that holds more than the stock isn't refused for that.
+pub fn Promotion.dead_ends(self, basket: Basket, catalog: Catalog) -> List<Scope> {
+  claim result.is_empty() == is_attainable(self, basket.lines, catalog)
+
+  var found = List<Scope>()
+  for minimum in @minimums {
+    if not is_any_sold(basket, catalog, product => minimum.is_helped_by(product, @exclusions)) {
+      found.push(minimum.scope)
+    }
+  }
+
+  for place in @combination {
+    if not is_any_sold(
+      basket,
+      catalog,
+      product => mark(product, place.scope, @exclusions) is :counts,
+    ) {
+      found.push(place.scope)
+    }
+  }
+
+  found
+}
+
+// The basket may have been filled before one of its products left the catalog.
+fn is_any_sold(basket: Basket, catalog: Catalog, helps: fn(Product) -> Bool) -> Bool {
+  basket.lines.any(line => helps(line.product)) or catalog.products.any(product => helps(product))
+}
+
 fn Promotion.obstacles(self, shopper: Shopper) -> List<Obstacle> {
   var found = List<Obstacle>()
   if @first_order_only and shopper.previous_orders > 0 { found.push(:not_first_order) }
@@ -109,6 +139,23 @@ pub spec fn qualifies(promotion: Promotion, shopper: Shopper, lines: [Line]) -> 
     and any used: Grid {
       completes(used, promotion.combination, lines, promotion.exclusions)
     }
+}
+
+// Something in the basket or the catalog would help with each condition.
+pub spec fn is_attainable(promotion: Promotion, lines: [Line], catalog: Catalog) -> Bool {
+  products = products_of(lines, catalog)
+  (every minimum in promotion.minimums {
+    any product in products {
+      product.price > 0 and counts_toward(product, minimum.scope, promotion.exclusions)
+    }
+  })
+    and every place in promotion.combination {
+      any product in products { counts_toward(product, place.scope, promotion.exclusions) }
+    }
+}
+
+pub spec fn products_of(lines: [Line], catalog: Catalog) -> [Product] {
+  lines.map(line => line.product) + catalog.products
 }
 
 // The assessment has the right shortfalls for these lines, and shares out their units fairly.

@@ -8,7 +8,7 @@ import ./combination { Filling }
 import ./coupon { Explanation }
 import ./promotion { Obstacle, Promotion }
 import ./search { Suggestion }
-import ./selection { Mark }
+import ./selection { Mark, Scope }
 import ./spending { Minimum, Spending }
 
 type Writer { promotion: read Promotion, basket: read Basket, currency_symbol: Str }
@@ -25,11 +25,9 @@ pub fn describe(
     :accepted =>
       [sentence("{promotion.code} works with this basket.")] + writer.conditions(explanation)
 
-    // The conditions are left out, since "you're $2 short" would invite a useless purchase.
-    :ineligible => [
-      sentence("{promotion.code} can't be used, and changing the basket won't help."),
-      explanation.assessment.obstacles.map(describe_obstacle).join(""),
-    ]
+    // These two leave the conditions out, since "you're $2 short" would invite a useless purchase.
+    :ineligible => refusal(promotion, explanation.assessment.obstacles.map(describe_obstacle))
+    :unattainable => refusal(promotion, explanation.dead_ends.map(describe_dead_end))
     :falls_short => [sentence("{promotion.code} doesn't work with this basket yet.")]
       + writer.conditions(explanation)
       + [writer.advice(explanation)]
@@ -55,6 +53,17 @@ pub proof fn the_ineligible_only_hear_why(
 
 pub fn describe_unknown_code(code: Str) -> Text {
   sentence("There's no promotion with the code \"{code}\". Please check its spelling.")
+}
+
+fn refusal(promotion: Promotion, reasons: [Text]) -> List<Text> {
+  [
+    sentence("{promotion.code} can't be used, and changing the basket won't help."),
+    reasons.join(""),
+  ]
+}
+
+fn describe_dead_end(scope: Scope) -> Text {
+  sentence("It asks for {scope.description}, but nothing that the store sells counts toward that.")
 }
 
 fn describe_obstacle(obstacle: Obstacle) -> Text {
