@@ -8,6 +8,15 @@
   spending. Here it counts toward nothing, but it doesn't spoil the code for the rest of the basket.
 - **May one unit count toward several conditions?** Here it counts toward every minimum that it fits,
   and may fill one place in the combination as well.
+- **Are "Levi's" and "Levi’s" one brand?** Here they aren't, so a code that excludes one lets the
+  other count toward a minimum, with no warning. A misspelled brand does the same. Refusing a
+  promotion that names a brand the store doesn't sell would catch most of these, but the store would
+  then stop loading when it dropped a brand.
+- **What if all that a condition needs is sold out?** Here nothing is suggested, but the shopper
+  still reads that the code doesn't work "yet" and what the basket lacks, and isn't told about the
+  stock. It could be refused outright instead, as a code for something that isn't sold is.
+- **Should excluded items raise what a suggestion may cost?** Here they do, so a basket with just an
+  excluded $1,000 gift card can be offered a $900 addition. The limit could be what counts instead.
 
 ## Rules that must always hold
 1. If I add a suggested set of items to my basket, the code works.
@@ -33,6 +42,7 @@
 - Suggestions are listed cheapest first, and a tie goes to fewer units.
 - If another product's name looks the same, a product is shown with its SKU too. Names look the same
   if they differ only in case, spacing, punctuation, invisible characters or how they were typed.
+  Letters of different scripts, such as a Latin and a Cyrillic a, count as different.
 - If another category's name looks the same, a category is shown with those above it, as in
   "Women > Shoes". If five levels don't tell them apart, it's shown with its id too.
 - Stock only limits suggestions, after the basket's own units are taken from it. A basket that holds

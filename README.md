@@ -71,10 +71,9 @@ fn answer(shop: Store, code: Str, items: [Item], previous_orders: Size, date: Da
 `Store.from_json` reads a store, and `Store.of` takes the same data as records. To show an
 `Explanation` your own way, read its `verdict`, its `suggestions`, and its `assessment`, which has a
 mark for every line under every condition. If the verdict is `unattainable`, no purchase could help,
-and `dead_ends` says what the code asks for that the store doesn't sell.
-Show a product or a category by its `label`, which says
-more than its name if another's looks the same. A last argument of `search.Limits` sets the options
-above.
+and `dead_ends` has what the code asks for that the store doesn't sell. Show a product or a category
+by its `label`, which says more than its name if another's looks the same. A last argument of
+`search.Limits` sets the options above.
 
 ## How far it's checked
 **Proved,** from the records given to `Store.of` and `Basket.of` to the `Explanation`, whenever those
@@ -82,14 +81,16 @@ calls and `coupon.explain` return. src/listing.stet has the main claims, in the 
 - A code is accepted exactly when the shopper is eligible, every minimum is reached, and there's some
   way to fill the combination.
 - An excluded item never contributes a cent toward a minimum. That covers an item at any depth below
-  an excluded category, and any spelling of an excluded brand.
+  an excluded category, and an excluded brand in any case or with spaces around it. Any other
+  difference, even in the kind of apostrophe, makes it another brand, which isn't excluded.
 - One unit never fills two places, and an excluded item fills none.
 - A line is marked as counting, or as excluded, exactly when it is, and the reason given is true.
+  The label by which a reason names a category is only tested.
 - An ineligible shopper is given every reason that applies, and no other.
 - No purchase is suggested to a shopper who is ineligible, or whose code already works. The text for
   an ineligible shopper doesn't depend on the basket or on any suggestion.
-- A code is only called `unattainable` if no basket of the store's products would qualify. A basket is
-  only said to fall short if the store sells something, in stock or not, that helps with each condition.
+- A code is only called unattainable if no basket of the store's products would qualify. A basket
+  only falls short if the store sells something, in stock or not, that helps with each condition.
 - Loading keeps every product's price and stock, every condition and every quantity, and a code finds
   the promotion that was listed under it.
 
@@ -110,6 +111,8 @@ that the check (src/vetting.stet) passes just those that meet these rules, and c
   order and all different, and that it says when it stopped early. src/model.tests compares them with
   a brute-force model on thousands of small stores, with any tree, several spellings, dates and limits
   on steps. Other tests try the largest numbers, and test/large.sh tries 200,000 products.
+- That a combination which can't be filled is said to lack as few units as it can, and which
+  conditions an unattainable code names.
 - The rest of the text. src/reading.tests reads its marks, amounts and items back on those stores,
   and buys what it suggests. That includes telling apart products, and categories, whose names
   look the same.
