@@ -1,13 +1,6 @@
 # Notes
 
 ## Open questions
-- **What is a near miss?** SPEC.md says "a few inexpensive additions" and gives no numbers. Here it
-  means at most 3 more units, which together cost no more than the basket already does. So an empty
-  basket is only offered free items. The caller can change both numbers.
-- **May an excluded item fill a place in a combination?** SPEC.md only keeps it out of minimum
-  spending. Here it counts toward nothing, but it doesn't spoil the code for the rest of the basket.
-- **May one unit count toward several conditions?** Here it counts toward every minimum that it fits,
-  and may fill one place in the combination as well.
 - **Are "Levi's" and "Levi’s" one brand?** Here they aren't, so a code that excludes one lets the
   other count toward a minimum, with no warning. A misspelled brand does the same. Refusing a
   promotion that names a brand the store doesn't sell would catch most of these, but the store would
@@ -15,8 +8,6 @@
 - **What if all that a condition needs is sold out?** Here nothing is suggested, but the shopper
   still reads that the code doesn't work "yet" and what the basket lacks, and isn't told about the
   stock. It could be refused outright instead, as a code for something that isn't sold is.
-- **Should excluded items raise what a suggestion may cost?** Here they do, so a basket with just an
-  excluded $1,000 gift card can be offered a $900 addition. The limit could be what counts instead.
 
 ## Rules that must always hold
 1. If I add a suggested set of items to my basket, the code works.
@@ -27,6 +18,11 @@
 6. I'm never told to buy something that's out of stock, or that the code doesn't need.
 
 ## Other rules
+- A near miss is, by default, at most 3 more units, which together cost no more than the basket. So
+  an empty basket is only offered free items.
+- Excluded items are part of that cost, since the shopper is spending it anyway.
+- An excluded item fills no place, and doesn't spoil the code for the rest of the basket.
+- One unit may count toward every minimum that it fits, and fill one place too.
 - A code with no minimum and no combination still needs one item that isn't excluded.
 - A code works on the day that it `starts` and the day that it `ends`. The basket gives the date.
 - A code that hasn't started or has ended makes the shopper ineligible, as a first-order limit does.
