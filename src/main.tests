@@ -51,6 +51,59 @@ test "a code that's refused or unknown exits with 1" with scenarios {
   })
 }
 
+// Tries a code at the clothes shop, for a shopper who has ordered before. `conditions` are the
+// promotion's fields in JSON.
+fn try_outfitter(
+  code: Str,
+  conditions: Str,
+  items: [(Str, Int)],
+  day_packs: Int = 1,
+) -> CommandResult {
+  write_file("outfitter", sample.outfitter_json("\{\"code\": \"{code}\", {conditions}}", day_packs))
+  file = BasketFile {
+    date: sample.date("2027-01-06"),
+    previous_orders: 1,
+    items: items.map(((sku, quantity)) => Item { sku, quantity }),
+  }
+
+  run_command("outfitter - {code}", input: json.encode(file))
+}
+
+test "a brand is excluded however it's punctuated" with scenarios {
+  with_tool(() => {
+    fifty = `"excludes": {"brands": ["Levi's", "Dr Denim"]}, "minimums": [{"amount": 50}]`
+    stdout = """
+      FIFTY doesn't work with this basket yet.
+
+      Not met: spend $50.00 on anything. $42.00 counts, so you're $8.00 short.
+        1 x 501 Jeans   $60.00  excluded: the brand Levi's doesn't count
+        1 x Slim Jeans  $55.00  excluded: the brand Dr Denim doesn't count
+        7 x Wool Socks  $42.00  counts
+
+      Add any one of these, and the code will work:
+        $12.00  2 x Wool Socks
+        $20.00  1 x Day Pack
+
+      """
+    expect try_outfitter("FIFTY", fifty, [("501", 1), ("slim", 1), ("socks", 7)])
+      == CommandResult { exit_code: 1, stdout }
+  })
+}
+
+test "a condition's brand is matched however it's punctuated" with scenarios {
+  with_tool(() => {
+    levis = `"combination": [{"of": {"brands": ["LEVIS"]}}]`
+    expect try_outfitter("LEVI", levis, [("501", 1)]).exit_code == 0
+  })
+}
+
+test "a misspelled brand is another brand, which the store needn't sell" with scenarios {
+  with_tool(() => {
+    fifty = `"excludes": {"brands": ["Lewis"]}, "minimums": [{"amount": 50}]`
+    expect try_outfitter("FIFTY", fifty, [("501", 1)]).exit_code == 0
+  })
+}
+
 test "each option reaches the search" with scenarios {
   with_tool(() => {
     just_filters = "Add this, and the code will work:\n  $3.50  1 x Filters\n"

@@ -1,4 +1,4 @@
-// A small coffee shop that the tests share.
+// The small shops that the tests share. Most use the first, a coffee shop.
 
 import json
 import time { Date }
@@ -49,4 +49,26 @@ pub fn date(text: Str) -> Date { Date.read(text) else panic("the test gives a re
 // `promotions` is the inside of a JSON list.
 pub fn store_json(promotions: Str) -> Text {
   "\{\"categories\": {categories_json}, \"catalog\": {catalog_json}, \"promotions\": [{promotions}]}"
+}
+
+// A clothes shop, which has no Canvas Tote and `day_packs` of the Day Pack.
+pub fn outfitter_json(promotion: Str, day_packs: Int = 1) -> Text {
+  source = `
+    {
+      "categories": [
+        {"id": "jeans", "name": "Jeans"},
+        {"id": "socks", "name": "Socks"},
+        {"id": "bags", "name": "Bags"}
+      ],
+      "catalog": [
+        {"sku": "501", "name": "501 Jeans", "category": "jeans", "price": 60, "brand": "Levi’s"},
+        {"sku": "slim", "name": "Slim Jeans", "category": "jeans", "price": 55, "brand": "Dr. Denim"},
+        {"sku": "socks", "name": "Wool Socks", "category": "socks", "price": 6},
+        {"sku": "tote", "name": "Canvas Tote", "category": "bags", "price": 9, "stock": 0},
+        {"sku": "pack", "name": "Day Pack", "category": "bags", "price": 20, "stock": DAY_PACKS}
+      ],
+      "promotions": [PROMOTION]
+    }
+    `
+  source.replace("DAY_PACKS", "{day_packs}").replace("PROMOTION", promotion)
 }
