@@ -30,10 +30,13 @@ pub data World {
 }
 
 // Each row has the spellings of one brand. An accent makes a different brand, however it's typed.
+// Punctuation only does if there's nothing else.
 const brand_spellings: List<List<Text>> = [
-  ["Acme", "ACME", " acme\u{a0}"],
-  ["Café", "CAFÉ ", "cafe\u{301}"],
-  ["Cafe", " CAFE"],
+  ["Acme", "ACME", " acme\u{a0}", "A.C.M.E.", "Ac me", "Ａcme"],
+  ["Café's", "CAFÉ\u{2019}S ", "cafe\u{301}s", "Ca-fés"],
+  ["Cafe's", " CAFES", "Cafes!!!"],
+  ["!!!", " !!! "],
+  ["???"],
 ]
 
 fn is_same_brand(one: Str, other: Str) -> Bool {

@@ -1,3 +1,4 @@
+import unicode
 import ./sample { category, product }
 
 fn counted(scope: Scope, exclusions: Exclusions = Exclusions {}) -> List<Text> {
@@ -26,4 +27,64 @@ test "an exclusion wins over a scope that names the product, and gives its reaso
   expect mark(product("card"), scope, exclusions) == :excluded(:product)
   expect mark(product("taster"), scope, exclusions) == :out_of_scope
   expect counted(scope, exclusions) == ["house"]
+}
+
+// Returns whether a promotion that names one brand means a product that's listed under the other.
+// It has to be the same answer for an exclusion as for a condition.
+fn is_taken_for(named: Str, listed: Product) -> Bool {
+  brands: List<Brand> = [Brand(named)]
+  is_asked_for = mark(listed, Scope { brands }, Exclusions {}) is :counts
+  expect (mark(listed, Scope {}, Exclusions { brands }) is :excluded(_)) == is_asked_for
+  is_asked_for
+}
+
+fn mug_from(brand: Str) -> Product { Product { ..product("mug"), brand: Brand(brand) } }
+
+// Returns all of Unicode's spaces, punctuation and invisible characters.
+fn fillers() -> List<Char> {
+  var found = List<Char>()
+  for number in 0..=0x10ffff {
+    char = Char.of(u32(number)) else continue
+    kind = unicode.category(char).label
+    if kind[0] is 'P' | 'Z' or kind == "Cc" or kind == "Cf" or unicode.is_default_ignorable(char) {
+      found.push(char)
+    }
+  }
+
+  found
+}
+
+test "no space, punctuation or invisible character, anywhere in a name, makes another brand" {
+  all_fillers = fillers()
+  expect all_fillers.size > 5_000
+
+  // The last two each have a pair of characters that's joined into one if they're side by side.
+  for name in ["Lux", "ΟΣ", "e\u{301}", "ㄱㅏ"] {
+    mug = mug_from(name)
+    letters = name.char_list().map(char => "{char}")
+    for filler in all_fillers {
+      for at in 0..=letters.size {
+        spelling = "{letters[..at].join("")}{filler}{letters[at..].join("")}"
+        expect is_taken_for(spelling, mug)
+      }
+    }
+  }
+}
+
+test "no change of case or of outer spaces makes another brand" (name: Text) {
+  expect is_taken_for(" {unicode.name_key(name)} ", mug_from(name))
+}
+
+test "a letter, an accent, a digit or a symbol makes another brand" {
+  (named, listed) = each(("Lewis", "Levi's"), ("Rose", "Rosé"), ("No 1", "No 2"), ("A", "A+"))
+  expect not is_taken_for(named, mug_from(listed))
+}
+
+test "names with nothing but spaces, punctuation or invisible characters are kept apart" {
+  names = ["!!!", "! ! !", "???", "", "\u{200b}", "\u{203e}"]
+  for named in names {
+    for listed in names {
+      expect is_taken_for(named, mug_from(" {listed}")) == (named == listed)
+    }
+  }
 }
