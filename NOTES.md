@@ -1,17 +1,17 @@
 # Notes
 
 ## Open questions
-- **Are "Levi's" and "Levi’s" one brand?** Here they aren't, so a code that excludes one lets the
-  other count toward a minimum, with no warning. A misspelled brand does the same. Refusing a
-  promotion that names a brand the store doesn't sell would catch most of these, but the store would
-  then stop loading when it dropped a brand.
+- **Should "Levi´s" be the brand "Levi's" too?** Here it isn't. The rule for names goes by Unicode,
+  where ´ and ` are symbols and ʼ is a letter, though people type them as apostrophes. Counting them
+  as punctuation would also change which products are shown with a SKU.
 - **What if all that a condition needs is sold out?** Here nothing is suggested, but the shopper
   still reads that the code doesn't work "yet" and what the basket lacks, and isn't told about the
   stock. It could be refused outright instead, as a code for something that isn't sold is.
 
 ## Rules that must always hold
 1. If I add a suggested set of items to my basket, the code works.
-2. An excluded item never contributes a cent toward a minimum spend.
+2. An excluded item never contributes a cent toward a minimum spend. Nor does an excluded brand,
+   whatever its case, spacing or punctuation.
 3. One unit never fills two places in a required combination.
 4. If no basket could make the code work for me, I'm not told to buy anything.
 5. If my basket meets every condition, the code isn't refused, whatever order its items are in.
@@ -31,9 +31,12 @@
 - If nothing that the store sells counts toward some condition, the shopper is told just that, and
   not what the basket lacks. A free product doesn't help with a minimum.
 - Spending is at the catalog's prices, which have two decimal places. The exact amount is enough.
-- Codes and brands ignore case and surrounding spaces. SKUs and category ids are exact.
+- Codes ignore case and surrounding spaces. SKUs and category ids are exact.
+- Two brands are the same if their names look the same, by the rule for products' names below, in
+  `excludes` and in `of`. A name with only spaces, punctuation or invisible characters has to match
+  in all but the spaces around it.
 - A promotion that names an unknown category or SKU makes the whole store invalid. It may name a
-  brand that the store doesn't sell, so a misspelled brand isn't caught.
+  brand that the store doesn't sell.
 - An empty list in `of` is refused, since it could mean everything or nothing.
 - Suggestions are listed cheapest first, and a tie goes to fewer units.
 - If another product's name looks the same, a product is shown with its SKU too. Names look the same

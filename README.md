@@ -48,6 +48,13 @@ Both are JSON, as in example/. A field with `?` may be left out, and an unknown 
 A category includes those below it. A product has to match every list that `of` gives, and is
 excluded if it matches any list in `excludes`.
 
+Two brands are the same if their names differ only in case, spacing, punctuation, invisible
+characters or how they were typed, as "Dr Denim" and "DR. DENIM" do. That has its limits:
+- A real misspelling isn't caught. Excluding "Lewis" doesn't exclude "Levi's", and there's no warning.
+- Two brands that differ only in spacing or punctuation, such as "A&B" and "AB", are taken as one.
+- Accents and symbols count, so "Levi´s" and "Levi's®" aren't "Levi's". Case follows Unicode's default
+  rules, by which the Turkish "IŞIK" isn't "Işık".
+
 ## The library
 It's all of src/ but main.stet, and it reads no file or clock. Load a store once, and then call
 `coupon.explain` for each basket:
@@ -81,8 +88,8 @@ calls and `coupon.explain` return. src/listing.stet has the main claims, in the 
 - A code is accepted exactly when the shopper is eligible, every minimum is reached, and there's some
   way to fill the combination.
 - An excluded item never contributes a cent toward a minimum. That covers an item at any depth below
-  an excluded category, and an excluded brand in any case or with spaces around it. Any other
-  difference, even in the kind of apostrophe, makes it another brand, which isn't excluded.
+  an excluded category, and an excluded brand in any case or with spaces around it. It covers the
+  brand's other spellings too, but which names look the same is only tested.
 - One unit never fills two places, and an excluded item fills none.
 - A line is marked as counting, or as excluded, exactly when it is, and the reason given is true.
   The label by which a reason names a category is only tested.
@@ -111,6 +118,8 @@ that the check (src/vetting.stet) passes just those that meet these rules, and c
   order and all different, and that it says when it stopped early. src/model.tests compares them with
   a brute-force model on thousands of small stores, with any tree, several spellings, dates and limits
   on steps. Other tests try the largest numbers, and test/large.sh tries 200,000 products.
+- Which brands' names look the same. src/selection.tests tries each of Unicode's spaces, punctuation
+  marks and invisible characters, at each position in a few names.
 - That a combination which can't be filled is said to lack as few units as it can, and which
   conditions an unattainable code names.
 - The rest of the text. src/reading.tests reads its marks, amounts and items back on those stores,

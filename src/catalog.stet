@@ -9,11 +9,19 @@ pub type Money = Decimal(2)
 pub type Price = Money where it >= 0, "can't be negative"
 pub type Count = Int where it >= 0, "can't be negative"
 
-// Brands are compared by `key`, so that excluding "ACME" also excludes "Acme".
+// Brands are compared by `key`, so that excluding "Dr Denim" also excludes "DR. DENIM".
 pub type Brand { pub readonly name: Text, pub readonly key: Text }
-  claim @key == unicode.name_key(@name)
+  claim @key == brand_key(@name)
 
-pub fn Brand.new(name: Str) -> Brand { Brand { name, key: unicode.name_key(name) } }
+pub fn Brand.new(name: Str) -> Brand { Brand { name, key: brand_key(name) } }
+
+// Names that look the same have the same key. But "!!!" and "???" both have an empty outline, so
+// such names have to match in all but the spaces around them.
+pub fn brand_key(name: Str) -> Text {
+  folded = unicode.name_key(name)
+  outline = lookalikes.outline(folded)
+  if outline.is_empty() { folded } else { outline }
+}
 
 // A product as the store lists it.
 pub data ProductEntry is Json {

@@ -7,7 +7,7 @@ part proofs/listing
 import unicode
 import ./allocation { Grid, units_in }
 import ./basket { Basket, Item, Line, are_lines_of }
-import ./catalog { Product, ProductEntry }
+import ./catalog { Product, ProductEntry, brand_key }
 import ./categories { is_below }
 import ./coupon
 import ./promotion { Assessment, Promotion, Shopper }
@@ -27,8 +27,7 @@ pub spec fn Listing.is_in_any(self, product: ProductEntry, ids: [Text]) -> Bool 
 }
 
 pub spec fn is_from_any(product: ProductEntry, brands: [Text]) -> Bool {
-  product.brand is some(own)
-    and any brand in brands { unicode.name_key(brand) == unicode.name_key(own) }
+  product.brand is some(own) and any brand in brands { brand_key(brand) == brand_key(own) }
 }
 
 pub spec fn Listing.is_excluded(self, sku: Str) -> Bool {
@@ -112,6 +111,12 @@ pub spec fn Listing.is_assessed_by(self, assessment: Assessment, items: [Item]) 
         @is_right_mark(given, items[row].sku, places_of(@rules)[at].of)
       }
     }
+}
+
+// Whatever else is taken for a brand, so is its name in any case or with spaces around it.
+pub proof fn case_never_makes_another_brand(one: Str, other: Str) {
+  require unicode.name_key(one) == unicode.name_key(other)
+  claim brand_key(one) == brand_key(other)
 }
 
 // A code finds a promotion exactly when the store listed one under some spelling of it.

@@ -16,11 +16,16 @@ pub fn find(names: [Str]) -> List<Bool> {
   has_lookalike
 }
 
-// Keeps just what a reader would notice. It's better to drop too much, since that only makes a
-// label longer than it had to be.
-fn outline(name: Str) -> Text {
+// Keeps just what a reader would notice, so two names look the same if their outlines are equal.
+pub fn outline(name: Str) -> Text {
+  // The order matters. Taking some punctuation apart leaves an accent, so that's dropped first. And
+  // `name_key` only joins a letter to its accent once there's nothing between them.
+  unicode.name_key(noticed_part(unicode.nfkd(noticed_part(name))))
+}
+
+fn noticed_part(text: Str) -> Text {
   var kept = ""
-  for char in unicode.name_key(unicode.nfkd(name)).chars {
+  for char in text.chars {
     if is_noticed(char) { kept.push_char(char) }
   }
 
