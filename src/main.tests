@@ -104,6 +104,78 @@ test "a misspelled brand is another brand, which the store needn't sell" with sc
   })
 }
 
+fn too_little_stock(code: Str, wanted: [Str]) -> CommandResult {
+  reasons = wanted.map(words => "It asks for {words}, but there isn't enough in stock.\n").join("")
+  stdout = "{code} can't be used right now, because too little is in stock.\n\n{reasons}"
+  CommandResult { exit_code: 1, stdout }
+}
+
+const tote_and_socks =
+  `"combination": [{"of": {"skus": ["tote"]}}, {"of": {"categories": ["socks"]}}]`
+
+const forty_on_bags = `"minimums": [{"amount": 40, "of": {"categories": ["bags"]}}]`
+
+test "a code that needs a sold-out product says so, unless it's in the basket" with scenarios {
+  with_tool(() => {
+    stdout = """
+      TOTE can't be used right now, because too little is in stock.
+
+      It asks for Canvas Tote, but there isn't enough in stock.
+
+      """
+    expect try_outfitter("TOTE", tote_and_socks, [("socks", 1)])
+      == CommandResult { exit_code: 1, stdout }
+    expect try_outfitter("TOTE", tote_and_socks, [("socks", 1), ("tote", 1)]).exit_code == 0
+  })
+}
+
+test "a minimum is out of reach if the basket has the last of the stock" with scenarios {
+  with_tool(() => {
+    expect try_outfitter("BAG40", forty_on_bags, [("pack", 1)])
+      == too_little_stock("BAG40", ["anything in Bags"])
+  })
+}
+
+test "a basket falls short if the stock is just enough, however much that would cost"
+    with scenarios {
+  with_tool(() => {
+    stdout = """
+      BAG40 doesn't work with this basket yet.
+
+      Not met: spend $40.00 on anything in Bags. $20.00 counts, so you're $20.00 short.
+        1 x Day Pack  $20.00  counts
+
+      Add this, and the code will work:
+        $20.00  1 x Day Pack
+
+      """
+    expect try_outfitter("BAG40", forty_on_bags, [("pack", 1)], day_packs: 2)
+      == CommandResult { exit_code: 1, stdout }
+    expect try_outfitter("BAG40", forty_on_bags, [], day_packs: 2).stdout
+      .ends_with("you're $40.00 short.\n\nNo small addition would make the code work.\n")
+  })
+}
+
+test "the last unit in stock can't fill two places, and just one is named" with scenarios {
+  with_tool(() => {
+    two_bags = `"combination": [{"of": {"categories": ["bags"]}}, {"of": {"skus": ["pack"]}}]`
+    expect try_outfitter("BAGS", two_bags, [("socks", 1)]) == too_little_stock("BAGS", ["Day Pack"])
+  })
+}
+
+test "an ineligible shopper hears nothing of stock" with scenarios {
+  with_tool(() => {
+    stdout = """
+      TOTE can't be used, and changing the basket won't help.
+
+      It's only for a first order, and you've ordered before.
+
+      """
+    expect try_outfitter("TOTE", `"first_order_only": true, ` + tote_and_socks, [("socks", 1)])
+      == CommandResult { exit_code: 1, stdout }
+  })
+}
+
 test "each option reaches the search" with scenarios {
   with_tool(() => {
     just_filters = "Add this, and the code will work:\n  $3.50  1 x Filters\n"
