@@ -89,6 +89,7 @@ fn without(units: [Int], at: Int) -> Units { units[..at] + units[at + 1..] }
 fn World.can_fill(self, places: [ScopeEntry], units: [Int]) -> Bool {
   place = places.first() else return true
   for at, row in units {
+    if at > 0 and units[at - 1] == row { continue }  // One just like it has been tried.
     if @counts(row, place) and @can_fill(places[1..], without(units, at)) { return true }
   }
 
@@ -126,6 +127,42 @@ pub fn World.hopeless_scopes(self) -> List<ScopeEntry> {
   places = @places().map(place => place.of)
   minimums.filter(scope => @cents(one_of_each.filter(row => @counts(row, scope))) == 0)
     + places.filter(scope => not @can_fill([scope], one_of_each))
+}
+
+// Every generated price but 0 is at least a coin, and no condition asks for more than 20 coins.
+const plenty = 20
+
+// Returns every unit in stock that the basket hasn't taken.
+fn World.rest_of_stock(self) -> Units {
+  List
+    .filled_by(@products.size, row => {
+      stock = @products[row].stock else return List.filled(plenty, row)
+      List.filled(max(stock - @basket.count(other => other == row), 0), row)
+    })
+    .flat_map(units => units)
+}
+
+// Returns what's asked for by each condition that's still short with all of the stock added. The
+// combination is filled a unit at a time, from its first place, which fills as much as can be.
+pub fn World.understocked_scopes(self) -> List<ScopeEntry> {
+  units = @basket + @rest_of_stock()
+  var found = @rules.minimums
+    .filter(minimum => @cents(units.filter(row => @counts(row, minimum.of))) < minimum.amount.units)
+    .map(minimum => minimum.of)
+
+  var filled = List<ScopeEntry>()
+  for place in @places() {
+    for _ in 0..place.quantity {
+      if not @can_fill([place.of] + filled, units) {
+        found.push(place.of)
+        break
+      }
+
+      filled.push(place.of)
+    }
+  }
+
+  found
 }
 
 pub fn World.places(self) -> List<PlaceEntry> {
@@ -350,13 +387,29 @@ test "agrees with the model on fixed stores, many of which are near misses" {
   expect near_misses > 600
 }
 
-// No generated price is under a cent, and no condition asks for more than 20 cents or 2 units.
-test "a basket is only said to fall short if a larger one would work" (seed: u64) {
+test "changing the basket is only said not to help if plenty of everything wouldn't" (seed: u64) {
   var rng = random.new(seed)
   world = random_world(edit rng)
-  plenty = List.filled_by(all_skus.size, row => List.filled(20, row)).flat_map(units => units)
-  could_work = World { ..world, basket: plenty }.run().explanation.verdict == :accepted
-  expect (world.run().explanation.verdict is :accepted | :falls_short) == could_work
+  basket = List.filled_by(all_skus.size, row => List.filled(plenty, row)).flat_map(units => units)
+  could_work = World { ..world, basket }.run().explanation.verdict == :accepted
+  expect (world.run().explanation.verdict is :ineligible | :unattainable) == not could_work
+}
+
+// Nearly every product has a few units at most, so that the conditions compete for them.
+pub fn low_stock_world(edit rng: Rng) -> World {
+  var world = random_world(edit rng)
+  for edit product in world.products {
+    if not one_in(edit rng, 8) { product.stock = rng.below(3) }
+  }
+
+  world
+}
+
+test "a basket is said to fall short just when the rest of the stock would do" (seed: u64) {
+  var rng = random.new(seed)
+  world = low_stock_world(edit rng)
+  expect (world.run().explanation.verdict is :accepted | :falls_short)
+    == world.qualifies_with(world.rest_of_stock())
 }
 
 test "a search that runs out of steps only makes good suggestions, and says so" (seed: u64) {

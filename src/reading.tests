@@ -4,7 +4,7 @@
 import random
 import ./basket { Line }
 import ./combination { Filling }
-import ./model { Outcome, Units, World, is_from_any, look_the_same, random_world }
+import ./model { Outcome, Units, World, is_from_any, look_the_same, low_stock_world, random_world }
 import ./promotion { Obstacle }
 import ./report
 import ./search { Suggestion }
@@ -247,6 +247,14 @@ fn words_for_obstacle(obstacle: Obstacle) -> Text {
   }
 }
 
+// There has to be a line for each of the scopes, in order, which says what the trouble is.
+fn check_reasons(world: World, paragraph: [Text], scopes: [ScopeEntry], trouble: Str) {
+  expect paragraph.size == scopes.size
+  for at, line in paragraph {
+    check_scope(world, between(line, "It asks for ", ", but {trouble}."), scopes[at])
+  }
+}
+
 // Returns how many suggestions were followed.
 fn check_text(world: World) -> Int {
   outcome = world.run()
@@ -254,7 +262,7 @@ fn check_text(world: World) -> Int {
   paragraphs = pieces(printed(outcome), "\n\n").map(paragraph => pieces(paragraph, "\n"))
   code = world.rules.code
 
-  // In these two cases that's the whole text, so there's nothing in it about what to buy.
+  // In these three cases that's the whole text, so there's nothing in it about what to buy.
   no_use = "{code} can't be used, and changing the basket won't help."
   if not world.obstacles().is_empty() {
     expect paragraphs.size == 2 and paragraphs[1] == world.obstacles().map(words_for_obstacle)
@@ -265,13 +273,16 @@ fn check_text(world: World) -> Int {
   hopeless = world.hopeless_scopes()
   if not hopeless.is_empty() {
     expect paragraphs.size == 2 and paragraphs[0].join("\n") == no_use
-    expect paragraphs[1].size == hopeless.size
-    for at, line in paragraphs[1] {
-      words =
-        between(line, "It asks for ", ", but nothing that the store sells counts toward that.")
-      check_scope(world, words, hopeless[at])
-    }
+    check_reasons(world, paragraphs[1], hopeless, "nothing that the store sells counts toward that")
+    return 0
+  }
 
+  understocked = world.understocked_scopes()
+  if not understocked.is_empty() {
+    expect paragraphs.size == 2
+    expect paragraphs[0].join("\n")
+      == "{code} can't be used right now, because too little is in stock."
+    check_reasons(world, paragraphs[1], understocked, "there isn't enough in stock")
     return 0
   }
 
@@ -324,4 +335,16 @@ test "the text is right for fixed stores, many of which have advice to follow" {
   var rng = random.new(3), followed = 0
   for _ in 0..2_500 { followed += check_random_text(edit rng) }
   expect followed > 500
+}
+
+test "the text is right for fixed stores with little stock, many of which have too little" {
+  set_time_limit(120s)
+  var rng = random.new(5), understocked = 0
+  for _ in 0..1_000 {
+    world = low_stock_world(edit rng)
+    _ = check_text(world)
+    if printed(world.run()).contains("too little is in stock") { understocked += 1 }
+  }
+
+  expect understocked > 100
 }
