@@ -4,9 +4,6 @@
 - **Should "Levi´s" be the brand "Levi's" too?** Here it isn't. The rule for names goes by Unicode,
   where ´ and ` are symbols and ʼ is a letter, though people type them as apostrophes. Counting them
   as punctuation would also change which products are shown with a SKU.
-- **What if all that a condition needs is sold out?** Here nothing is suggested, but the shopper
-  still reads that the code doesn't work "yet" and what the basket lacks, and isn't told about the
-  stock. It could be refused outright instead, as a code for something that isn't sold is.
 
 ## Rules that must always hold
 1. If I add a suggested set of items to my basket, the code works.
@@ -16,6 +13,8 @@
 4. If no basket could make the code work for me, I'm not told to buy anything.
 5. If my basket meets every condition, the code isn't refused, whatever order its items are in.
 6. I'm never told to buy something that's out of stock, or that the code doesn't need.
+7. I'm told what my basket lacks only if what's in stock could make it up, and that too little is in
+   stock only if it couldn't.
 
 ## Other rules
 - A near miss is, by default, at most 3 more units, which together cost no more than the basket. So
@@ -30,6 +29,10 @@
   that would invite a purchase. The library's assessment still has it.
 - If nothing that the store sells counts toward some condition, the shopper is told just that, and
   not what the basket lacks. A free product doesn't help with a minimum.
+- Otherwise, if the basket wouldn't qualify even with every remaining unit in stock added, the shopper
+  is told that too little is in stock, and not what the basket lacks. The limits on suggestions play
+  no part. There's a line for each minimum that couldn't be reached, and then for each place that
+  would stay short with as much of the combination filled as can be, earlier places first.
 - Spending is at the catalog's prices, which have two decimal places. The exact amount is enough.
 - Codes ignore case and surrounding spaces. SKUs and category ids are exact.
 - Two brands are the same if their names look the same, by the rule for products' names below, in
@@ -44,8 +47,8 @@
   Letters of different scripts, such as a Latin and a Cyrillic a, count as different.
 - If another category's name looks the same, a category is shown with those above it, as in
   "Women > Shoes". If five levels don't tell them apart, it's shown with its id too.
-- Stock only limits suggestions, after the basket's own units are taken from it. A basket that holds
-  more than the stock isn't refused for that.
+- Stock only limits what can be added, after the basket's own units are taken from it. All of the
+  basket's own units count, even beyond the stock.
 - If a unit fits several places and there aren't enough, the earlier place usually gets it. A
   suggestion may then be for that place, to free the unit for the one that's shown as short.
 - A basket whose cents or units don't fit in a 64-bit integer is refused as bad input.

@@ -78,9 +78,11 @@ fn answer(shop: Store, code: Str, items: [Item], previous_orders: Size, date: Da
 `Store.from_json` reads a store, and `Store.of` takes the same data as records. To show an
 `Explanation` your own way, read its `verdict`, its `suggestions`, and its `assessment`, which has a
 mark for every line under every condition. If the verdict is `unattainable`, no purchase could help,
-and `dead_ends` has what the code asks for that the store doesn't sell. Show a product or a category
-by its `label`, which says more than its name if another's looks the same. A last argument of
-`search.Limits` sets the options above.
+and `dead_ends` has what the code asks for that the store doesn't sell. If it's `too_little_stock`,
+the basket wouldn't qualify even with all the rest of the stock, and `shortages` has the minimums and
+places that would stay short. `promotion.scope_of` gives what each asks for. Show a product or a
+category by its `label`, which says more than its name if another's looks the same. A last argument
+of `search.Limits` sets the options above.
 
 ## How far it's checked
 **Proved,** from the records given to `Store.of` and `Basket.of` to the `Explanation`, whenever those
@@ -120,6 +122,7 @@ that the check (src/vetting.stet) passes just those that meet these rules, and c
   on steps. Other tests try the largest numbers, and test/large.sh tries 200,000 products.
 - Which brands' names look the same. src/selection.tests tries each of Unicode's spaces, punctuation
   marks and invisible characters, at each position in a few names.
+- When too little is in stock, and which conditions are named then.
 - That a combination which can't be filled is said to lack as few units as it can, and which
   conditions an unattainable code names.
 - The rest of the text. src/reading.tests reads its marks, amounts and items back on those stores,

@@ -66,6 +66,13 @@ pub fn Basket.units_with(self, sku: Str) -> Count {
   @lines.sum(line => if line.product.sku == sku { line.quantity } else { 0 })
 }
 
+// Returns `units_with` for each SKU in the basket, for a caller that will look up many.
+pub fn Basket.units_by_sku(self) -> Map<Text, Count> {
+  var units = Map<Text, Count>()
+  for line in @lines { units.get_or_insert(line.product.sku, 0) += line.quantity }
+  units
+}
+
 // There's a line for each item, with its quantity and the catalog's product for its SKU.
 pub spec fn are_lines_of(lines: [Line], items: [Item], catalog: Catalog) -> Bool {
   lines.size == items.size and every at, item in items {

@@ -6,6 +6,7 @@ import ./catalog { Catalog, Price }
 import ./combination { Place }
 import ./selection { Exclusions }
 import ./spending { Minimum }
+import ./stock
 
 // The products that help with just the same conditions.
 pub data Kind {
@@ -30,18 +31,14 @@ pub fn find_kinds(
   exclusions: Exclusions,
   budget: Price,
 ) -> List<Kind> {
-  var in_basket = Map<Text, Int>()
-  for line in basket.lines {
-    in_basket.get_or_insert(line.product.sku, 0) += line.quantity
-  }
-
+  in_basket = basket.units_by_sku()
   var groups = Map<(List<Bool>, List<Bool>), Map<Price, List<Offer>>>()
   for catalog_row, product in catalog.products {
     if product.price > budget { continue }
 
     var available: Quantity? = none
-    if product.stock is some(stock) {
-      available = Quantity.of(stock - (in_basket.get(product.sku) else 0)) else continue
+    if stock.units_left(product, in_basket) is some(units) {
+      available = Quantity.of(units) else continue
     }
 
     counts = minimums.map(minimum => minimum.is_helped_by(product, exclusions))

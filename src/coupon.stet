@@ -3,15 +3,20 @@
 import ./basket { Basket, Line }
 import ./catalog { Catalog }
 import ./promotion {
-  Assessment, Promotion, Shopper, is_attainable, is_eligible, is_rightly_marked, is_sound,
-  products_of, qualifies,
+  Assessment, Condition, Promotion, Shopper, is_attainable, is_eligible, is_rightly_marked,
+  is_sound, products_of, qualifies,
 }
 import ./search { Limits, Suggestion }
 import ./selection { Scope }
+import ./stock
 import ./vetting { Request, can_be_bought, has_nothing_needless, is_within_limits }
 
-// A code is unattainable if the shopper is eligible, but no purchase could meet it.
-pub type Verdict = accepted | ineligible | unattainable | falls_short
+pub type Verdict =
+  | accepted
+  | ineligible
+  | unattainable      // The shopper is eligible, but nothing that the store sells would do.
+  | too_little_stock  // It sells what's needed, but all the rest of its stock wouldn't do.
+  | falls_short       // What's in stock could make up what the basket lacks.
 
 pub data Explanation {
   verdict: Verdict,
@@ -19,6 +24,7 @@ pub data Explanation {
   suggestions: List<Suggestion> = [],  // Any one of these is enough. The cheapest is first.
   search_was_cut_short: Bool = false,  // It used up `max_steps`, and may have missed some.
   dead_ends: List<Scope> = [],         // What an unattainable code asks for that can't be bought.
+  shortages: List<Condition> = [],     // The conditions that there's too little stock for.
 }
 
 pub fn explain(
@@ -77,6 +83,14 @@ pub fn explain(
   if findings.suggestions.size > limits.max_suggestions
       or not findings.suggestions.all(suggestion => request.approves(suggestion)) {
     panic("the search only finds sets that are worth suggesting, and no more than were asked for")
+  }
+
+  // A suggestion shows that there's enough in stock, which saves another pass over the catalog.
+  if findings.suggestions.is_empty() {
+    shortages = stock.shortages(promotion, assessment, basket, catalog)
+    if not shortages.is_empty() {
+      return Explanation { verdict: :too_little_stock, assessment, shortages }
+    }
   }
 
   Explanation {

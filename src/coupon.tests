@@ -40,12 +40,22 @@ test "the same basket gets none from a returning shopper, or after the code has 
   expect explanation.assessment.spending[0].shortfall == 1
 }
 
-test "a code whose product is only sold out still falls short" {
-  cups = Minimum { amount: 5, scope: Scope { skus: Set.of(["cup"]) } }
+test "a caller can read which conditions the stock can't meet, and still read the assessment" {
+  cups = Scope { skus: Set.of(["cup"]) }
+  offer = Promotion {
+    code: "CUP",
+    minimums: [Minimum { amount: 20 }, Minimum { amount: 5, scope: cups }],
+    combination: [Place { scope: cups }, Place { quantity: 2 }],
+  }
+
   shopper = Shopper { previous_orders: 0, date: date("2027-01-06") }
-  offer = Promotion { code: "CUP", minimums: [cups] }
-  explanation = explain(offer, shopper, sample.basket([("house", 1)]), sample.catalog())
-  expect explanation.verdict == :falls_short and explanation.suggestions.is_empty()
+  limits = Limits { max_steps: each(0, 1_000) }
+  explanation = explain(offer, shopper, sample.basket([("house", 1)]), sample.catalog(), limits)
+  expect explanation.verdict == :too_little_stock
+  expect explanation.shortages == [:minimum(1), :place(0)]
+  expect explanation.suggestions.is_empty() and not explanation.search_was_cut_short
+  expect explanation.assessment.spending.map(each => each.shortfall.units) == [800, 500]
+  expect explanation.assessment.filling.missing == [1, 1]
 }
 
 test "a product in the basket still helps after it has left the catalog" {

@@ -18,6 +18,16 @@ pub data Promotion {
   combination: List<Place> = [],
 }
 
+// One of a promotion's conditions, by its position in `minimums` or in `combination`.
+pub type Condition = minimum(Size) | place(Size)
+
+pub fn Promotion.scope_of(self, condition: Condition) -> read Scope {
+  match condition {
+    :minimum(at) => @minimums[at].scope
+    :place(at) => @combination[at].scope
+  }
+}
+
 // Who is trying the code, and on which day of the store's calendar.
 pub data Shopper { previous_orders: Count, date: Date }
 

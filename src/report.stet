@@ -25,9 +25,14 @@ pub fn describe(
     :accepted =>
       [sentence("{promotion.code} works with this basket.")] + writer.conditions(explanation)
 
-    // These two leave the conditions out, since "you're $2 short" would invite a useless purchase.
+    // These three leave the conditions out, since "you're $2 short" would invite a useless
+    // purchase.
     :ineligible => refusal(promotion, explanation.assessment.obstacles.map(describe_obstacle))
     :unattainable => refusal(promotion, explanation.dead_ends.map(describe_dead_end))
+    :too_little_stock => [
+      sentence("{promotion.code} can't be used right now, because too little is in stock."),
+      explanation.shortages.map(each => describe_shortage(promotion.scope_of(each))).join(""),
+    ]
     :falls_short => [sentence("{promotion.code} doesn't work with this basket yet.")]
       + writer.conditions(explanation)
       + [writer.advice(explanation)]
@@ -64,6 +69,10 @@ fn refusal(promotion: Promotion, reasons: [Text]) -> List<Text> {
 
 fn describe_dead_end(scope: Scope) -> Text {
   sentence("It asks for {scope.description}, but nothing that the store sells counts toward that.")
+}
+
+fn describe_shortage(scope: Scope) -> Text {
+  sentence("It asks for {scope.description}, but there isn't enough in stock.")
 }
 
 fn describe_obstacle(obstacle: Obstacle) -> Text {

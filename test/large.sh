@@ -46,3 +46,19 @@ expect_near_miss small.json SET '$98.97'
 
 # This one has 21 of the 23 units that it needs from B0, whose cheapest product is $0.99.
 expect_near_miss long.json BULK '$1.98'
+
+# With one of each product in stock, B5 has 2,062 units, and there are 197,938 others.
+sed 's/"price"/"stock": 1, &/g; s/"promotions": \[/&RULES,/' store.json > low_stock.json
+try_whole_stock() {
+  places="{\"quantity\": $1}, {\"quantity\": 2062, \"of\": {\"brands\": [\"B5\"]}}"
+  sed "s/RULES/{\"code\": \"ALL\", \"combination\": [$places]}/" low_stock.json > all.json
+  code=0
+  "$PROGRAM" all.json long.json ALL > out || code=$?
+  if [ "$code" != 1 ] || [ "$(tail -n 1 out)" != "$2" ]; then
+    echo "ALL: expected '$2', but got exit code $code and: $(tail -n 5 out)"
+    exit 1
+  fi
+}
+
+try_whole_stock 197938 'No small addition would make the code work.'
+try_whole_stock 197939 "It asks for anything from B5, but there isn't enough in stock."
