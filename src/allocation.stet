@@ -5,7 +5,7 @@
 // spare unit, until there's no such chain. It moves many units at once, so large quantities cost
 // nothing more.
 
-part proofs/allocation
+part proofs/allocation, proofs/pooling
 
 import ./basket { Quantity }
 import ./catalog { Count }
@@ -39,6 +39,15 @@ pub spec fn units_in(used: Grid, place: Int) -> Int { used.sum(row => row.get(pl
 
 pub spec fn is_full(needs: [Quantity], used: Grid) -> Bool {
   every place in 0..needs.size { units_in(used, place) == needs[place] }
+}
+
+pub spec fn can_fill(supplies: [Supply], needs: [Quantity]) -> Bool {
+  any used: Grid { is_valid(supplies, needs, used) and is_full(needs, used) }
+}
+
+// The units that fit just these places.
+pub spec fn units_fitting(supplies: [Supply], fits: [Bool]) -> Int {
+  supplies.sum(supply => if supply.fits == fits { supply.units } else { 0 })
 }
 
 // `needs` says how many units each place takes.

@@ -68,6 +68,8 @@ pub fn Basket.units_with(self, sku: Str) -> Count {
 
 // Returns `units_with` for each SKU in the basket, for a caller that will look up many.
 pub fn Basket.units_by_sku(self) -> Map<Text, Count> {
+  claim is_tally_of(result, @lines)
+
   var units = Map<Text, Count>()
   for line in @lines { units.get_or_insert(line.product.sku, 0) += line.quantity }
   units
@@ -80,6 +82,14 @@ pub spec fn are_lines_of(lines: [Line], items: [Item], catalog: Catalog) -> Bool
       and lines[at].product.sku == item.sku
       and catalog.products.has(lines[at].product)
   }
+}
+
+pub spec fn units_held(lines: [Line], sku: Str) -> Int {
+  lines.sum(line => if line.product.sku == sku { line.quantity } else { 0 })
+}
+
+pub spec fn is_tally_of(units: Map<Text, Count>, lines: [Line]) -> Bool {
+  every sku: Text { (units.get(sku) else 0) == units_held(lines, sku) }
 }
 
 pub spec fn units_of(lines: [Line]) -> Int { lines.sum(line => line.quantity) }

@@ -1,12 +1,15 @@
 // Finds the conditions that a basket couldn't meet even with all the rest of the stock added.
 
+part proofs/stock
+
 import ./allocation { Supply }
-import ./basket { Basket, Quantity }
+import ./basket { Basket, Line, Quantity, units_held }
 import ./catalog { Catalog, Count, Price, Product }
 import ./combination { Place }
-import ./promotion { Assessment, Condition, Promotion }
-import ./selection { Exclusions }
-import ./spending { Minimum }
+import ./promotion { Assessment, Condition, Promotion, is_sound }
+import ./selection { Exclusions, Scope, counts_toward }
+import ./spending { Minimum, cents_toward }
+import ./vetting { are_in_stock }
 
 // Returns the minimums that would stay out of reach, and then the places that would stay short with
 // as much of the combination filled as can be. `assessment` is the promotion's, of this basket.
@@ -16,15 +19,49 @@ pub fn shortages(
   basket: Basket,
   catalog: Catalog,
 ) -> List<Condition> {
+  proved require is_sound(assessment, promotion, basket.lines)
+
+  // No purchase that the stock allows would reach a minimum that's named.
+  claim every at, minimum in promotion.minimums {
+    every additions: List<Line> {
+      if result.has(:minimum(at)) and are_in_stock(additions, basket.lines, catalog) {
+        cents_toward(basket.lines + additions, minimum.scope, promotion.exclusions)
+          < minimum.amount.units
+      }
+    }
+  } by {
+    cents_are_worth(promotion, minimum.scope, basket.lines + additions)
+    cents_are_worth(promotion, minimum.scope, basket.lines)
+    no_purchase_is_worth_more(
+      promotion,
+      :cents(minimum.scope),
+      additions,
+      basket.lines,
+      catalog,
+      assessment.spending[at].shortfall.units,
+    )
+  }
+
   var found = List<Condition>()
   for at, minimum in promotion.minimums {
-    shortfall = assessment.spending[at].shortfall
-    if not can_make_up(shortfall, minimum, promotion.exclusions, basket, catalog) {
-      found.push(:minimum(at))
+    invariant every condition in found {
+      condition is :minimum(done)
+        and done < at
+        and not is_in_reach(promotion, promotion.minimums[done], basket.lines, catalog)
     }
+
+    shortfall = assessment.spending[at].shortfall
+    if not can_make_up(shortfall, minimum, promotion, basket, catalog) { found.push(:minimum(at)) }
   }
 
   for at, units in missing_units(promotion, basket, catalog) {
+    invariant every condition in found {
+      if condition is :minimum(done) {
+        done < promotion.minimums.size
+          and not is_in_reach(promotion, promotion.minimums[done], basket.lines, catalog)
+      }
+    }
+
     if units > 0 { found.push(:place(at)) }
   }
 
@@ -41,15 +78,36 @@ pub fn units_left(product: Product, in_basket: Map<Text, Count>) -> Count? {
 fn can_make_up(
   shortfall: Price,
   minimum: Minimum,
-  exclusions: Exclusions,
+  promotion: Promotion,
   basket: Basket,
   catalog: Catalog,
 ) -> Bool {
+  spec measure = Measure.cents(minimum.scope)
+  claim result
+    == (worth_left(promotion, measure, catalog.products, basket.lines, shortfall.units)
+      >= shortfall.units)
+
   in_basket = basket.units_by_sku()
   var gap: i128 = shortfall.units  // A product's stock may be worth more than Money holds.
-  for product in catalog.products {
+  for row, product in catalog.products {
+    invariant gap
+      == shortfall.units
+        - worth_left(promotion, measure, catalog.products[..row], basket.lines, shortfall.units)
+
+    proof part_is_worth_less(
+      promotion, measure, catalog.products, row, basket.lines, shortfall.units,
+    )
+    proof part_is_worth_less(
+      promotion,
+      measure,
+      catalog.products,
+      row + 1,
+      basket.lines,
+      shortfall.units,
+    )
+
     if gap <= 0 { return true }
-    if not minimum.is_helped_by(product, exclusions) { continue }
+    if not minimum.is_helped_by(product, promotion.exclusions) { continue }
     units = units_left(product, in_basket) else return true
     gap -= i128(product.price.units) * units
   }

@@ -1,6 +1,6 @@
 // Checks the search's suggestions before they're offered. The search isn't proved, and this is.
 
-import ./basket { Basket, Line, cents_of, units_of }
+import ./basket { Basket, Line, cents_of, units_held, units_of }
 import ./catalog { Catalog, Product }
 import ./promotion { Assessment, Promotion, Shopper, is_sound, qualifies }
 import ./search { Limits, Suggestion }
@@ -70,16 +70,17 @@ fn with_one_fewer(added: Basket, at: Size) -> Basket {
 
 // Each addition is a product of the catalog, with enough in stock, and the price is their total.
 pub spec fn can_be_bought(suggestion: Suggestion, lines: [Line], catalog: Catalog) -> Bool {
-  suggestion.cost.units == cents_of(suggestion.additions) and every line in suggestion.additions {
-    is_available(line.product, lines + suggestion.additions, catalog)
-  }
+  suggestion.cost.units == cents_of(suggestion.additions)
+    and are_in_stock(suggestion.additions, lines, catalog)
+}
+
+pub spec fn are_in_stock(additions: [Line], lines: [Line], catalog: Catalog) -> Bool {
+  every line in additions { is_available(line.product, lines + additions, catalog) }
 }
 
 pub spec fn is_available(product: Product, wanted: [Line], catalog: Catalog) -> Bool {
   catalog.products.has(product)
-    and if product.stock is some(stock) {
-      wanted.sum(line => if line.product.sku == product.sku { line.quantity } else { 0 }) <= stock
-    }
+    and if product.stock is some(stock) { units_held(wanted, product.sku) <= stock }
 }
 
 // It's a near miss by the caller's limits, and the larger basket can still be added up.
