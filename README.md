@@ -98,8 +98,12 @@ calls and `coupon.explain` return. src/listing.stet has the main claims, in the 
 - An ineligible shopper is given every reason that applies, and no other.
 - No purchase is suggested to a shopper who is ineligible, or whose code already works. The text for
   an ineligible shopper doesn't depend on the basket or on any suggestion.
-- A code is only called unattainable if no basket of the store's products would qualify. A basket
-  only falls short if the store sells something, in stock or not, that helps with each condition.
+- A code is only called unattainable if no basket of the store's products would qualify, and an
+  eligible shopper always hears that if nothing sold, in stock or not, helps with some condition.
+- Too little is only said to be in stock if no purchase that the stock allows would make the basket
+  qualify. A basket only falls short if some such purchase would, though it may be far beyond the
+  limits on suggestions, or too large to add up. That half supposes that the basket's lines, plus the
+  products times one more than the places, come to at most 2^48.
 - Loading keeps every product's price and stock, every condition and every quantity, and a code finds
   the promotion that was listed under it.
 
@@ -122,9 +126,8 @@ that the check (src/vetting.stet) passes just those that meet these rules, and c
   on steps. Other tests try the largest numbers, and test/large.sh tries 200,000 products.
 - Which brands' names look the same. src/selection.tests tries each of Unicode's spaces, punctuation
   marks and invisible characters, at each position in a few names.
-- When too little is in stock, and which conditions are named then.
-- That a combination which can't be filled is said to lack as few units as it can, and which
-  conditions an unattainable code names.
+- That a combination which can't be filled is said to lack as few units as it can, and just which
+  conditions are named when a code is unattainable, or too little is in stock.
 - The rest of the text. src/reading.tests reads its marks, amounts and items back on those stores,
   and buys what it suggests. That includes telling apart products, and categories, whose names
   look the same.

@@ -8,8 +8,8 @@ import ./promotion {
 }
 import ./search { Limits, Suggestion }
 import ./selection { Scope }
-import ./stock
-import ./vetting { Request, can_be_bought, has_nothing_needless, is_within_limits }
+import ./stock { can_be_listed }
+import ./vetting { Request, are_in_stock, can_be_bought, has_nothing_needless, is_within_limits }
 
 pub type Verdict =
   | accepted
@@ -60,11 +60,29 @@ pub fn explain(
   }
 
   // Nobody is led on by a code that can't be met, or turned away from one that can.
-  claim if result.verdict is :falls_short { is_attainable(promotion, basket.lines, catalog) }
+  claim if result.verdict is :falls_short | :too_little_stock {
+    is_attainable(promotion, basket.lines, catalog)
+  }
+
   claim every lines: List<Line> {
     if result.verdict is :unattainable
         and lines.all(line => products_of(basket.lines, catalog).has(line.product)) {
       not qualifies(promotion, shopper, lines)
+    }
+  }
+
+  // I'm told what I lack only if the stock could make it up, and that there's too little in stock
+  // only if it couldn't.
+  claim if result.verdict is :falls_short and can_be_listed(promotion, basket.lines, catalog) {
+    any additions: List<Line> {
+      are_in_stock(additions, basket.lines, catalog)
+        and qualifies(promotion, shopper, basket.lines + additions)
+    }
+  }
+
+  claim every additions: List<Line> {
+    if result.verdict is :too_little_stock and are_in_stock(additions, basket.lines, catalog) {
+      not qualifies(promotion, shopper, basket.lines + additions)
     }
   }
 
@@ -91,6 +109,9 @@ pub fn explain(
     if not shortages.is_empty() {
       return Explanation { verdict: :too_little_stock, assessment, shortages }
     }
+  } else {
+    prove are_in_stock(findings.suggestions[0].additions, basket.lines, catalog)
+      and qualifies(promotion, shopper, basket.lines + findings.suggestions[0].additions)
   }
 
   Explanation {

@@ -2,10 +2,10 @@
 
 part proofs/stock
 
-import ./allocation { Supply }
+import ./allocation { Grid, Supply, can_fill, units_fitting }
 import ./basket { Basket, Line, Quantity, units_held }
 import ./catalog { Catalog, Count, Price, Product }
-import ./combination { Place }
+import ./combination { Place, completes }
 import ./promotion { Assessment, Condition, Promotion, is_sound }
 import ./selection { Exclusions, Scope, counts_toward }
 import ./spending { Minimum, cents_toward }
@@ -42,6 +42,35 @@ pub fn shortages(
     )
   }
 
+  // A place is only named if no such purchase would complete the combination.
+  claim every additions: List<Line> {
+    if result.any(condition => condition is :place(_))
+        and are_in_stock(additions, basket.lines, catalog) {
+      not can_complete(promotion, basket.lines + additions)
+    }
+  }
+
+  // So if anything is named, no such purchase meets every condition.
+  claim every additions: List<Line> {
+    if not result.is_empty() and are_in_stock(additions, basket.lines, catalog) {
+      not meets_conditions(promotion, basket.lines + additions)
+    }
+  } by {
+    if result.first() is some(:minimum(at)) {
+      prove result.has(:minimum(at)) and at < promotion.minimums.size
+    }
+  }
+
+  // If nothing is named, one purchase meets every condition.
+  claim if result.is_empty() and can_be_listed(promotion, basket.lines, catalog) {
+    any additions: List<Line> {
+      are_in_stock(additions, basket.lines, catalog)
+        and meets_conditions(promotion, basket.lines + additions)
+    }
+  } by {
+    all_the_rest_is_enough(promotion, basket.lines, catalog)
+  }
+
   var found = List<Condition>()
   for at, minimum in promotion.minimums {
     invariant every condition in found {
@@ -50,11 +79,25 @@ pub fn shortages(
         and not is_in_reach(promotion, promotion.minimums[done], basket.lines, catalog)
     }
 
+    invariant if found.is_empty() {
+      every done in 0..at {
+        is_in_reach(promotion, promotion.minimums[done], basket.lines, catalog)
+      }
+    }
+
     shortfall = assessment.spending[at].shortfall
     if not can_make_up(shortfall, minimum, promotion, basket, catalog) { found.push(:minimum(at)) }
   }
 
-  for at, units in missing_units(promotion, basket, catalog) {
+  missing = missing_units(promotion, basket, catalog)
+  for at, units in missing {
+    invariant if found.any(condition => condition is :place(_)) { not is_nothing(missing) }
+    invariant if found.is_empty() {
+      is_nothing(missing[..at]) and every minimum in promotion.minimums {
+        is_in_reach(promotion, minimum, basket.lines, catalog)
+      }
+    }
+
     invariant every condition in found {
       if condition is :minimum(done) {
         done < promotion.minimums.size
@@ -121,10 +164,24 @@ type Pools = Map<List<Bool>, i128>
 
 // Returns how many units each place would still lack.
 fn missing_units(promotion: Promotion, basket: Basket, catalog: Catalog) -> List<Count> {
+  claim every additions: List<Line> {
+    if not is_nothing(result) and are_in_stock(additions, basket.lines, catalog) {
+      not can_complete(promotion, basket.lines + additions)
+    }
+  }
+
+  claim if is_nothing(result) and can_be_listed(promotion, basket.lines, catalog) {
+    can_complete(promotion, basket.lines + all_the_rest(promotion, catalog.products, basket.lines))
+  }
+
   places = promotion.combination
   plenty = places.sum(place => i128(place.quantity))
   var pools = Pools()
-  for line in basket.lines {
+  for row, line in basket.lines {
+    invariant every fits: List<Bool> {
+      pooled(pools, fits) == worth_of(promotion, :units(fits), basket.lines[..row])
+    }
+
     fits = combination.fits(line.product, places, promotion.exclusions)
     pools.get_or_insert(fits, 0) += line.quantity
   }
@@ -132,9 +189,12 @@ fn missing_units(promotion: Promotion, basket: Basket, catalog: Catalog) -> List
   in_basket = basket.units_by_sku()
   var next_try = 0
   for row, product in catalog.products {
+    invariant are_pools_of(pools, promotion, basket.lines, catalog.products[..row])
+
     // Most catalogs have enough long before their end, so try now and then with what's been seen.
     if row == next_try {
       missing = share_out(pools, places, plenty)
+      proof full_pools_complete(pools, promotion, basket.lines, catalog, row)
       if missing.all(units => units == 0) { return missing }
       next_try = (row + 1) * 16
     }
@@ -143,23 +203,42 @@ fn missing_units(promotion: Promotion, basket: Basket, catalog: Catalog) -> List
     pools.get_or_insert(combination.fits(product, places, promotion.exclusions), 0) += units
   }
 
+  proof full_pools_complete(pools, promotion, basket.lines, catalog, catalog.products.size)
+  proof short_pools_cannot_complete(pools, promotion, basket.lines, catalog)
   share_out(pools, places, plenty)
 }
 
 // Fills as much as can be, and returns how many units each place lacks. `plenty` would fill them
 // all.
 fn share_out(pools: Pools, places: [Place], plenty: i128) -> List<Count> {
+  claim pools_fill(pools, places, plenty, is_nothing(result))
+
   needs = places.map(place => place.quantity)
-  used = allocation.allocate(supplies_of(pools, plenty), needs)
+  supplies = supplies_of(pools, plenty)
+  used = allocation.allocate(supplies, needs)
+  prove can_fill(supplies, needs) == allocation.is_full(needs, used)
   List<Count>.filled_by(needs.size, at => needs[at] - allocation.filled(used, at))
 }
 
 // Takes up to `plenty` from each pool. That may be more than one Supply holds.
 fn supplies_of(pools: Pools, plenty: i128) -> List<Supply> {
+  claim are_drawn_from(result, pools, plenty)
+
   var supplies = List<Supply>()
-  for fits, pooled in pools {
-    var rest = min(pooled, plenty)
+  for fits, in_pool in pools {
+    invariant every each: List<Bool> {
+      units_fitting(supplies, each) == if _rest.has(each) { 0 } else { drawn(pools, each, plenty) }
+    }
+
+    var rest = min(in_pool, plenty)
+    spec before = supplies
     while rest > 0 {
+      invariant every each: List<Bool> {
+        units_fitting(supplies, each)
+          == units_fitting(before, each)
+            + if each == fits { drawn(pools, each, plenty) - max(rest, 0) } else { 0 }
+      }
+
       units = Quantity(min(rest, Int.max_value()))
       supplies.push(Supply { units, fits })
       rest -= units
@@ -167,4 +246,22 @@ fn supplies_of(pools: Pools, plenty: i128) -> List<Supply> {
   }
 
   supplies
+}
+
+pub spec fn can_complete(promotion: Promotion, lines: [Line]) -> Bool {
+  any used: Grid {
+    completes(used, promotion.combination, lines, promotion.exclusions)
+  }
+}
+
+pub spec fn meets_conditions(promotion: Promotion, lines: [Line]) -> Bool {
+  can_complete(promotion, lines) and every minimum in promotion.minimums {
+    cents_toward(lines, minimum.scope, promotion.exclusions) >= minimum.amount.units
+  }
+}
+
+// A basket that held the whole catalog, once for each place and once more, wouldn't have more lines
+// than a list can.
+pub spec fn can_be_listed(promotion: Promotion, lines: [Line], catalog: Catalog) -> Bool {
+  lines.size + catalog.products.size * (promotion.combination.size + 1) <= 1 << 48
 }

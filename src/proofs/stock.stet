@@ -152,3 +152,256 @@ proof fn no_purchase_is_worth_more(
     }
   }
 }
+
+// The lines that buy all that's left of a product. One that never runs out gets a full line for
+// each place and one more, which is as much as any condition asks for.
+spec fn rest_of(promotion: Promotion, product: Product, lines: [Line]) -> [Line] {
+  claim result.size <= promotion.combination.size + 1
+    and every line in result { line.product == product }
+  claim result.sum(line => line.quantity) == stock_left(product, lines, most_asked(promotion))
+
+  if product.stock is none { return full_lines(product, promotion.combination.size + 1) }
+  units = stock_left(product, lines, 0)
+  if 1 <= units <= Int.max_value() { [Line { product, quantity: units }] } else { [] }
+}
+
+spec fn full_lines(product: Product, count: Int) -> [Line] {
+  claim result.size == max(count, 0) and every line in result { line.product == product }
+  claim result.sum(line => line.quantity) == max(count, 0) * Int.max_value()
+
+  if count <= 0 { return [] }
+  full_lines(product, count - 1) + [Line { product, quantity: Int.max_value() }]
+}
+
+spec fn most_asked(promotion: Promotion) -> Int {
+  (promotion.combination.size + 1) * Int.max_value()
+}
+
+spec fn all_the_rest(promotion: Promotion, products: [Product], lines: [Line]) -> [Line] {
+  claim result.size <= products.size * (promotion.combination.size + 1)
+  claim every line in result {
+    products.has(line.product) and stock_left(line.product, lines, 1) > 0
+  }
+
+  last = products.last() else return []
+  all_the_rest(promotion, products[..products.size - 1], lines) + rest_of(promotion, last, lines)
+}
+
+proof fn rest_is_held(promotion: Promotion, catalog: Catalog, lines: [Line], end: Int, row: Int) {
+  require 0 <= end <= catalog.products.size and 0 <= row < catalog.products.size
+
+  spec product = catalog.products[row]
+  claim units_held(all_the_rest(promotion, catalog.products[..end], lines), product.sku)
+    == if row < end { stock_left(product, lines, most_asked(promotion)) } else { 0 }
+
+  if end > 0 {
+    rest_is_held(promotion, catalog, lines, end - 1, row)
+    spec last = rest_of(promotion, catalog.products[end - 1], lines)
+    prove units_held(last, product.sku)
+      == if row == end - 1 { last.sum(line => line.quantity) } else { 0 }
+  }
+}
+
+proof fn rest_is_in_stock(promotion: Promotion, catalog: Catalog, lines: [Line]) {
+  spec rest = all_the_rest(promotion, catalog.products, lines)
+  claim are_in_stock(rest, lines, catalog)
+
+  prove every row, product in catalog.products {
+    units_held(rest, product.sku) == stock_left(product, lines, most_asked(promotion))
+  } by {
+    rest_is_held(promotion, catalog, lines, catalog.products.size, row)
+  }
+}
+
+proof fn rest_is_worth_as_much(
+  promotion: Promotion,
+  measure: Measure,
+  catalog: Catalog,
+  lines: [Line],
+  plenty: Int,
+) {
+  require plenty <= most_asked(promotion)
+
+  spec rest = all_the_rest(promotion, catalog.products, lines)
+  claim worth_left(promotion, measure, catalog.products, lines, plenty)
+    <= worth_of(promotion, measure, rest)
+
+  worth_by_product(promotion, measure, rest, catalog)
+  prove every row, product in catalog.products {
+    stock_left(product, lines, plenty) <= units_held(rest, product.sku)
+  } by {
+    rest_is_held(promotion, catalog, lines, catalog.products.size, row)
+  }
+
+  sum_le(
+    catalog.products,
+    product => worth(promotion, measure, product) * stock_left(product, lines, plenty),
+    product => worth(promotion, measure, product) * units_held(rest, product.sku),
+  )
+}
+
+proof fn all_the_rest_is_enough(promotion: Promotion, lines: [Line], catalog: Catalog) {
+  spec rest = all_the_rest(promotion, catalog.products, lines)
+  spec is_enough = can_be_listed(promotion, lines, catalog)
+    and can_complete(promotion, lines + rest)
+    and every minimum in promotion.minimums { is_in_reach(promotion, minimum, lines, catalog) }
+  claim if is_enough {
+    any additions: List<Line> {
+      are_in_stock(additions, lines, catalog) and meets_conditions(promotion, lines + additions)
+    }
+  }
+
+  if is_enough {
+    rest_is_in_stock(promotion, catalog, lines)
+    prove every minimum in promotion.minimums {
+      cents_toward(lines + rest, minimum.scope, promotion.exclusions) >= minimum.amount.units
+    } by {
+      spec counted = cents_toward(lines, minimum.scope, promotion.exclusions)
+      cents_are_worth(promotion, minimum.scope, rest)
+      rest_is_worth_as_much(
+        promotion,
+        :cents(minimum.scope),
+        catalog,
+        lines,
+        max(minimum.amount.units - counted, 0),
+      )
+    }
+
+    prove meets_conditions(promotion, lines + rest)
+  }
+}
+
+spec fn is_nothing(missing: [Count]) -> Bool {
+  every units in missing { units == 0 }
+}
+
+spec fn units_needed(places: [Place]) -> Int { places.sum(place => place.quantity) }
+
+spec fn needs_of(places: [Place]) -> [Quantity] { places.map(place => place.quantity) }
+
+spec fn pooled(pools: Pools, fits: List<Bool>) -> Int { pools.get(fits) else 0 }
+
+spec fn drawn(pools: Pools, fits: List<Bool>, plenty: Int) -> Int {
+  max(min(pooled(pools, fits), plenty), 0)
+}
+
+// The pools have the lines' units, and all that's left of these products.
+spec fn are_pools_of(
+  pools: Pools,
+  promotion: Promotion,
+  lines: [Line],
+  products: [Product],
+) -> Bool {
+  every fits: List<Bool> {
+    pooled(pools, fits)
+      == worth_of(promotion, :units(fits), lines)
+        + worth_left(promotion, :units(fits), products, lines, units_needed(promotion.combination))
+  }
+}
+
+spec fn are_drawn_from(supplies: [Supply], pools: Pools, plenty: Int) -> Bool {
+  every fits: List<Bool> { units_fitting(supplies, fits) == drawn(pools, fits, plenty) }
+}
+
+// `answer` says whether supplies that were drawn from the pools can fill every place.
+spec fn pools_fill(pools: Pools, places: [Place], plenty: Int, answer: Bool) -> Bool {
+  any supplies: List<Supply> {
+    are_drawn_from(supplies, pools, plenty)
+      and (every supply in supplies { supply.fits.size == places.size })
+      and can_fill(supplies, needs_of(places)) == answer
+  }
+}
+
+spec fn supplies_for(promotion: Promotion, lines: [Line]) -> [Supply] {
+  lines.map(line => Supply { units: line.quantity, fits: fits_of(promotion, line.product) })
+}
+
+proof fn lines_are_supplies(promotion: Promotion, lines: [Line]) {
+  spec supplies = supplies_for(promotion, lines)
+  claim can_complete(promotion, lines) == can_fill(supplies, needs_of(promotion.combination))
+  claim every fits: List<Bool> {
+    units_fitting(supplies, fits) == worth_of(promotion, :units(fits), lines)
+  }
+
+  prove every used: Grid {
+    completes(used, promotion.combination, lines, promotion.exclusions)
+      == (allocation.is_valid(supplies, needs_of(promotion.combination), used)
+        and allocation.is_full(needs_of(promotion.combination), used))
+  }
+}
+
+proof fn full_pools_complete(
+  pools: Pools,
+  promotion: Promotion,
+  lines: [Line],
+  catalog: Catalog,
+  end: Int,
+) {
+  require 0 <= end <= catalog.products.size
+  require are_pools_of(pools, promotion, lines, catalog.products[..end])
+
+  spec places = promotion.combination
+  spec plenty = units_needed(places)
+  spec rest = all_the_rest(promotion, catalog.products, lines)
+  claim if pools_fill(pools, places, plenty, true) and can_be_listed(promotion, lines, catalog) {
+    can_complete(promotion, lines + rest)
+  }
+
+  sum_bounds(places, place => place.quantity, 0, Int.max_value())
+  lines_are_supplies(promotion, lines + rest)
+  prove every fits: List<Bool> {
+    drawn(pools, fits, plenty) <= worth_of(promotion, :units(fits), lines + rest)
+  } by {
+    part_is_worth_less(promotion, :units(fits), catalog.products, end, lines, plenty)
+    rest_is_worth_as_much(promotion, :units(fits), catalog, lines, plenty)
+  }
+
+  prove every supplies: List<Supply> {
+    if are_drawn_from(supplies, pools, plenty)
+        and can_fill(supplies, needs_of(places))
+        and can_be_listed(promotion, lines, catalog) {
+      can_complete(promotion, lines + rest)
+    }
+  } by {
+    allocation.only_totals_matter(supplies, supplies_for(promotion, lines + rest), needs_of(places))
+  }
+}
+
+proof fn short_pools_cannot_complete(
+  pools: Pools,
+  promotion: Promotion,
+  lines: [Line],
+  catalog: Catalog,
+) {
+  require are_pools_of(pools, promotion, lines, catalog.products)
+
+  spec places = promotion.combination
+  spec plenty = units_needed(places)
+  claim every additions: List<Line> {
+    if pools_fill(pools, places, plenty, false) and are_in_stock(additions, lines, catalog) {
+      not can_complete(promotion, lines + additions)
+    }
+  } by {
+    lines_are_supplies(promotion, lines + additions)
+    prove every fits: List<Bool> {
+      min(worth_of(promotion, :units(fits), lines + additions), plenty)
+        <= drawn(pools, fits, plenty)
+    } by {
+      no_purchase_is_worth_more(promotion, :units(fits), additions, lines, catalog, plenty)
+    }
+
+    prove every supplies: List<Supply> {
+      if are_drawn_from(supplies, pools, plenty)
+          and (every supply in supplies { supply.fits.size == places.size })
+          and can_complete(promotion, lines + additions) {
+        can_fill(supplies, needs_of(places))
+      }
+    } by {
+      allocation.only_totals_matter(
+        supplies_for(promotion, lines + additions),
+        supplies,
+        needs_of(places),
+      )
+    }
+  }
+}
