@@ -5,7 +5,7 @@
 // spare unit, until there's no such chain. It moves many units at once, so large quantities cost
 // nothing more.
 
-part proofs/allocation, proofs/pooling
+part proofs/allocation, proofs/totals
 
 import ./basket { Quantity }
 import ./catalog { Count }

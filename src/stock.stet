@@ -1,6 +1,6 @@
 // Finds the conditions that a basket couldn't meet even with all the rest of the stock added.
 
-part proofs/stock
+part proofs/stock, proofs/pools
 
 import ./allocation { Grid, Supply, can_fill, units_fitting }
 import ./basket { Basket, Line, Quantity, units_held }
@@ -30,16 +30,7 @@ pub fn shortages(
       }
     }
   } by {
-    cents_are_worth(promotion, minimum.scope, basket.lines + additions)
-    cents_are_worth(promotion, minimum.scope, basket.lines)
-    no_purchase_is_worth_more(
-      promotion,
-      :cents(minimum.scope),
-      additions,
-      basket.lines,
-      catalog,
-      assessment.spending[at].shortfall.units,
-    )
+    out_of_reach_stays_short(promotion, minimum, additions, basket.lines, catalog)
   }
 
   // A place is only named if no such purchase would complete the combination.
@@ -73,17 +64,7 @@ pub fn shortages(
 
   var found = List<Condition>()
   for at, minimum in promotion.minimums {
-    invariant every condition in found {
-      condition is :minimum(done)
-        and done < at
-        and not is_in_reach(promotion, promotion.minimums[done], basket.lines, catalog)
-    }
-
-    invariant if found.is_empty() {
-      every done in 0..at {
-        is_in_reach(promotion, promotion.minimums[done], basket.lines, catalog)
-      }
-    }
+    invariant are_found(found, at, promotion, basket.lines, catalog)
 
     shortfall = assessment.spending[at].shortfall
     if not can_make_up(shortfall, minimum, promotion, basket, catalog) { found.push(:minimum(at)) }
@@ -92,18 +73,8 @@ pub fn shortages(
   missing = missing_units(promotion, basket, catalog)
   for at, units in missing {
     invariant if found.any(condition => condition is :place(_)) { not is_nothing(missing) }
-    invariant if found.is_empty() {
-      is_nothing(missing[..at]) and every minimum in promotion.minimums {
-        is_in_reach(promotion, minimum, basket.lines, catalog)
-      }
-    }
-
-    invariant every condition in found {
-      if condition is :minimum(done) {
-        done < promotion.minimums.size
-          and not is_in_reach(promotion, promotion.minimums[done], basket.lines, catalog)
-      }
-    }
+    invariant if found.is_empty() { is_nothing(missing[..at]) }
+    invariant are_found(found, promotion.minimums.size, promotion, basket.lines, catalog)
 
     if units > 0 { found.push(:place(at)) }
   }
@@ -118,6 +89,7 @@ pub fn units_left(product: Product, in_basket: Map<Text, Count>) -> Count? {
   max(stock - (in_basket.get(product.sku) else 0), 0)
 }
 
+// Returns whether the rest of the stock is worth at least the shortfall to the minimum.
 fn can_make_up(
   shortfall: Price,
   minimum: Minimum,
@@ -126,28 +98,16 @@ fn can_make_up(
   catalog: Catalog,
 ) -> Bool {
   spec measure = Measure.cents(minimum.scope)
-  claim result
-    == (worth_left(promotion, measure, catalog.products, basket.lines, shortfall.units)
-      >= shortfall.units)
+  spec wanted = shortfall.units
+  claim result == (worth_left(promotion, measure, catalog.products, basket.lines, wanted) >= wanted)
 
   in_basket = basket.units_by_sku()
   var gap: i128 = shortfall.units  // A product's stock may be worth more than Money holds.
   for row, product in catalog.products {
     invariant gap
-      == shortfall.units
-        - worth_left(promotion, measure, catalog.products[..row], basket.lines, shortfall.units)
+      == wanted - worth_left(promotion, measure, catalog.products[..row], basket.lines, wanted)
 
-    proof part_is_worth_less(
-      promotion, measure, catalog.products, row, basket.lines, shortfall.units,
-    )
-    proof part_is_worth_less(
-      promotion,
-      measure,
-      catalog.products,
-      row + 1,
-      basket.lines,
-      shortfall.units,
-    )
+    proof part_is_worth_less(promotion, measure, catalog.products, row + 1, basket.lines, wanted)
 
     if gap <= 0 { return true }
     if not minimum.is_helped_by(product, promotion.exclusions) { continue }
@@ -208,15 +168,13 @@ fn missing_units(promotion: Promotion, basket: Basket, catalog: Catalog) -> List
   share_out(pools, places, plenty)
 }
 
-// Fills as much as can be, and returns how many units each place lacks. `plenty` would fill them
-// all.
+// Fills as much as can be, and returns what each place lacks. `plenty` is what they need in all.
 fn share_out(pools: Pools, places: [Place], plenty: i128) -> List<Count> {
   claim pools_fill(pools, places, plenty, is_nothing(result))
 
   needs = places.map(place => place.quantity)
   supplies = supplies_of(pools, plenty)
   used = allocation.allocate(supplies, needs)
-  prove can_fill(supplies, needs) == allocation.is_full(needs, used)
   List<Count>.filled_by(needs.size, at => needs[at] - allocation.filled(used, at))
 }
 
@@ -226,10 +184,6 @@ fn supplies_of(pools: Pools, plenty: i128) -> List<Supply> {
 
   var supplies = List<Supply>()
   for fits, in_pool in pools {
-    invariant every each: List<Bool> {
-      units_fitting(supplies, each) == if _rest.has(each) { 0 } else { drawn(pools, each, plenty) }
-    }
-
     var rest = min(in_pool, plenty)
     spec before = supplies
     while rest > 0 {

@@ -1,4 +1,5 @@
-// Shows that no purchase is worth more to a condition than all the rest of the stock is.
+// Shows that no purchase is worth more to a condition than all the rest of the stock is, and that
+// one purchase is worth as much.
 
 part of stock
 
@@ -56,6 +57,24 @@ spec fn is_in_reach(
   worth_left(promotion, :cents(minimum.scope), catalog.products, lines, shortfall) >= shortfall
 }
 
+// Of the minimums before `end`, just those that are out of reach have been found.
+spec fn are_found(
+  found: [Condition],
+  end: Int,
+  promotion: Promotion,
+  lines: [Line],
+  catalog: Catalog,
+) -> Bool {
+  (every condition in found {
+    if condition is :minimum(at) { at < end }
+  })
+    and every at, minimum in promotion.minimums {
+      if at < end {
+        found.has(:minimum(at)) == not is_in_reach(promotion, minimum, lines, catalog)
+      }
+    }
+}
+
 proof fn cents_are_worth(promotion: Promotion, scope: Scope, lines: [Line]) {
   claim cents_toward(lines, scope, promotion.exclusions)
     == worth_of(promotion, :cents(scope), lines)
@@ -85,10 +104,6 @@ proof fn worth_by_product(promotion: Promotion, measure: Measure, lines: [Line],
   if lines.last() is some(last) and catalog.products.find(last.product) is some(row) {
     spec before = lines[..lines.size - 1]
     worth_by_product(promotion, measure, before, catalog)
-    prove every at, product in catalog.products {
-      units_held(lines, product.sku)
-        == units_held(before, product.sku) + if at == row { last.quantity } else { 0 }
-    }
 
     sum_differs_at(
       catalog.products,
@@ -96,22 +111,6 @@ proof fn worth_by_product(promotion: Promotion, measure: Measure, lines: [Line],
       product => worth(promotion, measure, product) * units_held(lines, product.sku),
       product => worth(promotion, measure, product) * units_held(before, product.sku),
     )
-  }
-}
-
-proof fn purchase_is_left(
-  additions: [Line],
-  lines: [Line],
-  catalog: Catalog,
-  product: Product,
-  plenty: Int,
-) {
-  require are_in_stock(additions, lines, catalog) and catalog.products.has(product)
-  require product.stock is not none
-  claim units_held(additions, product.sku) <= stock_left(product, lines, plenty)
-
-  if additions.first_where(line => line.product.sku == product.sku) is some(line) {
-    prove line.product == product
   }
 }
 
@@ -128,29 +127,36 @@ proof fn no_purchase_is_worth_more(
       <= worth_left(promotion, measure, catalog.products, lines, plenty)
   }
 
-  if are_in_stock(additions, lines, catalog) {
-    spec products = catalog.products
-    if products.find_where(each => each.stock is none and worth(promotion, measure, each) > 0)
-        is some(row) {
-      part_is_worth_less(promotion, measure, products, row, lines, plenty)
-      part_is_worth_less(promotion, measure, products, row + 1, lines, plenty)
-    } else {
-      worth_by_product(promotion, measure, additions, catalog)
-      prove every product in products {
-        if product.stock is not none {
-          units_held(additions, product.sku) <= stock_left(product, lines, plenty)
-        }
-      } by {
-        purchase_is_left(additions, lines, catalog, product, plenty)
+  // A product that counts and never runs out is worth `plenty` by itself, which leaves this case.
+  if are_in_stock(additions, lines, catalog)
+      and catalog.products.find_where(
+        each => each.stock is none and worth(promotion, measure, each) > 0
+      ) is none {
+    worth_by_product(promotion, measure, additions, catalog)
+    prove every product in catalog.products {
+      if product.stock is not none {
+        units_held(additions, product.sku) <= stock_left(product, lines, plenty)
       }
-
-      sum_le(
-        products,
-        product => worth(promotion, measure, product) * units_held(additions, product.sku),
-        product => worth(promotion, measure, product) * stock_left(product, lines, plenty),
-      )
     }
   }
+}
+
+proof fn out_of_reach_stays_short(
+  promotion: Promotion,
+  minimum: Minimum,
+  additions: [Line],
+  lines: [Line],
+  catalog: Catalog,
+) {
+  claim if not is_in_reach(promotion, minimum, lines, catalog)
+      and are_in_stock(additions, lines, catalog) {
+    cents_toward(lines + additions, minimum.scope, promotion.exclusions) < minimum.amount.units
+  }
+
+  spec shortfall =
+    max(minimum.amount.units - cents_toward(lines, minimum.scope, promotion.exclusions), 0)
+  cents_are_worth(promotion, minimum.scope, additions)
+  no_purchase_is_worth_more(promotion, :cents(minimum.scope), additions, lines, catalog, shortfall)
 }
 
 // The lines that buy all that's left of a product. One that never runs out gets a full line for
@@ -194,12 +200,7 @@ proof fn rest_is_held(promotion: Promotion, catalog: Catalog, lines: [Line], end
   claim units_held(all_the_rest(promotion, catalog.products[..end], lines), product.sku)
     == if row < end { stock_left(product, lines, most_asked(promotion)) } else { 0 }
 
-  if end > 0 {
-    rest_is_held(promotion, catalog, lines, end - 1, row)
-    spec last = rest_of(promotion, catalog.products[end - 1], lines)
-    prove units_held(last, product.sku)
-      == if row == end - 1 { last.sum(line => line.quantity) } else { 0 }
-  }
+  if end > 0 { rest_is_held(promotion, catalog, lines, end - 1, row) }
 }
 
 proof fn rest_is_in_stock(promotion: Promotion, catalog: Catalog, lines: [Line]) {
@@ -232,12 +233,6 @@ proof fn rest_is_worth_as_much(
   } by {
     rest_is_held(promotion, catalog, lines, catalog.products.size, row)
   }
-
-  sum_le(
-    catalog.products,
-    product => worth(promotion, measure, product) * stock_left(product, lines, plenty),
-    product => worth(promotion, measure, product) * units_held(rest, product.sku),
-  )
 }
 
 proof fn all_the_rest_is_enough(promotion: Promotion, lines: [Line], catalog: Catalog) {
@@ -264,143 +259,6 @@ proof fn all_the_rest_is_enough(promotion: Promotion, lines: [Line], catalog: Ca
         catalog,
         lines,
         max(minimum.amount.units - counted, 0),
-      )
-    }
-
-    prove meets_conditions(promotion, lines + rest)
-  }
-}
-
-spec fn is_nothing(missing: [Count]) -> Bool {
-  every units in missing { units == 0 }
-}
-
-spec fn units_needed(places: [Place]) -> Int { places.sum(place => place.quantity) }
-
-spec fn needs_of(places: [Place]) -> [Quantity] { places.map(place => place.quantity) }
-
-spec fn pooled(pools: Pools, fits: List<Bool>) -> Int { pools.get(fits) else 0 }
-
-spec fn drawn(pools: Pools, fits: List<Bool>, plenty: Int) -> Int {
-  max(min(pooled(pools, fits), plenty), 0)
-}
-
-// The pools have the lines' units, and all that's left of these products.
-spec fn are_pools_of(
-  pools: Pools,
-  promotion: Promotion,
-  lines: [Line],
-  products: [Product],
-) -> Bool {
-  every fits: List<Bool> {
-    pooled(pools, fits)
-      == worth_of(promotion, :units(fits), lines)
-        + worth_left(promotion, :units(fits), products, lines, units_needed(promotion.combination))
-  }
-}
-
-spec fn are_drawn_from(supplies: [Supply], pools: Pools, plenty: Int) -> Bool {
-  every fits: List<Bool> { units_fitting(supplies, fits) == drawn(pools, fits, plenty) }
-}
-
-// `answer` says whether supplies that were drawn from the pools can fill every place.
-spec fn pools_fill(pools: Pools, places: [Place], plenty: Int, answer: Bool) -> Bool {
-  any supplies: List<Supply> {
-    are_drawn_from(supplies, pools, plenty)
-      and (every supply in supplies { supply.fits.size == places.size })
-      and can_fill(supplies, needs_of(places)) == answer
-  }
-}
-
-spec fn supplies_for(promotion: Promotion, lines: [Line]) -> [Supply] {
-  lines.map(line => Supply { units: line.quantity, fits: fits_of(promotion, line.product) })
-}
-
-proof fn lines_are_supplies(promotion: Promotion, lines: [Line]) {
-  spec supplies = supplies_for(promotion, lines)
-  claim can_complete(promotion, lines) == can_fill(supplies, needs_of(promotion.combination))
-  claim every fits: List<Bool> {
-    units_fitting(supplies, fits) == worth_of(promotion, :units(fits), lines)
-  }
-
-  prove every used: Grid {
-    completes(used, promotion.combination, lines, promotion.exclusions)
-      == (allocation.is_valid(supplies, needs_of(promotion.combination), used)
-        and allocation.is_full(needs_of(promotion.combination), used))
-  }
-}
-
-proof fn full_pools_complete(
-  pools: Pools,
-  promotion: Promotion,
-  lines: [Line],
-  catalog: Catalog,
-  end: Int,
-) {
-  require 0 <= end <= catalog.products.size
-  require are_pools_of(pools, promotion, lines, catalog.products[..end])
-
-  spec places = promotion.combination
-  spec plenty = units_needed(places)
-  spec rest = all_the_rest(promotion, catalog.products, lines)
-  claim if pools_fill(pools, places, plenty, true) and can_be_listed(promotion, lines, catalog) {
-    can_complete(promotion, lines + rest)
-  }
-
-  sum_bounds(places, place => place.quantity, 0, Int.max_value())
-  lines_are_supplies(promotion, lines + rest)
-  prove every fits: List<Bool> {
-    drawn(pools, fits, plenty) <= worth_of(promotion, :units(fits), lines + rest)
-  } by {
-    part_is_worth_less(promotion, :units(fits), catalog.products, end, lines, plenty)
-    rest_is_worth_as_much(promotion, :units(fits), catalog, lines, plenty)
-  }
-
-  prove every supplies: List<Supply> {
-    if are_drawn_from(supplies, pools, plenty)
-        and can_fill(supplies, needs_of(places))
-        and can_be_listed(promotion, lines, catalog) {
-      can_complete(promotion, lines + rest)
-    }
-  } by {
-    allocation.only_totals_matter(supplies, supplies_for(promotion, lines + rest), needs_of(places))
-  }
-}
-
-proof fn short_pools_cannot_complete(
-  pools: Pools,
-  promotion: Promotion,
-  lines: [Line],
-  catalog: Catalog,
-) {
-  require are_pools_of(pools, promotion, lines, catalog.products)
-
-  spec places = promotion.combination
-  spec plenty = units_needed(places)
-  claim every additions: List<Line> {
-    if pools_fill(pools, places, plenty, false) and are_in_stock(additions, lines, catalog) {
-      not can_complete(promotion, lines + additions)
-    }
-  } by {
-    lines_are_supplies(promotion, lines + additions)
-    prove every fits: List<Bool> {
-      min(worth_of(promotion, :units(fits), lines + additions), plenty)
-        <= drawn(pools, fits, plenty)
-    } by {
-      no_purchase_is_worth_more(promotion, :units(fits), additions, lines, catalog, plenty)
-    }
-
-    prove every supplies: List<Supply> {
-      if are_drawn_from(supplies, pools, plenty)
-          and (every supply in supplies { supply.fits.size == places.size })
-          and can_complete(promotion, lines + additions) {
-        can_fill(supplies, needs_of(places))
-      }
-    } by {
-      allocation.only_totals_matter(
-        supplies_for(promotion, lines + additions),
-        supplies,
-        needs_of(places),
       )
     }
   }

@@ -106,24 +106,16 @@ proof fn move_units(used: Grid, from: [Supply], to: [Supply], place_count: Int) 
       }
     }
   } else {
+    // A grid with no units is like an empty one for the other supplies.
     spec nothing: Grid = to.map(supply => supply.fits.map(_ => Count(0)))
     prove every row in used { row.sum() == 0 }
     prove every row in nothing { row.sum() == 0 }
-    prove every fits: List<Bool> {
-      units_given(to, nothing, fits) == 0 and units_given(from, used, fits) == 0
-    }
-
-    name_grid(nothing, to, used, from, place_count)
   }
 }
 
 proof fn total_is_needed(supplies: [Supply], needs: [Quantity], used: Grid) {
   require is_valid(supplies, needs, used) and is_full(needs, used)
   claim total(used) == needs.sum()
-
-  prove every row in used {
-    row.sum() == range_list(0, needs.size).sum(place => row.get(place) else 0)
-  }
 
   sum_by_rows_or_columns(
     used,
@@ -148,10 +140,6 @@ pub proof fn only_totals_matter(from: [Supply], to: [Supply], needs: [Quantity])
     if is_valid(from, needs, used) and is_full(needs, used) { can_fill(to, needs) }
   } by {
     total_is_needed(from, needs, used)
-    prove every fits: List<Bool> { units_given(from, used, fits) <= units_fitting(to, fits) } by {
-      given_is_there(from, used, needs.size, fits, from.size)
-    }
-
     move_units(used, from, to, needs.size)
   }
 }
