@@ -46,10 +46,6 @@ pub fn shortages(
     if not result.is_empty() and are_in_stock(additions, basket.lines, catalog) {
       not meets_conditions(promotion, basket.lines + additions)
     }
-  } by {
-    if result.first() is some(:minimum(at)) {
-      prove result.has(:minimum(at)) and at < promotion.minimums.size
-    }
   }
 
   // If nothing is named, one purchase meets every condition.
@@ -72,9 +68,7 @@ pub fn shortages(
 
   missing = missing_units(promotion, basket, catalog)
   for at, units in missing {
-    invariant if found.any(condition => condition is :place(_)) { not is_nothing(missing) }
     invariant if found.is_empty() { is_nothing(missing[..at]) }
-    invariant are_found(found, promotion.minimums.size, promotion, basket.lines, catalog)
 
     if units > 0 { found.push(:place(at)) }
   }
@@ -106,8 +100,6 @@ fn can_make_up(
   for row, product in catalog.products {
     invariant gap
       == wanted - worth_left(promotion, measure, catalog.products[..row], basket.lines, wanted)
-
-    proof part_is_worth_less(promotion, measure, catalog.products, row + 1, basket.lines, wanted)
 
     if gap <= 0 { return true }
     if not minimum.is_helped_by(product, promotion.exclusions) { continue }

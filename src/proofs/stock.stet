@@ -155,7 +155,6 @@ proof fn out_of_reach_stays_short(
 
   spec shortfall =
     max(minimum.amount.units - cents_toward(lines, minimum.scope, promotion.exclusions), 0)
-  cents_are_worth(promotion, minimum.scope, additions)
   no_purchase_is_worth_more(promotion, :cents(minimum.scope), additions, lines, catalog, shortfall)
 }
 
