@@ -4,6 +4,8 @@
 - **Should "Levi´s" be the brand "Levi's" too?** Here it isn't. The rule for names goes by Unicode,
   where ´ and ` are symbols and ʼ is a letter, though people type them as apostrophes. Counting them
   as punctuation would also change which products are shown with a SKU.
+- **Should the Turkish "IŞIK" be the brand "Işık"?** Here it isn't, since case follows Unicode's default
+  rules, which pair I with i. Pairing it with ı as well would take two different letters as one.
 
 ## Rules that must always hold
 1. If I add a suggested set of items to my basket, the code works.
@@ -32,7 +34,8 @@
 - Otherwise, if the basket wouldn't qualify even with every remaining unit in stock added, the shopper
   is told that too little is in stock, and not what the basket lacks. The limits on suggestions play
   no part. There's a line for each minimum that couldn't be reached, and then for each place that
-  would stay short with as much of the combination filled as can be, earlier places first.
+  would stay short with as much of the combination filled as can be. Earlier places are filled
+  first.
 - Spending is at the catalog's prices, which have two decimal places. The exact amount is enough.
 - Codes ignore case and surrounding spaces. SKUs and category ids are exact.
 - Two brands are the same if their names look the same, by the rule for products' names below, in

@@ -98,8 +98,9 @@ calls and `coupon.explain` return. src/listing.stet has the main claims, in the 
 - An ineligible shopper is given every reason that applies, and no other.
 - No purchase is suggested to a shopper who is ineligible, or whose code already works. The text for
   an ineligible shopper doesn't depend on the basket or on any suggestion.
-- A code is only called unattainable if no basket of the store's products would qualify, and an
-  eligible shopper always hears that if nothing sold, in stock or not, helps with some condition.
+- A code is only called unattainable if no basket of the store's products would qualify. A basket
+  only falls short, or finds too little in stock, if something in it or in the catalog helps with
+  each condition.
 - Too little is only said to be in stock if no purchase that the stock allows would make the basket
   qualify. A basket only falls short if some such purchase would, though it may be far beyond the
   limits on suggestions, or too large to add up. That half supposes that the basket's lines, plus the
@@ -107,8 +108,9 @@ calls and `coupon.explain` return. src/listing.stet has the main claims, in the 
 - Loading keeps every product's price and stock, every condition and every quantity, and a code finds
   the promotion that was listed under it.
 
-The proofs take it from the standard library which spellings are the same (`unicode.name_key`) and
-which of two dates is earlier. They don't say that a call returns, rather than panics or runs forever.
+The proofs take it from the standard library which names differ only in case or outer spaces
+(`unicode.name_key`), and which of two dates is earlier. They don't say that a call returns, rather
+than panics or runs forever.
 
 **Checked on every call,** of each suggestion:
 - Adding it makes the basket qualify, and it wouldn't with any one unit fewer.
