@@ -1,14 +1,11 @@
 # Notes
 
 ## Open questions
-- **Should "Levi´s" be the brand "Levi's" too?** Here it isn't. The rule for names goes by Unicode,
-  where ´ and ` are symbols and ʼ is a letter, though people type them as apostrophes. Counting them
-  as punctuation would also change which products are shown with a SKU.
-- **Should the Turkish "IŞIK" be the brand "Işık"?** Here it isn't, since case follows Unicode's default
-  rules, which pair I with i. Pairing it with ı as well would take two different letters as one.
+- **Should a code work if its percent rounds to nothing?** Here it does: 1 percent of a $0.25 item is
+  something to discount, and the shopper reads "You save $0.00".
 
 ## Rules that must always hold
-1. If I add a suggested set of items to my basket, the code works.
+1. If I add a suggested set of items to my basket, the code works, and I save exactly what I was told.
 2. An excluded item never contributes a cent toward a minimum spend. Nor does an excluded brand,
    whatever its case, spacing or punctuation.
 3. One unit never fills two places in a required combination.
@@ -17,14 +14,22 @@
 6. I'm never told to buy something that's out of stock, or that the code doesn't need.
 7. I'm told what my basket lacks only if what's in stock could make it up, and that too little is in
    stock only if it couldn't.
+8. The lines' shares add up to the saving, to the cent, and no line gets more off than it costs.
+9. An excluded item gets nothing off, and never makes the saving larger.
 
 ## Other rules
-- A near miss is, by default, at most 3 more units, which together cost no more than the basket. So
-  an empty basket is only offered free items.
+- A near miss is, by default, at most 3 more units, whose extra is no more than the basket costs. So
+  an empty basket is only offered what's free, or what the discount would make free.
 - Excluded items are part of that cost, since the shopper is spending it anyway.
 - An excluded item fills no place, and doesn't spoil the code for the rest of the basket.
 - One unit may count toward every minimum that it fits, and fill one place too.
-- A code with no minimum and no combination still needs one item that isn't excluded.
+- A code with no minimum and no combination still needs one item that isn't excluded, and has that
+  paragraph even if it has a discount.
+- Having something to discount is one more condition, after the combination. A free product doesn't
+  help with it. It only gets a paragraph when it isn't met. Its "It asks for" line comes last, and is
+  left out if an earlier line has the very same words.
+- A refusal only mentions savings in its suggestions' rows.
+- A line that the discount is for shows its share even if that's "$0.00 off", as a free one's is.
 - A code works on the day that it `starts` and the day that it `ends`. The basket gives the date.
 - A code that hasn't started or has ended makes the shopper ineligible, as a first-order limit does.
 - An ineligible shopper is told every reason, but the wording leaves out what the basket lacks, since
@@ -41,10 +46,15 @@
 - Two brands are the same if their names look the same, by the rule for products' names below, in
   `excludes` and in `of`. A name with only spaces, punctuation or invisible characters has to match
   in all but the spaces around it.
+- "Levi´s" isn't the brand "Levi's". Names go by Unicode, where ´ and ` are symbols and ʼ is a letter.
+- The Turkish "IŞIK" isn't the brand "Işık". Case follows Unicode's default rules, which pair I with i.
 - A promotion that names an unknown category or SKU makes the whole store invalid. It may name a
   brand that the store doesn't sell.
 - An empty list in `of` is refused, since it could mean everything or nothing.
-- Suggestions are listed cheapest first, and a tie goes to fewer units.
+- Sets are in order of lowest extra, then fewest units, then lowest price. The first is always
+  suggested. The other suggestions are the sets with the fewest units, earliest first. They're all
+  listed in that order, with or without a discount.
+- A set never has a unit that the code doesn't need, even if the discount would make it free.
 - If another product's name looks the same, a product is shown with its SKU too. Names look the same
   if they differ only in case, spacing, punctuation, invisible characters or how they were typed.
   Letters of different scripts, such as a Latin and a Cyrillic a, count as different.
