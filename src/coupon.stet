@@ -21,7 +21,7 @@ pub type Verdict =
 pub data Explanation {
   verdict: Verdict,
   assessment: Assessment,
-  suggestions: List<Suggestion> = [],  // Any one of these is enough. The cheapest is first.
+  suggestions: List<Suggestion> = [],  // Any one of these is enough. The best is first.
   search_was_cut_short: Bool = false,  // It used up `max_steps`, and may have missed some.
   dead_ends: List<Scope> = [],         // What an unattainable code asks for that can't be bought.
   shortages: List<Condition> = [],     // The conditions that there's too little stock for.

@@ -176,6 +176,41 @@ test "an ineligible shopper hears nothing of stock" with scenarios {
   })
 }
 
+// Tries a code with the example store's products. `fields` are the promotion's, in JSON.
+fn try_roastery(
+  code: Str,
+  fields: Str,
+  items: [(Str, Int)],
+  options: Str = "",
+  previous_orders: Count = 0,
+  mug_stock: Str = "null",
+) -> CommandResult {
+  write_file("roastery", sample.roastery_json("\{\"code\": \"{code}\", {fields}}", mug_stock))
+  file = BasketFile {
+    date: sample.date("2027-01-06"),
+    previous_orders,
+    items: items.map(((sku, quantity)) => Item { sku, quantity }),
+  }
+
+  run_command("roastery - {code} {options}".trim(), input: json.encode(file))
+}
+
+const first_45 = `"first_order_only": true, "excludes": {"categories": ["gift-cards"]}, `
+  + `"minimums": [{"amount": 45.00}]`
+
+test "cheaper sets with more units give way to single items" with scenarios {
+  with_tool(() => {
+    advice = """
+      Add any one of these, and the code will work:
+         $9.00  1 x Lux Pods
+        $10.50  1 x Decaf
+        $12.00  1 x House Blend
+
+      """
+    expect try_roastery("WELCOME", first_45, [("house", 3)]).stdout.ends_with(advice)
+  })
+}
+
 test "each option reaches the search" with scenarios {
   with_tool(() => {
     just_filters = "Add this, and the code will work:\n  $3.50  1 x Filters\n"
@@ -184,7 +219,7 @@ test "each option reaches the search" with scenarios {
     expect run_command("store near WELCOME --max-steps 0").stdout.contains("stopped early")
 
     write_file("far", basket_json(0, "filters", 4))
-    expect run_command("store far WELCOME").stdout.contains("2 x Taster + 1 x Filters")
+    expect run_command("store far WELCOME").stdout.contains("1 x Taster + 2 x Filters")
     expect not run_command("store far WELCOME --max-units 1").stdout.contains(" + ")
     expect run_command("store near WELCOME --max-units 0").exit_code == 2
   })

@@ -328,7 +328,13 @@ fn compare(world: World) -> Int {
 type Rank = (Int, Int)
 
 fn World.best_ranks(self) -> List<Rank> {
-  @good_sets().map(set => (@cents(set), set.size)).sorted().first_items(@limits.max_suggestions)
+  ranks = @good_sets().map(set => (@cents(set), set.size)).sorted()
+  in_order_of_choice(ranks).first_items(@limits.max_suggestions).sorted()
+}
+
+// The first is always chosen, and then those with the fewest units, earliest first.
+fn in_order_of_choice(ranks: [Rank]) -> List<Rank> {
+  if ranks.is_empty() { [] } else { ranks[..1] + ranks[1..].sorted_by(rank => rank.1) }
 }
 
 // Returns the rank of each suggestion, having checked that they're all good and all different.
@@ -365,7 +371,11 @@ fn compare_when_hurried(take world: World) -> Int {
     // One that does is still in order, and is no worse for having had more steps.
     expect explanation.verdict == :falls_short
     expect ranks.is_sorted() and earlier.size <= ranks.size <= best.size
-    for at, rank in earlier { expect ranks[at] <= rank }
+    chosen = in_order_of_choice(ranks)
+    for at, rank in in_order_of_choice(earlier) {
+      expect if at == 0 { chosen[0] <= rank } else { (chosen[at].1, chosen[at]) <= (rank.1, rank) }
+    }
+
     if not ranks.is_empty() { partial_answers += 1 }
     earlier = ranks
     world.limits.max_steps += 1 + world.limits.max_steps / 3

@@ -72,3 +72,32 @@ pub fn outfitter_json(promotion: Str, day_packs: Int = 1) -> Text {
     `
   source.replace("DAY_PACKS", "{day_packs}").replace("PROMOTION", promotion)
 }
+
+// The example store's categories and catalog. `mug_stock` is for both of its mugs, in JSON.
+pub fn roastery_json(promotion: Str, mug_stock: Str = "null") -> Text {
+  source = `
+    {
+      "categories": [
+        {"id": "coffee", "name": "Coffee"},
+        {"id": "beans", "name": "Beans", "parent": "coffee"},
+        {"id": "pods", "name": "Pods", "parent": "coffee"},
+        {"id": "gear", "name": "Gear"},
+        {"id": "mugs", "name": "Mugs", "parent": "gear"},
+        {"id": "gift-cards", "name": "Gift Cards"}
+      ],
+      "catalog": [
+        {"sku": "house", "name": "House Blend", "category": "beans", "brand": "Ember", "price": 12},
+        {"sku": "decaf", "name": "Decaf", "category": "beans", "brand": "Ember", "price": 10.50},
+        {"sku": "taster", "name": "Taster Bag", "category": "beans", "price": 3.25, "stock": 2},
+        {"sku": "lux", "name": "Lux Pods", "category": "pods", "brand": "Lux", "price": 9},
+        {"sku": "mug", "name": "Ember Mug", "category": "mugs", "brand": "Ember", "price": 8,
+          "stock": MUG_STOCK},
+        {"sku": "cup", "name": "Tin Cup", "category": "mugs", "price": 5, "stock": MUG_STOCK},
+        {"sku": "filters", "name": "Paper Filters", "category": "gear", "price": 3.50},
+        {"sku": "card", "name": "Gift Card", "category": "gift-cards", "price": 25}
+      ],
+      "promotions": [PROMOTION]
+    }
+    `
+  source.replace("MUG_STOCK", mug_stock).replace("PROMOTION", promotion)
+}

@@ -1,4 +1,4 @@
-// Finds the cheapest small sets of additions that meet a promotion's remaining conditions.
+// Finds the best small sets of additions that meet a promotion's remaining conditions.
 //
 // It tries sets of one unit, then of two, and so on. For each size it chooses the units' kinds,
 // which settles the combination, then their prices, which settles the minimums, and only then the
@@ -29,7 +29,8 @@ pub data Limits {
 pub data Suggestion { additions: List<Line>, cost: Price }
 
 pub data Findings {
-  // The cheapest is first, and a tie goes to fewer units. None has a unit that it could do without.
+  // The set that ranks first, and the others with the fewest units, in order of rank. None has a
+  // unit that it could do without.
   suggestions: List<Suggestion>,
 
   // The search used up `max_steps`, so it may have missed suggestions, or cheaper ones.
@@ -56,10 +57,13 @@ data Pick {
   offer: Size = 0,
 }
 
-data Found { cents: Cents, picks: List<Pick> }
+// Sets are put in order by these fields, lowest first.
+data Rank is Ordered { cents: Cents, units: Int }
 
-// `ceiling` is the most that another set may cost and still be kept.
-data Best { found: List<Found>, room: Few, ceiling: Cents, steps_left: Count }
+data Found { rank: Rank, picks: List<Pick> }
+
+// `found` has the set that ranks first, and then the others, by fewest units and then by rank.
+data Best { found: List<Found>, room: Few, budget: Cents, steps_left: Count }
 
 data OutOfSteps {}
 
@@ -79,7 +83,7 @@ pub fn find_additions(
   var best = Best {
     found: [],
     room: limits.max_suggestions,
-    ceiling: budget.units,
+    budget: budget.units,
     steps_left: limits.max_steps,
   }
 
@@ -91,6 +95,7 @@ pub fn find_additions(
     }
   }
 
+  best.found.sort_by(found => found.rank)
   suggestions = best.found.map(found => problem.suggestion(found.picks, catalog))
   Findings { suggestions, was_cut_short }
 }
@@ -141,7 +146,10 @@ fn Problem.choose_kinds(self, picks: [Pick], size: Int, edit best: Best) {
 
   for kind in (picks.last()?.kind else 0)..@kinds.size {
     cents: Cents = @kinds[kind].tiers[0].price.units
-    if total(picks) + cents * (size - picks.size) > best.ceiling { break }
+    if not best.wants(Rank { cents: total(picks) + cents * (size - picks.size), units: size }) {
+      break
+    }
+
     @choose_kinds(picks + [Pick { kind, cents }], size, edit best)
   }
 }
@@ -173,7 +181,8 @@ fn Problem.choose_prices(self, edit picks: List<Pick>, at: Size, edit best: Best
     picks[at].cents = tiers[tier].price.units
 
     // If either is true at this price, it's true at every higher one.
-    if @least_total(picks, at) > best.ceiling or @has_spare_unit(picks[..at + 1]) { break }
+    least = Rank { cents: @least_total(picks, at), units: picks.size }
+    if not best.wants(least) or @has_spare_unit(picks[..at + 1]) { break }
     @choose_prices(edit picks, at + 1, edit best)
   }
 }
@@ -238,7 +247,7 @@ fn Problem.choose_products(self, edit picks: List<Pick>, at: Size, edit best: Be
   offers = @kinds[picks[at].kind].tiers[picks[at].tier].offers
   first = if at > 0 and picks[at - 1].is_in_tier_of(picks[at]) { picks[at - 1].offer } else { 0 }
   for offer in first..offers.size {
-    if total(picks) > best.ceiling { break }
+    if not best.wants(Rank { cents: total(picks), units: picks.size }) { break }
     best.spend(1)
     picks[at].offer = offer
     taken = picks[..at].count(pick => pick.is_in_tier_of(picks[at]) and pick.offer == offer)
@@ -255,13 +264,22 @@ fn Best.spend(edit self, steps: Count) {
   @steps_left = Count.of(@steps_left - steps) else fail OutOfSteps {}
 }
 
-// Smaller sets are found first, so a new set goes after those that cost the same.
-fn Best.keep(edit self, picks: [Pick]) {
-  cents = total(picks)
-  @found.insert(@found.partition_point(found => found.cents <= cents), Found { cents, picks })
-  @found.truncate(@room)
-  if @found.size == @room { @ceiling = @found[@room - 1].cents - 1 }
+// Returns whether a set of this rank would be suggested, of those that have been found so far.
+fn Best.wants(self, rank: Rank) -> Bool {
+  if rank.cents > @budget { return false }
+  if @found.size < @room or rank < @found[0].rank { return true }
+  @room > 1 and rank.by_units() < @found[@room - 1].rank.by_units()
 }
+
+fn Best.keep(edit self, picks: [Pick]) {
+  rank = Rank { cents: total(picks), units: picks.size }
+  @found.push(Found { rank, picks })
+  @found.sort_by(found => found.rank)
+  @found[1..].sort_by(found => found.rank.by_units())
+  @found.truncate(@room)
+}
+
+fn Rank.by_units(self) -> (Int, Rank) { (@units, self) }
 
 fn Problem.suggestion(self, picks: [Pick], catalog: Catalog) -> Suggestion {
   rows = picks.map(pick => @kinds[pick.kind].tiers[pick.tier].offers[pick.offer].catalog_row)

@@ -20,9 +20,22 @@ fn Findings.sets(self) -> List<Text> {
 
 const spend_31 = `"minimums": [{"amount": 31}]`
 
-test "the cheapest sets come first, and a tie goes to fewer units" {
-  expect search(spend_31, [("house", 2)], Limits { max_suggestions: 4 }).sets()
-    == ["2 filters = 7.00", "1 taster + 1 filters = 7.50", "1 mug = 8.00", "2 taster = 8.00"]
+test "the cheapest set comes first, and the others are those with the fewest units" {
+  expect search(spend_31, [("house", 2)], Limits { max_suggestions: 1 }).sets()
+    == ["2 filters = 7.00"]
+  expect search(spend_31, [("house", 2)]).sets()
+    == ["2 filters = 7.00", "1 mug = 8.00", "1 lux = 9.00"]
+}
+
+test "the chosen sets are listed cheapest first, and a tie goes to fewer units" {
+  expect search(spend_31, [("house", 2)], Limits { max_suggestions: 6 }).sets() == [
+    "2 filters = 7.00",
+    "1 taster + 1 filters = 7.50",
+    "1 mug = 8.00",
+    "2 taster = 8.00",
+    "1 lux = 9.00",
+    "1 house = 12.00",
+  ]
 }
 
 test "the limits say what's a near miss" {
