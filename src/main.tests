@@ -211,6 +211,27 @@ test "cheaper sets with more units give way to single items" with scenarios {
   })
 }
 
+test "a discount that can't be what the store meant makes it invalid" with scenarios {
+  (discount, problem) = each(
+    (`{}`, "either a percent or an amount"),
+    (`{"cap": 4.00}`, "either a percent or an amount"),
+    (`{"percent": 10, "amount": 5.00}`, "either a percent or an amount"),
+    (`{"percent": 0}`, "discount.percent"),
+    (`{"percent": 101}`, "discount.percent"),
+    (`{"percent": 12.5}`, "discount.percent"),
+    (`{"amount": 0}`, "discount.amount"),
+    (`{"amount": 5.00, "cap": 4.00}`, "only a percent may have one"),
+    (`{"percent": 10, "cap": 0}`, "discount.cap"),
+    (`{"percent": 10, "limit": 4.00}`, "isn't allowed here"),
+    (`{"percent": 10, "of": {"skus": []}}`, "discount.of.skus"),
+    (`{"percent": 10, "of": {"categories": ["tea"]}}`, "the unknown category \"tea\""),
+  )
+  with_tool(() => {
+    run = try_roastery("BAD", `"discount": ` + discount, [("house", 1)])
+    expect run.exit_code == 2 and run.stdout.is_empty() and run.stderr.contains(problem)
+  })
+}
+
 test "each option reaches the search" with scenarios {
   with_tool(() => {
     just_filters = "Add this, and the code will work:\n  $3.50  1 x Filters\n"

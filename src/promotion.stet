@@ -5,6 +5,7 @@ import ./allocation { Grid }
 import ./basket { Basket, Line }
 import ./catalog { Catalog, Count, Product }
 import ./combination { Filling, Place, completes, is_fair }
+import ./discount { Discount }
 import ./selection { Exclusions, Scope, counts_toward, is_right_mark, mark }
 import ./spending { Minimum, Spending, cents_toward }
 
@@ -16,6 +17,7 @@ pub data Promotion {
   exclusions: Exclusions = Exclusions {},
   minimums: List<Minimum> = [],
   combination: List<Place> = [],
+  discount: Discount? = none,
 }
 
 // One of a promotion's conditions, by its position in `minimums` or in `combination`.

@@ -7,6 +7,7 @@ import ./basket { Quantity }
 import ./catalog { Brand, Catalog, ProductEntry, is_catalog_of }
 import ./categories { Category, CategoryEntry, Tree, is_tree_of }
 import ./combination { Place }
+import ./discount { Discount, Percent }
 import ./promotion { Promotion }
 import ./selection { Exclusions, Scope }
 import ./spending { Amount, Minimum }
@@ -26,12 +27,21 @@ pub data PromotionEntry {
   excludes: ExclusionsEntry = ExclusionsEntry {},
   minimums: List<MinimumEntry> = [],
   combination: List<PlaceEntry> = [],
+  discount: DiscountEntry? = none,
 }
 
 pub data ExclusionsEntry {
   categories: List<Text> = [],
   brands: List<Text> = [],
   skus: List<Text> = [],
+}
+
+// It has either a percent, which may have a cap, or an amount.
+pub data DiscountEntry {
+  percent: Percent? = none,
+  cap: Amount? = none,
+  amount: Amount? = none,
+  of: ScopeEntry = ScopeEntry {},
 }
 
 pub data MinimumEntry { amount: Amount, of: ScopeEntry = ScopeEntry {} }
@@ -42,7 +52,14 @@ pub data ScopeEntry { categories: Names? = none, brands: Names? = none, skus: Na
 pub type Names = List<Text> where not it.is_empty(), "can't be empty; leave it out to allow any"
 
 pub data PromotionError { code: Text, problem: Problem }
-pub type Problem = repeated | ends_before_start | unknown_category(Text) | unknown_product(Text)
+
+pub type Problem =
+  | repeated
+  | ends_before_start
+  | unknown_category(Text)
+  | unknown_product(Text)
+  | unclear_discount
+  | capped_amount
 
 pub PromotionError is Shown {
   fn text(self) -> Text {
@@ -51,6 +68,8 @@ pub PromotionError is Shown {
       :ends_before_start => "ends before it starts"
       :unknown_category(id) => "names the unknown category \"{id}\""
       :unknown_product(sku) => "names the unknown product \"{sku}\""
+      :unclear_discount => "needs either a percent or an amount in its discount, and not both"
+      :capped_amount => "has a cap on an amount, but only a percent may have one"
     }
 
     "the promotion \"{@code}\" {problem}"
@@ -122,6 +141,19 @@ fn PromotionEntry.resolve(self, tree: Tree, catalog: Catalog) -> Promotion {
     exclusions,
     minimums,
     combination: places,
+    discount: if @discount is some(entry) { entry.resolve(tree, catalog) } else { none },
+  }
+}
+
+fn DiscountEntry.resolve(self, tree: Tree, catalog: Catalog) -> Discount {
+  claim if succeeds { is_discount_of(result, self, tree) }
+
+  scope = @of.resolve(tree, catalog)
+  match (@percent, @amount) {
+    (some(percent), none) => Discount { percent, cap: @cap, scope }
+    (none, some(amount)) if @cap is none => Discount { percent: 100, cap: amount, scope }
+    (none, some(_)) => fail Problem.capped_amount
+    else => fail Problem.unclear_discount
   }
 }
 
@@ -205,8 +237,24 @@ pub spec fn is_promotion_of(promotion: Promotion, entry: PromotionEntry, tree: T
         and is_scope_of(minimum.scope, entry.minimums[at].of, tree)
     })
     and promotion.combination.size == places.size
-    and every at, place in promotion.combination {
+    and (every at, place in promotion.combination {
       place.quantity == places[at].quantity and is_scope_of(place.scope, places[at].of, tree)
+    })
+    and (promotion.discount is none) == (entry.discount is none)
+    and if promotion.discount is some(discount) and entry.discount is some(listed) {
+      is_discount_of(discount, listed, tree)
+    }
+}
+
+pub spec fn is_discount_of(discount: Discount, entry: DiscountEntry, tree: Tree) -> Bool {
+  is_scope_of(discount.scope, entry.of, tree)
+    and if entry.amount is none {
+      entry.percent == discount.percent and entry.cap == discount.cap
+    } else {
+      entry.percent is none
+        and entry.cap is none
+        and discount.percent == 100
+        and discount.cap == entry.amount
     }
 }
 

@@ -44,6 +44,14 @@ test "every kind of condition is read" {
   }
 }
 
+test "a discount is read, and an amount is all of the total up to that amount" {
+  mugs = Scope { description: "anything in Mugs", categories: [category("mugs")] }
+  expect only(`{"code": "A", "discount": {"percent": 20, "cap": 5}}`).discount
+    == Discount { percent: 20, cap: 5 }
+  expect only(`{"code": "A", "discount": {"amount": 8, "of": {"categories": ["mugs"]}}}`).discount
+    == Discount { percent: 100, cap: 8, scope: mugs }
+}
+
 test "a scope is put in words" {
   expect description(`{}`) == "anything"
   expect description(`{"categories": ["beans", "pods"]}`) == "anything in Beans or Pods"

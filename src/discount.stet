@@ -1,0 +1,16 @@
+// Works out what a code saves, and how the basket's lines share it.
+
+import ./catalog { Price }
+import ./selection { Scope }
+import ./spending { Amount }
+
+pub type Percent = Int where 1 <= it <= 100
+
+// A fixed amount off is 100 percent, with that amount as its cap.
+pub data Discount { percent: Percent, cap: Amount? = none, scope: Scope = Scope {} }
+
+// `total` is the cost of all the lines that the discount is for.
+pub fn Discount.saving_on(self, total: Price) -> Price {
+  saving = total.mul_div(@percent, 100, :half_up) else panic("it's at most the total")
+  min(saving, @cap else saving)
+}
