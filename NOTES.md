@@ -28,6 +28,7 @@
 - Having something to discount is one more condition, after the combination. A free product doesn't
   help with it. It only gets a paragraph when it isn't met. Its "It asks for" line comes last, and is
   left out if an earlier line has the very same words.
+- A free line that matches is marked "counts" in that paragraph, as it is under a minimum.
 - A refusal only mentions savings in its suggestions' rows.
 - A line that the discount is for shows its share even if that's "$0.00 off", as a free one's is.
 - A code works on the day that it `starts` and the day that it `ends`. The basket gives the date.

@@ -2,12 +2,16 @@
 
 import ./catalog { Price }
 import ./selection { Scope }
-import ./spending { Amount }
+import ./spending { Amount, Minimum }
 
 pub type Percent = Int where 1 <= it <= 100
 
 // A fixed amount off is 100 percent, with that amount as its cap.
 pub data Discount { percent: Percent, cap: Amount? = none, scope: Scope = Scope {} }
+
+// Having something to discount is a condition of the code. Free products don't help, so it's the
+// same as spending a cent.
+pub fn Discount.minimum(self) -> Minimum { Minimum { amount: 0.01, scope: @scope } }
 
 // `total` is the cost of all the lines that the discount is for.
 pub fn Discount.saving_on(self, total: Price) -> Price {

@@ -232,6 +232,46 @@ test "a discount that can't be what the store meant makes it invalid" with scena
   })
 }
 
+const free_mug = `"minimums": [{"amount": 30.00, "of": {"categories": ["coffee"]}}], `
+  + `"discount": {"percent": 100, "cap": 6.00, "of": {"categories": ["mugs"]}}`
+
+test "a code is refused if nothing in the basket gets its discount" with scenarios {
+  with_tool(() => {
+    stdout = """
+      FREEMUG doesn't work with this basket yet.
+
+      Met: spend $30.00 on anything in Coffee. $36.00 counts.
+        3 x House Blend  $36.00  counts
+
+      Not met: the discount is for anything in Mugs, and nothing in your basket gets it.
+        3 x House Blend  $36.00  doesn't match
+
+      Add any one of these, and the code will work:
+        $5.00  1 x Tin Cup
+        $8.00  1 x Ember Mug
+
+      """
+    expect try_roastery("FREEMUG", free_mug, [("house", 3)])
+      == CommandResult { exit_code: 1, stdout }
+  })
+}
+
+test "a discount on what's sold out is a shortage, which is only said once" with scenarios {
+  fields = free_mug + each("", `, "combination": [{"of": {"categories": ["mugs"]}}]`)
+  with_tool(() => {
+    expect try_roastery("FREEMUG", fields, [("house", 3)], mug_stock: "0")
+      == too_little_stock("FREEMUG", ["anything in Mugs"])
+  })
+}
+
+test "the discount's shortage comes last" with scenarios {
+  with_tool(() => {
+    fields = forty_on_bags + `, "discount": {"amount": 5, "of": {"skus": ["tote"]}}`
+    expect try_outfitter("BAG40", fields, [("pack", 1)])
+      == too_little_stock("BAG40", ["anything in Bags", "Canvas Tote"])
+  })
+}
+
 test "each option reaches the search" with scenarios {
   with_tool(() => {
     just_filters = "Add this, and the code will work:\n  $3.50  1 x Filters\n"

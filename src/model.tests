@@ -10,7 +10,8 @@ import ./promotion { Obstacle, Promotion, Shopper }
 import ./sample
 import ./search { Limits }
 import ./store {
-  ExclusionsEntry, MinimumEntry, PlaceEntry, PromotionEntry, ScopeEntry, Store, StoreEntry,
+  DiscountEntry, ExclusionsEntry, MinimumEntry, PlaceEntry, PromotionEntry, ScopeEntry, Store,
+  StoreEntry,
 }
 import random { Rng }
 
@@ -107,6 +108,24 @@ pub fn World.obstacles(self) -> List<Obstacle> {
 
 fn World.is_eligible(self) -> Bool { @obstacles().is_empty() }
 
+// Returns what the discount is for, if none of the units would get it.
+pub fn World.undiscounted_scope(self, units: [Int]) -> ScopeEntry? {
+  scope = try @rules.discount?.of
+  if units.any(row => @counts(row, scope) and @products[row].price != 0) { none } else { scope }
+}
+
+// Adds the discount's scope if the units wouldn't meet it, unless it would be worded as another is.
+fn World.with_discount(self, scopes: [ScopeEntry], units: [Int]) -> List<ScopeEntry> {
+  last = @undiscounted_scope(units) else return scopes
+  if scopes.any(scope => as_worded(scope) == as_worded(last)) { scopes } else { scopes + [last] }
+}
+
+// A product that's listed twice is only named once.
+fn as_worded(scope: ScopeEntry) -> ScopeEntry {
+  skus = scope.skus else return scope
+  ScopeEntry { ..scope, skus: Set.of(skus).keys() }
+}
+
 pub fn World.qualifies_with(self, additions: [Int]) -> Bool {
   units = @basket + additions
   @is_eligible()
@@ -114,6 +133,7 @@ pub fn World.qualifies_with(self, additions: [Int]) -> Bool {
     and @rules.minimums.all(minimum => {
       @cents(units.filter(row => @counts(row, minimum.of))) >= minimum.amount.units
     })
+    and @undiscounted_scope(units) is none
     and @can_fill(
       @rules.combination.flat_map(place => List.filled(place.quantity, place.of)),
       units,
@@ -125,8 +145,9 @@ pub fn World.hopeless_scopes(self) -> List<ScopeEntry> {
   one_of_each = List.filled_by(@products.size, row => row)
   minimums = @rules.minimums.map(minimum => minimum.of)
   places = @places().map(place => place.of)
-  minimums.filter(scope => @cents(one_of_each.filter(row => @counts(row, scope))) == 0)
+  found = minimums.filter(scope => @cents(one_of_each.filter(row => @counts(row, scope))) == 0)
     + places.filter(scope => not @can_fill([scope], one_of_each))
+  @with_discount(found, one_of_each)
 }
 
 // Every generated price but 0 is at least a coin, and no condition asks for more than 20 coins.
@@ -162,7 +183,7 @@ pub fn World.understocked_scopes(self) -> List<ScopeEntry> {
     }
   }
 
-  found
+  @with_discount(found, units)
 }
 
 pub fn World.places(self) -> List<PlaceEntry> {
@@ -238,6 +259,15 @@ fn random_scope(edit rng: Rng) -> ScopeEntry {
   }
 }
 
+fn random_discount(edit rng: Rng, coin: Int) -> DiscountEntry {
+  of = random_scope(edit rng)
+  amount = Money.units(coin * (1 + rng.below(12)))
+  if one_in(edit rng, 3) { return DiscountEntry { amount, of } }
+
+  percent = [50, 100, 1 + rng.below(100), 1 + rng.below(100)][rng.below(4)]
+  DiscountEntry { percent, cap: if one_in(edit rng, 3) { amount } else { none }, of }
+}
+
 fn random_rules(edit rng: Rng, code: Str, coin: Int) -> PromotionEntry {
   days = [one_of(edit rng, all_days), one_of(edit rng, all_days)].sorted()
   PromotionEntry {
@@ -256,6 +286,7 @@ fn random_rules(edit rng: Rng, code: Str, coin: Int) -> PromotionEntry {
     combination: List.filled_by(rng.below(4), _ => {
       PlaceEntry { quantity: 1 + rng.below(2), of: random_scope(edit rng) }
     }),
+    discount: if one_in(edit rng, 2) { random_discount(edit rng, coin) } else { none },
   }
 }
 

@@ -20,13 +20,15 @@ pub data Promotion {
   discount: Discount? = none,
 }
 
-// One of a promotion's conditions, by its position in `minimums` or in `combination`.
-pub type Condition = minimum(Size) | place(Size)
+// One of a promotion's conditions: a position in `minimums` or in `combination`, or having
+// something to discount.
+pub type Condition = minimum(Size) | place(Size) | discount
 
 pub fn Promotion.scope_of(self, condition: Condition) -> read Scope {
   match condition {
     :minimum(at) => @minimums[at].scope
     :place(at) => @combination[at].scope
+    :discount => (@discount else panic("only a code with a discount has that condition")).scope
   }
 }
 
@@ -40,10 +42,18 @@ pub data Assessment {
   obstacles: List<Obstacle>,
   spending: List<Spending>,  // There's one for each of the promotion's minimums.
   filling: Filling,
+  discountable: Spending?,  // What the discount is for, if the promotion has one.
 }
 
 pub fn Assessment.is_accepted(self) -> Bool {
-  @obstacles.is_empty() and @spending.all(each => each.shortfall == 0) and @filling.is_complete()
+  @obstacles.is_empty()
+    and @spending.all(each => each.shortfall == 0)
+    and @filling.is_complete()
+    and not @has_nothing_to_discount()
+}
+
+pub fn Assessment.has_nothing_to_discount(self) -> Bool {
+  @discountable is some(spending) and spending.counted == 0
 }
 
 // Tests every condition, even after one has failed, so that the shopper learns all the reasons.
@@ -63,6 +73,7 @@ pub fn Promotion.assess(self, shopper: Shopper, basket: Basket) -> Assessment {
     obstacles: @obstacles(shopper),
     spending: @minimums.map(minimum => minimum.test(basket, @exclusions)),
     filling: combination.fill(@combination, basket, @exclusions),
+    discountable: @discount.map(discount => discount.minimum().test(basket, @exclusions)),
   }
 }
 
@@ -83,6 +94,12 @@ pub fn Promotion.would_accept(
     if added < assessment.spending[at].shortfall { return false }
   }
 
+  if @discount is some(discount)
+      and assessment.has_nothing_to_discount()
+      and discount.minimum().test(additions, @exclusions).counted == 0 {
+    return false
+  }
+
   used = assessment.filling.used
   @obstacles(shopper).is_empty()
     and combination.can_complete_with(
@@ -91,7 +108,8 @@ pub fn Promotion.would_accept(
 }
 
 // Returns what's asked for by each condition that no purchase could meet. Stock is left out of it,
-// since a basket that holds more than the stock isn't refused for that.
+// since a basket that holds more than the stock isn't refused for that. The discount's comes last,
+// unless it would repeat another's words.
 pub fn Promotion.dead_ends(self, basket: Basket, catalog: Catalog) -> List<Scope> {
   claim result.is_empty() == is_attainable(self, basket.lines, catalog)
 
@@ -110,6 +128,12 @@ pub fn Promotion.dead_ends(self, basket: Basket, catalog: Catalog) -> List<Scope
     ) {
       found.push(place.scope)
     }
+  }
+
+  if @discount?.minimum() is some(minimum)
+      and not found.any(scope => scope.description == minimum.scope.description)
+      and not is_any_sold(basket, catalog, product => minimum.is_helped_by(product, @exclusions)) {
+    found.push(minimum.scope)
   }
 
   found
@@ -148,9 +172,16 @@ pub spec fn qualifies(promotion: Promotion, shopper: Shopper, lines: [Line]) -> 
     and (every minimum in promotion.minimums {
       cents_toward(lines, minimum.scope, promotion.exclusions) >= minimum.amount.units
     })
+    and has_something_to_discount(promotion, lines)
     and any used: Grid {
       completes(used, promotion.combination, lines, promotion.exclusions)
     }
+}
+
+pub spec fn has_something_to_discount(promotion: Promotion, lines: [Line]) -> Bool {
+  if promotion.discount is some(discount) {
+    cents_toward(lines, discount.scope, promotion.exclusions) > 0
+  }
 }
 
 // Something in the basket or the catalog would help with each condition.
@@ -161,6 +192,11 @@ pub spec fn is_attainable(promotion: Promotion, lines: [Line], catalog: Catalog)
       product.price > 0 and counts_toward(product, minimum.scope, promotion.exclusions)
     }
   })
+    and (if promotion.discount is some(discount) {
+      any product in products {
+        product.price > 0 and counts_toward(product, discount.scope, promotion.exclusions)
+      }
+    })
     and every place in promotion.combination {
       any product in products { counts_toward(product, place.scope, promotion.exclusions) }
     }
@@ -170,7 +206,8 @@ pub spec fn products_of(lines: [Line], catalog: Catalog) -> [Product] {
   lines.map(line => line.product) + catalog.products
 }
 
-// The assessment has the right shortfalls for these lines, and shares out their units fairly.
+// The assessment has the right shortfalls and total to discount for these lines, and shares out
+// their units fairly.
 pub spec fn is_sound(assessment: Assessment, promotion: Promotion, lines: [Line]) -> Bool {
   assessment.spending.size == promotion.minimums.size
     and (every at, minimum in promotion.minimums {
@@ -178,6 +215,10 @@ pub spec fn is_sound(assessment: Assessment, promotion: Promotion, lines: [Line]
         == max(minimum.amount.units - cents_toward(lines, minimum.scope, promotion.exclusions), 0)
     })
     and is_fair(assessment.filling.used, promotion.combination, lines, promotion.exclusions)
+    and (assessment.discountable is none) == (promotion.discount is none)
+    and if promotion.discount is some(discount) and assessment.discountable is some(spending) {
+      spending.counted.units == cents_toward(lines, discount.scope, promotion.exclusions)
+    }
 }
 
 // Each line has the right mark under each condition, and each minimum has the right total.
@@ -190,6 +231,11 @@ pub spec fn is_rightly_marked(assessment: Assessment, promotion: Promotion, line
         and every row, given in spending.marks {
           is_right_mark(given, lines[row].product, promotion.minimums[at].scope, exclusions)
         }
+    })
+    and (if promotion.discount is some(discount) and assessment.discountable is some(spending) {
+      spending.marks.size == lines.size and every row, given in spending.marks {
+        is_right_mark(given, lines[row].product, discount.scope, exclusions)
+      }
     })
     and assessment.filling.marks.size == lines.size
     and every row, marks in assessment.filling.marks {

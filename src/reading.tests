@@ -215,6 +215,19 @@ fn check_place(world: World, paragraph: [Text], place: PlaceEntry, at: Int, fill
   check_scope(world, scope, place.of)
 }
 
+fn check_nothing_to_discount(world: World, paragraph: [Text], scope: ScopeEntry, marks: [Mark]) {
+  words =
+    between(paragraph[0], "Not met: the discount is for ", ", and nothing in your basket gets it.")
+  check_scope(world, words, scope)
+  for at, line in read_basket(world, paragraph[1..]) {
+    if world.counts(line.row, scope) {
+      expect line.remark == "counts" and world.cents([line.row]) == 0
+    } else {
+      check_refusal(world, line, marks[at])
+    }
+  }
+}
+
 // Buys what a line of the advice says to, and tries the code again.
 fn check_suggestion(world: World, line: Str, suggestion: Suggestion) {
   (cost, items) = first_column(line)
@@ -302,7 +315,13 @@ fn check_text(world: World) -> Int {
     )
   }
 
-  rest = paragraphs[1 + minimums.size + places.size..]
+  var rest = paragraphs[1 + minimums.size + places.size..]
+  if world.undiscounted_scope(world.basket) is some(scope) {
+    spending = explanation.assessment.discountable else panic("the code has a discount")
+    check_nothing_to_discount(world, rest[0], scope, spending.marks)
+    rest = rest[1..]
+  }
+
   if world.qualifies_with([]) {
     expect paragraphs[0].join("\n") == "{code} works with this basket." and rest.is_empty()
   } else {

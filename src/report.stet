@@ -6,7 +6,7 @@ import ./basket { Basket, Line }
 import ./catalog { Money }
 import ./combination { Filling }
 import ./coupon { Explanation }
-import ./promotion { Obstacle, Promotion }
+import ./promotion { Condition, Obstacle, Promotion }
 import ./search { Suggestion }
 import ./selection { Mark, Scope }
 import ./spending { Minimum, Spending }
@@ -31,7 +31,7 @@ pub fn describe(
     :unattainable => refusal(promotion, explanation.dead_ends.map(describe_dead_end))
     :too_little_stock => [
       sentence("{promotion.code} can't be used right now, because too little is in stock."),
-      explanation.shortages.map(each => describe_shortage(promotion.scope_of(each))).join(""),
+      describe_shortages(promotion, explanation.shortages),
     ]
     :falls_short => [sentence("{promotion.code} doesn't work with this basket yet.")]
       + writer.conditions(explanation)
@@ -71,8 +71,15 @@ fn describe_dead_end(scope: Scope) -> Text {
   sentence("It asks for {scope.description}, but nothing that the store sells counts toward that.")
 }
 
-fn describe_shortage(scope: Scope) -> Text {
-  sentence("It asks for {scope.description}, but there isn't enough in stock.")
+fn describe_shortages(promotion: Promotion, shortages: [Condition]) -> Text {
+  var reasons = List<Text>()
+  for condition in shortages {
+    scope = promotion.scope_of(condition)
+    reason = sentence("It asks for {scope.description}, but there isn't enough in stock.")
+    if condition is not :discount or not reasons.has(reason) { reasons.push(reason) }
+  }
+
+  reasons.join("")
 }
 
 fn describe_obstacle(obstacle: Obstacle) -> Text {
@@ -91,6 +98,10 @@ fn Writer.conditions(self, explanation: Explanation) -> List<Text> {
 
   for at in 0..@promotion.combination.size {
     paragraphs.push(@place(at, explanation.assessment.filling))
+  }
+
+  if explanation.assessment.discountable is some(spending) and spending.counted == 0 {
+    paragraphs.push(@nothing_to_discount(spending.marks))
   }
 
   paragraphs
@@ -119,6 +130,12 @@ fn Writer.place(self, at: Size, filling: Filling) -> Text {
     here = filling.used[row][at]
     describe_use(@basket.lines[row].quantity, here, filling.used[row].sum() - here)
   })
+}
+
+fn Writer.nothing_to_discount(self, marks: [Mark]) -> Text {
+  wanted = @promotion.scope_of(:discount).description
+  sentence("Not met: the discount is for {wanted}, and nothing in your basket gets it.")
+    + @lines(row => describe_mark(marks[row]))
 }
 
 fn describe_mark(mark: Mark) -> Text {

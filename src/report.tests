@@ -83,6 +83,17 @@ test "a code that no basket could meet says so, and nothing about buying more" {
     """
 }
 
+test "a discount that's only for a free product can't be had, which is only said once" {
+  conditions = `"discount": {"percent": 10, "of": {"skus": ["leaflet"]}}`
+    + each("", `, "minimums": [{"amount": 5, "of": {"skus": ["leaflet"]}}]`)
+  expect report(conditions, [("house", 2), ("leaflet", 1)]) == """
+    BREW can't be used, and changing the basket won't help.
+
+    It asks for Leaflet, but nothing that the store sells counts toward that.
+
+    """
+}
+
 // Explains the code TEN, whose fields in JSON are `conditions`, in a store with two kinds of mug.
 fn report_on_mugs(tin_name: Str, conditions: Str, sku: Str) -> Text {
   source = `

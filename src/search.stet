@@ -42,7 +42,7 @@ type Cents = i128
 
 // What the basket lacks, and what could make up for it.
 data Problem {
-  gaps: List<Cents>,       // There's one for each minimum that isn't met.
+  gaps: List<Cents>,       // There's one for each minimum that isn't met, including the discount's.
   needs: List<Quantity>,   // This is empty if the combination is complete.
   supplies: List<Supply>,  // These are the basket's own units.
   kinds: List<Kind>,
@@ -112,6 +112,11 @@ fn Problem.of(
     if spending.shortfall == 0 { continue }
     gaps.push(spending.shortfall.units)
     unmet.push(promotion.minimums[at])
+  }
+
+  if promotion.discount?.minimum() is some(minimum) and assessment.has_nothing_to_discount() {
+    gaps.push(minimum.amount.units)
+    unmet.push(minimum)
   }
 
   // Lines that fit the same places are merged, so that a long basket doesn't slow every step.

@@ -6,13 +6,14 @@ import ./allocation { Grid, Supply, can_fill, units_fitting }
 import ./basket { Basket, Line, Quantity, units_held }
 import ./catalog { Catalog, Count, Price, Product }
 import ./combination { Place, completes }
-import ./promotion { Assessment, Condition, Promotion, is_sound }
+import ./promotion { Assessment, Condition, Promotion, has_something_to_discount, is_sound }
 import ./selection { Exclusions, Scope, counts_toward }
 import ./spending { Minimum, cents_toward }
 import ./vetting { are_in_stock }
 
-// Returns the minimums that would stay out of reach, and then the places that would stay short with
-// as much of the combination filled as can be. `assessment` is the promotion's, of this basket.
+// Returns the minimums that would stay out of reach, then the places that would stay short with as
+// much of the combination filled as can be, and then the discount if nothing would get it.
+// `assessment` is the promotion's, of this basket.
 pub fn shortages(
   promotion: Promotion,
   assessment: Assessment,
@@ -71,6 +72,12 @@ pub fn shortages(
     invariant if found.is_empty() { is_nothing(missing[..at]) }
 
     if units > 0 { found.push(:place(at)) }
+  }
+
+  if promotion.discount?.minimum() is some(minimum)
+      and assessment.has_nothing_to_discount()
+      and not can_make_up(minimum.amount, minimum, promotion, basket, catalog) {
+    found.push(:discount)
   }
 
   found
@@ -201,9 +208,11 @@ pub spec fn can_complete(promotion: Promotion, lines: [Line]) -> Bool {
 }
 
 pub spec fn meets_conditions(promotion: Promotion, lines: [Line]) -> Bool {
-  can_complete(promotion, lines) and every minimum in promotion.minimums {
-    cents_toward(lines, minimum.scope, promotion.exclusions) >= minimum.amount.units
-  }
+  can_complete(promotion, lines)
+    and has_something_to_discount(promotion, lines)
+    and every minimum in promotion.minimums {
+      cents_toward(lines, minimum.scope, promotion.exclusions) >= minimum.amount.units
+    }
 }
 
 // A basket that held the whole catalog, once for each place and once more, wouldn't have more lines
