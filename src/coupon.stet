@@ -2,6 +2,7 @@
 
 import ./basket { Basket, Line }
 import ./catalog { Catalog }
+import ./discount { Saving }
 import ./promotion {
   Assessment, Condition, Promotion, Shopper, is_attainable, is_eligible, is_rightly_marked,
   is_sound, products_of, qualifies,
@@ -21,6 +22,7 @@ pub type Verdict =
 pub data Explanation {
   verdict: Verdict,
   assessment: Assessment,
+  saving: Saving? = none,              // This is there if the code works and has a discount.
   suggestions: List<Suggestion> = [],  // Any one of these is enough. The best is first.
   search_was_cut_short: Bool = false,  // It used up `max_steps`, and may have missed some.
   dead_ends: List<Scope> = [],         // What an unattainable code asks for that can't be bought.
@@ -87,7 +89,11 @@ pub fn explain(
   }
 
   assessment = promotion.assess(shopper, basket)
-  if assessment.is_accepted() { return Explanation { verdict: :accepted, assessment } }
+  if assessment.is_accepted() {
+    saving = promotion.discount?.apply(basket, promotion.exclusions)
+    return Explanation { verdict: :accepted, assessment, saving }
+  }
+
   if not assessment.obstacles.is_empty() { return Explanation { verdict: :ineligible, assessment } }
 
   dead_ends = promotion.dead_ends(basket, catalog)

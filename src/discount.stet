@@ -1,7 +1,8 @@
 // Works out what a code saves, and how the basket's lines share it.
 
-import ./catalog { Price }
-import ./selection { Scope }
+import ./basket { Basket }
+import ./catalog { Money, Price }
+import ./selection { Exclusions, Scope, mark }
 import ./spending { Amount, Minimum }
 
 pub type Percent = Int where 1 <= it <= 100
@@ -17,4 +18,20 @@ pub fn Discount.minimum(self) -> Minimum { Minimum { amount: 0.01, scope: @scope
 pub fn Discount.saving_on(self, total: Price) -> Price {
   saving = total.mul_div(@percent, 100, :half_up) else panic("it's at most the total")
   min(saving, @cap else saving)
+}
+
+pub data Saving {
+  total: Price,
+  shares: List<Price>,  // There's one for each of the basket's lines.
+}
+
+// Returns none if the basket has nothing to discount.
+pub fn Discount.apply(self, basket: Basket, exclusions: Exclusions) -> Saving? {
+  weights = basket.lines.map(line => {
+    if mark(line.product, @scope, exclusions) is :counts { line.cost().units } else { 0 }
+  })
+
+  total = @saving_on(Money.units(weights.sum()))
+  shares = try Money(total).split_by_weights(weights)
+  Saving { total, shares: shares.map(share => Price(share)) }
 }

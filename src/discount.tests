@@ -1,4 +1,5 @@
-import ./catalog { Money }
+import ./catalog { Brand, Money }
+import ./sample
 
 test "a percent goes to the nearest cent, with a half going up" {
   tenth = Discount { percent: 10 }
@@ -15,4 +16,23 @@ test "the largest total is discounted exactly" {
   most = Money.units(Int.max_value())
   expect Discount { percent: 100 }.saving_on(most) == most
   expect Discount { percent: 50 }.saving_on(most).units == Int.max_value() / 2 + 1
+}
+
+fn shares_of(discount: Discount, items: [(Str, Int)]) -> List<Int>? {
+  saving = try discount.apply(sample.basket(items), Exclusions { brands: [Brand("Lux")] })
+  saving.shares.map(share => share.units)
+}
+
+test "leftover cents go to the largest remainders, and then to the earlier line" {
+  cent = Discount { percent: 100, cap: 0.01 }
+  expect shares_of(cent, [("lux", 9), ("mug", 1), ("house", 1), ("taster", 3)]) == [0, 0, 1, 0]
+}
+
+test "free and excluded lines are nothing to discount" {
+  expect shares_of(Discount { percent: 50 }, [("lux", 1), ("leaflet", 1)]) is none
+}
+
+test "the largest basket is shared exactly" {
+  mugs = Int.max_value() / 800 - 1
+  expect shares_of(Discount { percent: 99 }, [("mug", mugs), ("taster", 1)]) == [mugs * 792, 396]
 }

@@ -272,6 +272,84 @@ test "the discount's shortage comes last" with scenarios {
   })
 }
 
+// `cap` is in JSON.
+fn coffee_30(cap: Str = "null") -> Text {
+  fields = `
+    "ends": "2027-01-31",
+    "excludes": {"brands": ["Lux"]},
+    "minimums": [{"amount": 30.00, "of": {"categories": ["coffee"]}}],
+    "discount": {"percent": 20, "cap": CAP, "of": {"categories": ["coffee"]}}
+    `
+  fields.replace("CAP", cap)
+}
+
+test "a code that works ends with what I save, and each line's share" with scenarios {
+  (cap, heading, house_share, taster_share) = each(
+    ("null", "You save $6.10, and pay $41.40.", "$4.80", "$1.30"),
+    ("5.00", "You save $5.00, and pay $42.50.", "$3.93", "$1.07"),
+  )
+  with_tool(() => {
+    paragraph = """
+
+      {heading}
+        2 x House Blend  $24.00  {house_share} off
+        1 x Lux Pods      $9.00  excluded: the brand Lux doesn't count
+        1 x Ember Mug     $8.00  doesn't match
+        2 x Taster Bag    $6.50  {taster_share} off
+
+      """
+    run = try_roastery("COFFEE30", coffee_30(cap), [
+      ("house", 2),
+      ("lux", 1),
+      ("mug", 1),
+      ("taster", 2),
+    ])
+    expect run.exit_code == 0 and run.stdout.ends_with("counts\n" + paragraph)
+  })
+}
+
+test "a percent is taken once of all the lines, and the earlier ones get the leftover"
+    with scenarios {
+  with_tool(() => {
+    paragraph = """
+      You save $0.98, and pay $8.77.
+        1 x Taster Bag  $3.25  $0.33 off
+        1 x Taster Bag  $3.25  $0.33 off
+        1 x Taster Bag  $3.25  $0.32 off
+
+      """
+    items = [("taster", 1), ("taster", 1), ("taster", 1)]
+    expect try_roastery("TENTH", `"discount": {"percent": 10}`, items).stdout.ends_with(paragraph)
+  })
+}
+
+test "an amount is limited to what isn't excluded" with scenarios {
+  with_tool(() => {
+    paragraph = """
+      You save $3.25, and pay $25.00.
+        1 x Taster Bag   $3.25  $3.25 off
+        1 x Gift Card   $25.00  excluded: nothing in Gift Cards counts
+
+      """
+    fields = `"excludes": {"categories": ["gift-cards"]}, "discount": {"amount": 10.00}`
+    expect try_roastery("TEN", fields, [("taster", 1), ("card", 1)]).stdout.ends_with(paragraph)
+  })
+}
+
+test "an ineligible shopper hears nothing of the discount" with scenarios {
+  with_tool(() => {
+    stdout = """
+      WELCOME can't be used, and changing the basket won't help.
+
+      It's only for a first order, and you've ordered before.
+
+      """
+    fields = first_45 + `, "discount": {"percent": 10}`
+    expect try_roastery("WELCOME", fields, [("house", 3)], previous_orders: 1)
+      == CommandResult { exit_code: 1, stdout }
+  })
+}
+
 test "each option reaches the search" with scenarios {
   with_tool(() => {
     just_filters = "Add this, and the code will work:\n  $3.50  1 x Filters\n"

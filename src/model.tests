@@ -126,6 +126,34 @@ fn as_worded(scope: ScopeEntry) -> ScopeEntry {
   ScopeEntry { ..scope, skus: Set.of(skus).keys() }
 }
 
+pub fn World.saving_with(self, additions: [Int]) -> Int {
+  discount = @rules.discount else return 0
+  total = @cents((@basket + additions).filter(row => @counts(row, discount.of)))
+  if discount.amount is some(amount) { return min(amount.units, total) }
+
+  hundredths = total * (discount.percent else panic("it has one or the other"))
+  rounded = hundredths / 100 + if hundredths % 100 >= 50 { 1 } else { 0 }
+  if discount.cap is some(cap) and rounded > cap.units { cap.units } else { rounded }
+}
+
+// Returns each line's share of the saving. The leftover cents are handed out one at a time.
+pub fn World.shares(self, scope: ScopeEntry) -> List<Int> {
+  costs = @basket
+    .chunks_by(row => row)
+    .map(same => if @counts(same[0], scope) { @cents(same) } else { 0 })
+  saving = @saving_with([])
+  var shares = costs.map(cost => saving * cost / costs.sum())
+  var remainders = costs.map(cost => saving * cost % costs.sum())
+  while shares.sum() < saving {
+    at = remainders.find_where(one => remainders.all(other => other <= one))
+      else panic("one is the largest")
+    shares[at] += 1
+    remainders[at] = -1
+  }
+
+  shares
+}
+
 pub fn World.qualifies_with(self, additions: [Int]) -> Bool {
   units = @basket + additions
   @is_eligible()
@@ -349,6 +377,14 @@ fn compare(world: World) -> Int {
     == world.rules.minimums.map(minimum => {
       world.cents(world.basket.filter(row => world.counts(row, minimum.of)))
     })
+
+  if world.rules.discount is some(discount) and world.qualifies_with([]) {
+    saving = explanation.saving else panic("a code that works should give its saving")
+    expect saving.total.units == world.saving_with([])
+    expect saving.shares.map(share => share.units) == world.shares(discount.of)
+  } else {
+    expect explanation.saving is none
+  }
 
   expect not explanation.search_was_cut_short
   expect world.ranks_of(explanation) == world.best_ranks()

@@ -228,6 +228,20 @@ fn check_nothing_to_discount(world: World, paragraph: [Text], scope: ScopeEntry,
   }
 }
 
+fn check_saving(world: World, paragraph: [Text], scope: ScopeEntry, marks: [Mark]) {
+  saving = world.saving_with([])
+  expect paragraph[0]
+    == "You save {euros(saving)}, and pay {euros(world.cents(world.basket) - saving)}."
+  shares = world.shares(scope)
+  for at, line in read_basket(world, paragraph[1..]) {
+    if world.counts(line.row, scope) {
+      expect line.remark == "{euros(shares[at])} off"
+    } else {
+      check_refusal(world, line, marks[at])
+    }
+  }
+}
+
 // Buys what a line of the advice says to, and tries the code again.
 fn check_suggestion(world: World, line: Str, suggestion: Suggestion) {
   (cost, items) = first_column(line)
@@ -323,7 +337,12 @@ fn check_text(world: World) -> Int {
   }
 
   if world.qualifies_with([]) {
-    expect paragraphs[0].join("\n") == "{code} works with this basket." and rest.is_empty()
+    expect paragraphs[0].join("\n") == "{code} works with this basket."
+    expect rest.size == if world.rules.discount is none { 0 } else { 1 }
+    if world.rules.discount is some(discount) {
+      spending = explanation.assessment.discountable else panic("the code has a discount")
+      check_saving(world, rest[0], discount.of, spending.marks)
+    }
   } else {
     expect paragraphs[0].join("\n") == "{code} doesn't work with this basket yet."
       and rest.size == 1

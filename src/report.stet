@@ -22,8 +22,9 @@ pub fn describe(
 ) -> Text {
   writer = Writer { promotion, basket, currency_symbol }
   paragraphs: List<Text> = match explanation.verdict {
-    :accepted =>
-      [sentence("{promotion.code} works with this basket.")] + writer.conditions(explanation)
+    :accepted => [sentence("{promotion.code} works with this basket.")]
+      + writer.conditions(explanation)
+      + writer.saving(explanation)
 
     // These three leave the conditions out, since "you're $2 short" would invite a useless
     // purchase.
@@ -136,6 +137,22 @@ fn Writer.nothing_to_discount(self, marks: [Mark]) -> Text {
   wanted = @promotion.scope_of(:discount).description
   sentence("Not met: the discount is for {wanted}, and nothing in your basket gets it.")
     + @lines(row => describe_mark(marks[row]))
+}
+
+// Returns a paragraph if the code has a discount.
+fn Writer.saving(self, explanation: Explanation) -> List<Text> {
+  saving = explanation.saving else return []
+  marks = (explanation.assessment.discountable else panic("the code has a discount")).marks
+  heading = "You save {@money(saving.total)}, and pay {@money(@basket.cost - saving.total)}."
+  shares = @lines(row => {
+    if marks[row] is :counts {
+      "{@money(saving.shares[row])} off"
+    } else {
+      describe_mark(marks[row])
+    }
+  })
+
+  [sentence(heading) + shares]
 }
 
 fn describe_mark(mark: Mark) -> Text {
