@@ -4,15 +4,17 @@
 import ./basket { Basket, Quantity }
 import ./catalog { Catalog, Price }
 import ./combination { Place }
+import ./discount { Discount }
 import ./selection { Exclusions }
 import ./spending { Minimum }
 import ./stock
 
-// The products that help with just the same conditions.
+// The products that help with just the same conditions, and that all get the discount or all don't.
 pub data Kind {
   counts: List<Bool>,  // There's a flag for each minimum,
   fits: List<Bool>,    // and one for each place.
-  tiers: List<Tier>,   // The cheapest is first, and there's at least one.
+  is_discounted: Bool,
+  tiers: List<Tier>,  // The cheapest is first, and there's at least one.
 }
 
 // The products of one kind that have the same price, in the catalog's order.
@@ -30,9 +32,11 @@ pub fn find_kinds(
   places: [Place],
   exclusions: Exclusions,
   budget: Price,
+  discount: Discount? = none,
 ) -> List<Kind> {
   in_basket = basket.units_by_sku()
-  var groups = Map<(List<Bool>, List<Bool>), Map<Price, List<Offer>>>()
+  to_discount = discount?.minimum()
+  var groups = Map<(List<Bool>, List<Bool>, Bool), Map<Price, List<Offer>>>()
   for catalog_row, product in catalog.products {
     if product.price > budget { continue }
 
@@ -45,13 +49,14 @@ pub fn find_kinds(
     fits = combination.fits(product, places, exclusions)
     if not counts.has(true) and not fits.has(true) { continue }
 
-    edit by_price = groups.get_or_insert((counts, fits), Map())
+    is_discounted = to_discount is some(minimum) and minimum.is_helped_by(product, exclusions)
+    edit by_price = groups.get_or_insert((counts, fits, is_discounted), Map())
     by_price.get_or_insert(product.price, []).push(Offer { catalog_row, available })
   }
 
-  var kinds = groups.map(((counts, fits), by_price) => {
+  var kinds = groups.map(((counts, fits, is_discounted), by_price) => {
     tiers = by_price.map((price, offers) => Tier { price, offers })
-    Kind { counts, fits, tiers: tiers.sorted_by(tier => tier.price) }
+    Kind { counts, fits, is_discounted, tiers: tiers.sorted_by(tier => tier.price) }
   })
 
   kinds.sort_by(kind => kind.tiers[0].price)

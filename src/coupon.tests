@@ -88,6 +88,12 @@ test "the largest prices, amounts and quantities are explained, and the advice w
       minimum.amount = Money.units(perhaps_huge(edit rng, minimum.amount.units))
     }
 
+    if edit world.rules.discount is some(discount) {
+      if discount.amount is some(amount) {
+        discount.amount = Money.units(perhaps_huge(edit rng, amount.units))
+      }
+    }
+
     var items = world.items()
     if rng.below(4) == 0 {
       for edit item in items { item.quantity = perhaps_huge(edit rng, item.quantity) }
@@ -104,7 +110,8 @@ test "the largest prices, amounts and quantities are explained, and the advice w
     explanation = explain(offer, shopper, basket, shop.catalog, limits)
     expect report.describe(explanation, offer, basket, "$").starts_with(offer.code)
     for suggestion in explanation.suggestions {
-      expect offer.assess(shopper, basket.plus(suggestion.additions)).is_accepted()
+      larger = explain(offer, shopper, basket.plus(suggestion.additions), shop.catalog)
+      expect larger.verdict == :accepted and (larger.saving?.total else 0) == suggestion.saving
       followed += 1
     }
   }

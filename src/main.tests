@@ -247,8 +247,8 @@ test "a code is refused if nothing in the basket gets its discount" with scenari
         3 x House Blend  $36.00  doesn't match
 
       Add any one of these, and the code will work:
-        $5.00  1 x Tin Cup
-        $8.00  1 x Ember Mug
+        $5.00  1 x Tin Cup    saves $5.00, so you pay the same
+        $8.00  1 x Ember Mug  saves $6.00, so you pay $2.00 more
 
       """
     expect try_roastery("FREEMUG", free_mug, [("house", 3)])
@@ -281,6 +281,27 @@ fn coffee_30(cap: Str = "null") -> Text {
     "discount": {"percent": 20, "cap": CAP, "of": {"categories": ["coffee"]}}
     `
   fields.replace("CAP", cap)
+}
+
+test "each suggestion says what I'd save, and how much more I'd pay" with scenarios {
+  with_tool(() => {
+    stdout = """
+      COFFEE30 doesn't work with this basket yet.
+
+      Not met: spend $30.00 on anything in Coffee. $24.00 counts, so you're $6.00 short.
+        2 x House Blend  $24.00  counts
+        1 x Lux Pods      $9.00  excluded: the brand Lux doesn't count
+        1 x Ember Mug     $8.00  doesn't match
+
+      Add any one of these, and the code will work:
+         $6.50  2 x Taster Bag   saves $6.10, so you pay $0.40 more
+        $10.50  1 x Decaf        saves $6.90, so you pay $3.60 more
+        $12.00  1 x House Blend  saves $7.20, so you pay $4.80 more
+
+      """
+    expect try_roastery("COFFEE30", coffee_30(), [("house", 2), ("lux", 1), ("mug", 1)])
+      == CommandResult { exit_code: 1, stdout }
+  })
 }
 
 test "a code that works ends with what I save, and each line's share" with scenarios {

@@ -136,6 +136,8 @@ pub fn World.saving_with(self, additions: [Int]) -> Int {
   if discount.cap is some(cap) and rounded > cap.units { cap.units } else { rounded }
 }
 
+pub fn World.extra(self, set: [Int]) -> Int { @cents(set) - @saving_with(set) }
+
 // Returns each line's share of the saving. The leftover cents are handed out one at a time.
 pub fn World.shares(self, scope: ScopeEntry) -> List<Int> {
   costs = @basket
@@ -415,6 +417,9 @@ fn World.ranks_of(self, explanation: Explanation) -> List<Rank> {
   expect sets.all(set => set.is_sorted() and 1 <= set.size <= @limits.max_units)
   expect sets.all(set => @is_worth_suggesting(set)) and Set.of(sets).size == sets.size
   expect explanation.suggestions.map(each => each.cost.units) == sets.map(set => @cents(set))
+  expect explanation.suggestions.map(each => each.saving.units)
+    == sets.map(set => @saving_with(set))
+  expect explanation.suggestions.map(each => each.extra().units) == sets.map(set => @extra(set))
   sets.map(set => (@cents(set), set.size))
 }
 

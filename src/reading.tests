@@ -244,13 +244,24 @@ fn check_saving(world: World, paragraph: [Text], scope: ScopeEntry, marks: [Mark
 
 // Buys what a line of the advice says to, and tries the code again.
 fn check_suggestion(world: World, line: Str, suggestion: Suggestion) {
-  (cost, items) = first_column(line)
+  (cost, rest) = first_column(line)
+  (items, promise) = rest.cut_text("  saves ")
   units = read_units(world, items)
   expect units == units_of(suggestion.additions) and world.is_worth_suggesting(units)
   expect cost == euros(world.cents(units))
 
-  followed = World { ..world, basket: world.basket + units }
-  expect printed(followed.run()).starts_with("{world.rules.code} works with this basket.\n")
+  followed = printed(World { ..world, basket: world.basket + units }.run())
+  expect followed.starts_with("{world.rules.code} works with this basket.\n")
+  expect (promise is none) == (world.rules.discount is none)
+
+  // I save exactly what I was told, and pay as much more or less.
+  (saving, difference) = (promise else return).cut_text(", so you pay ")
+  extra = world.extra(units)
+  expect followed.contains(
+    "\nYou save {saving}, and pay {euros(world.cents(world.basket) + extra)}.\n"
+  )
+  words: List<Text> = ["{euros(extra.abs())} less", "the same", "{euros(extra.abs())} more"]
+  expect difference == words[extra.sign() + 1]
 }
 
 fn check_advice(world: World, paragraph: [Text], suggestions: [Suggestion], was_cut_short: Bool) {

@@ -200,7 +200,8 @@ fn Writer.advice(self, explanation: Explanation) -> Text {
 
   choice = if explanation.suggestions.size == 1 { "this" } else { "any one of these" }
   rows = explanation.suggestions.map(suggestion => @suggestion(suggestion))
-  var text = "Add {choice}, and the code will work:\n" + indented_table(rows, [:right, :left])
+  var text =
+    "Add {choice}, and the code will work:\n" + indented_table(rows, [:right, :left, :left])
   if explanation.search_was_cut_short {
     text += "The search stopped early, so there may be cheaper ways.\n"
   }
@@ -209,7 +210,25 @@ fn Writer.advice(self, explanation: Explanation) -> Text {
 }
 
 fn Writer.suggestion(self, suggestion: Suggestion) -> List<Text> {
-  [@money(suggestion.cost), suggestion.additions.map(describe_line).join(" + ")]
+  var cells: List<Text> = [
+    @money(suggestion.cost),
+    suggestion.additions.map(describe_line).join(" + "),
+  ]
+  if @promotion.discount is not none {
+    cells.push("saves {@money(suggestion.saving)}, so you pay {@difference(suggestion.extra())}")
+  }
+
+  cells
+}
+
+fn Writer.difference(self, extra: Money) -> Text {
+  if extra > 0 {
+    "{@money(extra)} more"
+  } else if extra < 0 {
+    "{@money(-extra)} less"
+  } else {
+    "the same"
+  }
 }
 
 fn describe_line(line: Line) -> Text { "{line.quantity} x {line.product.label}" }

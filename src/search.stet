@@ -9,6 +9,7 @@ import ./basket { Basket, Line, Quantity }
 import ./candidates { Kind }
 import ./catalog { Catalog, Count, Money, Price }
 import ./combination { Place }
+import ./discount { Discount }
 import ./promotion { Assessment, Promotion }
 import ./spending { Minimum }
 
@@ -26,7 +27,14 @@ pub data Limits {
   max_steps: Count = default_steps,
 }
 
-pub data Suggestion { additions: List<Line>, cost: Price }
+pub data Suggestion {
+  additions: List<Line>,
+  cost: Price,
+  saving: Price = 0,  // This is on the whole basket, once the additions are in it.
+}
+
+// Returns how much more the shopper would pay than for the basket alone, which may be negative.
+pub fn Suggestion.extra(self) -> Money { @cost - @saving }
 
 pub data Findings {
   // The set that ranks first, and the others with the fewest units, in order of rank. None has a
@@ -46,6 +54,8 @@ data Problem {
   needs: List<Quantity>,   // This is empty if the combination is complete.
   supplies: List<Supply>,  // These are the basket's own units.
   kinds: List<Kind>,
+  discount: Discount?,
+  discounted: Cents,  // The cost of the basket's own lines that the discount is for.
 }
 
 // One added unit, whose later fields are filled in by the later stages.
@@ -131,7 +141,11 @@ fn Problem.of(
     gaps,
     needs: places.map(place => place.quantity),
     supplies: units_by_fit.map((fits, units) => Supply { units, fits }),
-    kinds: candidates.find_kinds(catalog, basket, unmet, places, promotion.exclusions, budget),
+    kinds: candidates.find_kinds(
+      catalog, basket, unmet, places, promotion.exclusions, budget, promotion.discount,
+    ),
+    discount: promotion.discount,
+    discounted: assessment.discountable?.counted.units else 0,
   }
 }
 
@@ -265,6 +279,16 @@ fn Pick.is_in_tier_of(self, other: Pick) -> Bool { @kind == other.kind and @tier
 
 fn total(picks: [Pick]) -> Cents { picks.sum(pick => pick.cents) }
 
+// Returns the cost of the picks that the discount is for.
+fn Problem.discounted_total(self, picks: [Pick]) -> Cents {
+  picks.sum(pick => if @kinds[pick.kind].is_discounted { pick.cents } else { 0 })
+}
+
+// `added` is the cost of the additions that the discount is for, which has to be within the budget.
+fn Problem.saving_with(self, added: Cents) -> Price {
+  @discount?.saving_on(Money.units(Int(@discounted + added))) else 0
+}
+
 fn Best.spend(edit self, steps: Count) {
   @steps_left = Count.of(@steps_left - steps) else fail OutOfSteps {}
 }
@@ -292,5 +316,9 @@ fn Problem.suggestion(self, picks: [Pick], catalog: Catalog) -> Suggestion {
     Line { product: catalog.products[same[0]], quantity: same.size }
   })
 
-  Suggestion { additions, cost: additions.sum(line => line.cost()) }
+  Suggestion {
+    additions,
+    cost: additions.sum(line => line.cost()),
+    saving: @saving_with(@discounted_total(picks)),
+  }
 }

@@ -1,7 +1,7 @@
 // Checks the search's suggestions before they're offered. The search isn't proved, and this is.
 
 import ./basket { Basket, Line, cents_of, units_held, units_of }
-import ./catalog { Catalog, Product }
+import ./catalog { Catalog, Price, Product }
 import ./promotion { Assessment, Promotion, Shopper, is_sound, qualifies }
 import ./search { Limits, Suggestion }
 
@@ -26,6 +26,7 @@ pub fn Request.approves(self, suggestion: Suggestion) -> Bool {
   added = Basket.empty().plus(suggestion.additions) catch _ { return false }
   added.cost == suggestion.cost
     and @is_within_limits(added)
+    and suggestion.saving == @saving_with(added)
     and added.lines.all(line => @is_available(line, added))
     and @promotion.would_accept(@shopper, @basket, @assessment, added)
     and @needs_every_unit(added)
@@ -36,6 +37,13 @@ fn Request.is_within_limits(self, added: Basket) -> Bool {
     and added.cost <= (@limits.max_cost else @basket.cost)
     and added.units <= Int.max_value() - @basket.units
     and added.cost.units <= Int.max_value() - @basket.cost.units
+}
+
+// The larger basket has to be one that can be added up.
+fn Request.saving_with(self, added: Basket) -> Price {
+  discount = @promotion.discount else return 0
+  own = @assessment.discountable else panic("the assessment is this promotion's")
+  discount.saving_on(own.counted + discount.minimum().test(added, @promotion.exclusions).counted)
 }
 
 fn Request.is_available(self, line: Line, added: Basket) -> Bool {

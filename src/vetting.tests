@@ -79,8 +79,11 @@ test "agrees with the model on every set of up to two units" (seed: u64) {
     for second in first..=world.products.size {
       set = [first, second].filter(row => row < world.products.size)
       additions = set.map(row => Line { product: shop.catalog.products[row], quantity: 1 })
-      expect request.approves(Suggestion { additions, cost: Money.units(world.cents(set)) })
+      saving = Money.units(world.saving_with(set))
+      suggestion = Suggestion { additions, cost: Money.units(world.cents(set)), saving }
+      expect request.approves(suggestion)
         == (set.size <= world.limits.max_units and world.is_worth_suggesting(set))
+      expect not request.approves(Suggestion { ..suggestion, saving: saving + 0.01 })
     }
   }
 }
