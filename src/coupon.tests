@@ -1,6 +1,6 @@
 import random { Rng }
 import ./basket { BasketError, Item }
-import ./catalog { Money, ProductEntry }
+import ./catalog { Money, Price, ProductEntry }
 import ./combination { Place }
 import ./model
 import ./sample { date }
@@ -76,8 +76,9 @@ fn perhaps_huge(edit rng: Rng, usual: Int) -> Int {
 // The model can't count this high. But a bad suggestion is a panic, and so is an overflow.
 test "the largest prices, amounts and quantities are explained, and the advice works" {
   set_time_limit(120s)
+  max_cost: Price? = each(Money.units(Int.max_value()), none)
   var rng = random.new(4), followed = 0
-  for _ in 0..4_000 {
+  for _ in 0..6_500 {
     var world = model.random_world(edit rng)
     for edit product in world.products {
       product.price = Money.units(perhaps_huge(edit rng, product.price.units))
@@ -106,7 +107,7 @@ test "the largest prices, amounts and quantities are explained, and the advice w
     offer = shop.promotion(world.typed_code) else panic("that's a spelling of the code")
     basket = Basket.of(items, shop.catalog) catch BasketError.too_large { continue }
     shopper = Shopper { previous_orders: world.previous_orders, date: world.date }
-    limits = Limits { ..world.limits, max_cost: Money.units(Int.max_value()) }
+    limits = Limits { ..world.limits, max_cost }
     explanation = explain(offer, shopper, basket, shop.catalog, limits)
     expect report.describe(explanation, offer, basket, "$").starts_with(offer.code)
     for suggestion in explanation.suggestions {

@@ -20,7 +20,7 @@ data Options {
   basket: cli.FileOrDash,  // the date, the shopper's previous orders and the items, in JSON
   code: Text,  // the code that the shopper typed
   max_units: Few = search.default_units,  // the most units in one suggestion
-  max_cost: Price?,  // the most that a suggestion may cost (default: what the basket costs)
+  max_cost: Price?,  // the most that a suggestion may cost (default: it may double what you pay)
   max_suggestions: Few = search.default_suggestions,  // the most suggestions to list
   max_steps: Count = search.default_steps,  // how long to search
 }

@@ -228,7 +228,13 @@ pub fn World.is_worth_suggesting(self, set: [Int]) -> Bool {
     if @products[row].stock is some(stock) and wanted > stock { return false }
   }
 
-  @cents(set) <= (@limits.max_cost?.units else @cents(@basket)) and @qualifies_with(set)
+  is_near = if @limits.max_cost is some(most) {
+    @cents(set) <= most.units
+  } else {
+    @extra(set) <= @cents(@basket)
+  }
+
+  is_near and @qualifies_with(set)
 }
 
 // Returns every set that may be suggested, each with its rows in order.
@@ -393,11 +399,13 @@ fn compare(world: World) -> Int {
   explanation.suggestions.size
 }
 
-// Suggestions are in order of cost and then of size. Where sets tie on both, any of them will do.
-type Rank = (Int, Int)
+// Suggestions are in order of extra, size and cost. Where sets tie on all, any of them will do.
+type Rank = (Int, Int, Int)
+
+fn World.rank(self, set: [Int]) -> Rank { (@extra(set), set.size, @cents(set)) }
 
 fn World.best_ranks(self) -> List<Rank> {
-  ranks = @good_sets().map(set => (@cents(set), set.size)).sorted()
+  ranks = @good_sets().map(set => @rank(set)).sorted()
   in_order_of_choice(ranks).first_items(@limits.max_suggestions).sorted()
 }
 
@@ -420,7 +428,7 @@ fn World.ranks_of(self, explanation: Explanation) -> List<Rank> {
   expect explanation.suggestions.map(each => each.saving.units)
     == sets.map(set => @saving_with(set))
   expect explanation.suggestions.map(each => each.extra().units) == sets.map(set => @extra(set))
-  sets.map(set => (@cents(set), set.size))
+  sets.map(set => @rank(set))
 }
 
 // Gives the search more and more steps, until it finishes. Returns how many of the runs that were
@@ -467,6 +475,43 @@ test "agrees with the model on fixed stores, many of which are near misses" {
   }
 
   expect near_misses > 600
+}
+
+// Few conditions and wide scopes leave many sets to choose among, and the discount is for about
+// half of the products.
+fn discounted_world(edit rng: Rng) -> World {
+  var world = random_world(edit rng, coin: 5)
+  for edit product in world.products { product.price = Money.units(rng.below(50)) }
+
+  halves = List.filled_by(3, _ => ScopeEntry {
+    skus: all_skus.filter(sku => sku == "0" or one_in(edit rng, 2)),
+  })
+
+  scopes = [ScopeEntry {}, halves[0]]
+  world.rules = PromotionEntry {
+    code: world.rules.code,
+    minimums: scopes[..1 + rng.below(2)].map(of => MinimumEntry {
+      amount: Money.units(1 + rng.below(150)),
+      of,
+    }),
+    combination: List.filled(rng.below(2), PlaceEntry { of: halves[1] }),
+    discount: DiscountEntry { ..random_discount(edit rng, 5), of: halves[2] },
+  }
+
+  if one_in(edit rng, 2) { world.limits.max_cost = none }
+  world
+}
+
+test "agrees with the model on fixed stores where the discount often changes the order" {
+  set_time_limit(120s)
+  var rng = random.new(6), reordered = 0
+  for _ in 0..1_500 {
+    world = discounted_world(edit rng)
+    _ = compare(world)
+    if not world.run().explanation.suggestions.map(each => each.cost).is_sorted() { reordered += 1 }
+  }
+
+  expect reordered > 100
 }
 
 test "changing the basket is only said not to help if plenty of everything wouldn't" (seed: u64) {

@@ -3,6 +3,8 @@
 // It tries sets of one unit, then of two, and so on. For each size it chooses the units' kinds,
 // which settles the combination, then their prices, which settles the minimums, and only then the
 // products. A choice is dropped as soon as it can't beat the sets that have been found.
+//
+// A cent more on a price saves at most a cent more, so a dearer unit never lowers a set's extra.
 
 import ./allocation { Supply }
 import ./basket { Basket, Line, Quantity }
@@ -22,7 +24,7 @@ pub const default_steps = 5_000_000
 // What counts as a near miss, and how hard to look.
 pub data Limits {
   max_units: Few = default_units,
-  max_cost: Price? = none,  // With none, additions may cost as much as the basket already does.
+  max_cost: Price? = none,  // With none, a set's extra may be as much as the basket costs.
   max_suggestions: Few = default_suggestions,
   max_steps: Count = default_steps,
 }
@@ -41,7 +43,7 @@ pub data Findings {
   // unit that it could do without.
   suggestions: List<Suggestion>,
 
-  // The search used up `max_steps`, so it may have missed suggestions, or cheaper ones.
+  // The search used up `max_steps`, so it may have missed suggestions, or better ones.
   was_cut_short: Bool,
 }
 
@@ -56,9 +58,12 @@ data Problem {
   kinds: List<Kind>,
   discount: Discount?,
   discounted: Cents,  // The cost of the basket's own lines that the discount is for.
+  budget: Cents,      // The most that a set may cost,
+  max_extra: Cents,   // and the most that its extra may be.
 }
 
-// One added unit, whose later fields are filled in by the later stages.
+// One added unit, whose later fields are filled in by the later stages. Until its price is chosen,
+// it has the lowest that it could be given.
 data Pick {
   kind: Size,
   is_needed_for_place: Bool = false,
@@ -68,12 +73,12 @@ data Pick {
 }
 
 // Sets are put in order by these fields, lowest first.
-data Rank is Ordered { cents: Cents, units: Int }
+data Rank is Ordered { extra: Cents, units: Int, cents: Cents }
 
 data Found { rank: Rank, picks: List<Pick> }
 
 // `found` has the set that ranks first, and then the others, by fewest units and then by rank.
-data Best { found: List<Found>, room: Few, budget: Cents, steps_left: Count }
+data Best { found: List<Found>, room: Few, steps_left: Count }
 
 data OutOfSteps {}
 
@@ -86,16 +91,10 @@ pub fn find_additions(
   limits: Limits,
 ) -> Findings {
   // A basket that's too large to add up is refused, so additions that made one wouldn't help.
-  budget: Price = min(limits.max_cost else basket.cost, Money.units(Int.max_value()) - basket.cost)
   max_units = min(limits.max_units, Int.max_value() - basket.units)
 
-  problem = Problem.of(promotion, assessment, basket, catalog, budget)
-  var best = Best {
-    found: [],
-    room: limits.max_suggestions,
-    budget: budget.units,
-    steps_left: limits.max_steps,
-  }
+  problem = Problem.of(promotion, assessment, basket, catalog, limits.max_cost)
+  var best = Best { found: [], room: limits.max_suggestions, steps_left: limits.max_steps }
 
   var was_cut_short = false
   for size in 1..=max_units {
@@ -115,7 +114,7 @@ fn Problem.of(
   assessment: Assessment,
   basket: Basket,
   catalog: Catalog,
-  budget: Price,
+  max_cost: Price?,
 ) -> Problem {
   var gaps = List<Cents>(), unmet = List<Minimum>()
   for at, spending in assessment.spending {
@@ -137,6 +136,7 @@ fn Problem.of(
     if fits.has(true) { units_by_fit.get_or_insert(fits, 0) += line.quantity }
   }
 
+  budget = budget_for(basket, promotion.discount, max_cost)
   Problem {
     gaps,
     needs: places.map(place => place.quantity),
@@ -146,7 +146,22 @@ fn Problem.of(
     ),
     discount: promotion.discount,
     discounted: assessment.discountable?.counted.units else 0,
+    budget: budget.units,
+    max_extra: (max_cost else basket.cost).units,  // An extra is never more than its price.
   }
+}
+
+// Returns a cost above which no set is a near miss, or leaves a basket that can be added up.
+fn budget_for(basket: Basket, discount: Discount?, max_cost: Price?) -> Price {
+  most = Money.units(Int.max_value())
+  largest_saving = discount?.saving_on(most).units else 0
+  limit: Cents = if max_cost is some(cost) {
+    cost.units
+  } else {
+    i128(basket.cost.units) + largest_saving
+  }
+
+  Money.units(Int(min(limit, (most - basket.cost).units)))
 }
 
 // Extends `picks` to `size` units. Each stage keeps its choices in order, to try each set only
@@ -160,15 +175,17 @@ fn Problem.choose_kinds(self, picks: [Pick], size: Int, edit best: Best) {
       chosen[at].is_needed_for_place = @unfilled(picks[..at] + picks[at + 1..], edit best) > 0
     }
 
+    // Once these have prices the saving is known, which rules out most prices for the rest.
+    chosen.sort_by(pick => not @kinds[pick.kind].is_discounted)
     return @choose_prices(edit chosen, 0, edit best)
   }
 
   for kind in (picks.last()?.kind else 0)..@kinds.size {
     cents: Cents = @kinds[kind].tiers[0].price.units
-    if not best.wants(Rank { cents: total(picks) + cents * (size - picks.size), units: size }) {
-      break
-    }
 
+    // At best, the rest are all this cheap and all get the discount.
+    rest = cents * (size - picks.size)
+    if not best.wants(@rank(size, total(picks) + rest, @discounted_total(picks) + rest)) { break }
     @choose_kinds(picks + [Pick { kind, cents }], size, edit best)
   }
 }
@@ -186,23 +203,48 @@ fn Problem.unfilled(self, picks: [Pick], edit best: Best) -> i128 {
 
 // Gives a price to each of `picks[at..]`.
 fn Problem.choose_prices(self, edit picks: List<Pick>, at: Size, edit best: Best) {
-  if at == picks.size { return @choose_products(edit picks, 0, edit best) }
+  if at == picks.size {
+    rank = @rank(picks.size, total(picks), @discounted_total(picks)) else return
+    return @choose_products(edit picks, 0, rank, edit best)
+  }
 
   best.spend(1)
   lowest = @lowest_useful_price(picks, at) else return
-  tiers = @kinds[picks[at].kind].tiers
+  kind = picks[at].kind
+  tiers = @kinds[kind].tiers
   var first = tiers.partition_point(tier => tier.price.units < lowest)
-  if at > 0 and picks[at - 1].kind == picks[at].kind { first = max(first, picks[at - 1].tier) }
+  if at > 0 and picks[at - 1].kind == kind { first = max(first, picks[at - 1].tier) }
+
+  // If a discounted unit is too cheap, too much is left to be made up at full price.
+  if first < tiers.size
+      and @kinds[kind].is_discounted
+      and not @kinds[picks[picks.size - 1].kind].is_discounted {
+    @set_price(edit picks, at, first)
+    first += tiers[first..].partition_point(
+      tier => not best.wants(@least_rank(picks, at, tier.price.units))
+    )
+  }
 
   for tier in first..tiers.size {
     best.spend(1)
-    picks[at].tier = tier
-    picks[at].cents = tiers[tier].price.units
+    @set_price(edit picks, at, tier)
 
     // If either is true at this price, it's true at every higher one.
-    least = Rank { cents: @least_total(picks, at), units: picks.size }
-    if not best.wants(least) or @has_spare_unit(picks[..at + 1]) { break }
+    if not best.wants(@least_rank(picks, at, @kinds[kind].highest_price().units))
+        or @has_spare_unit(picks[..at + 1]) {
+      break
+    }
+
     @choose_prices(edit picks, at + 1, edit best)
+  }
+}
+
+// Gives `picks[at]` a tier's price, and each later pick the lowest that it could then have.
+fn Problem.set_price(self, edit picks: List<Pick>, at: Size, tier: Size) {
+  kind = picks[at].kind
+  for edit pick in picks[at..] {
+    pick.tier = if pick.kind == kind { tier } else { 0 }
+    pick.cents = @kinds[pick.kind].tiers[pick.tier].price.units
   }
 }
 
@@ -214,7 +256,7 @@ fn Problem.lowest_useful_price(self, picks: [Pick], at: Size) -> Cents? {
     var gap = @gap_after(picks[..at], minimum)
     for later in picks[at + 1..] {
       kind = @kinds[later.kind]
-      if kind.counts[minimum] { gap -= kind.tiers[kind.tiers.size - 1].price.units }
+      if kind.counts[minimum] { gap -= kind.highest_price().units }
     }
 
     if gap > 0 and not @kinds[picks[at].kind].counts[minimum] { return none }
@@ -224,16 +266,24 @@ fn Problem.lowest_useful_price(self, picks: [Pick], at: Size) -> Cents? {
   lowest
 }
 
-// Returns the least that the whole set can cost, given the prices up to and including `picks[at]`.
-fn Problem.least_total(self, picks: [Pick], at: Size) -> Cents {
-  var rest: Cents = 0
-  for later in picks[at + 1..] {
-    is_same_kind = later.kind == picks[at].kind
-    rest += if is_same_kind { picks[at].cents } else { @kinds[later.kind].tiers[0].price.units }
+// Returns a rank that the set can't beat, if `picks[at]` may rise to `highest` and the later picks
+// to any price of their kinds. Returns none if it can't be within the limits.
+fn Problem.least_rank(self, picks: [Pick], at: Size, highest: Cents) -> Rank? {
+  // The prices have to rise by enough to close each gap, and the discounted ones only go so far.
+  var rise: Cents = 0, undiscounted_rise: Cents = 0
+  for minimum in 0..@gaps.size {
+    var gap = @gap_after(picks, minimum)
+    rise = max(rise, gap)
+    for later, pick in picks[at..] {
+      kind = @kinds[pick.kind]
+      if not kind.is_discounted or not kind.counts[minimum] { continue }
+      gap -= (if later == 0 { highest } else { kind.highest_price().units }) - pick.cents
+    }
+
+    undiscounted_rise = max(undiscounted_rise, gap)
   }
 
-  for minimum in 0..@gaps.size { rest = max(rest, @gap_after(picks[..at + 1], minimum)) }
-  total(picks[..at + 1]) + rest
+  @rank(picks.size, total(picks) + rise, @discounted_total(picks) + rise - undiscounted_rise)
 }
 
 // Returns whether some pick could be left out with no condition missing it.
@@ -260,18 +310,18 @@ fn Problem.gap_after(self, picks: [Pick], minimum: Size) -> Cents {
 }
 
 // Gives a product to each of `picks[at..]`.
-fn Problem.choose_products(self, edit picks: List<Pick>, at: Size, edit best: Best) {
-  if at == picks.size { return best.keep(picks) }
+fn Problem.choose_products(self, edit picks: List<Pick>, at: Size, rank: Rank, edit best: Best) {
+  if at == picks.size { return best.keep(Found { rank, picks }) }
 
   offers = @kinds[picks[at].kind].tiers[picks[at].tier].offers
   first = if at > 0 and picks[at - 1].is_in_tier_of(picks[at]) { picks[at - 1].offer } else { 0 }
   for offer in first..offers.size {
-    if not best.wants(Rank { cents: total(picks), units: picks.size }) { break }
+    if not best.wants(rank) { break }
     best.spend(1)
     picks[at].offer = offer
     taken = picks[..at].count(pick => pick.is_in_tier_of(picks[at]) and pick.offer == offer)
     if offers[offer].available is some(units) and taken >= units { continue }
-    @choose_products(edit picks, at + 1, edit best)
+    @choose_products(edit picks, at + 1, rank, edit best)
   }
 }
 
@@ -289,20 +339,26 @@ fn Problem.saving_with(self, added: Cents) -> Price {
   @discount?.saving_on(Money.units(Int(@discounted + added))) else 0
 }
 
+// Returns none if the set is beyond the limits. The discount is for `discounted` of its `cents`.
+fn Problem.rank(self, units: Int, cents: Cents, discounted: Cents) -> Rank? {
+  if cents > @budget { return none }
+  extra = cents - @saving_with(discounted).units
+  if extra > @max_extra { none } else { Rank { extra, units, cents } }
+}
+
 fn Best.spend(edit self, steps: Count) {
   @steps_left = Count.of(@steps_left - steps) else fail OutOfSteps {}
 }
 
 // Returns whether a set of this rank would be suggested, of those that have been found so far.
-fn Best.wants(self, rank: Rank) -> Bool {
-  if rank.cents > @budget { return false }
+fn Best.wants(self, candidate: Rank?) -> Bool {
+  rank = candidate else return false
   if @found.size < @room or rank < @found[0].rank { return true }
   @room > 1 and rank.by_units() < @found[@room - 1].rank.by_units()
 }
 
-fn Best.keep(edit self, picks: [Pick]) {
-  rank = Rank { cents: total(picks), units: picks.size }
-  @found.push(Found { rank, picks })
+fn Best.keep(edit self, take set: Found) {
+  @found.push(set)
   @found.sort_by(found => found.rank)
   @found[1..].sort_by(found => found.rank.by_units())
   @found.truncate(@room)

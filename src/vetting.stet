@@ -25,18 +25,26 @@ pub fn Request.approves(self, suggestion: Suggestion) -> Bool {
 
   added = Basket.empty().plus(suggestion.additions) catch _ { return false }
   added.cost == suggestion.cost
-    and @is_within_limits(added)
+    and @can_add_up(added)
     and suggestion.saving == @saving_with(added)
+    and @is_near_miss(suggestion, added)
     and added.lines.all(line => @is_available(line, added))
     and @promotion.would_accept(@shopper, @basket, @assessment, added)
     and @needs_every_unit(added)
 }
 
-fn Request.is_within_limits(self, added: Basket) -> Bool {
-  added.units <= @limits.max_units
-    and added.cost <= (@limits.max_cost else @basket.cost)
-    and added.units <= Int.max_value() - @basket.units
+fn Request.can_add_up(self, added: Basket) -> Bool {
+  added.units <= Int.max_value() - @basket.units
     and added.cost.units <= Int.max_value() - @basket.cost.units
+}
+
+fn Request.is_near_miss(self, suggestion: Suggestion, added: Basket) -> Bool {
+  if added.units > @limits.max_units { return false }
+  if @limits.max_cost is some(most) {
+    suggestion.cost <= most
+  } else {
+    suggestion.extra() <= @basket.cost
+  }
 }
 
 // The larger basket has to be one that can be added up.
