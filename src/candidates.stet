@@ -17,8 +17,6 @@ pub data Kind {
   tiers: List<Tier>,  // The cheapest is first, and there's at least one.
 }
 
-pub fn Kind.highest_price(self) -> Price { @tiers[@tiers.size - 1].price }
-
 // The products of one kind that have the same price, in the catalog's order.
 pub data Tier { price: Price, offers: List<Offer> }
 

@@ -12,6 +12,7 @@ import ./candidates { Kind }
 import ./catalog { Catalog, Count, Money, Price }
 import ./combination { Place }
 import ./discount { Discount }
+import ./endings { Endings }
 import ./promotion { Assessment, Promotion }
 import ./spending { Minimum }
 
@@ -52,8 +53,9 @@ type Cents = i128
 
 // What the basket lacks, and what could make up for it.
 data Problem {
-  gaps: List<Cents>,       // There's one for each minimum that isn't met, including the discount's.
-  needs: List<Quantity>,   // This is empty if the combination is complete.
+  gaps: List<Cents>,  // There's one for each minimum that isn't met, including the discount's.
+  overshoots: List<List<Int>>,  // The least by which each gap is passed, by the number of units.
+  needs: List<Quantity>,  // This is empty if the combination is complete.
   supplies: List<Supply>,  // These are the basket's own units.
   kinds: List<Kind>,
   discount: Discount?,
@@ -67,6 +69,8 @@ data Problem {
 data Pick {
   kind: Size,
   is_needed_for_place: Bool = false,
+  lowest_tier: Size = 0,
+  highest_cents: Cents = 0,
   tier: Size = 0,
   cents: Cents = 0,
   offer: Size = 0,
@@ -75,7 +79,7 @@ data Pick {
 // Sets are put in order by these fields, lowest first.
 data Rank is Ordered { extra: Cents, units: Int, cents: Cents }
 
-data Found { rank: Rank, picks: List<Pick> }
+data Found { rank: Rank, catalog_rows: List<Size> }
 
 // `found` has the set that ranks first, and then the others, by fewest units and then by rank.
 data Best { found: List<Found>, room: Few, steps_left: Count }
@@ -93,7 +97,7 @@ pub fn find_additions(
   // A basket that's too large to add up is refused, so additions that made one wouldn't help.
   max_units = min(limits.max_units, Int.max_value() - basket.units)
 
-  problem = Problem.of(promotion, assessment, basket, catalog, limits.max_cost)
+  problem = Problem.of(promotion, assessment, basket, catalog, limits)
   var best = Best { found: [], room: limits.max_suggestions, steps_left: limits.max_steps }
 
   var was_cut_short = false
@@ -105,7 +109,7 @@ pub fn find_additions(
   }
 
   best.found.sort_by(found => found.rank)
-  suggestions = best.found.map(found => problem.suggestion(found.picks, catalog))
+  suggestions = best.found.map(found => found.suggestion(catalog))
   Findings { suggestions, was_cut_short }
 }
 
@@ -114,7 +118,7 @@ fn Problem.of(
   assessment: Assessment,
   basket: Basket,
   catalog: Catalog,
-  max_cost: Price?,
+  limits: Limits,
 ) -> Problem {
   var gaps = List<Cents>(), unmet = List<Minimum>()
   for at, spending in assessment.spending {
@@ -136,18 +140,22 @@ fn Problem.of(
     if fits.has(true) { units_by_fit.get_or_insert(fits, 0) += line.quantity }
   }
 
-  budget = budget_for(basket, promotion.discount, max_cost)
+  budget = budget_for(basket, promotion.discount, limits.max_cost)
+  kinds = candidates.find_kinds(
+    catalog, basket, unmet, places, promotion.exclusions, budget, promotion.discount,
+  )
+  prices = kinds.flat_map(kind => kind.tiers.map(tier => tier.price.units))
+  price_endings = Endings.of(prices, limits.max_units)
   Problem {
+    overshoots: gaps.map(gap => price_endings.overshoots(Int(gap))),
     gaps,
     needs: places.map(place => place.quantity),
     supplies: units_by_fit.map((fits, units) => Supply { units, fits }),
-    kinds: candidates.find_kinds(
-      catalog, basket, unmet, places, promotion.exclusions, budget, promotion.discount,
-    ),
+    kinds,
     discount: promotion.discount,
     discounted: assessment.discountable?.counted.units else 0,
     budget: budget.units,
-    max_extra: (max_cost else basket.cost).units,  // An extra is never more than its price.
+    max_extra: (limits.max_cost else basket.cost).units,  // No extra is more than its price.
   }
 }
 
@@ -177,7 +185,8 @@ fn Problem.choose_kinds(self, picks: [Pick], size: Int, edit best: Best) {
 
     // Once these have prices the saving is known, which rules out most prices for the rest.
     chosen.sort_by(pick => not @kinds[pick.kind].is_discounted)
-    return @choose_prices(edit chosen, 0, edit best)
+    if @narrow_prices(edit chosen) { @choose_prices(edit chosen, 0, edit best) }
+    return
   }
 
   for kind in (picks.last()?.kind else 0)..@kinds.size {
@@ -199,6 +208,33 @@ fn Problem.unfilled(self, picks: [Pick], edit best: Best) -> i128 {
   var units: i128 = 0
   for place, need in @needs { units += need - allocation.filled(used, place) }
   units
+}
+
+// Gives each pick the range of prices that could be of use, or returns false if one has none. They
+// all start at their kinds' lowest. Without this, one dear product would make every pair of cheap
+// ones look worth trying.
+fn Problem.narrow_prices(self, edit picks: List<Pick>) -> Bool {
+  for at in 0..picks.size {
+    tiers = @kinds[picks[at].kind].tiers
+    end = tiers.partition_point(tier => {
+      var raised = copy picks
+      raised[at].cents = tier.price.units
+      not @has_spare_unit(raised)
+    })
+
+    if end == 0 { return false }
+    picks[at].highest_cents = tiers[end - 1].price.units
+  }
+
+  dearest = picks.map(pick => Pick { ..pick, cents: pick.highest_cents })
+  for at, pick in dearest {
+    lowest = @lowest_useful_price(dearest, at) else return false
+    if lowest > pick.highest_cents { return false }
+    picks[at].lowest_tier =
+      @kinds[pick.kind].tiers.partition_point(tier => tier.price.units < lowest)
+  }
+
+  true
 }
 
 // Gives a price to each of `picks[at..]`.
@@ -230,7 +266,7 @@ fn Problem.choose_prices(self, edit picks: List<Pick>, at: Size, edit best: Best
     @set_price(edit picks, at, tier)
 
     // If either is true at this price, it's true at every higher one.
-    if not best.wants(@least_rank(picks, at, @kinds[kind].highest_price().units))
+    if not best.wants(@least_rank(picks, at, picks[at].highest_cents))
         or @has_spare_unit(picks[..at + 1]) {
       break
     }
@@ -243,7 +279,7 @@ fn Problem.choose_prices(self, edit picks: List<Pick>, at: Size, edit best: Best
 fn Problem.set_price(self, edit picks: List<Pick>, at: Size, tier: Size) {
   kind = picks[at].kind
   for edit pick in picks[at..] {
-    pick.tier = if pick.kind == kind { tier } else { 0 }
+    pick.tier = if pick.kind == kind { tier } else { pick.lowest_tier }
     pick.cents = @kinds[pick.kind].tiers[pick.tier].price.units
   }
 }
@@ -255,8 +291,7 @@ fn Problem.lowest_useful_price(self, picks: [Pick], at: Size) -> Cents? {
   for minimum in 0..@gaps.size {
     var gap = @gap_after(picks[..at], minimum)
     for later in picks[at + 1..] {
-      kind = @kinds[later.kind]
-      if kind.counts[minimum] { gap -= kind.highest_price().units }
+      if @kinds[later.kind].counts[minimum] { gap -= later.highest_cents }
     }
 
     if gap > 0 and not @kinds[picks[at].kind].counts[minimum] { return none }
@@ -267,17 +302,18 @@ fn Problem.lowest_useful_price(self, picks: [Pick], at: Size) -> Cents? {
 }
 
 // Returns a rank that the set can't beat, if `picks[at]` may rise to `highest` and the later picks
-// to any price of their kinds. Returns none if it can't be within the limits.
+// to their own highest. Returns none if it can't be within the limits.
 fn Problem.least_rank(self, picks: [Pick], at: Size, highest: Cents) -> Rank? {
   // The prices have to rise by enough to close each gap, and the discounted ones only go so far.
   var rise: Cents = 0, undiscounted_rise: Cents = 0
   for minimum in 0..@gaps.size {
-    var gap = @gap_after(picks, minimum)
+    units = picks.count(pick => @kinds[pick.kind].counts[minimum])
+    var gap = @gap_after(picks, minimum) + @overshoots[minimum][units]
     rise = max(rise, gap)
     for later, pick in picks[at..] {
       kind = @kinds[pick.kind]
       if not kind.is_discounted or not kind.counts[minimum] { continue }
-      gap -= (if later == 0 { highest } else { kind.highest_price().units }) - pick.cents
+      gap -= (if later == 0 { highest } else { pick.highest_cents }) - pick.cents
     }
 
     undiscounted_rise = max(undiscounted_rise, gap)
@@ -311,7 +347,11 @@ fn Problem.gap_after(self, picks: [Pick], minimum: Size) -> Cents {
 
 // Gives a product to each of `picks[at..]`.
 fn Problem.choose_products(self, edit picks: List<Pick>, at: Size, rank: Rank, edit best: Best) {
-  if at == picks.size { return best.keep(Found { rank, picks }) }
+  if at == picks.size {
+    catalog_rows =
+      picks.map(pick => @kinds[pick.kind].tiers[pick.tier].offers[pick.offer].catalog_row)
+    return best.keep(Found { rank, catalog_rows })
+  }
 
   offers = @kinds[picks[at].kind].tiers[picks[at].tier].offers
   first = if at > 0 and picks[at - 1].is_in_tier_of(picks[at]) { picks[at - 1].offer } else { 0 }
@@ -334,15 +374,11 @@ fn Problem.discounted_total(self, picks: [Pick]) -> Cents {
   picks.sum(pick => if @kinds[pick.kind].is_discounted { pick.cents } else { 0 })
 }
 
-// `added` is the cost of the additions that the discount is for, which has to be within the budget.
-fn Problem.saving_with(self, added: Cents) -> Price {
-  @discount?.saving_on(Money.units(Int(@discounted + added))) else 0
-}
-
 // Returns none if the set is beyond the limits. The discount is for `discounted` of its `cents`.
 fn Problem.rank(self, units: Int, cents: Cents, discounted: Cents) -> Rank? {
   if cents > @budget { return none }
-  extra = cents - @saving_with(discounted).units
+  saving = @discount?.saving_on(Money.units(Int(@discounted + discounted))).units else 0
+  extra = cents - saving
   if extra > @max_extra { none } else { Rank { extra, units, cents } }
 }
 
@@ -366,15 +402,11 @@ fn Best.keep(edit self, take set: Found) {
 
 fn Rank.by_units(self) -> (Int, Rank) { (@units, self) }
 
-fn Problem.suggestion(self, picks: [Pick], catalog: Catalog) -> Suggestion {
-  rows = picks.map(pick => @kinds[pick.kind].tiers[pick.tier].offers[pick.offer].catalog_row)
-  additions = rows.sorted().chunks_by(row => row).map(same => {
+fn Found.suggestion(self, catalog: Catalog) -> Suggestion {
+  additions = @catalog_rows.sorted().chunks_by(row => row).map(same => {
     Line { product: catalog.products[same[0]], quantity: same.size }
   })
 
-  Suggestion {
-    additions,
-    cost: additions.sum(line => line.cost()),
-    saving: @saving_with(@discounted_total(picks)),
-  }
+  saving = Money.units(Int(@rank.cents - @rank.extra))
+  Suggestion { additions, cost: additions.sum(line => line.cost()), saving }
 }

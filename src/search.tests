@@ -1,3 +1,5 @@
+import ./basket { Item }
+import ./catalog { ProductEntry }
 import ./promotion { Shopper }
 import ./sample
 import ./store { Store }
@@ -75,4 +77,21 @@ test "nothing is suggested that would make the basket too large to add up" {
   expect search(mug, [("leaflet", most)], Limits { max_cost: 8 }).sets().is_empty()
   expect search(mug, [("leaflet", most - 1)], Limits { max_cost: 8 }).sets() == ["1 mug = 8.00"]
   expect search(mug, [("house", most / 1200)]).sets().is_empty()
+}
+
+test "one dear product doesn't make the search try every pair of cheap ones" {
+  entries = List.filled_by(1_001, row => ProductEntry {
+    sku: "{row}",
+    name: "Mug {row}",
+    category: "mugs",
+    price: if row == 0 { 100 } else { Money.units(row) },
+  })
+
+  mugs = Catalog.of(entries, sample.tree())
+  offer = Promotion { code: "A", minimums: [Minimum { amount: 150 }] }
+  basket = Basket.of([Item { sku: "0" }], mugs)
+  shopper = Shopper { previous_orders: 0, date: sample.date("2027-01-06") }
+  findings =
+    find_additions(offer, offer.assess(shopper, basket), basket, mugs, Limits { max_steps: 100 })
+  expect findings.sets() == ["1 0 = 100.00"] and not findings.was_cut_short
 }
