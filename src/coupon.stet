@@ -2,10 +2,10 @@
 
 import ./basket { Basket, Line }
 import ./catalog { Catalog }
-import ./discount { Saving }
+import ./discount { Saving, is_shared_fairly }
 import ./promotion {
-  Assessment, Condition, Promotion, Shopper, is_attainable, is_eligible, is_rightly_marked,
-  is_sound, products_of, qualifies,
+  Assessment, Condition, Promotion, Shopper, cents_saved, is_attainable, is_eligible,
+  is_rightly_marked, is_sound, products_of, qualifies,
 }
 import ./search { Limits, Suggestion }
 import ./selection { Scope }
@@ -42,9 +42,18 @@ pub fn explain(
   claim is_sound(result.assessment, promotion, basket.lines)
   claim is_rightly_marked(result.assessment, promotion, basket.lines)
 
-  // Adding a suggested set always makes the basket qualify.
+  // There's a saving just when a code with a discount works.
+  claim (result.saving is not none)
+    == (result.verdict is :accepted and promotion.discount is not none)
+  claim if result.saving is some(saving) and promotion.discount is some(discount) {
+    saving.total.units == cents_saved(promotion, basket.lines)
+      and is_shared_fairly(saving, basket.lines, discount.scope, promotion.exclusions)
+  }
+
+  // Adding a suggested set always makes the basket qualify, and saves what it says.
   claim every suggestion in result.suggestions {
     qualifies(promotion, shopper, basket.lines + suggestion.additions)
+      and suggestion.saving.units == cents_saved(promotion, basket.lines + suggestion.additions)
   }
 
   // Nobody is told to buy what they can't get, at the wrong price, or more than the code needs.
@@ -125,5 +134,22 @@ pub fn explain(
     assessment,
     suggestions: findings.suggestions,
     search_was_cut_short: findings.was_cut_short,
+  }
+}
+
+// If I add a suggested set and try again, the code works, and I save exactly what I was told.
+pub proof fn advice_keeps_its_promise(
+  promotion: Promotion,
+  shopper: Shopper,
+  basket: Basket,
+  catalog: Catalog,
+  limits: Limits,
+  choice: Size,
+) {
+  claim if explain(promotion, shopper, basket, catalog, limits) returns refusal
+      and refusal.suggestions.get(choice) is some(suggestion)
+      and basket.plus(suggestion.additions) returns larger
+      and explain(promotion, shopper, larger, catalog, limits) returns answer {
+    answer.verdict is :accepted and (answer.saving?.total else 0) == suggestion.saving
   }
 }

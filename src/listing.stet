@@ -10,6 +10,7 @@ import ./basket { Basket, Item, Line, are_lines_of }
 import ./catalog { Product, ProductEntry, brand_key }
 import ./categories { is_below }
 import ./coupon
+import ./discount { Saving }
 import ./promotion { Assessment, Promotion, Shopper }
 import ./search { Limits }
 import ./selection { Exclusions, Mark, Scope }
@@ -82,7 +83,30 @@ pub spec fn Listing.qualifies(self, shopper: Shopper, items: [Item]) -> Bool {
     and (every minimum in @rules.minimums {
       @cents_toward(items, minimum.of) >= minimum.amount.units
     })
+    and (if @rules.discount is some(listed) { @cents_toward(items, listed.of) > 0 })
     and any used: Grid { @completes(items, used) }
+}
+
+// An amount is limited to the total. A percent goes to the nearest cent, and is then capped.
+pub spec fn Listing.cents_saved(self, items: [Item]) -> Int {
+  listed = @rules.discount else return 0
+  total = @cents_toward(items, listed.of)
+  if listed.amount is some(amount) { return min(amount.units, total) }
+
+  rounded = (total * (listed.percent else 0) + 50) / 100
+  if listed.cap is some(cap) { min(rounded, cap.units) } else { rounded }
+}
+
+// The shares add up to the saving. No item gets more off than it costs, and one that's excluded or
+// doesn't match gets nothing.
+pub spec fn Listing.gives(self, saving: Saving, items: [Item]) -> Bool {
+  @rules.discount is some(listed)
+    and saving.total.units == @cents_saved(items)
+    and saving.shares.sum(share => share.units) == saving.total.units
+    and saving.shares.size == items.size
+    and every row, item in items {
+      0 <= saving.shares[row].units <= @cents_from(item, listed.of)
+    }
 }
 
 pub spec fn Listing.is_right_mark(self, given: Mark, sku: Str, scope: ScopeEntry) -> Bool {
@@ -103,6 +127,11 @@ pub spec fn Listing.is_assessed_by(self, assessment: Assessment, items: [Item]) 
         and every row, given in spending.marks {
           @is_right_mark(given, items[row].sku, @rules.minimums[at].of)
         }
+    })
+    and (assessment.discountable is none) == (@rules.discount is none)
+    and (if @rules.discount is some(listed) and assessment.discountable is some(spending) {
+      spending.marks.size == items.size
+        and every row, given in spending.marks { @is_right_mark(given, items[row].sku, listed.of) }
     })
     and @is_fair(items, assessment.filling.used)
     and assessment.filling.marks.size == items.size
@@ -152,8 +181,12 @@ pub proof fn explanations_follow_the_lists(
     (explanation.verdict is :accepted) == listing.qualifies(shopper, items)
       and (explanation.verdict is :ineligible) == not listing.is_eligible(shopper)
       and listing.is_assessed_by(explanation.assessment, items)
+      and (explanation.saving is not none)
+        == (explanation.verdict is :accepted and rules.discount is not none)
+      and (if explanation.saving is some(saving) { listing.gives(saving, items) })
       and every suggestion in explanation.suggestions {
         listing.qualifies(shopper, items + items_of(suggestion.additions))
+          and suggestion.saving.units == listing.cents_saved(items + items_of(suggestion.additions))
       }
   }
 
@@ -163,8 +196,13 @@ pub proof fn explanations_follow_the_lists(
       and coupon.explain(offer, shopper, basket, shop.catalog, limits) returns explanation {
     same_verdict(listing, shop, offer, shopper, basket.lines, items)
     same_assessment(listing, shop, offer, basket.lines, items, explanation.assessment)
+    if explanation.saving is some(saving) {
+      same_saving(listing, shop, offer, basket.lines, items, saving)
+    }
+
     prove every suggestion in explanation.suggestions {
       listing.qualifies(shopper, items + items_of(suggestion.additions))
+        and suggestion.saving.units == listing.cents_saved(items + items_of(suggestion.additions))
     } by {
       same_verdict(
         listing,

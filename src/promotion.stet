@@ -5,8 +5,8 @@ import ./allocation { Grid }
 import ./basket { Basket, Line }
 import ./catalog { Catalog, Count, Product }
 import ./combination { Filling, Place, completes, is_fair }
-import ./discount { Discount }
-import ./selection { Exclusions, Scope, counts_toward, is_right_mark, mark }
+import ./discount { Discount, cents_off }
+import ./selection { Exclusions, Scope, counts_toward, is_excluded, is_right_mark, mark }
 import ./spending { Minimum, Spending, cents_toward }
 
 pub data Promotion {
@@ -115,28 +115,36 @@ pub fn Promotion.dead_ends(self, basket: Basket, catalog: Catalog) -> List<Scope
 
   var found = List<Scope>()
   for minimum in @minimums {
-    if not is_any_sold(basket, catalog, product => minimum.is_helped_by(product, @exclusions)) {
-      found.push(minimum.scope)
-    }
+    if not @sells_toward(minimum, basket, catalog) { found.push(minimum.scope) }
   }
 
   for place in @combination {
-    if not is_any_sold(
-      basket,
-      catalog,
-      product => mark(product, place.scope, @exclusions) is :counts,
-    ) {
-      found.push(place.scope)
-    }
+    if not @sells_for(place, basket, catalog) { found.push(place.scope) }
   }
 
   if @discount?.minimum() is some(minimum)
       and not found.any(scope => scope.description == minimum.scope.description)
-      and not is_any_sold(basket, catalog, product => minimum.is_helped_by(product, @exclusions)) {
+      and not @sells_toward(minimum, basket, catalog) {
     found.push(minimum.scope)
   }
 
   found
+}
+
+fn Promotion.sells_toward(self, minimum: Minimum, basket: Basket, catalog: Catalog) -> Bool {
+  claim result == any product in products_of(basket.lines, catalog) {
+    product.price > 0 and counts_toward(product, minimum.scope, @exclusions)
+  }
+
+  is_any_sold(basket, catalog, product => minimum.is_helped_by(product, @exclusions))
+}
+
+fn Promotion.sells_for(self, place: Place, basket: Basket, catalog: Catalog) -> Bool {
+  claim result == any product in products_of(basket.lines, catalog) {
+    counts_toward(product, place.scope, @exclusions)
+  }
+
+  is_any_sold(basket, catalog, product => mark(product, place.scope, @exclusions) is :counts)
 }
 
 // The basket may have been filled before one of its products left the catalog.
@@ -182,6 +190,23 @@ pub spec fn has_something_to_discount(promotion: Promotion, lines: [Line]) -> Bo
   if promotion.discount is some(discount) {
     cents_toward(lines, discount.scope, promotion.exclusions) > 0
   }
+}
+
+// What the code takes off these lines, if it works.
+pub spec fn cents_saved(promotion: Promotion, lines: [Line]) -> Int {
+  discount = promotion.discount else return 0
+  cents_off(discount, cents_toward(lines, discount.scope, promotion.exclusions))
+}
+
+// However many excluded items are put in a basket, and wherever, the saving is the same.
+pub proof fn excluded_items_save_nothing(
+  promotion: Promotion,
+  before: [Line],
+  excluded: [Line],
+  after: [Line],
+) {
+  require every line in excluded { is_excluded(line.product, promotion.exclusions) }
+  claim cents_saved(promotion, before + excluded + after) == cents_saved(promotion, before + after)
 }
 
 // Something in the basket or the catalog would help with each condition.

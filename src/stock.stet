@@ -42,6 +42,17 @@ pub fn shortages(
     }
   }
 
+  // The discount is only named if no such purchase would have something to discount.
+  claim every additions: List<Line> {
+    if result.has(:discount) and are_in_stock(additions, basket.lines, catalog) {
+      not has_something_to_discount(promotion, basket.lines + additions)
+    }
+  } by {
+    if promotion.discount is some(discount) {
+      out_of_reach_stays_short(promotion, discount.minimum(), additions, basket.lines, catalog)
+    }
+  }
+
   // So if anything is named, no such purchase meets every condition.
   claim every additions: List<Line> {
     if not result.is_empty() and are_in_stock(additions, basket.lines, catalog) {

@@ -2,7 +2,7 @@
 
 import ./basket { Basket, Line, cents_of, units_held, units_of }
 import ./catalog { Catalog, Price, Product }
-import ./promotion { Assessment, Promotion, Shopper, is_sound, qualifies }
+import ./promotion { Assessment, Promotion, Shopper, cents_saved, is_sound, qualifies }
 import ./search { Limits, Suggestion }
 
 // What a suggestion is for. `assessment` is the promotion's, of this basket.
@@ -19,6 +19,7 @@ pub fn Request.approves(self, suggestion: Suggestion) -> Bool {
   proved require is_sound(@assessment, @promotion, @basket.lines)
   claim result
     == (can_be_bought(suggestion, @basket.lines, @catalog)
+      and suggestion.saving.units == cents_saved(@promotion, @basket.lines + suggestion.additions)
       and is_within_limits(suggestion, @basket.lines, @limits)
       and qualifies(@promotion, @shopper, @basket.lines + suggestion.additions)
       and has_nothing_needless(suggestion.additions, @promotion, @shopper, @basket.lines))
@@ -49,6 +50,9 @@ fn Request.is_near_miss(self, suggestion: Suggestion, added: Basket) -> Bool {
 
 // The larger basket has to be one that can be added up.
 fn Request.saving_with(self, added: Basket) -> Price {
+  proved require is_sound(@assessment, @promotion, @basket.lines)
+  claim result.units == cents_saved(@promotion, @basket.lines + added.lines)
+
   discount = @promotion.discount else return 0
   own = @assessment.discountable else panic("the assessment is this promotion's")
   discount.saving_on(own.counted + discount.minimum().test(added, @promotion.exclusions).counted)
@@ -102,7 +106,10 @@ pub spec fn is_available(product: Product, wanted: [Line], catalog: Catalog) -> 
 // It's a near miss by the caller's limits, and the larger basket can still be added up.
 pub spec fn is_within_limits(suggestion: Suggestion, lines: [Line], limits: Limits) -> Bool {
   units_of(suggestion.additions) <= limits.max_units
-    and cents_of(suggestion.additions) <= (limits.max_cost?.units else cents_of(lines))
+    and (match limits.max_cost {
+      some(most) => cents_of(suggestion.additions) <= most.units
+      none => cents_of(suggestion.additions) - suggestion.saving.units <= cents_of(lines)
+    })
     and units_of(lines + suggestion.additions) <= Int.max_value()
     and cents_of(lines + suggestion.additions) <= Int.max_value()
 }

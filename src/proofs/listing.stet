@@ -81,6 +81,59 @@ proof fn same_terms(listing: Listing, shop: Store, offer: Promotion, lines: [Lin
   }
 }
 
+proof fn same_discount(
+  listing: Listing,
+  shop: Store,
+  offer: Promotion,
+  lines: [Line],
+  items: [Item],
+) {
+  require is_loaded(listing, shop, offer) and are_lines_of(lines, items, shop.catalog)
+  claim promotion.cents_saved(offer, lines) == listing.cents_saved(items)
+  claim if offer.discount is some(loaded) and listing.rules.discount is some(listed) {
+    spending.cents_toward(lines, loaded.scope, offer.exclusions)
+      == listing.cents_toward(items, listed.of)
+  }
+
+  claim every row, line in lines {
+    if offer.discount is some(loaded) and listing.rules.discount is some(listed) {
+      selection.is_excluded(line.product, offer.exclusions) == listing.is_excluded(items[row].sku)
+        and selection.counts_toward(line.product, loaded.scope, offer.exclusions)
+          == listing.counts(items[row].sku, listed.of)
+    }
+  } by {
+    if offer.discount is some(loaded) and listing.rules.discount is some(listed) {
+      same_marks(listing, shop, offer, line.product, loaded.scope, listed.of)
+    }
+  }
+
+  if offer.discount is some(loaded) and listing.rules.discount is some(listed) {
+    same_cents(listing, shop, offer, lines, items, loaded.scope, listed.of)
+  }
+}
+
+proof fn same_saving(
+  listing: Listing,
+  shop: Store,
+  offer: Promotion,
+  lines: [Line],
+  items: [Item],
+  saving: Saving,
+) {
+  require is_loaded(listing, shop, offer) and are_lines_of(lines, items, shop.catalog)
+  require saving.total.units == promotion.cents_saved(offer, lines)
+  require offer.discount is some(loaded)
+    and discount.is_shared_fairly(saving, lines, loaded.scope, offer.exclusions)
+  claim listing.gives(saving, items)
+
+  same_discount(listing, shop, offer, lines, items)
+  prove every row, line in lines {
+    listing.product(items[row].sku) is some(entry) and entry.price == line.product.price
+  } by {
+    same_product(listing, shop, line.product)
+  }
+}
+
 proof fn same_verdict(
   listing: Listing,
   shop: Store,
@@ -92,7 +145,9 @@ proof fn same_verdict(
   require is_loaded(listing, shop, offer) and are_lines_of(lines, items, shop.catalog)
   claim promotion.is_eligible(offer, shopper) == listing.is_eligible(shopper)
   claim promotion.qualifies(offer, shopper, lines) == listing.qualifies(shopper, items)
+  claim promotion.cents_saved(offer, lines) == listing.cents_saved(items)
 
+  same_discount(listing, shop, offer, lines, items)
   same_terms(listing, shop, offer, lines, items)
 }
 
@@ -109,5 +164,6 @@ proof fn same_assessment(
   require promotion.is_rightly_marked(assessment, offer, lines)
   claim listing.is_assessed_by(assessment, items)
 
+  same_discount(listing, shop, offer, lines, items)
   same_terms(listing, shop, offer, lines, items)
 }

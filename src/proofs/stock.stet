@@ -234,10 +234,25 @@ proof fn rest_is_worth_as_much(
   }
 }
 
+proof fn rest_reaches(promotion: Promotion, minimum: Minimum, lines: [Line], catalog: Catalog) {
+  require is_in_reach(promotion, minimum, lines, catalog)
+
+  spec rest = all_the_rest(promotion, catalog.products, lines)
+  claim cents_toward(lines + rest, minimum.scope, promotion.exclusions) >= minimum.amount.units
+
+  spec shortfall =
+    max(minimum.amount.units - cents_toward(lines, minimum.scope, promotion.exclusions), 0)
+  cents_are_worth(promotion, minimum.scope, rest)
+  rest_is_worth_as_much(promotion, :cents(minimum.scope), catalog, lines, shortfall)
+}
+
 proof fn all_the_rest_is_enough(promotion: Promotion, lines: [Line], catalog: Catalog) {
   spec rest = all_the_rest(promotion, catalog.products, lines)
   spec is_enough = can_be_listed(promotion, lines, catalog)
     and can_complete(promotion, lines + rest)
+    and (if promotion.discount is some(discount) {
+      is_in_reach(promotion, discount.minimum(), lines, catalog)
+    })
     and every minimum in promotion.minimums { is_in_reach(promotion, minimum, lines, catalog) }
   claim if is_enough {
     any additions: List<Line> {
@@ -250,15 +265,11 @@ proof fn all_the_rest_is_enough(promotion: Promotion, lines: [Line], catalog: Ca
     prove every minimum in promotion.minimums {
       cents_toward(lines + rest, minimum.scope, promotion.exclusions) >= minimum.amount.units
     } by {
-      spec counted = cents_toward(lines, minimum.scope, promotion.exclusions)
-      cents_are_worth(promotion, minimum.scope, rest)
-      rest_is_worth_as_much(
-        promotion,
-        :cents(minimum.scope),
-        catalog,
-        lines,
-        max(minimum.amount.units - counted, 0),
-      )
+      rest_reaches(promotion, minimum, lines, catalog)
+    }
+
+    if promotion.discount is some(discount) {
+      rest_reaches(promotion, discount.minimum(), lines, catalog)
     }
   }
 }
