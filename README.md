@@ -1,8 +1,8 @@
 # Why This Coupon Failed
 
 A Stet library, with a small command, that tests a basket against a promotion. It marks the items
-that count toward each condition, explains a refusal, and for a near miss finds the cheapest few
-additions that would make the code work.
+that count toward each condition, says what the code saves, explains a refusal, and for a near miss
+finds the best few additions that would make the code work.
 
 ## The command
 Build it with `stet build`, and try it on the example store:
@@ -20,6 +20,15 @@ Build it with `stet build`, and try it on the example store:
       $10.50  1 x Decaf
       $12.00  1 x House Blend
 
+If the code has a discount, as `BEANS20` does, each row says what it would save:
+
+       $6.50  2 x Taster Bag   saves $6.10, so you pay $0.40 more
+
+That last amount is the set's *extra*: its price, less the saving on the whole basket. Sets are
+listed by lowest extra, then fewest units, then lowest price. The first is always suggested, and the
+others are those with the fewest units. Once the code works, the text ends with the saving and each
+line's share of it.
+
 The example also has `EMBERSET`, a combination, and `WELCOME`, for a first order. Give `-` as the
 basket to read it from standard input. The exit code is 0 if the code works, 1 if it's refused or
 unknown, 2 for bad input and 3 if the output couldn't be written.
@@ -27,7 +36,7 @@ unknown, 2 for bad input and 3 if the output couldn't be written.
 | Option | Limits | By default |
 |-|-|-|
 | `--max-units` | the units in one suggestion, from 1 to 10 | 3 |
-| `--max-cost` | what one suggestion may cost | what the basket costs |
+| `--max-cost` | what one suggestion may cost | any price whose extra is at most what the basket costs |
 | `--max-suggestions` | how many are listed, from 1 to 10 | 3 |
 | `--max-steps` | the search's work. If it runs out, the answer says so | 5,000,000, under a second |
 
@@ -39,7 +48,8 @@ Both are JSON, as in example/. A field with `?` may be left out, and an unknown 
 | The store | `categories`, `catalog`, `promotions`, `currency_symbol`? |
 | A category | `id`, `name`, `parent`? |
 | A product | `sku`, `name`, `category`, `price`, `brand`?, `stock`? (unlimited if it's left out) |
-| A promotion | `code`, `first_order_only`?, `starts`?, `ends`?, `excludes`?, `minimums`?, `combination`? |
+| A promotion | `code`, `first_order_only`?, `starts`?, `ends`?, `excludes`?, `minimums`?, `combination`?, `discount`? |
+| A discount | either a whole `percent` from 1 to 100 and a `cap`?, or an `amount`; and `of`? |
 | A minimum | `amount`, `of`? |
 | A place in the combination | `quantity`? (1 if it's left out), `of`? |
 | `of` and `excludes` | lists of `categories`?, `brands`? and `skus`? |
@@ -47,6 +57,12 @@ Both are JSON, as in example/. A field with `?` may be left out, and an unknown 
 
 A category includes those below it. A product has to match every list that `of` gives, and is
 excluded if it matches any list in `excludes`.
+
+A discount is for the lines that match its `of` and aren't excluded, and the code needs one that
+isn't free. A percent is taken once, of their total, to the nearest cent with a half going up, and
+then capped. An amount is limited to their total. The lines share the saving in proportion to their
+cost, rounded down, and leftover cents go to the largest remainders, the earlier line winning a tie.
+Minimums go by the prices before the discount.
 
 Two brands are the same if their names differ only in case, spacing, punctuation, invisible
 characters or how they were typed, as "Dr Denim" and "DR. DENIM" do. That has its limits:
@@ -79,16 +95,23 @@ fn answer(shop: Store, code: Str, items: [Item], previous_orders: Size, date: Da
 `Explanation` your own way, read its `verdict`, its `suggestions`, and its `assessment`, which has a
 mark for every line under every condition. If the verdict is `unattainable`, no purchase could help,
 and `dead_ends` has what the code asks for that the store doesn't sell. If it's `too_little_stock`,
-the basket wouldn't qualify even with all the rest of the stock, and `shortages` has the minimums and
-places that would stay short. `promotion.scope_of` gives what each asks for. Show a product or a
+the basket wouldn't qualify even with all the rest of the stock, and `shortages` has the
+conditions that would stay short. `promotion.scope_of` gives what each asks for. Show a product or a
 category by its `label`, which says more than its name if another's looks the same. A last argument
 of `search.Limits` sets the options above.
+
+If the code works and has a discount, `saving` has its `total`, and `shares` with one for each line.
+Each suggestion has a `cost`, a `saving` and an `extra()`.
 
 ## How far it's checked
 **Proved,** from the records given to `Store.of` and `Basket.of` to the `Explanation`, whenever those
 calls and `coupon.explain` return. src/listing.stet has the main claims, in the store's own terms.
-- A code is accepted exactly when the shopper is eligible, every minimum is reached, and there's some
-  way to fill the combination.
+- A code is accepted exactly when the shopper is eligible, every minimum is reached, there's some
+  way to fill the combination, and any discount is for something in the basket that isn't free.
+- A saving is given just when a code with a discount works, and it's the amount that the rule above
+  gives. The lines' shares add up to it, and no line gets more off than it costs. Each share is less
+  than a cent from its exact proportion, but which lines get the leftover cents is only tested.
+- An excluded item gets nothing off, and never changes the saving.
 - An excluded item never contributes a cent toward a minimum. That covers an item at any depth below
   an excluded category, and an excluded brand in any case or with spaces around it. It covers the
   brand's other spellings too, but which names look the same is only tested.
@@ -105,24 +128,25 @@ calls and `coupon.explain` return. src/listing.stet has the main claims, in the 
   qualify. A basket only falls short if some such purchase would, though it may be far beyond the
   limits on suggestions, or too large to add up. That half supposes that the basket's lines, plus the
   products times one more than the places, come to at most 2^48.
-- Loading keeps every product's price and stock, every condition and every quantity, and a code finds
-  the promotion that was listed under it.
+- Loading keeps every product's price and stock, every condition, quantity and discount, and a code
+  finds the promotion that was listed under it.
 
 The proofs take it from the standard library which names differ only in case or outer spaces
-(`unicode.name_key`), and which of two dates is earlier. They don't say that a call returns, rather
-than panics or runs forever.
+(`unicode.name_key`), which of two dates is earlier, and how an amount is split by weights. They
+don't say that a call returns, rather than panics or runs forever.
 
 **Checked on every call,** of each suggestion:
 - Adding it makes the basket qualify, and it wouldn't with any one unit fewer.
+- Trying the code again with it added saves exactly what it says.
 - Its products are the catalog's, and its cost is their total at the catalog's prices.
 - The stock covers it, on top of what's in the basket.
-- It's within the limits on units and cost, and there are no more suggestions than were asked for.
+- It's within the limits on units, and on cost or extra. There are no more than were asked for.
 
 The search itself isn't proved, and a suggestion that failed this check would be a panic. It's proved
 that the check (src/vetting.stet) passes just those that meet these rules, and can't be skipped.
 
 **Only tested:**
-- That the search's suggestions pass the check, are found when they exist, and are the cheapest, in
+- That the search's suggestions pass the check, are found when they exist, and are the right ones, in
   order and all different, and that it says when it stopped early. src/model.tests compares them with
   a brute-force model on thousands of small stores, with any tree, several spellings, dates and limits
   on steps. Other tests try the largest numbers, and test/large.sh tries 200,000 products.

@@ -36,6 +36,11 @@
       "first_order_only": true,
       "excludes": {"categories": ["gift-cards"]},
       "minimums": [{"amount": 45.00}]
+    },
+    {
+      "code": "BEANS20",
+      "minimums": [{"amount": 30.00, "of": {"categories": ["beans"]}}],
+      "discount": {"percent": 20, "of": {"categories": ["beans"]}}
     }
   ]
 }

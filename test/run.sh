@@ -34,6 +34,11 @@ sed 's/"items": \[/&{"sku": "taster", "quantity": 2}, /' "$example/basket.json" 
 expect_exit 0 "$PROGRAM" "$example/store.json" - COFFEE30 < larger.json
 expect_text out 'COFFEE30 works'
 
+expect_exit 1 "$PROGRAM" "$example/store.json" "$example/basket.json" BEANS20
+expect_text out '$6.50  2 x Taster Bag   saves $6.10, so you pay $0.40 more'
+expect_exit 0 "$PROGRAM" "$example/store.json" larger.json BEANS20
+expect_text out 'You save $6.10, and pay $41.40.'
+
 expect_exit 2 "$PROGRAM" missing "$example/basket.json" COFFEE30
 expect_text err 'no such file or folder'
 
