@@ -31,6 +31,7 @@ pub fn shortages(
       }
     }
   } by {
+    // No purchase is worth more than all the rest of the stock.
     out_of_reach_stays_short(promotion, minimum, additions, basket.lines, catalog)
   }
 

@@ -269,6 +269,7 @@ proof fn all_the_rest_is_enough(promotion: Promotion, lines: [Line], catalog: Ca
     }
 
     if promotion.discount is some(discount) {
+      // Having something to discount is one more minimum, of a cent.
       rest_reaches(promotion, discount.minimum(), lines, catalog)
     }
   }
