@@ -38,7 +38,7 @@ unknown, 2 for bad input and 3 if the output couldn't be written.
 | `--max-units` | the units in one suggestion, from 1 to 10 | 3 |
 | `--max-cost` | what one suggestion may cost | any price whose extra is at most what the basket costs |
 | `--max-suggestions` | how many are listed, from 1 to 10 | 3 |
-| `--max-steps` | the search's work. If it runs out, the answer says so | 5,000,000, under a second |
+| `--max-steps` | the search's work. If it runs out, the answer says so | 5,000,000, about a second, or a few for sets of 10 units |
 
 ## The files
 Both are JSON, as in example/. A field with `?` may be left out, and an unknown field is refused.

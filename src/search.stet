@@ -178,6 +178,10 @@ fn Problem.choose_kinds(self, picks: [Pick], size: Int, edit best: Best) {
   if @unfilled(picks, edit best) > size - picks.size { return }
 
   if picks.size == size {
+    for minimum in 0..@gaps.size {
+      if not picks.any(pick => @kinds[pick.kind].counts[minimum]) { return }
+    }
+
     var chosen = copy picks
     for at in 0..size {
       chosen[at].is_needed_for_place = @unfilled(picks[..at] + picks[at + 1..], edit best) > 0
