@@ -1,11 +1,12 @@
 # Notes
 
 ## Open questions
-- **Should a code work if its percent rounds to nothing?** Here it does: 1 percent of a $0.25 item is
-  something to discount, and the shopper reads "You save $0.00".
+- **Should a top-up grow to finish a combination?** Here it doesn't. If 1 more mug covers my shortfall
+  but the combination needs 2 more, the mug is passed over, since rule 1 forbids offering just 1.
 
 ## Rules that must always hold
-1. If I add a suggested set of items to my basket, the code works, and I save exactly what I was told.
+1. If I add a suggested set of items or the top-up to my basket, the code works, and I save exactly
+   what I was told.
 2. An excluded item never contributes a cent toward a minimum spend. Nor does an excluded brand,
    whatever its case, spacing or punctuation.
 3. One unit never fills two places in a required combination.
@@ -16,6 +17,7 @@
    stock only if it couldn't.
 8. The lines' shares add up to the saving, to the cent, and no line gets more off than it costs.
 9. An excluded item gets nothing off, and never makes the saving larger.
+10. A top-up is only ever more of one product that's already in my basket.
 
 ## Other rules
 - A near miss is, by default, at most 3 more units, whose extra is no more than the basket costs. So
@@ -29,7 +31,8 @@
   help with it. It only gets a paragraph when it isn't met. Its "It asks for" line comes last, and is
   left out if an earlier line has the very same words.
 - A free line that matches is marked "counts" in that paragraph, as it is under a minimum.
-- A refusal only mentions savings in its suggestions' rows.
+- A code whose percent rounds to nothing still works, and says "You save $0.00".
+- A refusal only mentions savings in the rows of its suggestions and its top-up.
 - A line that the discount is for shows its share even if that's "$0.00 off", as a free one's is.
 - A code works on the day that it `starts` and the day that it `ends`. The basket gives the date.
 - A code that hasn't started or has ended makes the shopper ineligible, as a first-order limit does.
@@ -56,6 +59,14 @@
   suggested. The other suggestions are the sets with the fewest units, earliest first. They're all
   listed in that order, with or without a discount.
 - A set never has a unit that the code doesn't need, even if the discount would make it free.
+- If I'm short of a minimum and am given suggestions, I'm offered one top-up too, even if the search
+  stopped early. For each product in my basket that isn't free and counts toward every minimum that
+  I'm short of, it takes the fewest further units that cover them all. Of those within the limits on
+  a suggestion, it's the first in the order of sets, and then in my basket.
+- By rules 1 and 6, a product is passed over if those units aren't in stock, or would leave the
+  combination short or nothing to discount. The best of the others is then the top-up.
+- A top-up that's already a suggestion isn't shown, and the next best doesn't replace it.
+- A top-up goes by what the catalog now says of a SKU, so a product that has left it isn't offered.
 - If another product's name looks the same, a product is shown with its SKU too. Names look the same
   if they differ only in case, spacing, punctuation, invisible characters or how they were typed.
   Letters of different scripts, such as a Latin and a Cyrillic a, count as different.
