@@ -94,6 +94,17 @@ test "a discount that's only for a free product can't be had, which is only said
     """
 }
 
+test "a code whose percent rounds to nothing still works" {
+  source = sample.store_json(`{"code": "ONE", "discount": {"percent": 1}}`)
+  shop = Store.from_json(source.replace("3.50", "0.25"))
+  one = shop.promotion("ONE") else panic("the code is ONE")
+  basket = Basket.of([Item { sku: "filters" }], shop.catalog)
+  shopper = Shopper { previous_orders: 0, date: sample.date("2027-01-06") }
+  text = describe(coupon.explain(one, shopper, basket, shop.catalog), one, basket, "$")
+  expect text.starts_with("ONE works with this basket.\n")
+  expect text.ends_with("You save $0.00, and pay $0.25.\n  1 x Filters  $0.25  $0.00 off\n")
+}
+
 // Explains the code TEN, whose fields in JSON are `conditions`, in a store with two kinds of mug.
 fn report_on_mugs(tin_name: Str, conditions: Str, sku: Str) -> Text {
   source = `
