@@ -24,6 +24,7 @@ pub data Explanation {
   assessment: Assessment,
   saving: Saving? = none,              // This is there if the code works and has a discount.
   suggestions: List<Suggestion> = [],  // Any one of these is enough. The best is first.
+  top_up: Suggestion? = none,          // So is this, which is more of one product in the basket.
   search_was_cut_short: Bool = false,  // It used up `max_steps`, and may have missed some.
   dead_ends: List<Scope> = [],         // What an unattainable code asks for that can't be bought.
   shortages: List<Condition> = [],     // The conditions that there's too little stock for.
@@ -118,6 +119,10 @@ pub fn explain(
     panic("the search only finds sets that are worth suggesting, and no more than were asked for")
   }
 
+  if findings.top_up is some(top_up) and not request.approves(top_up) {
+    panic("a top-up is only found if it's worth suggesting")
+  }
+
   // A suggestion shows that there's enough in stock, which saves another pass over the catalog.
   if findings.suggestions.is_empty() {
     shortages = stock.shortages(promotion, assessment, basket, catalog)
@@ -133,6 +138,7 @@ pub fn explain(
     verdict: :falls_short,
     assessment,
     suggestions: findings.suggestions,
+    top_up: findings.top_up,
     search_was_cut_short: findings.was_cut_short,
   }
 }

@@ -2,6 +2,7 @@ import random { Rng }
 import ./basket { BasketError, Item }
 import ./catalog { Money, Price, ProductEntry }
 import ./combination { Place }
+import ./discount { Discount }
 import ./model
 import ./sample { date }
 import ./spending { Minimum }
@@ -68,6 +69,25 @@ test "a product in the basket still helps after it has left the catalog" {
   expect explain(offer, shopper, sample.basket([("house", 1)]), smaller).verdict == :unattainable
 }
 
+test "a caller can read the top-up, which goes by what the catalog has now" {
+  discount = Discount { percent: 10 }
+  offer = Promotion { code: "A", minimums: [Minimum { amount: 25 }], discount }
+  shopper = Shopper { previous_orders: 0, date: date("2027-01-06") }
+  basket = sample.basket([("house", 1), ("mug", 1)])
+  newer = Catalog.of(
+    [
+      ProductEntry { sku: "cup", name: "Tin Cup", category: "mugs", price: 5 },
+      ProductEntry { sku: "house", name: "House Blend", category: "beans", price: 13 },
+    ],
+    sample.tree(),
+  )
+
+  explanation = explain(offer, shopper, basket, newer, Limits { max_suggestions: 1 })
+  top_up = explanation.top_up else panic("more House Blend would do")
+  expect top_up.additions == [Line { product: newer.products[1], quantity: 1 }]
+  expect top_up.cost == 13 and top_up.saving == 3.30 and top_up.extra() == 9.70
+}
+
 // Half of the time, returns a number at or near the largest, or a half or a third of it.
 fn perhaps_huge(edit rng: Rng, usual: Int) -> Int {
   if rng.below(2) == 0 { usual } else { Int.max_value() / (1 + rng.below(3)) - rng.below(3) }
@@ -77,7 +97,7 @@ fn perhaps_huge(edit rng: Rng, usual: Int) -> Int {
 test "the largest prices, amounts and quantities are explained, and the advice works" {
   set_time_limit(120s)
   max_cost: Price? = each(Money.units(Int.max_value()), none)
-  var rng = random.new(4), followed = 0
+  var rng = random.new(4), followed = 0, top_ups = 0
   for _ in 0..6_500 {
     var world = model.random_world(edit rng)
     for edit product in world.products {
@@ -110,12 +130,18 @@ test "the largest prices, amounts and quantities are explained, and the advice w
     limits = Limits { ..world.limits, max_cost }
     explanation = explain(offer, shopper, basket, shop.catalog, limits)
     expect report.describe(explanation, offer, basket, "$").starts_with(offer.code)
-    for suggestion in explanation.suggestions {
+    var advice = copy explanation.suggestions
+    if explanation.top_up is some(top_up) {
+      advice.push(top_up)
+      top_ups += 1
+    }
+
+    for suggestion in advice {
       larger = explain(offer, shopper, basket.plus(suggestion.additions), shop.catalog)
       expect larger.verdict == :accepted and (larger.saving?.total else 0) == suggestion.saving
       followed += 1
     }
   }
 
-  expect followed > 500
+  expect followed - top_ups > 500 and top_ups > 0
 }

@@ -8,7 +8,7 @@ import ./categories { CategoryEntry }
 import ./coupon { Explanation }
 import ./promotion { Obstacle, Promotion, Shopper }
 import ./sample
-import ./search { Limits }
+import ./search { Limits, Suggestion }
 import ./store {
   DiscountEntry, ExclusionsEntry, MinimumEntry, PlaceEntry, PromotionEntry, ScopeEntry, Store,
   StoreEntry,
@@ -253,6 +253,37 @@ fn World.good_sets(self) -> List<Units> {
   good
 }
 
+// Returns the minimums that the basket would be short of, with these units added.
+fn World.unmet_minimums(self, additions: [Int]) -> List<MinimumEntry> {
+  @rules.minimums.filter(minimum => {
+    @cents((@basket + additions).filter(row => @counts(row, minimum.of))) < minimum.amount.units
+  })
+}
+
+// Returns the fewest further units of each of the basket's products that cover every shortfall, in
+// the basket's order, if that's within the limit on units.
+fn World.covering_sets(self) -> List<Units> {
+  unmet = @unmet_minimums([])
+  if unmet.is_empty() { return [] }
+
+  @basket
+    .filter(row => @cents([row]) != 0 and unmet.all(minimum => @counts(row, minimum.of)))
+    .filter_map(row => {
+      var set: Units = [row]
+      while not @unmet_minimums(set).is_empty() { set.push(row) }
+      if set.size <= @limits.max_units { set } else { none }
+    })
+}
+
+// Returns the top-up that goes with these suggestions. Like them, it has to be in stock and to make
+// the code work.
+pub fn World.top_up(self, suggested: [Units]) -> Units? {
+  if suggested.is_empty() { return none }
+  good = @covering_sets().filter(set => @is_worth_suggesting(set))
+  best = try good.first_where(set => good.all(other => @rank(set) <= @rank(other)))
+  if suggested.has(best) { none } else { best }
+}
+
 fn one_in(edit rng: Rng, odds: Int) -> Bool { rng.below(odds) == 0 }
 
 fn one_of(edit rng: Rng, names: [Text]) -> Text { names[rng.below(names.size)] }
@@ -414,13 +445,22 @@ fn in_order_of_choice(ranks: [Rank]) -> List<Rank> {
   if ranks.is_empty() { [] } else { ranks[..1] + ranks[1..].sorted_by(rank => rank.1) }
 }
 
-// Returns the rank of each suggestion, having checked that they're all good and all different.
-fn World.ranks_of(self, explanation: Explanation) -> List<Rank> {
-  sets: List<Units> = explanation.suggestions.map(suggestion => {
-    suggestion.additions.flat_map(line => {
-      List.filled(line.quantity, all_skus.find(line.product.sku) else panic("it's in the catalog"))
-    })
+fn units_in(suggestion: Suggestion) -> Units {
+  suggestion.additions.flat_map(line => {
+    List.filled(line.quantity, all_skus.find(line.product.sku) else panic("it's in the catalog"))
   })
+}
+
+// Returns the rank of each suggestion, having checked that they're all good and all different, and
+// that the top-up is the one that goes with them.
+fn World.ranks_of(self, explanation: Explanation) -> List<Rank> {
+  sets = explanation.suggestions.map(units_in)
+  expect explanation.top_up.map(units_in) == @top_up(sets)
+  if explanation.top_up is some(top_up) {
+    set = units_in(top_up)
+    expect (top_up.cost.units, top_up.saving.units, top_up.extra().units)
+      == (@cents(set), @saving_with(set), @extra(set))
+  }
 
   expect sets.all(set => set.is_sorted() and 1 <= set.size <= @limits.max_units)
   expect sets.all(set => @is_worth_suggesting(set)) and Set.of(sets).size == sets.size
@@ -512,6 +552,45 @@ test "agrees with the model on fixed stores where the discount often changes the
   }
 
   expect reordered > 100
+}
+
+// Several of the basket's products could cover the minimums, often at the same price, and there's
+// little room for them among the suggestions.
+pub fn top_up_world(edit rng: Rng) -> World {
+  var world = discounted_world(edit rng)
+  for edit product in world.products { product.price = Money.units(10 * rng.below(6)) }
+
+  world.basket = List.filled_by(2 + rng.below(4), _ => rng.below(all_skus.size))
+  for edit minimum in world.rules.minimums {
+    counted = world.basket.sum(row => world.products[row].price.units)
+    minimum.amount = Money.units(1 + max(counted + rng.below(100) - 40, 0))
+  }
+
+  for edit place in world.rules.combination { place.quantity = 1 + rng.below(4) }
+  if one_in(edit rng, 3) { world.rules.discount = none }
+  world.limits.max_suggestions = 1 + rng.below(2)
+  world
+}
+
+test "agrees with the model on fixed stores, many of which have a top-up" {
+  set_time_limit(120s)
+  var rng = random.new(7), offered = 0, past_a_better_one = 0
+  for _ in 0..2_000 {
+    world = top_up_world(edit rng)
+    _ = compare(world)
+    top_up = units_in(world.run().explanation.top_up else continue)
+    offered += 1
+    if world.covering_sets().any(set => world.rank(set) < world.rank(top_up)) {
+      past_a_better_one += 1
+    }
+  }
+
+  expect offered > 200 and past_a_better_one > 30
+}
+
+test "the top-up agrees with the model, however soon the search stops" (seed: u64) {
+  var rng = random.new(seed)
+  _ = compare_when_hurried(top_up_world(edit rng))
 }
 
 test "changing the basket is only said not to help if plenty of everything wouldn't" (seed: u64) {

@@ -6,15 +6,18 @@
 //
 // A cent more on a price saves at most a cent more, so a dearer unit never lowers a set's extra.
 
+part search/top_up
+
 import ./allocation { Supply }
 import ./basket { Basket, Line, Quantity }
 import ./candidates { Kind }
-import ./catalog { Catalog, Count, Money, Price }
+import ./catalog { Catalog, Count, Money, Price, Product }
 import ./combination { Place }
 import ./discount { Discount }
 import ./endings { Endings }
 import ./promotion { Assessment, Promotion }
 import ./spending { Minimum }
+import ./stock
 
 pub type Few = Int where 1 <= it <= 10
 
@@ -44,6 +47,9 @@ pub data Findings {
   // unit that it could do without.
   suggestions: List<Suggestion>,
 
+  // The best set that's just more of one product in the basket, unless it's one of those.
+  top_up: Suggestion? = none,
+
   // The search used up `max_steps`, so it may have missed suggestions, or better ones.
   was_cut_short: Bool,
 }
@@ -53,10 +59,11 @@ type Cents = i128
 
 // What the basket lacks, and what could make up for it.
 data Problem {
-  gaps: List<Cents>,  // There's one for each minimum that isn't met, including the discount's.
+  unmet: List<Minimum>,         // The minimums that aren't met, including the discount's.
+  gaps: List<Cents>,            // There's one for each of those.
   overshoots: List<List<Int>>,  // The least by which each gap is passed, by the number of units.
-  needs: List<Quantity>,  // This is empty if the combination is complete.
-  supplies: List<Supply>,  // These are the basket's own units.
+  needs: List<Quantity>,        // This is empty if the combination is complete.
+  supplies: List<Supply>,       // These are the basket's own units.
   kinds: List<Kind>,
   discount: Discount?,
   discounted: Cents,  // The cost of the basket's own lines that the discount is for.
@@ -110,7 +117,14 @@ pub fn find_additions(
 
   best.found.sort_by(found => found.rank)
   suggestions = best.found.map(found => found.suggestion(catalog))
-  Findings { suggestions, was_cut_short }
+
+  var top_up: Suggestion? = none
+  if not suggestions.is_empty() and assessment.spending.any(each => each.shortfall > 0) {
+    top_up = problem.best_top_up(promotion, basket, catalog, max_units)
+    if top_up is some(set) and suggestions.has(set) { top_up = none }
+  }
+
+  Findings { suggestions, top_up, was_cut_short }
 }
 
 fn Problem.of(
@@ -148,6 +162,7 @@ fn Problem.of(
   price_endings = Endings.of(prices, limits.max_units)
   Problem {
     overshoots: gaps.map(gap => price_endings.overshoots(Int(gap))),
+    unmet,
     gaps,
     needs: places.map(place => place.quantity),
     supplies: units_by_fit.map((fits, units) => Supply { units, fits }),
@@ -206,8 +221,10 @@ fn Problem.choose_kinds(self, picks: [Pick], size: Int, edit best: Best) {
 // Returns how many units the combination would still lack.
 fn Problem.unfilled(self, picks: [Pick], edit best: Best) -> i128 {
   best.spend(1 + (@supplies.size + picks.size) * @needs.size)
+  @unfilled_with(picks.map(pick => Supply { units: 1, fits: @kinds[pick.kind].fits }))
+}
 
-  added = picks.map(pick => Supply { units: 1, fits: @kinds[pick.kind].fits })
+fn Problem.unfilled_with(self, added: [Supply]) -> i128 {
   used = allocation.allocate(@supplies + added, @needs)
   var units: i128 = 0
   for place, need in @needs { units += need - allocation.filled(used, place) }
@@ -406,11 +423,12 @@ fn Best.keep(edit self, take set: Found) {
 
 fn Rank.by_units(self) -> (Int, Rank) { (@units, self) }
 
+fn Rank.saving(self) -> Price { Money.units(Int(@cents - @extra)) }
+
 fn Found.suggestion(self, catalog: Catalog) -> Suggestion {
   additions = @catalog_rows.sorted().chunks_by(row => row).map(same => {
     Line { product: catalog.products[same[0]], quantity: same.size }
   })
 
-  saving = Money.units(Int(@rank.cents - @rank.extra))
-  Suggestion { additions, cost: additions.sum(line => line.cost()), saving }
+  Suggestion { additions, cost: additions.sum(line => line.cost()), saving: @rank.saving() }
 }

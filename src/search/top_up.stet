@@ -1,0 +1,60 @@
+// Finds the top-up, which meets the remaining conditions with more of one product in the basket.
+// It takes one pass over the basket, and none of the search's steps.
+
+part of search
+
+data TopUp { line: Line, rank: Rank }
+
+// Returns the top-up that ranks first. A tie goes to the product that's earlier in the basket.
+fn Problem.best_top_up(
+  self,
+  promotion: Promotion,
+  basket: Basket,
+  catalog: Catalog,
+  max_units: Int,
+) -> Suggestion? {
+  in_basket = basket.units_by_sku()
+
+  // What the combination would still lack is remembered, since most products fit the same places.
+  var unfilled = Map<Supply, i128>()
+  var best: TopUp? = none
+  for own in basket.lines {
+    // The basket may have been filled before the catalog changed.
+    product = catalog.find(own.product.sku) else continue
+    units = @units_to_cover(product, promotion) else continue
+    if units > max_units { continue }
+    if stock.units_left(product, in_basket) is some(left) and units > left { continue }
+
+    rank = @rank_of_more(product, units, promotion) else continue
+    if best is some(other) and other.rank <= rank { continue }
+
+    // Covering the minimums is no use if the combination would still be short.
+    if not @needs.is_empty() {
+      added = Supply {
+        units,
+        fits: combination.fits(product, promotion.combination, promotion.exclusions),
+      }
+
+      if unfilled.get_or_insert_by(added, () => @unfilled_with([copy added])) > 0 { continue }
+    }
+
+    best = TopUp { line: Line { product, quantity: units }, rank }
+  }
+
+  TopUp { line, rank } = try best
+  Suggestion { additions: [line], cost: line.cost(), saving: rank.saving() }
+}
+
+// Returns the fewest units that close every gap, or none if the product doesn't help with them all.
+fn Problem.units_to_cover(self, product: Product, promotion: Promotion) -> Quantity? {
+  if not @unmet.all(minimum => minimum.is_helped_by(product, promotion.exclusions)) { return none }
+  Int(try @gaps.max()).ceil_div(product.price.units)
+}
+
+// Returns none if those units are beyond the limits on cost or extra.
+fn Problem.rank_of_more(self, product: Product, units: Quantity, promotion: Promotion) -> Rank? {
+  cents = Cents(product.price.units) * units
+  is_discounted =
+    @discount?.minimum() is some(minimum) and minimum.is_helped_by(product, promotion.exclusions)
+  @rank(units, cents, if is_discounted { cents } else { 0 })
+}
