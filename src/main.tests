@@ -184,8 +184,10 @@ fn try_roastery(
   options: Str = "",
   previous_orders: Count = 0,
   mug_stock: Str = "null",
+  decaf_price: Str = "10.50",
 ) -> CommandResult {
-  write_file("roastery", sample.roastery_json("\{\"code\": \"{code}\", {fields}}", mug_stock))
+  promotion = "\{\"code\": \"{code}\", {fields}}"
+  write_file("roastery", sample.roastery_json(promotion, mug_stock, decaf_price))
   file = BasketFile {
     date: sample.date("2027-01-06"),
     previous_orders,
@@ -424,10 +426,146 @@ test "an empty basket is only offered what the discount makes free" with scenari
   })
 }
 
+// Returns the row of the top-up that ends a refusal, if there is one. It has to have suggestions.
+fn top_up_row(run: CommandResult) -> Text? {
+  expect run.exit_code == 1 and run.stdout.contains(", and the code will work:\n")
+  (_, rest) = run.stdout.cut_text("\n\nOr add more of what's in your basket:\n  ")
+  (try rest).strip_suffix("\n") else panic("the text ends with a newline")
+}
+
+test "the suggestions are followed by more of what's in my basket" with scenarios {
+  with_tool(() => {
+    advice = """
+      Add any one of these, and the code will work:
+         $9.00  1 x Lux Pods
+        $10.50  1 x Decaf
+        $12.00  1 x House Blend
+
+      Or add more of what's in your basket:
+        $10.00  2 x Tin Cup
+
+      """
+    run = try_roastery("WELCOME", first_45, [("house", 2), ("cup", 1), ("filters", 2)])
+    expect run.exit_code == 1 and run.stdout.ends_with(advice)
+  })
+}
+
+const plain_coffee_30 = `"ends": "2027-01-31", "excludes": {"brands": ["Lux"]}, `
+  + `"minimums": [{"amount": 30.00, "of": {"categories": ["coffee"]}}]`
+
+test "a top-up isn't repeated, and doesn't count toward --max-suggestions" with scenarios {
+  with_tool(() => {
+    items = [("house", 2), ("lux", 1), ("mug", 1)]
+    three = """
+      Add any one of these, and the code will work:
+         $6.50  2 x Taster Bag
+        $10.50  1 x Decaf
+        $12.00  1 x House Blend
+
+      """
+    expect try_roastery("COFFEE30", plain_coffee_30, items).stdout.ends_with(three)
+
+    two = """
+      Add any one of these, and the code will work:
+         $6.50  2 x Taster Bag
+        $10.50  1 x Decaf
+
+      Or add more of what's in your basket:
+        $12.00  1 x House Blend
+
+      """
+    expect try_roastery("COFFEE30", plain_coffee_30, items, "--max-suggestions 2").stdout
+      .ends_with(two)
+  })
+}
+
+test "a top-up is within the limits, and the next best doesn't replace it" with scenarios {
+  with_tool(() => {
+    items = [("house", 2), ("mug", 1), ("filters", 1)]
+    expect top_up_row(try_roastery("WELCOME", first_45, items)) == "$10.50  3 x Paper Filters"
+    expect top_up_row(try_roastery("WELCOME", first_45, items, "--max-units 2")) is none
+    expect top_up_row(try_roastery("WELCOME", first_45, items, "--max-cost 10.00")) is none
+  })
+}
+
+test "the top-up is the one with the lowest extra, and says what it saves" with scenarios {
+  with_tool(() => {
+    fields =
+      `"minimums": [{"amount": 41}], "discount": {"percent": 50, "of": {"categories": ["gear"]}}`
+    expect top_up_row(try_roastery("GEAR", fields, [("house", 2), ("mug", 1)]))
+      == "$16.00  2 x Ember Mug  saves $12.00, so you pay $4.00 more"
+  })
+}
+
+test "a top-up covers every minimum that I'm short of" with scenarios {
+  with_tool(() => {
+    advice = """
+      Add this, and the code will work:
+        $13.00  1 x Ember Mug + 1 x Tin Cup
+
+      Or add more of what's in your basket:
+        $16.00  2 x Ember Mug
+
+      """
+    fields = `"minimums": [{"amount": 45}, {"amount": 15, "of": {"categories": ["gear"]}}]`
+    expect try_roastery("BOTH", fields, [("house", 2), ("mug", 1)], "--max-suggestions 1").stdout
+      .ends_with(advice)
+  })
+}
+
+test "a tie between top-ups goes to the earlier line" with scenarios {
+  (first, second, row) =
+    each(("decaf", "house", "$12.00  1 x Decaf"), ("house", "decaf", "$12.00  1 x House Blend"))
+  with_tool(() => {
+    items = [(first, 1), (second, 1)]
+    run = try_roastery("COFFEE30", plain_coffee_30, items, "--max-suggestions 1", decaf_price: "12")
+    expect top_up_row(run) == row
+  })
+}
+
+test "a code with no minimum has no top-up" with scenarios {
+  with_tool(() => {
+    fields = `"combination": [{"quantity": 3, "of": {"brands": ["Ember"]}}, `
+      + `{"of": {"categories": ["mugs"]}}]`
+    run = try_roastery("EMBERSET", fields, [("house", 2), ("mug", 1)], "--max-suggestions 1")
+    expect run.stdout.ends_with("\nAdd this, and the code will work:\n  $5.00  1 x Tin Cup\n")
+  })
+}
+
+test "a product is passed over if the basket's lines leave too little in stock" with scenarios {
+  (mug_stock, row) = each(("4", "$10.00  2 x Tin Cup"), ("3", "$12.00  1 x House Blend"))
+  with_tool(() => {
+    items = [("cup", 1), ("house", 2), ("cup", 1)]
+    fields = `"minimums": [{"amount": 43}]`
+    expect top_up_row(
+      try_roastery("CUPS", fields, items, "--max-suggestions 1", mug_stock: mug_stock)
+    ) == row
+  })
+}
+
+test "a product is passed over if it would cover the minimum, and the code still wouldn't work"
+    with scenarios {
+  (condition, row) = each(
+    (
+      `"combination": [{"quantity": 3, "of": {"skus": ["house", "taster"]}}]`,
+      "$12.00  1 x House Blend",
+    ),
+    (`"combination": [{"quantity": 4, "of": {"skus": ["house", "taster"]}}]`, ""),
+    (`"discount": {"percent": 10, "of": {"skus": ["filters"]}}`, ""),
+  )
+  with_tool(() => {
+    fields = `"minimums": [{"amount": 30}], ` + condition
+    run = try_roastery("SET", fields, [("cup", 1), ("house", 2)], "--max-suggestions 1")
+    expect (top_up_row(run) else "") == row
+  })
+}
+
 test "each option reaches the search" with scenarios {
   with_tool(() => {
     just_filters = "Add this, and the code will work:\n  $3.50  1 x Filters\n"
-    expect run_command("store near WELCOME --max-suggestions 1").stdout.ends_with(just_filters)
+    top_up = "\nOr add more of what's in your basket:\n  $12.00  1 x House Blend\n"
+    expect run_command("store near WELCOME --max-suggestions 1").stdout
+      .ends_with(just_filters + top_up)
     expect run_command("store near WELCOME --max-cost 3.99").stdout.ends_with(just_filters)
     expect run_command("store near WELCOME --max-steps 0").stdout.contains("stopped early")
 

@@ -4,7 +4,9 @@
 import random
 import ./basket { Line }
 import ./combination { Filling }
-import ./model { Outcome, Units, World, is_from_any, look_the_same, low_stock_world, random_world }
+import ./model {
+  Outcome, Units, World, is_from_any, look_the_same, low_stock_world, random_world, top_up_world,
+}
 import ./promotion { Obstacle }
 import ./report
 import ./search { Suggestion }
@@ -102,7 +104,9 @@ fn between(text: Str, start: Str, end: Str) -> Text {
 fn check_scope(world: World, words: Str, scope: ScopeEntry) {
   (goods, brands) = words.cut_text(" from ")
   (products, categories) = goods.cut_text(" in ")
-  if scope.skus is some(skus) {
+  if scope.skus is some(skus) and Set.of(skus).size > 5 {
+    expect products == "any of {Set.of(skus).size} selected products"
+  } else if scope.skus is some(skus) {
     expect pieces(products, " or ").map(each => read_product(world, each))
       == Set.of(skus).map(sku => number(sku))
   } else {
@@ -277,6 +281,11 @@ fn check_advice(world: World, paragraph: [Text], suggestions: [Suggestion], was_
     == if was_cut_short { "The search stopped early, so there may be cheaper ways." } else { "" }
 }
 
+fn check_top_up(world: World, paragraph: [Text], top_up: Suggestion) {
+  expect paragraph.size == 2 and paragraph[0] == "Or add more of what's in your basket:"
+  check_suggestion(world, paragraph[1], top_up)
+}
+
 fn words_for_obstacle(obstacle: Obstacle) -> Text {
   match obstacle {
     :not_first_order => "It's only for a first order, and you've ordered before."
@@ -356,8 +365,10 @@ fn check_text(world: World) -> Int {
     }
   } else {
     expect paragraphs[0].join("\n") == "{code} doesn't work with this basket yet."
-      and rest.size == 1
     check_advice(world, rest[0], explanation.suggestions, explanation.search_was_cut_short)
+    suggested = explanation.suggestions.map(each => units_of(each.additions))
+    expect rest.size == if world.top_up(suggested) is none { 1 } else { 2 }
+    if explanation.top_up is some(top_up) { check_top_up(world, rest[1], top_up) }
   }
 
   explanation.suggestions.size
@@ -384,6 +395,18 @@ test "the text is right for fixed stores, many of which have advice to follow" {
   var rng = random.new(3), followed = 0
   for _ in 0..2_500 { followed += check_random_text(edit rng) }
   expect followed > 500
+}
+
+test "the text is right for fixed stores, many of which have a top-up to follow" {
+  set_time_limit(120s)
+  var rng = random.new(8), top_ups = 0
+  for _ in 0..600 {
+    world = top_up_world(edit rng)
+    _ = check_text(world)
+    if printed(world.run()).contains("Or add more") { top_ups += 1 }
+  }
+
+  expect top_ups > 60
 }
 
 test "the text is right for fixed stores with little stock, many of which have too little" {

@@ -37,6 +37,7 @@ pub fn describe(
     :falls_short => [sentence("{promotion.code} doesn't work with this basket yet.")]
       + writer.conditions(explanation)
       + [writer.advice(explanation)]
+      + writer.top_up(explanation)
   }
 
   paragraphs.join("\n")
@@ -199,14 +200,22 @@ fn Writer.advice(self, explanation: Explanation) -> Text {
   }
 
   choice = if explanation.suggestions.size == 1 { "this" } else { "any one of these" }
-  rows = explanation.suggestions.map(suggestion => @suggestion(suggestion))
-  var text =
-    "Add {choice}, and the code will work:\n" + indented_table(rows, [:right, :left, :left])
+  var text = "Add {choice}, and the code will work:\n" + @suggestions(explanation.suggestions)
   if explanation.search_was_cut_short {
     text += "The search stopped early, so there may be cheaper ways.\n"
   }
 
   text
+}
+
+// Returns a paragraph if there's a top-up.
+fn Writer.top_up(self, explanation: Explanation) -> List<Text> {
+  top_up = explanation.top_up else return []
+  ["Or add more of what's in your basket:\n" + @suggestions([top_up])]
+}
+
+fn Writer.suggestions(self, suggestions: [Suggestion]) -> Text {
+  indented_table(suggestions.map(suggestion => @suggestion(suggestion)), [:right, :left, :left])
 }
 
 fn Writer.suggestion(self, suggestion: Suggestion) -> List<Text> {

@@ -187,7 +187,9 @@ test "finding nothing is told apart from stopping early" {
   expect report(spend, []).ends_with("short.\n\nNo small addition would make the code work.\n")
   expect report(spend, [("house", 2)], Limits { max_steps: 0 })
     .ends_with("before it had found one.\n")
-  expect report(spend, [("house", 2)], Limits { max_steps: 7 }).ends_with("may be cheaper ways.\n")
+  expect report(spend, [("house", 2)], Limits { max_steps: 7 }).ends_with(
+    "may be cheaper ways.\n\nOr add more of what's in your basket:\n  $12.00  1 x House Blend\n"
+  )
 }
 
 expect describe_unknown_code("A\nB").lines().size == 1

@@ -74,7 +74,7 @@ pub fn outfitter_json(promotion: Str, day_packs: Int = 1) -> Text {
 }
 
 // The example store's categories and catalog. `mug_stock` is for both of its mugs, in JSON.
-pub fn roastery_json(promotion: Str, mug_stock: Str = "null") -> Text {
+pub fn roastery_json(promotion: Str, mug_stock: Str = "null", decaf_price: Str = "10.50") -> Text {
   source = `
     {
       "categories": [
@@ -87,7 +87,7 @@ pub fn roastery_json(promotion: Str, mug_stock: Str = "null") -> Text {
       ],
       "catalog": [
         {"sku": "house", "name": "House Blend", "category": "beans", "brand": "Ember", "price": 12},
-        {"sku": "decaf", "name": "Decaf", "category": "beans", "brand": "Ember", "price": 10.50},
+        {"sku": "decaf", "name": "Decaf", "category": "beans", "brand": "Ember", "price": DECAF},
         {"sku": "taster", "name": "Taster Bag", "category": "beans", "price": 3.25, "stock": 2},
         {"sku": "lux", "name": "Lux Pods", "category": "pods", "brand": "Lux", "price": 9},
         {"sku": "mug", "name": "Ember Mug", "category": "mugs", "brand": "Ember", "price": 8,
@@ -99,5 +99,8 @@ pub fn roastery_json(promotion: Str, mug_stock: Str = "null") -> Text {
       "promotions": [PROMOTION]
     }
     `
-  source.replace("MUG_STOCK", mug_stock).replace("PROMOTION", promotion)
+  source
+    .replace("MUG_STOCK", mug_stock)
+    .replace("DECAF", decaf_price)
+    .replace("PROMOTION", promotion)
 }

@@ -32,7 +32,9 @@ basket "$(awk 'BEGIN { for (n = 0; n < 2000; n++) printf "%s{\"sku\": \"p%d\"}",
 # The arguments are the basket, the code, the first one's price, and its saving if there's a discount.
 expect_near_miss() {
   code=0
-  "$PROGRAM" store.json "$1" "$2" > out || code=$?
+  "$PROGRAM" store.json "$1" "$2" > answer || code=$?
+  top_up=$(sed '1,/^Or add more/d' answer)
+  if [ -n "$top_up" ]; then head -n "$(($(wc -l < answer) - 3))" answer; else cat answer; fi > out
   first=$(tail -n 3 out | head -n 1)
   if [ "$code" != 1 ] || ! tail -n 4 out | head -n 1 | grep -q '^Add any one' ||
     ! echo "$first" | grep -qF " $3  "; then
@@ -52,16 +54,26 @@ expect_near_miss() {
   fi
 }
 
+# Expects the last near miss to have ended with this top-up, or with none if it's empty.
+expect_top_up() {
+  [ "$top_up" = "${1:+  $1}" ] || { echo "expected the top-up '$1', but got '$top_up'"; exit 1; }
+}
+
 # The baskets are $400.52 and $98.03 short, and three prices add up to something and 97 cents.
 expect_near_miss small.json SPEND '$400.97'
+expect_top_up '$498.99  1 x P498'
 expect_near_miss small.json SET '$98.97'
+expect_top_up ''
 
 # This one has 21 of the 23 units that it needs from B0, whose cheapest product is $0.99.
 expect_near_miss long.json BULK '$1.98'
+expect_top_up ''
 
 # The basket is $398.54 short, and has nothing in C2.
 expect_near_miss small.json HALF '$398.97' '$199.49'
+expect_top_up ''
 expect_near_miss small.json TEN '$398.97' '$10.00'
+expect_top_up ''
 
 # With one of each product in stock, B5 has 2,062 units, and there are 197,938 others.
 sed 's/"price"/"stock": 1, &/g; s/"promotions": \[/&RULES,/' store.json > low_stock.json
