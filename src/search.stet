@@ -8,7 +8,7 @@
 
 part search/top_up
 
-import ./allocation { Supply }
+import ./allocation { Grid, Supply }
 import ./basket { Basket, Line, Quantity }
 import ./candidates { Kind }
 import ./catalog { Catalog, Count, Money, Price, Product }
@@ -221,11 +221,12 @@ fn Problem.choose_kinds(self, picks: [Pick], size: Int, edit best: Best) {
 // Returns how many units the combination would still lack.
 fn Problem.unfilled(self, picks: [Pick], edit best: Best) -> i128 {
   best.spend(1 + (@supplies.size + picks.size) * @needs.size)
-  @unfilled_with(picks.map(pick => Supply { units: 1, fits: @kinds[pick.kind].fits }))
+
+  added = picks.map(pick => Supply { units: 1, fits: @kinds[pick.kind].fits })
+  @unfilled_by(allocation.allocate(@supplies + added, @needs))
 }
 
-fn Problem.unfilled_with(self, added: [Supply]) -> i128 {
-  used = allocation.allocate(@supplies + added, @needs)
+fn Problem.unfilled_by(self, used: Grid) -> i128 {
   var units: i128 = 0
   for place, need in @needs { units += need - allocation.filled(used, place) }
   units

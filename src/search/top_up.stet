@@ -5,6 +5,13 @@ part of search
 
 data TopUp { line: Line, rank: Rank }
 
+// The basket's own units are shared among the places just once, so that a long basket stays quick.
+data Sharing {
+  used: Grid,                  // This has a row for each of the problem's supplies.
+  spare: Set<List<Bool>>,      // The `fits` of those that have units left over.
+  answers: Map<Supply, Bool>,  // Whether each addition that's been tried completed the combination.
+}
+
 // Returns the top-up that ranks first. A tie goes to the product that's earlier in the basket.
 fn Problem.best_top_up(
   self,
@@ -14,9 +21,7 @@ fn Problem.best_top_up(
   max_units: Int,
 ) -> Suggestion? {
   in_basket = basket.units_by_sku()
-
-  // What the combination would still lack is remembered, since most products fit the same places.
-  var unfilled = Map<Supply, i128>()
+  var sharing = @share_out()
   var best: TopUp? = none
   for own in basket.lines {
     // The basket may have been filled before the catalog changed.
@@ -30,12 +35,8 @@ fn Problem.best_top_up(
 
     // Covering the minimums is no use if the combination would still be short.
     if not @needs.is_empty() {
-      added = Supply {
-        units,
-        fits: combination.fits(product, promotion.combination, promotion.exclusions),
-      }
-
-      if unfilled.get_or_insert_by(added, () => @unfilled_with([copy added])) > 0 { continue }
+      fits = combination.fits(product, promotion.combination, promotion.exclusions)
+      if not @is_completed_by(Supply { units, fits }, edit sharing) { continue }
     }
 
     best = TopUp { line: Line { product, quantity: units }, rank }
@@ -57,4 +58,26 @@ fn Problem.rank_of_more(self, product: Product, units: Quantity, promotion: Prom
   is_discounted =
     @discount?.minimum() is some(minimum) and minimum.is_helped_by(product, promotion.exclusions)
   @rank(units, cents, if is_discounted { cents } else { 0 })
+}
+
+fn Problem.share_out(self) -> Sharing {
+  used = allocation.allocate(@supplies, @needs)
+  var spare = Set<List<Bool>>()
+  for row, supply in @supplies {
+    if used[row].sum() < supply.units { spare.add(supply.fits) }
+  }
+
+  Sharing { used, spare, answers: Map() }
+}
+
+// Returns whether the added units would complete the combination, which is short without them.
+fn Problem.is_completed_by(self, added: Supply, edit sharing: Sharing) -> Bool {
+  // More units can't help while others just like them are left over.
+  if sharing.spare.has(added.fits) { return false }
+
+  sharing.answers.get_or_insert_by(added, () => {
+    begun = sharing.used + [List<Count>.filled(@needs.size, 0)]
+    supplies = copy @supplies + [copy added]
+    @unfilled_by(allocation.top_up(supplies, @needs, begun)) == 0
+  })
 }
