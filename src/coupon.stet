@@ -7,8 +7,9 @@ import ./promotion {
   Assessment, Condition, Promotion, Shopper, cents_saved, is_attainable, is_eligible,
   is_rightly_marked, is_sound, products_of, qualifies,
 }
-import ./search { Limits, Suggestion }
+import ./search { Limits, Suggestion, is_more_of_one_product }
 import ./selection { Scope }
+import ./spending { cents_toward }
 import ./stock { can_be_listed }
 import ./vetting { Request, are_in_stock, can_be_bought, has_nothing_needless, is_within_limits }
 
@@ -63,6 +64,25 @@ pub fn explain(
     can_be_bought(suggestion, basket.lines, catalog)
       and is_within_limits(suggestion, basket.lines, limits)
       and has_nothing_needless(suggestion.additions, promotion, shopper, basket.lines)
+  }
+
+  // A top-up is only ever more of one product in the basket, and keeps a suggestion's promises.
+  claim if result.top_up is some(top_up) {
+    is_more_of_one_product(top_up.additions, basket.lines)
+      and qualifies(promotion, shopper, basket.lines + top_up.additions)
+      and top_up.saving.units == cents_saved(promotion, basket.lines + top_up.additions)
+      and can_be_bought(top_up, basket.lines, catalog)
+      and is_within_limits(top_up, basket.lines, limits)
+      and has_nothing_needless(top_up.additions, promotion, shopper, basket.lines)
+  }
+
+  // It's only for a shopper who is short of a minimum and has suggestions, and repeats none.
+  claim if result.top_up is some(top_up) {
+    not result.suggestions.is_empty()
+      and (every suggestion in result.suggestions { suggestion.additions != top_up.additions })
+      and any minimum in promotion.minimums {
+        cents_toward(basket.lines, minimum.scope, promotion.exclusions) < minimum.amount.units
+      }
   }
 
   // Nobody is told to buy something for a code that they can't use, or that already works.
@@ -157,5 +177,21 @@ pub proof fn advice_keeps_its_promise(
       and basket.plus(suggestion.additions) returns larger
       and explain(promotion, shopper, larger, catalog, limits) returns answer {
     answer.verdict is :accepted and (answer.saving?.total else 0) == suggestion.saving
+  }
+}
+
+// The same goes for the top-up.
+pub proof fn a_top_up_keeps_its_promise(
+  promotion: Promotion,
+  shopper: Shopper,
+  basket: Basket,
+  catalog: Catalog,
+  limits: Limits,
+) {
+  claim if explain(promotion, shopper, basket, catalog, limits) returns refusal
+      and refusal.top_up is some(top_up)
+      and basket.plus(top_up.additions) returns larger
+      and explain(promotion, shopper, larger, catalog, limits) returns answer {
+    answer.verdict is :accepted and (answer.saving?.total else 0) == top_up.saving
   }
 }

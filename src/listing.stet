@@ -184,6 +184,13 @@ pub proof fn explanations_follow_the_lists(
       and (explanation.saving is not none)
         == (explanation.verdict is :accepted and rules.discount is not none)
       and (if explanation.saving is some(saving) { listing.gives(saving, items) })
+      and (if explanation.top_up is some(top_up) {
+        more = items_of(top_up.additions)
+        more.size == 1
+          and (any item in items { item.sku == more[0].sku })
+          and listing.qualifies(shopper, items + more)
+          and top_up.saving.units == listing.cents_saved(items + more)
+      })
       and every suggestion in explanation.suggestions {
         listing.qualifies(shopper, items + items_of(suggestion.additions))
           and suggestion.saving.units == listing.cents_saved(items + items_of(suggestion.additions))
@@ -198,6 +205,17 @@ pub proof fn explanations_follow_the_lists(
     same_assessment(listing, shop, offer, basket.lines, items, explanation.assessment)
     if explanation.saving is some(saving) {
       same_saving(listing, shop, offer, basket.lines, items, saving)
+    }
+
+    if explanation.top_up is some(top_up) {
+      same_verdict(
+        listing,
+        shop,
+        offer,
+        shopper,
+        basket.lines + top_up.additions,
+        items + items_of(top_up.additions),
+      )
     }
 
     prove every suggestion in explanation.suggestions {

@@ -8,7 +8,7 @@
 
 part search/top_up
 
-import ./allocation { Grid, Supply }
+import ./allocation { Grid, Supply, is_valid }
 import ./basket { Basket, Line, Quantity }
 import ./candidates { Kind }
 import ./catalog { Catalog, Count, Money, Price, Product }
@@ -101,6 +101,13 @@ pub fn find_additions(
   catalog: Catalog,
   limits: Limits,
 ) -> Findings {
+  claim if result.top_up is some(top_up) {
+    is_more_of_one_product(top_up.additions, basket.lines)
+      and not result.suggestions.is_empty()
+      and not result.suggestions.has(top_up)
+      and any spending in assessment.spending { spending.shortfall > 0 }
+  }
+
   // A basket that's too large to add up is refused, so additions that made one wouldn't help.
   max_units = min(limits.max_units, Int.max_value() - basket.units)
 

@@ -20,10 +20,14 @@ fn Problem.best_top_up(
   catalog: Catalog,
   max_units: Int,
 ) -> Suggestion? {
+  claim if result is some(top_up) { is_more_of_one_product(top_up.additions, basket.lines) }
+
   in_basket = basket.units_by_sku()
   var sharing = @share_out()
   var best: TopUp? = none
   for own in basket.lines {
+    invariant if best is some(found) { is_more_of_one_product([found.line], basket.lines) }
+
     // The basket may have been filled before the catalog changed.
     product = catalog.find(own.product.sku) else continue
     units = @units_to_cover(product, promotion) else continue
@@ -72,6 +76,9 @@ fn Problem.share_out(self) -> Sharing {
 
 // Returns whether the added units would complete the combination, which is short without them.
 fn Problem.is_completed_by(self, added: Supply, edit sharing: Sharing) -> Bool {
+  require added.fits.size == @needs.size
+  proved require is_valid(@supplies, @needs, sharing.used)
+
   // More units can't help while others just like them are left over.
   if sharing.spare.has(added.fits) { return false }
 
@@ -80,4 +87,8 @@ fn Problem.is_completed_by(self, added: Supply, edit sharing: Sharing) -> Bool {
     supplies = copy @supplies + [copy added]
     @unfilled_by(allocation.top_up(supplies, @needs, begun)) == 0
   })
+}
+
+pub spec fn is_more_of_one_product(additions: [Line], lines: [Line]) -> Bool {
+  additions.size == 1 and any line in lines { line.product.sku == additions[0].product.sku }
 }
