@@ -208,6 +208,7 @@ pub proof fn explanations_follow_the_lists(
     }
 
     if explanation.top_up is some(top_up) {
+      same_sku(shop, basket.lines, items, top_up.additions)
       same_verdict(
         listing,
         shop,

@@ -14,6 +14,13 @@ proof fn same_product(listing: Listing, shop: Store, product: Product) {
     and catalog.is_product_of(product, entry, shop.tree)
 }
 
+proof fn same_sku(shop: Store, lines: [Line], items: [Item], additions: [Line]) {
+  require are_lines_of(lines, items, shop.catalog)
+  require search.is_more_of_one_product(additions, lines)
+  claim items_of(additions).size == 1
+    and any item in items { item.sku == items_of(additions)[0].sku }
+}
+
 proof fn same_marks(
   listing: Listing,
   shop: Store,
