@@ -59,13 +59,10 @@
   suggested. The other suggestions are the sets with the fewest units, earliest first. They're all
   listed in that order, with or without a discount.
 - A set never has a unit that the code doesn't need, even if the discount would make it free.
-- If I'm short of a minimum and am given suggestions, I'm offered one top-up too, even if the search
-  stopped early. For each product in my basket that isn't free and counts toward every minimum that
-  I'm short of, it takes the fewest further units that cover them all. Of those within the limits on
-  a suggestion, it's the first in the order of sets, and then in my basket.
-- By rules 1 and 6, a product is passed over if those units aren't in stock, or would leave the
-  combination short or nothing to discount. The best of the others is then the top-up.
-- A top-up that's already a suggestion isn't shown, and the next best doesn't replace it.
+- A top-up is offered even if the search stopped early, so long as it found a suggestion.
+- By rules 1 and 6, a product is passed over for the top-up if the units that cover my shortfalls
+  aren't in stock, or would leave the combination short or nothing to discount. The best of the
+  others is then the top-up.
 - A top-up goes by what the catalog now says of a SKU, so a product that has left it isn't offered.
 - If another product's name looks the same, a product is shown with its SKU too. Names look the same
   if they differ only in case, spacing, punctuation, invisible characters or how they were typed.

@@ -29,15 +29,26 @@ listed by lowest extra, then fewest units, then lowest price. The first is alway
 others are those with the fewest units. Once the code works, the text ends with the saving and each
 line's share of it.
 
+A shopper who is short of a minimum, and is given suggestions, is offered one *top-up* as well. With
+`--max-suggestions 2`, the text for `COFFEE30` ends:
+
+    Or add more of what's in your basket:
+      $12.00  1 x House Blend
+
+It's the fewest further units of one product in the basket that cover every shortfall. Like a
+suggestion, it has to be in stock, be within the limits on units and cost, and make the code work. If
+several products would do, it's the first in the order of sets, and then in the basket. If that set is
+already a suggestion, the paragraph is left out, and the next best doesn't replace it.
+
 The example also has `EMBERSET`, a combination, and `WELCOME`, for a first order. Give `-` as the
 basket to read it from standard input. The exit code is 0 if the code works, 1 if it's refused or
 unknown, 2 for bad input and 3 if the output couldn't be written.
 
 | Option | Limits | By default |
 |-|-|-|
-| `--max-units` | the units in one suggestion, from 1 to 10 | 3 |
-| `--max-cost` | what one suggestion may cost | any price whose extra is at most what the basket costs |
-| `--max-suggestions` | how many are listed, from 1 to 10 | 3 |
+| `--max-units` | the units in one suggestion or top-up, from 1 to 10 | 3 |
+| `--max-cost` | what one suggestion or top-up may cost | any price whose extra is at most what the basket costs |
+| `--max-suggestions` | how many are listed, from 1 to 10, not counting the top-up | 3 |
 | `--max-steps` | the search's work. If it runs out, the answer says so | 5,000,000, about a second, or a few for sets of 10 units |
 
 ## The files
@@ -101,7 +112,8 @@ category by its `label`, which says more than its name if another's looks the sa
 of `search.Limits` sets the options above.
 
 If the code works and has a discount, `saving` has its `total`, and `shares` with one for each line.
-Each suggestion has a `cost`, a `saving` and an `extra()`.
+Each suggestion has its `additions`, a `cost`, a `saving` and an `extra()`. So does `top_up`, which is
+none unless the text shows one.
 
 ## How far it's checked
 **Proved,** from the records given to `Store.of` and `Basket.of` to the `Explanation`, whenever those
@@ -121,6 +133,8 @@ calls and `coupon.explain` return. src/listing.stet has the main claims, in the 
 - An ineligible shopper is given every reason that applies, and no other.
 - No purchase is suggested to a shopper who is ineligible, or whose code already works. The text for
   an ineligible shopper doesn't depend on the basket or on any suggestion.
+- A top-up is only ever more of one product that's in the basket. It's only given to a shopper who is
+  short of a minimum and has suggestions, and it isn't one of them.
 - A code is only called unattainable if no basket of the store's products would qualify. A basket
   only falls short, or finds too little in stock, if something in it or in the catalog helps with
   each condition.
@@ -135,14 +149,15 @@ The proofs take it from the standard library which names differ only in case or 
 (`unicode.name_key`), which of two dates is earlier, and how an amount is split by weights. They
 don't say that a call returns, rather than panics or runs forever.
 
-**Checked on every call,** of each suggestion:
+**Checked on every call,** of each suggestion and of the top-up:
 - Adding it makes the basket qualify, and it wouldn't with any one unit fewer.
 - Trying the code again with it added saves exactly what it says.
 - Its products are the catalog's, and its cost is their total at the catalog's prices.
 - The stock covers it, on top of what's in the basket.
-- It's within the limits on units, and on cost or extra. There are no more than were asked for.
+- It's within the limits on units, and on cost or extra. There are no more suggestions than were
+  asked for.
 
-The search itself isn't proved, and a suggestion that failed this check would be a panic. It's proved
+The search itself isn't proved, and a set that failed this check would be a panic. It's proved
 that the check (src/vetting.stet) passes just those that meet these rules, and can't be skipped.
 
 **Only tested:**
@@ -150,6 +165,8 @@ that the check (src/vetting.stet) passes just those that meet these rules, and c
   order and all different, and that it says when it stopped early. src/model.tests compares them with
   a brute-force model on thousands of small stores, with any tree, several spellings, dates and limits
   on steps. Other tests try the largest numbers, and test/large.sh tries 200,000 products.
+- That the top-up passes the check, is offered whenever there is one, and is the right one. It's
+  compared with the same model, and test/long_basket.sh tries a basket of 16,384 lines.
 - Which brands' names look the same. src/selection.tests tries each of Unicode's spaces, punctuation
   marks and invisible characters, at each position in a few names.
 - That a combination which can't be filled is said to lack as few units as it can, and just which
