@@ -116,17 +116,17 @@ Each suggestion has its `additions`, a `cost`, a `saving` and an `extra()`. So d
 none unless the text shows one.
 
 ## How far it's checked
-**Proved,** from the records given to `Store.of` and `Basket.of` to the `Explanation`, whenever those
-calls and `coupon.explain` return. src/listing.stet has the main claims, in the store's own terms.
+**Proved,** from the records given to `Store.of` and `Basket.of` to the `Explanation`. src/listing.stet
+has the main claims, in the store's own terms.
 - A code is accepted exactly when the shopper is eligible, every minimum is reached, there's some
-  way to fill the combination, and any discount is for something in the basket that isn't free.
+  way to fill the combination, and any discount is for something in the basket that isn't free. A code
+  with no minimum and no combination still needs one item that isn't excluded.
 - A saving is given just when a code with a discount works, and it's the amount that the rule above
   gives. The lines' shares add up to it, and no line gets more off than it costs. Each share is less
   than a cent from its exact proportion, but which lines get the leftover cents is only tested.
 - An excluded item gets nothing off, and never changes the saving.
 - An excluded item never contributes a cent toward a minimum. That covers an item at any depth below
-  an excluded category, and an excluded brand in any case or with spaces around it. It covers the
-  brand's other spellings too, but which names look the same is only tested.
+  an excluded category, and an excluded brand in any case or with spaces around it.
 - One unit never fills two places, and an excluded item fills none.
 - A line is marked as counting, or as excluded, exactly when it is, and the reason given is true.
   The label by which a reason names a category is only tested.
@@ -135,19 +135,26 @@ calls and `coupon.explain` return. src/listing.stet has the main claims, in the 
   an ineligible shopper doesn't depend on the basket or on any suggestion.
 - A top-up is only ever more of one product that's in the basket. It's only given to a shopper who is
   short of a minimum and has suggestions, and it isn't one of them.
-- A code is only called unattainable if no basket of the store's products would qualify. A basket
-  only falls short, or finds too little in stock, if something in it or in the catalog helps with
-  each condition.
+- A code is called unattainable just when some condition has no product that helps with it, in the
+  basket or the catalog, and the shopper is eligible. No basket of those products would then qualify.
 - Too little is only said to be in stock if no purchase that the stock allows would make the basket
-  qualify. A basket only falls short if some such purchase would, though it may be far beyond the
-  limits on suggestions, or too large to add up. That half supposes that the basket's lines, plus the
-  products times one more than the places, come to at most 2^48.
+  qualify.
+- A basket is only said to fall short if some purchase that the stock allows would make it qualify.
+  That purchase may be far beyond the limits on suggestions, or too large to add up.
 - Loading keeps every product's price and stock, every condition, quantity and discount, and a code
   finds the promotion that was listed under it.
 
-The proofs take it from the standard library which names differ only in case or outer spaces
-(`unicode.name_key`), which of two dates is earlier, and how an amount is split by weights. They
-don't say that a call returns, rather than panics or runs forever.
+Those proofs have limits:
+- They suppose that the basket, the promotion and the catalog all come from one loaded store. **If you
+  load the store again, make the basket again with `Basket.of`.** Otherwise an excluded item may count,
+  or a good basket be refused, with no warning (see REVIEWS.md). The command isn't affected.
+- Brand names that differ only in case or outer spaces are proved to be one brand. Whether any other
+  two names are one brand is only tested, both in `excludes` and in `of`.
+- They trust the standard library on which names differ only in case or outer spaces, which of two
+  dates is earlier, and how an amount is split by weights.
+- They don't say that a call returns, rather than fails, panics or runs forever.
+- The rule on falling short supposes that products times places, plus the basket's lines, stay below
+  about 10^14.
 
 **Checked on every call,** of each suggestion and of the top-up:
 - Adding it makes the basket qualify, and it wouldn't with any one unit fewer.
