@@ -1,5 +1,49 @@
 # Reviews
 
+## 2027-01-07, second review, of 04b7dcc
+No new bug was found. The code is as it was at a469c36, so the bug in the review below is still open.
+
+### For the owner to decide
+Each of these was seen, and none is in the review below. Those that could cost the store money are first.
+- **A `null` list in `of` means everything, though `[]` is refused.** With
+  `"discount": {"percent": 50, "of": {"skus": null}}`, 2 x Gift Card get $25.00 off. NOTES.md refuses an
+  empty list because it could mean everything or nothing, and some exporters write an empty list as
+  `null`. Neither README.md nor NOTES.md says that `null` is the same as leaving the list out.
+- **The command exits with 0 if the shopper types `-h` or `--help` as the code.** It prints its usage,
+  as commands do, but 0 also means that the code works. A checkout that passes on what was typed has to
+  put `--` before the arguments, which gives 1. README.md doesn't say so.
+- **An excluded brand counts if its capitals have lost their accents.** With "L'Oréal" excluded,
+  "L'OREAL" counts, with no warning. So does "HERMES" with "Hermès" excluded, and "ΚΟΡΡΕΣ" with "Κορρές",
+  though that's how Greek capitals are written. So does "Lux Inc." with "Lux" excluded. README.md gives
+  both limits, on accents and on misspellings.
+- **A kept basket also keeps its old prices.** Make a basket of 3 x House Blend, and reload the store with
+  it at $9.00 and not $12.00. `WELCOME` counts $36.00, and says that 1 x House Blend for $9.00 will make
+  it work. A new basket of those 4 is still $9.00 short. README.md says to remake a basket after a reload.
+  Whoever fixes the bug below should settle this too, since it needs no change to the categories.
+- **The library can't be added as a package.** `stet add` refuses both the project and src/, the latter
+  because no module is a `pub module`. Copying the files into another project works.
+- **A real code can be called unknown.** "indirim" doesn't find the Turkish "İNDİRİM". "COFFEE30" pasted
+  with a zero-width space after it is refused, and the refusal shows a code that looks right.
+- **A promotion with many conditions can stop early at the default limits.** That happened in 5 of 3,000
+  stores, each with 5 places and at least 3 minimums, and the answer said so. In one it found nothing,
+  though ample `--max-steps` found three sets for $20.60 in 1 s.
+- **`--max-steps` doesn't bound all of the time.** Five minimums with `--max-units 10` took 9 s on 20,000
+  products, and stopped early. On 200,000 products with 2,000 excluded brands and 500 excluded categories,
+  a combination of one place took 2 s, and one of 12 places took 11 s.
+
+### What was tried, and was right
+- 30,000 random stores against a new brute-force model, from 120 products with sets of 2 units to 6
+  products with sets of 10. They had few price endings, many ties, low stock, caps and up to 100 percent
+  off. The exit code, the suggestions' ranks and the top-up all agreed. 15,929 had suggestions, and 3,680
+  of those had a top-up.
+- 3,900 stores of up to 20,000 products, with up to 6 overlapping minimums and 5 places, at 3, 5 and 10
+  units. None panicked, and with the default limits none took more than half a second.
+- 2,000,000 products (2.6 s), 200,000 promotions (1.3 s), and 200,000 products at one price (0.3 s).
+  Thirty runs on a store with tied sets gave the same text.
+- JSON with repeated or misspelled names, other nulls, wrong types, exponents, a byte-order mark, other
+  encodings, or a million open brackets. A store through a link or a pipe, a basket given twice, and the
+  command piped into itself. Odd values of `--max-cost`, and wide or direction-changing characters in names.
+
 ## 2027-01-07, of a469c36
 One bug, which only a caller of the library can meet. None was found in the command.
 
