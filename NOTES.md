@@ -1,8 +1,7 @@
 # Notes
 
 ## Open questions
-- **Should a top-up grow to finish a combination?** Here it doesn't. If 1 more mug covers my shortfall
-  but the combination needs 2 more, the mug is passed over, since rule 1 forbids offering just 1.
+None.
 
 ## Rules that must always hold
 1. If I add a suggested set of items or the top-up to my basket, the code works, and I save exactly
@@ -63,6 +62,8 @@
 - By rules 1 and 6, a product is passed over for the top-up if the units that cover my shortfalls
   aren't in stock, or would leave the combination short or nothing to discount. The best of the
   others is then the top-up.
+- A top-up doesn't grow to finish a combination. If 1 more mug covers my shortfall but the combination
+  needs 2 more, the mug is passed over.
 - A top-up goes by what the catalog now says of a SKU, so a product that has left it isn't offered.
 - If another product's name looks the same, a product is shown with its SKU too. Names look the same
   if they differ only in case, spacing, punctuation, invisible characters or how they were typed.
