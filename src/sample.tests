@@ -104,3 +104,26 @@ pub fn roastery_json(promotion: Str, mug_stock: Str = "null", decaf_price: Str =
     .replace("DECAF", decaf_price)
     .replace("PROMOTION", promotion)
 }
+
+// The example store. `fifth` is another promotion in JSON, if it isn't empty.
+pub fn example_json(fifth: Str = "") -> Text {
+  promotions = `
+    {
+      "code": "COFFEE30", "ends": "2027-01-31", "excludes": {"brands": ["Lux"]},
+      "minimums": [{"amount": 30, "of": {"categories": ["coffee"]}}]
+    },
+    {
+      "code": "EMBERSET",
+      "combination": [{"quantity": 3, "of": {"brands": ["Ember"]}}, {"of": {"categories": ["mugs"]}}]
+    },
+    {
+      "code": "WELCOME", "first_order_only": true, "excludes": {"categories": ["gift-cards"]},
+      "minimums": [{"amount": 45}]
+    },
+    {
+      "code": "BEANS20", "minimums": [{"amount": 30, "of": {"categories": ["beans"]}}],
+      "discount": {"percent": 20, "of": {"categories": ["beans"]}}
+    }
+    `
+  roastery_json(if fifth.is_empty() { promotions } else { "{promotions}, {fifth}" })
+}
