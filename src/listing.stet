@@ -162,9 +162,12 @@ pub proof fn codes_find_their_promotions(entry: StoreEntry, code: Str) {
 }
 
 // Load a store, look up a code, make a basket and ask for an explanation. If they all succeed, the
-// explanation is right by the lists that went in.
+// explanation is right by the lists that went in, whichever loads the promotion and the basket were
+// kept from.
 pub proof fn explanations_follow_the_lists(
   entry: StoreEntry,
+  promotion_entry: StoreEntry,
+  basket_entry: StoreEntry,
   rules: PromotionEntry,
   code: Str,
   items: [Item],
@@ -172,11 +175,14 @@ pub proof fn explanations_follow_the_lists(
   limits: Limits,
 ) {
   require entry.promotions.has(rules) and unicode.name_key(rules.code) == unicode.name_key(code)
+  require promotion_entry.promotions.has(rules)
 
   spec listing = Listing { store: entry, rules }
   claim if Store.of(entry) returns shop
-      and shop.promotion(code) returns some(offer)
-      and Basket.of(items, shop.catalog) returns basket
+      and Store.of(promotion_entry) returns promotion_shop
+      and promotion_shop.promotion(code) returns some(offer)
+      and Store.of(basket_entry) returns basket_shop
+      and Basket.of(items, basket_shop.catalog) returns basket
       and coupon.explain(offer, shopper, basket, shop.catalog, limits) returns explanation {
     (explanation.verdict is :accepted) == listing.qualifies(shopper, items)
       and (explanation.verdict is :ineligible) == not listing.is_eligible(shopper)
@@ -198,8 +204,10 @@ pub proof fn explanations_follow_the_lists(
   }
 
   if Store.of(entry) returns shop
-      and shop.promotion(code) returns some(offer)
-      and Basket.of(items, shop.catalog) returns basket
+      and Store.of(promotion_entry) returns promotion_shop
+      and promotion_shop.promotion(code) returns some(offer)
+      and Store.of(basket_entry) returns basket_shop
+      and Basket.of(items, basket_shop.catalog) returns basket
       and coupon.explain(offer, shopper, basket, shop.catalog, limits) returns explanation {
     same_verdict(listing, shop, offer, shopper, basket.lines, items)
     same_assessment(listing, shop, offer, basket.lines, items, explanation.assessment)
