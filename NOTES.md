@@ -17,6 +17,8 @@ None.
 8. The lines' shares add up to the saving, to the cent, and no line gets more off than it costs.
 9. An excluded item gets nothing off, and never makes the saving larger.
 10. A top-up is only ever more of one product that's already in my basket.
+11. An answer never mixes two loads of the store, so an excluded item never counts, however old my
+    basket is.
 
 ## Other rules
 - A near miss is, by default, at most 3 more units, whose extra is no more than the basket costs. So
@@ -64,7 +66,6 @@ None.
   others is then the top-up.
 - A top-up doesn't grow to finish a combination. If 1 more mug covers my shortfall but the combination
   needs 2 more, the mug is passed over.
-- A top-up goes by what the catalog now says of a SKU, so a product that has left it isn't offered.
 - If another product's name looks the same, a product is shown with its SKU too. Names look the same
   if they differ only in case, spacing, punctuation, invisible characters or how they were typed.
   Letters of different scripts, such as a Latin and a Cyrillic a, count as different.

@@ -83,24 +83,28 @@ characters or how they were typed, as "Dr Denim" and "DR. DENIM" do. That has it
   rules, by which the Turkish "IŞIK" isn't "Işık".
 
 ## The library
-It's all of src/ but main.stet, and it reads no file or clock. Load a store once, and then call
-`coupon.explain` for each basket:
+It's all of src/ but main.stet, and it reads no file or clock. Load a store, and then call
+`coupon.try_code` for each basket:
 
 ```stet
 import time { Date }
-import ./basket { Basket, Item }
+import ./basket { Item }
 import ./coupon
 import ./promotion { Shopper }
 import ./report
 import ./store { Store }
 
 fn answer(shop: Store, code: Str, items: [Item], previous_orders: Size, date: Date) -> Text {
-  promotion = shop.promotion(code) else return report.describe_unknown_code(code)
-  basket = Basket.of(items, shop.catalog)
-  explanation = coupon.explain(promotion, Shopper { previous_orders, date }, basket, shop.catalog)
-  report.describe(explanation, promotion, basket, shop.currency_symbol)
+  outcome = coupon.try_code(shop, code, Shopper { previous_orders, date }, items)
+    else return report.describe_unknown_code(code)
+  report.describe(outcome)
 }
 ```
+
+A basket is just its list of items, so you can keep it while you load the store again. Each call looks
+up the code and every item in the store that it's given. If a product isn't there, it fails with
+`BasketError.unknown_product`, whatever the code. An `Outcome` has the `promotion`, the priced `basket`
+and the `currency_symbol` from that load, and the `explanation`. No call takes a promotion.
 
 `Store.from_json` reads a store, and `Store.of` takes the same data as records. To show an
 `Explanation` your own way, read its `verdict`, its `suggestions`, and its `assessment`, which has a
@@ -116,8 +120,9 @@ Each suggestion has its `additions`, a `cost`, a `saving` and an `extra()`. So d
 none unless the text shows one.
 
 ## How far it's checked
-**Proved,** from the records given to `Store.of` and `Basket.of` to the `Explanation`. src/listing.stet
+**Proved,** from the records given to `Store.of` and `try_code` to the `Explanation`. src/listing.stet
 has the main claims, in the store's own terms.
+- An outcome's promotion, products and prices all come from the store that `try_code` was given.
 - A code is accepted exactly when the shopper is eligible, every minimum is reached, there's some
   way to fill the combination, and any discount is for something in the basket that isn't free. A code
   with no minimum and no combination still needs one item that isn't excluded.
@@ -135,8 +140,8 @@ has the main claims, in the store's own terms.
   an ineligible shopper doesn't depend on the basket or on any suggestion.
 - A top-up is only ever more of one product that's in the basket. It's only given to a shopper who is
   short of a minimum and has suggestions, and it isn't one of them.
-- A code is called unattainable just when some condition has no product that helps with it, in the
-  basket or the catalog, and the shopper is eligible. No basket of those products would then qualify.
+- A code is called unattainable just when some condition has no product in the catalog that helps with
+  it, and the shopper is eligible. No basket of the catalog's products would then qualify.
 - Too little is only said to be in stock if no purchase that the stock allows would make the basket
   qualify.
 - A basket is only said to fall short if some purchase that the stock allows would make it qualify.
@@ -145,9 +150,6 @@ has the main claims, in the store's own terms.
   finds the promotion that was listed under it.
 
 Those proofs have limits:
-- They suppose that the basket, the promotion and the catalog all come from one loaded store. **If you
-  load the store again, make the basket again with `Basket.of`.** Otherwise an excluded item may count,
-  or a good basket be refused, with no warning (see REVIEWS.md). The command isn't affected.
 - Brand names that differ only in case or outer spaces are proved to be one brand. Whether any other
   two names are one brand is only tested, both in `excludes` and in `of`.
 - They trust the standard library on which names differ only in case or outer spaces, which of two

@@ -1,16 +1,17 @@
 // The library's entry point: says whether a code works, why not, and what would make it work.
 
-import ./basket { Basket, Line }
+import ./basket { Basket, Item, Line, are_lines_of }
 import ./catalog { Catalog }
 import ./discount { Saving, is_shared_fairly }
 import ./promotion {
   Assessment, Condition, Promotion, Shopper, cents_saved, is_attainable, is_eligible,
-  is_rightly_marked, is_sound, products_of, qualifies,
+  is_rightly_marked, is_sound, qualifies, qualifying_shows_attainable,
 }
 import ./search { Limits, Suggestion, is_more_of_one_product }
 import ./selection { Scope }
 import ./spending { cents_toward }
 import ./stock { can_be_listed }
+import ./store { Store }
 import ./vetting { Request, are_in_stock, can_be_bought, has_nothing_needless, is_within_limits }
 
 pub type Verdict =
@@ -31,7 +32,41 @@ pub data Explanation {
   shortages: List<Condition> = [],     // The conditions that there's too little stock for.
 }
 
-pub fn explain(
+// An explanation, with the promotion and the basket that it's about. They're all from one load of
+// the store, and stay as they are if it's loaded again.
+pub type Outcome {
+  pub readonly promotion: Frozen<Promotion>,
+  pub readonly basket: Basket,
+  pub readonly currency_symbol: Text,
+  pub readonly explanation: Explanation,
+}
+
+// Returns none if the code is unknown. Items that can't be priced are a failure, whatever the code.
+//
+// A Promotion or a Basket only makes sense in the load that it came from. So this takes a code and
+// items, which a caller may keep for as long as they like, and looks both up in the one store.
+pub fn try_code(
+  shop: Store,
+  code: Str,
+  shopper: Shopper,
+  items: [Item],
+  limits: Limits = Limits {},
+) -> Outcome? {
+  claim if succeeds { (result is none) == (shop.promotion(code) is none) }
+  claim if succeeds and result is some(outcome) {
+    shop.promotion(code) == outcome.promotion
+      and are_lines_of(outcome.basket.lines, items, shop.catalog)
+      and outcome.currency_symbol == shop.currency_symbol
+  }
+
+  basket = Basket.of(items, shop.catalog)
+  promotion = try shop.promotion(code)
+  explanation = explain(promotion, shopper, basket, shop.catalog, limits)
+  Outcome { promotion, basket, currency_symbol: shop.currency_symbol, explanation }
+}
+
+// This is private, since the promotion, the basket and the catalog have to be from one load.
+fn explain(
   promotion: Promotion,
   shopper: Shopper,
   basket: Basket,
@@ -92,15 +127,14 @@ pub fn explain(
   }
 
   // Nobody is led on by a code that can't be met, or turned away from one that can.
-  claim if result.verdict is :falls_short | :too_little_stock {
-    is_attainable(promotion, basket.lines, catalog)
-  }
+  claim if result.verdict is :falls_short | :too_little_stock { is_attainable(promotion, catalog) }
 
   claim every lines: List<Line> {
-    if result.verdict is :unattainable
-        and lines.all(line => products_of(basket.lines, catalog).has(line.product)) {
+    if result.verdict is :unattainable and lines.all(line => catalog.products.has(line.product)) {
       not qualifies(promotion, shopper, lines)
     }
+  } by {
+    qualifying_shows_attainable(promotion, shopper, lines, catalog)
   }
 
   // I'm told what I lack only if the stock could make it up, and that there's too little in stock
@@ -126,7 +160,7 @@ pub fn explain(
 
   if not assessment.obstacles.is_empty() { return Explanation { verdict: :ineligible, assessment } }
 
-  dead_ends = promotion.dead_ends(basket, catalog)
+  dead_ends = promotion.dead_ends(catalog)
   if not dead_ends.is_empty() {
     return Explanation { verdict: :unattainable, assessment, dead_ends }
   }

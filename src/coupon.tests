@@ -59,33 +59,15 @@ test "a caller can read which conditions the stock can't meet, and still read th
   expect explanation.assessment.filling.missing == [1, 1]
 }
 
-test "a product in the basket still helps after it has left the catalog" {
-  mug = Place { scope: Scope { skus: Set.of(["mug"]) } }
-  offer = Promotion { code: "MUG", minimums: [Minimum { amount: 10 }], combination: [mug] }
-  shopper = Shopper { previous_orders: 0, date: date("2027-01-06") }
-  filters = ProductEntry { sku: "filters", name: "Filters", category: "gear", price: 3.50 }
-  smaller = Catalog.of([filters], sample.tree())
-  expect explain(offer, shopper, sample.basket([("mug", 1)]), smaller).suggestions.size == 1
-  expect explain(offer, shopper, sample.basket([("house", 1)]), smaller).verdict == :unattainable
-}
-
-test "a caller can read the top-up, which goes by what the catalog has now" {
+test "a caller can read the top-up" {
   discount = Discount { percent: 10 }
   offer = Promotion { code: "A", minimums: [Minimum { amount: 25 }], discount }
   shopper = Shopper { previous_orders: 0, date: date("2027-01-06") }
-  basket = sample.basket([("house", 1), ("mug", 1)])
-  newer = Catalog.of(
-    [
-      ProductEntry { sku: "cup", name: "Tin Cup", category: "mugs", price: 5 },
-      ProductEntry { sku: "house", name: "House Blend", category: "beans", price: 13 },
-    ],
-    sample.tree(),
-  )
-
-  explanation = explain(offer, shopper, basket, newer, Limits { max_suggestions: 1 })
+  basket = sample.basket([("house", 2)])
+  explanation = explain(offer, shopper, basket, sample.catalog(), Limits { max_suggestions: 1 })
   top_up = explanation.top_up else panic("more House Blend would do")
-  expect top_up.additions == [Line { product: newer.products[1], quantity: 1 }]
-  expect top_up.cost == 13 and top_up.saving == 3.30 and top_up.extra() == 9.70
+  expect top_up.additions == [Line { product: sample.product("house"), quantity: 1 }]
+  expect top_up.cost == 12 and top_up.saving == 3.60 and top_up.extra() == 8.40
 }
 
 // Half of the time, returns a number at or near the largest, or a half or a third of it.
@@ -124,12 +106,15 @@ test "the largest prices, amounts and quantities are explained, and the advice w
     }
 
     shop = Store.of(world.store_entry())
-    offer = shop.promotion(world.typed_code) else panic("that's a spelling of the code")
-    basket = Basket.of(items, shop.catalog) catch BasketError.too_large { continue }
     shopper = Shopper { previous_orders: world.previous_orders, date: world.date }
     limits = Limits { ..world.limits, max_cost }
-    explanation = explain(offer, shopper, basket, shop.catalog, limits)
-    expect report.describe(explanation, offer, basket, "$").starts_with(offer.code)
+    found = try_code(shop, world.typed_code, shopper, items, limits) catch BasketError.too_large {
+      continue
+    }
+
+    outcome = found else panic("that's a spelling of the code")
+    expect report.describe(outcome).starts_with(outcome.promotion.code)
+    explanation = outcome.explanation
     var advice = copy explanation.suggestions
     if explanation.top_up is some(top_up) {
       advice.push(top_up)
@@ -137,7 +122,8 @@ test "the largest prices, amounts and quantities are explained, and the advice w
     }
 
     for suggestion in advice {
-      larger = explain(offer, shopper, basket.plus(suggestion.additions), shop.catalog)
+      basket = outcome.basket.plus(suggestion.additions)
+      larger = explain(outcome.promotion, shopper, basket, shop.catalog)
       expect larger.verdict == :accepted and (larger.saving?.total else 0) == suggestion.saving
       followed += 1
     }

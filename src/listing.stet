@@ -161,13 +161,10 @@ pub proof fn codes_find_their_promotions(entry: StoreEntry, code: Str) {
   }
 }
 
-// Load a store, look up a code, make a basket and ask for an explanation. If they all succeed, the
-// explanation is right by the lists that went in, whichever loads the promotion and the basket were
-// kept from.
+// Load a store and try a listed code. If both succeed, the explanation is right by the lists that
+// went in. Nothing else goes in, so no other load can change it.
 pub proof fn explanations_follow_the_lists(
   entry: StoreEntry,
-  promotion_entry: StoreEntry,
-  basket_entry: StoreEntry,
   rules: PromotionEntry,
   code: Str,
   items: [Item],
@@ -175,15 +172,11 @@ pub proof fn explanations_follow_the_lists(
   limits: Limits,
 ) {
   require entry.promotions.has(rules) and unicode.name_key(rules.code) == unicode.name_key(code)
-  require promotion_entry.promotions.has(rules)
 
   spec listing = Listing { store: entry, rules }
   claim if Store.of(entry) returns shop
-      and Store.of(promotion_entry) returns promotion_shop
-      and promotion_shop.promotion(code) returns some(offer)
-      and Store.of(basket_entry) returns basket_shop
-      and Basket.of(items, basket_shop.catalog) returns basket
-      and coupon.explain(offer, shopper, basket, shop.catalog, limits) returns explanation {
+      and coupon.try_code(shop, code, shopper, items, limits) returns some(outcome) {
+    explanation = outcome.explanation
     (explanation.verdict is :accepted) == listing.qualifies(shopper, items)
       and (explanation.verdict is :ineligible) == not listing.is_eligible(shopper)
       and listing.is_assessed_by(explanation.assessment, items)
@@ -204,11 +197,10 @@ pub proof fn explanations_follow_the_lists(
   }
 
   if Store.of(entry) returns shop
-      and Store.of(promotion_entry) returns promotion_shop
-      and promotion_shop.promotion(code) returns some(offer)
-      and Store.of(basket_entry) returns basket_shop
-      and Basket.of(items, basket_shop.catalog) returns basket
-      and coupon.explain(offer, shopper, basket, shop.catalog, limits) returns explanation {
+      and coupon.try_code(shop, code, shopper, items, limits) returns some(outcome) {
+    spec offer = outcome.promotion.value
+    spec basket = outcome.basket
+    spec explanation = outcome.explanation
     same_verdict(listing, shop, offer, shopper, basket.lines, items)
     same_assessment(listing, shop, offer, basket.lines, items, explanation.assessment)
     if explanation.saving is some(saving) {
@@ -217,28 +209,14 @@ pub proof fn explanations_follow_the_lists(
 
     if explanation.top_up is some(top_up) {
       same_sku(shop, basket.lines, items, top_up.additions)
-      same_verdict(
-        listing,
-        shop,
-        offer,
-        shopper,
-        basket.lines + top_up.additions,
-        items + items_of(top_up.additions),
-      )
+      same_verdict_with(listing, shop, offer, shopper, basket.lines, items, top_up.additions)
     }
 
     prove every suggestion in explanation.suggestions {
       listing.qualifies(shopper, items + items_of(suggestion.additions))
         and suggestion.saving.units == listing.cents_saved(items + items_of(suggestion.additions))
     } by {
-      same_verdict(
-        listing,
-        shop,
-        offer,
-        shopper,
-        basket.lines + suggestion.additions,
-        items + items_of(suggestion.additions),
-      )
+      same_verdict_with(listing, shop, offer, shopper, basket.lines, items, suggestion.additions)
     }
   }
 }

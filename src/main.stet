@@ -6,7 +6,7 @@ import io
 import json { Json }
 import system
 import time { Date }
-import ./basket { Basket, Item }
+import ./basket { Item }
 import ./catalog { Count, Price }
 import ./coupon
 import ./promotion { Shopper }
@@ -39,24 +39,16 @@ fn read_store(path: Path) -> Store {
   Store.from_json(io.read(path)) catch e { fail BadInput { message: "in the store: {e}" } }
 }
 
-fn read_basket(path: Path?, shop: Store) -> (Shopper, Basket) {
-  {
-    file = json.decode_strict<BasketFile>(io.reader_or_stdin(path).read_all())
-    (
-      Shopper { previous_orders: file.previous_orders, date: file.date },
-      Basket.of(file.items, shop.catalog),
-    )
-  } catch e {
+fn read_basket(path: Path?) -> BasketFile {
+  json.decode_strict<BasketFile>(io.reader_or_stdin(path).read_all()) catch e {
     fail BadInput { message: "in the basket: {e}" }
   }
 }
 
 fn run(options: Options) -> Answer {
   shop = read_store(options.store.path())
-  (shopper, basket) = read_basket(options.basket.path(), shop)
-  promotion = shop.promotion(options.code)
-    else return Answer { text: report.describe_unknown_code(options.code), is_accepted: false }
-
+  file = read_basket(options.basket.path())
+  shopper = Shopper { previous_orders: file.previous_orders, date: file.date }
   limits = Limits {
     max_units: options.max_units,
     max_cost: options.max_cost,
@@ -64,11 +56,13 @@ fn run(options: Options) -> Answer {
     max_steps: options.max_steps,
   }
 
-  explanation = coupon.explain(promotion, shopper, basket, shop.catalog, limits)
-  Answer {
-    text: report.describe(explanation, promotion, basket, shop.currency_symbol),
-    is_accepted: explanation.verdict is :accepted,
+  found = coupon.try_code(shop, options.code, shopper, file.items, limits) catch e {
+    fail BadInput { message: "in the basket: {e}" }
   }
+
+  outcome = found
+    else return Answer { text: report.describe_unknown_code(options.code), is_accepted: false }
+  Answer { text: report.describe(outcome), is_accepted: outcome.explanation.verdict is :accepted }
 }
 
 fn main() -> u8 {

@@ -3,7 +3,6 @@ import random
 import server/scenarios { CommandResult, run_command, start_command, write_file }
 import ./model
 import ./sample
-import ./store { StoreEntry }
 
 const welcome = `{"code": "WELCOME", "first_order_only": true, "minimums": [{"amount": 25}]}`
 
@@ -579,8 +578,7 @@ test "each option reaches the search" with scenarios {
 test "the command prints what the library does for a generated store" (seed: u64) with scenarios {
   var rng = random.new(seed)
   world = model.random_world(edit rng)
-  outcome = world.run()
-  stdout = report.describe(outcome.explanation, outcome.promotion, outcome.basket, "£")
+  stdout = report.describe(world.run())
 
   limits = world.limits
   var options = "--max-units {limits.max_units} --max-suggestions {limits.max_suggestions}"
@@ -593,7 +591,7 @@ test "the command prints what the library does for a generated store" (seed: u64
   }
 
   scenarios.run(main, autostart: false, () => {
-    write_file("store", json.encode(StoreEntry { ..world.store_entry(), currency_symbol: "£" }))
+    write_file("store", json.encode(world.store_entry()))
     expect run_command("store - {world.typed_code.trim()} {options}", input: json.encode(file))
       == CommandResult { exit_code: if world.qualifies_with([]) { 0 } else { 1 }, stdout }
   })

@@ -2,10 +2,10 @@
 // store's own entries, tries every arrangement and every set, and calls nothing of the library's.
 
 import time { Date }
-import ./basket { Basket, Item }
+import ./basket { Item }
 import ./catalog { Money, ProductEntry }
 import ./categories { CategoryEntry }
-import ./coupon { Explanation }
+import ./coupon { Explanation, Outcome }
 import ./promotion { Obstacle, Promotion, Shopper }
 import ./sample
 import ./search { Limits, Suggestion }
@@ -387,23 +387,18 @@ pub fn random_world(edit rng: Rng, coin: Int = 1) -> World {
 
 pub fn World.store_entry(self) -> StoreEntry {
   promotions = @other_promotions[..1] + [@rules] + @other_promotions[1..]
-  StoreEntry { categories: @categories, catalog: @products, promotions }
+  StoreEntry { currency_symbol: "€", categories: @categories, catalog: @products, promotions }
 }
 
 pub fn World.items(self) -> List<Item> {
   @basket.chunks_by(row => row).map(same => Item { sku: all_skus[same[0]], quantity: same.size })
 }
 
-// What the library made of a world.
-pub data Outcome { promotion: Promotion, basket: Basket, explanation: Explanation }
-
 pub fn World.run(self) -> Outcome {
   shop = Store.of(@store_entry())
-  promotion = shop.promotion(@typed_code) else panic("that's a spelling of the code")
-  basket = Basket.of(@items(), shop.catalog)
   shopper = Shopper { previous_orders: @previous_orders, date: @date }
-  explanation = coupon.explain(promotion, shopper, basket, shop.catalog, @limits)
-  Outcome { promotion, basket, explanation }
+  coupon.try_code(shop, @typed_code, shopper, @items(), @limits)
+    else panic("that's a spelling of the code")
 }
 
 // Returns how many suggestions were made.

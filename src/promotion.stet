@@ -110,46 +110,40 @@ pub fn Promotion.would_accept(
 // Returns what's asked for by each condition that no purchase could meet. Stock is left out of it,
 // since a basket that holds more than the stock isn't refused for that. The discount's comes last,
 // unless it would repeat another's words.
-pub fn Promotion.dead_ends(self, basket: Basket, catalog: Catalog) -> List<Scope> {
-  claim result.is_empty() == is_attainable(self, basket.lines, catalog)
+pub fn Promotion.dead_ends(self, catalog: Catalog) -> List<Scope> {
+  claim result.is_empty() == is_attainable(self, catalog)
 
   var found = List<Scope>()
   for minimum in @minimums {
-    if not @sells_toward(minimum, basket, catalog) { found.push(minimum.scope) }
+    if not @sells_toward(minimum, catalog) { found.push(minimum.scope) }
   }
 
   for place in @combination {
-    if not @sells_for(place, basket, catalog) { found.push(place.scope) }
+    if not @sells_for(place, catalog) { found.push(place.scope) }
   }
 
   if @discount?.minimum() is some(minimum)
       and not found.any(scope => scope.description == minimum.scope.description)
-      and not @sells_toward(minimum, basket, catalog) {
+      and not @sells_toward(minimum, catalog) {
     found.push(minimum.scope)
   }
 
   found
 }
 
-fn Promotion.sells_toward(self, minimum: Minimum, basket: Basket, catalog: Catalog) -> Bool {
-  claim result == any product in products_of(basket.lines, catalog) {
+fn Promotion.sells_toward(self, minimum: Minimum, catalog: Catalog) -> Bool {
+  claim result == any product in catalog.products {
     product.price > 0 and counts_toward(product, minimum.scope, @exclusions)
   }
 
-  is_any_sold(basket, catalog, product => minimum.is_helped_by(product, @exclusions))
+  catalog.products.any(product => minimum.is_helped_by(product, @exclusions))
 }
 
-fn Promotion.sells_for(self, place: Place, basket: Basket, catalog: Catalog) -> Bool {
-  claim result == any product in products_of(basket.lines, catalog) {
-    counts_toward(product, place.scope, @exclusions)
-  }
+fn Promotion.sells_for(self, place: Place, catalog: Catalog) -> Bool {
+  claim result
+    == any product in catalog.products { counts_toward(product, place.scope, @exclusions) }
 
-  is_any_sold(basket, catalog, product => mark(product, place.scope, @exclusions) is :counts)
-}
-
-// The basket may have been filled before one of its products left the catalog.
-fn is_any_sold(basket: Basket, catalog: Catalog, helps: fn(Product) -> Bool) -> Bool {
-  basket.lines.any(line => helps(line.product)) or catalog.products.any(product => helps(product))
+  catalog.products.any(product => mark(product, place.scope, @exclusions) is :counts)
 }
 
 fn Promotion.obstacles(self, shopper: Shopper) -> List<Obstacle> {
@@ -209,9 +203,9 @@ pub proof fn excluded_items_save_nothing(
   claim cents_saved(promotion, before + excluded + after) == cents_saved(promotion, before + after)
 }
 
-// Something in the basket or the catalog would help with each condition.
-pub spec fn is_attainable(promotion: Promotion, lines: [Line], catalog: Catalog) -> Bool {
-  products = products_of(lines, catalog)
+// Something in the catalog would help with each condition.
+pub spec fn is_attainable(promotion: Promotion, catalog: Catalog) -> Bool {
+  products = catalog.products
   (every minimum in promotion.minimums {
     any product in products {
       product.price > 0 and counts_toward(product, minimum.scope, promotion.exclusions)
@@ -227,8 +221,14 @@ pub spec fn is_attainable(promotion: Promotion, lines: [Line], catalog: Catalog)
     }
 }
 
-pub spec fn products_of(lines: [Line], catalog: Catalog) -> [Product] {
-  lines.map(line => line.product) + catalog.products
+pub proof fn qualifying_shows_attainable(
+  promotion: Promotion,
+  shopper: Shopper,
+  lines: [Line],
+  catalog: Catalog,
+) {
+  require every line in lines { catalog.products.has(line.product) }
+  claim if qualifies(promotion, shopper, lines) { is_attainable(promotion, catalog) }
 }
 
 // The assessment has the right shortfalls and total to discount for these lines, and shares out

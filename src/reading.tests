@@ -5,7 +5,7 @@ import random
 import ./basket { Line }
 import ./combination { Filling }
 import ./model {
-  Outcome, Units, World, is_from_any, look_the_same, low_stock_world, random_world, top_up_world,
+  Units, World, is_from_any, look_the_same, low_stock_world, random_world, top_up_world,
 }
 import ./promotion { Obstacle }
 import ./report
@@ -13,10 +13,6 @@ import ./search { Suggestion }
 import ./selection { Mark }
 import ./spending { Spending }
 import ./store { MinimumEntry, PlaceEntry, ScopeEntry }
-
-fn printed(outcome: Outcome) -> Text {
-  report.describe(outcome.explanation, outcome.promotion, outcome.basket, "€")
-}
 
 fn euros(cents: Int) -> Text { "€{(cents / 100).with_commas()}.{(cents % 100).zero_pad(2)}" }
 
@@ -254,7 +250,7 @@ fn check_suggestion(world: World, line: Str, suggestion: Suggestion) {
   expect units == units_of(suggestion.additions) and world.is_worth_suggesting(units)
   expect cost == euros(world.cents(units))
 
-  followed = printed(World { ..world, basket: world.basket + units }.run())
+  followed = report.describe(World { ..world, basket: world.basket + units }.run())
   expect followed.starts_with("{world.rules.code} works with this basket.\n")
   expect (promise is none) == (world.rules.discount is none)
 
@@ -306,7 +302,7 @@ fn check_reasons(world: World, paragraph: [Text], scopes: [ScopeEntry], trouble:
 fn check_text(world: World) -> Int {
   outcome = world.run()
   explanation = outcome.explanation
-  paragraphs = pieces(printed(outcome), "\n\n").map(paragraph => pieces(paragraph, "\n"))
+  paragraphs = pieces(report.describe(outcome), "\n\n").map(paragraph => pieces(paragraph, "\n"))
   code = world.rules.code
 
   // In these three cases that's the whole text, so there's nothing in it about what to buy.
@@ -403,7 +399,7 @@ test "the text is right for fixed stores, many of which have a top-up to follow"
   for _ in 0..600 {
     world = top_up_world(edit rng)
     _ = check_text(world)
-    if printed(world.run()).contains("Or add more") { top_ups += 1 }
+    if report.describe(world.run()).contains("Or add more") { top_ups += 1 }
   }
 
   expect top_ups > 60
@@ -415,7 +411,7 @@ test "the text is right for fixed stores with little stock, many of which have t
   for _ in 0..1_000 {
     world = low_stock_world(edit rng)
     _ = check_text(world)
-    if printed(world.run()).contains("too little is in stock") { understocked += 1 }
+    if report.describe(world.run()).contains("too little is in stock") { understocked += 1 }
   }
 
   expect understocked > 100

@@ -1,7 +1,7 @@
 // The library example in README.md.
 
 import time { Date }
-import ./basket { Basket, Item }
+import ./basket { Item }
 import ./coupon
 import ./promotion { Shopper }
 import ./report
@@ -9,10 +9,9 @@ import ./sample
 import ./store { Store }
 
 fn answer(shop: Store, code: Str, items: [Item], previous_orders: Size, date: Date) -> Text {
-  promotion = shop.promotion(code) else return report.describe_unknown_code(code)
-  basket = Basket.of(items, shop.catalog)
-  explanation = coupon.explain(promotion, Shopper { previous_orders, date }, basket, shop.catalog)
-  report.describe(explanation, promotion, basket, shop.currency_symbol)
+  outcome = coupon.try_code(shop, code, Shopper { previous_orders, date }, items)
+    else return report.describe_unknown_code(code)
+  report.describe(outcome)
 }
 
 test "the README's example answers a shopper" {

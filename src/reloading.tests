@@ -1,25 +1,31 @@
 // A shopper's basket is kept while the example store is changed and loaded again.
 
 import json
-import ./basket { Basket, BasketError, Item }
+import ./basket { BasketError, Item }
 import ./categories { CategoryEntry }
-import ./coupon
+import ./coupon { Outcome }
 import ./promotion { Shopper }
 import ./report
 import ./sample
 import ./store { Store, StoreEntry }
 
-// Returns the text for a basket that was made before the change.
+fn try_first_order(shop: Store, code: Str, items: [Item]) -> Outcome {
+  shopper = Shopper { previous_orders: 0, date: sample.date("2027-01-07") }
+  coupon.try_code(shop, code, shopper, items) else panic("the example has that code")
+}
+
+// Tries a basket before the change, and returns its text afterward.
 fn after_reload(code: Str, wanted: [(Str, Int)], change: fn(edit StoreEntry)) -> Text {
   var entry = json.decode_strict<StoreEntry>(sample.example_json())
-  items = wanted.map(((sku, quantity)) => Item { sku, quantity })
-  kept = Basket.of(items, Store.of(entry).catalog)
+  var shop = Store.of(entry)
+  kept = sample.items(wanted)
+  earlier = try_first_order(shop, code, kept)
+  earlier_text = report.describe(earlier)
 
   change(edit entry)
   shop = Store.of(entry)
-  offer = shop.promotion(code) else panic("the example has that code")
-  shopper = Shopper { previous_orders: 0, date: sample.date("2027-01-07") }
-  report.describe(coupon.explain(offer, shopper, kept, shop.catalog), offer, kept, "$")
+  expect report.describe(earlier) == earlier_text
+  report.describe(try_first_order(shop, code, kept))
 }
 
 fn add_tea(edit entry: StoreEntry) {
@@ -58,15 +64,4 @@ test "a product that has left the catalog is an error" {
   items = [("house", 3), ("mug", 1)]
   expect after_reload("EMBERSET", items, drop_mug) fails BasketError.unknown_product("mug")
   expect after_reload("EMBERSET", items, _ => {}).starts_with("EMBERSET works")
-}
-
-test "a kept promotion doesn't accept what it excludes" {
-  var entry = json.decode_strict<StoreEntry>(sample.example_json())
-  kept = Store.of(entry).promotion("WELCOME") else panic("the example has that code")
-
-  add_tea(edit entry)
-  shop = Store.of(entry)
-  cards = Basket.of([Item { sku: "card", quantity: 2 }], shop.catalog)
-  shopper = Shopper { previous_orders: 0, date: sample.date("2027-01-07") }
-  expect coupon.explain(kept, shopper, cards, shop.catalog).verdict != :accepted
 }

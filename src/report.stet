@@ -5,7 +5,7 @@ import unicode
 import ./basket { Basket, Line }
 import ./catalog { Money }
 import ./combination { Filling }
-import ./coupon { Explanation }
+import ./coupon { Explanation, Outcome }
 import ./promotion { Condition, Obstacle, Promotion }
 import ./search { Suggestion }
 import ./selection { Mark, Scope }
@@ -13,14 +13,10 @@ import ./spending { Minimum, Spending }
 
 type Writer { promotion: read Promotion, basket: read Basket, currency_symbol: Str }
 
-// `promotion` and `basket` are the ones that were explained.
-pub fn describe(
-  explanation: Explanation,
-  promotion: Promotion,
-  basket: Basket,
-  currency_symbol: Str,
-) -> Text {
-  writer = Writer { promotion, basket, currency_symbol }
+pub fn describe(outcome: Outcome) -> Text {
+  explanation = outcome.explanation
+  promotion = outcome.promotion.value
+  writer = Writer { promotion, basket: outcome.basket, currency_symbol: outcome.currency_symbol }
   paragraphs: List<Text> = match explanation.verdict {
     :accepted => [sentence("{promotion.code} works with this basket.")]
       + writer.conditions(explanation)
@@ -44,18 +40,11 @@ pub fn describe(
 }
 
 // What an ineligible shopper reads has nothing to do with their basket, or with any suggestion.
-pub proof fn the_ineligible_only_hear_why(
-  one: Explanation,
-  other: Explanation,
-  promotion: Promotion,
-  one_basket: Basket,
-  other_basket: Basket,
-  symbol: Str,
-) {
-  require one.verdict is :ineligible and other.verdict is :ineligible
-  require one.assessment.obstacles == other.assessment.obstacles
-  claim describe(one, promotion, one_basket, symbol)
-    == describe(other, promotion, other_basket, symbol)
+pub proof fn the_ineligible_only_hear_why(one: Outcome, other: Outcome) {
+  require one.promotion == other.promotion
+  require one.explanation.verdict is :ineligible and other.explanation.verdict is :ineligible
+  require one.explanation.assessment.obstacles == other.explanation.assessment.obstacles
+  claim describe(one) == describe(other)
 }
 
 pub fn describe_unknown_code(code: Str) -> Text {

@@ -1,16 +1,19 @@
-import ./basket { Item }
 import ./promotion { Shopper }
 import ./sample
 import ./search { Limits }
 import ./store { Store }
 
-// `conditions` are a promotion's fields in JSON. The shopper has ordered before.
+// The shopper has ordered before.
+fn text_for(shop: Store, code: Str, items: [(Str, Int)], limits: Limits = Limits {}) -> Text {
+  shopper = Shopper { previous_orders: 1, date: sample.date("2027-01-06") }
+  outcome = coupon.try_code(shop, code, shopper, sample.items(items), limits)
+  describe(outcome else panic("the test lists its code"))
+}
+
+// `conditions` are a promotion's fields in JSON.
 fn report(conditions: Str, items: [(Str, Int)], limits: Limits = Limits {}) -> Text {
   shop = Store.from_json(sample.store_json(`{"code": "BREW", ` + conditions + `}`))
-  brew = shop.promotion("BREW") else panic("the code is BREW")
-  basket = sample.basket(items)
-  shopper = Shopper { previous_orders: 1, date: sample.date("2027-01-06") }
-  describe(coupon.explain(brew, shopper, basket, shop.catalog, limits), brew, basket, "$")
+  text_for(shop, "BREW", items, limits)
 }
 
 test "a minimum marks each line, and a near miss is told what to add" {
@@ -97,10 +100,7 @@ test "a discount that's only for a free product can't be had, which is only said
 test "a code whose percent rounds to nothing still works" {
   source = sample.store_json(`{"code": "ONE", "discount": {"percent": 1}}`)
   shop = Store.from_json(source.replace("3.50", "0.25"))
-  one = shop.promotion("ONE") else panic("the code is ONE")
-  basket = Basket.of([Item { sku: "filters" }], shop.catalog)
-  shopper = Shopper { previous_orders: 0, date: sample.date("2027-01-06") }
-  text = describe(coupon.explain(one, shopper, basket, shop.catalog), one, basket, "$")
+  text = text_for(shop, "ONE", [("filters", 1)])
   expect text.starts_with("ONE works with this basket.\n")
   expect text.ends_with("You save $0.00, and pay $0.25.\n  1 x Filters  $0.25  $0.00 off\n")
 }
@@ -119,10 +119,7 @@ fn report_on_mugs(tin_name: Str, conditions: Str, sku: Str) -> Text {
     }
     `
   shop = Store.from_json(source.replace("TIN_NAME", tin_name).replace("CONDITIONS", conditions))
-  ten = shop.promotion("TEN") else panic("the code is TEN")
-  basket = Basket.of([Item { sku }], shop.catalog)
-  shopper = Shopper { previous_orders: 0, date: sample.date("2027-01-06") }
-  describe(coupon.explain(ten, shopper, basket, shop.catalog), ten, basket, "$")
+  text_for(shop, "TEN", [(sku, 1)])
 }
 
 test "a suggested product is given by its SKU too, if another's name looks the same" {
@@ -165,11 +162,7 @@ test "categories with the same name are told apart by the ones above them" {
       }]
     }
     `
-  shop = Store.from_json(source)
-  step = shop.promotion("STEP") else panic("the code is STEP")
-  basket = Basket.of([Item { sku: "brogues" }, Item { sku: "wellies" }], shop.catalog)
-  shopper = Shopper { previous_orders: 0, date: sample.date("2027-01-06") }
-  expect describe(coupon.explain(step, shopper, basket, shop.catalog), step, basket, "$") == """
+  expect text_for(Store.from_json(source), "STEP", [("brogues", 1), ("wellies", 1)]) == """
     STEP doesn't work with this basket yet.
 
     Not met: spend $50.00 on anything in Women > Shoes. $0.00 counts, so you're $50.00 short.

@@ -36,9 +36,11 @@ pub fn catalog() -> Catalog {
   Catalog.of(json.decode<List<ProductEntry>>(catalog_json), tree())
 }
 
-pub fn basket(items: [(Str, Int)]) -> Basket {
-  Basket.of(items.map(((sku, quantity)) => Item { sku, quantity }), catalog())
+pub fn items(wanted: [(Str, Int)]) -> List<Item> {
+  wanted.map(((sku, quantity)) => Item { sku, quantity })
 }
+
+pub fn basket(wanted: [(Str, Int)]) -> Basket { Basket.of(items(wanted), catalog()) }
 
 pub fn category(id: Str) -> Category { tree().find(id) else panic("the sample lists it") }
 

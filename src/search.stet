@@ -127,7 +127,7 @@ pub fn find_additions(
 
   var top_up: Suggestion? = none
   if not suggestions.is_empty() and assessment.spending.any(each => each.shortfall > 0) {
-    top_up = problem.best_top_up(promotion, basket, catalog, max_units)
+    top_up = problem.best_top_up(promotion, basket, max_units)
     if top_up is some(set) and suggestions.has(set) { top_up = none }
   }
 

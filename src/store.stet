@@ -79,7 +79,8 @@ pub PromotionError is Shown {
 pub type Store {
   pub readonly currency_symbol: Text,
   pub readonly catalog: Catalog,
-  promotions: Map<Text, Promotion>,
+  // Each is shared with its outcomes, as it may be large.
+  promotions: Map<Text, Frozen<Promotion>>,
   pub readonly tree: ProofOnly<Tree>,  // The products' and promotions' categories came from this.
 }
 
@@ -91,22 +92,24 @@ pub fn Store.of(entry: StoreEntry) -> Store {
 
   tree = Tree.of(entry.categories)
   catalog = Catalog.of(entry.catalog, tree)
-  var promotions = Map<Text, Promotion>()
+  var promotions = Map<Text, Frozen<Promotion>>()
   for at, each in entry.promotions {
     invariant are_promotions_of(promotions, entry.promotions[..at], tree)
 
     key = unicode.name_key(each.code)
     if promotions.has(key) { fail PromotionError { code: each.code, problem: :repeated } }
-    promotions[key] = each.resolve(tree, catalog) catch problem {
+    promotion = each.resolve(tree, catalog) catch problem {
       fail PromotionError { code: each.code, problem }
     }
+
+    promotions[key] = Frozen.of(promotion)
   }
 
   Store { currency_symbol: entry.currency_symbol, catalog, promotions, tree: proof_only(tree) }
 }
 
 // Shoppers type their codes, so case and surrounding spaces don't matter.
-pub fn Store.promotion(self, code: Str) -> read Promotion? {
+pub fn Store.promotion(self, code: Str) -> read Frozen<Promotion>? {
   @promotions.get(unicode.name_key(code))
 }
 
@@ -210,7 +213,7 @@ pub spec fn is_store_of(shop: Store, entry: StoreEntry) -> Bool {
 }
 
 spec fn are_promotions_of(
-  by_key: Map<Text, Promotion>,
+  by_key: Map<Text, Frozen<Promotion>>,
   entries: [PromotionEntry],
   tree: Tree,
 ) -> Bool {

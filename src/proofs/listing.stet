@@ -3,6 +3,7 @@
 part of listing
 
 import ../spending
+import ../vetting
 
 spec fn is_loaded(listing: Listing, shop: Store, offer: Promotion) -> Bool {
   store.is_store_of(shop, listing.store) and store.is_promotion_of(offer, listing.rules, shop.tree)
@@ -156,6 +157,25 @@ proof fn same_verdict(
 
   same_discount(listing, shop, offer, lines, items)
   same_terms(listing, shop, offer, lines, items)
+}
+
+proof fn same_verdict_with(
+  listing: Listing,
+  shop: Store,
+  offer: Promotion,
+  shopper: Shopper,
+  lines: [Line],
+  items: [Item],
+  additions: [Line],
+) {
+  require is_loaded(listing, shop, offer) and are_lines_of(lines, items, shop.catalog)
+  require vetting.are_in_stock(additions, lines, shop.catalog)
+  claim promotion.qualifies(offer, shopper, lines + additions)
+    == listing.qualifies(shopper, items + items_of(additions))
+  claim promotion.cents_saved(offer, lines + additions)
+    == listing.cents_saved(items + items_of(additions))
+
+  same_verdict(listing, shop, offer, shopper, lines + additions, items + items_of(additions))
 }
 
 proof fn same_assessment(

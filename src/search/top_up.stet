@@ -13,13 +13,7 @@ data Sharing {
 }
 
 // Returns the top-up that ranks first. A tie goes to the product that's earlier in the basket.
-fn Problem.best_top_up(
-  self,
-  promotion: Promotion,
-  basket: Basket,
-  catalog: Catalog,
-  max_units: Int,
-) -> Suggestion? {
+fn Problem.best_top_up(self, promotion: Promotion, basket: Basket, max_units: Int) -> Suggestion? {
   claim if result is some(top_up) { is_more_of_one_product(top_up.additions, basket.lines) }
 
   in_basket = basket.units_by_sku()
@@ -28,8 +22,7 @@ fn Problem.best_top_up(
   for own in basket.lines {
     invariant if best is some(found) { is_more_of_one_product([found.line], basket.lines) }
 
-    // The basket may have been filled before the catalog changed.
-    product = catalog.find(own.product.sku) else continue
+    product = own.product
     units = @units_to_cover(product, promotion) else continue
     if units > max_units { continue }
     if stock.units_left(product, in_basket) is some(left) and units > left { continue }
