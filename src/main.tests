@@ -633,3 +633,35 @@ test "a reader that goes away ends the tool with 141" with scenarios {
     expect process.wait_for_exit(1m) == 141
   })
 }
+
+// Tries a code in the example store, which has `fifth` as another promotion if it isn't empty.
+fn try_example(arguments: Str, sku: Str, quantity: Int, fifth: Str = "") -> CommandResult {
+  write_file("example", sample.example_json(fifth))
+  write_file("basket", basket_json(0, sku, quantity).replace("2027-01-06", "2027-01-07"))
+  run_command(arguments)
+}
+
+test "a null list in any `of` makes the store invalid, whichever code is typed" with scenarios {
+  list = each("skus", "categories", "brands")
+  (condition, path) = each(
+    (`"discount": {"percent": 50, "of": OF}`, "discount"),
+    (`"minimums": [{"amount": 5, "of": OF}]`, "minimums[0]"),
+    (`"combination": [{"of": OF}]`, "combination[0]"),
+  )
+  with_tool(() => {
+    half = `{"code": "HALF", ` + condition.replace("OF", "\{\"{list}\": null}") + `}`
+    for code in ["HALF", "COFFEE30", "HELLO"] {
+      run = try_example("example basket {code}", "card", 2, half)
+      expect run.exit_code == 2 and run.stdout.is_empty()
+      expect run.stderr.contains("\"promotions[4].{path}.of.{list}\"")
+    }
+  })
+}
+
+test "a list that's left out allows anything, and a null cap is no cap" with scenarios {
+  with_tool(() => {
+    half = `{"code": "HALF", "discount": {"percent": 50, "of": {}, "cap": null}}`
+    run = try_example("example basket HALF", "card", 2, half)
+    expect run.exit_code == 0 and run.stdout.contains("You save $25.00, and pay $25.00.")
+  })
+}
