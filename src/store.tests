@@ -1,3 +1,5 @@
+import random
+import ./model
 import ./promotion { Shopper }
 import ./sample { category, date }
 
@@ -100,4 +102,40 @@ test "a misspelled field, an empty list or a number out of range is refused" {
     `"combination": [{"quantity": 0}]`,
   )
   expect load(`{"code": "A", ` + field + `}`) fails json.Error { .. }
+}
+
+// A place in some JSON, as `put_at` takes it and as a message shows it.
+data Field { steps: List<Text>, shown: Text }
+
+fn lists_in(value: json.Tree, at: Field) -> List<Field> {
+  var found = List<Field>()
+  if value is :list(items) {
+    found.push(at)
+    for row, item in items {
+      found += lists_in(item, Field { steps: at.steps + ["{row}"], shown: "{at.shown}[{row}]" })
+    }
+  } else if value is :object(members) {
+    for row, name in members.names {
+      shown = "{at.shown}.{name}".trim_prefix(".")
+      found += lists_in(members.values[row], Field { steps: at.steps + [name], shown })
+    }
+  }
+
+  found
+}
+
+test "null is never taken for a list, anywhere in a store, and the field is named" (seed: u64) {
+  var rng = random.new(seed)
+  source = json.decode<json.Tree>(json.encode(model.random_world(edit rng).store_entry()))
+  lists = lists_in(source, Field { steps: [], shown: "" })
+  field = rng.choice(lists) else panic("a store has lists")
+
+  var changed = copy source
+  expect changed.put_at(field.steps.map(step => step[..]), :null)
+  _ = Store.from_json(changed.json()) catch json.Error(e) {
+    expect e.path == field.shown
+    return
+  }
+
+  panic("the store was loaded, though {field.shown} is null")
 }
