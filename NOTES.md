@@ -55,7 +55,8 @@ None.
 - The Turkish "IŞIK" isn't the brand "Işık". Case follows Unicode's default rules, which pair I with i.
 - A promotion that names an unknown category or SKU makes the whole store invalid. It may name a
   brand that the store doesn't sell.
-- An empty list in `of` is refused, since it could mean everything or nothing.
+- An empty list in `of` is refused, since it could mean everything or nothing. So is `null`, which is
+  how some exporters write one.
 - Sets are in order of lowest extra, then fewest units, then lowest price. The first is always
   suggested. The other suggestions are the sets with the fewest units, earliest first. They're all
   listed in that order, with or without a discount.

@@ -67,7 +67,8 @@ Both are JSON, as in example/. A field with `?` may be left out, and an unknown 
 | The basket | `date`, `previous_orders`, and `items`, each with `sku` and `quantity`? |
 
 A category includes those below it. A product has to match every list that `of` gives, and is
-excluded if it matches any list in `excludes`.
+excluded if it matches any list in `excludes`. To allow anything, leave a list out of `of`. If it's `[]`
+or `null` there, the store is refused.
 
 A discount is for the lines that match its `of` and aren't excluded, and the code needs one that
 isn't free. A percent is taken once, of their total, to the nearest cent with a half going up, and

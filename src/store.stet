@@ -48,6 +48,9 @@ pub data MinimumEntry { amount: Amount, of: ScopeEntry = ScopeEntry {} }
 pub data PlaceEntry { quantity: Quantity = 1, of: ScopeEntry = ScopeEntry {} }
 pub data ScopeEntry { categories: Names? = none, brands: Names? = none, skus: Names? = none }
 
+// Some exporters write an empty list as null, so that isn't the same as leaving the list out.
+pub ScopeEntry is Json { null_is_none = false }
+
 // An empty list could mean everything or nothing, and the wrong guess would give discounts away.
 pub type Names = List<Text> where not it.is_empty(), "can't be empty; leave it out to allow any"
 
