@@ -665,3 +665,23 @@ test "a list that's left out allows anything, and a null cap is no cap" with sce
     expect run.exit_code == 0 and run.stdout.contains("You save $25.00, and pay $25.00.")
   })
 }
+
+test "asking for help is bad input if there's any other argument" with scenarios {
+  code = each("-h", "--help", "COFFEE30 -h")
+  with_tool(() => {
+    run = try_example("example basket {code}", "house", 3)
+    expect run.exit_code == 2 and run.stdout.is_empty() and not run.stderr.is_empty()
+  })
+}
+
+test "help alone prints the usage, and after -- it's an ordinary code" with scenarios {
+  word = each("-h", "--help")
+  with_tool(() => {
+    alone = run_command(word)
+    expect alone.exit_code == 0 and alone.stdout.starts_with("usage: coupon ")
+
+    stdout = "There's no promotion with the code \"{word}\". Please check its spelling.\n"
+    expect try_example("-- example basket {word}", "house", 3)
+      == CommandResult { exit_code: 1, stdout }
+  })
+}
