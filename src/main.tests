@@ -685,3 +685,24 @@ test "help alone prints the usage, and after -- it's an ordinary code" with scen
       == CommandResult { exit_code: 1, stdout }
   })
 }
+
+// Only the first of these is a code that works with 3 x House Blend.
+const odd_arguments: List<Text> = [
+  "COFFEE30", "WELCOME", "HELLO", "help", "''", "-", "--", "-h", "-hh", "--help", "--help=1", "-?",
+  "-V", "--version", "--completions", "bash", "--max-units", "--max-units=2", "2",
+]
+
+test "with a store and a basket, the exit code is 0 just when the code works" (seed: u64)
+    with scenarios {
+  var rng = random.new(seed), words: List<Text> = ["example", "basket"]
+  if rng.below(2) == 0 { words.push("COFFEE30") }
+  for _ in 0..rng.below(4) {
+    words.insert(rng.below(words.size + 1), odd_arguments[rng.below(odd_arguments.size)])
+  }
+
+  with_tool(() => {
+    run = try_example(words.join(" "), "house", 3)
+    expect (run.exit_code == 0) == run.stdout.starts_with("COFFEE30 works with this basket.")
+    expect run.exit_code != 0 or words.has("COFFEE30")
+  })
+}
