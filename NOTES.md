@@ -19,6 +19,7 @@ None.
 10. A top-up is only ever more of one product that's already in my basket.
 11. An answer never mixes two loads of the store, so an excluded item never counts, however old my
     basket is.
+12. When the command is given a store and a basket, its exit code is 0 only if the code works.
 
 ## Other rules
 - A near miss is, by default, at most 3 more units, whose extra is no more than the basket costs. So

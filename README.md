@@ -42,7 +42,13 @@ already a suggestion, the paragraph is left out, and the next best doesn't repla
 
 The example also has `EMBERSET`, a combination, and `WELCOME`, for a first order. Give `-` as the
 basket to read it from standard input. The exit code is 0 if the code works, 1 if it's refused or
-unknown, 2 for bad input and 3 if the output couldn't be written.
+unknown, 2 for bad input and 3 if the output couldn't be written. `-h` or `--help` prints the
+usage and exits with 0 only if it's the sole argument. With any other, it's bad input.
+
+**A checkout should put `--` before the store, the basket and the code,** and after any options. Then
+whatever the shopper typed is taken as a code, even if it starts with a dash:
+
+    tmp/main --max-suggestions 2 -- store.json basket.json "$code"
 
 | Option | Limits | By default |
 |-|-|-|

@@ -65,8 +65,19 @@ fn run(options: Options) -> Answer {
   Answer { text: report.describe(outcome), is_accepted: outcome.explanation.verdict is :accepted }
 }
 
+// Help exits with 0, which tells a checkout that the code works, and a shopper may type "-h".
+fn read_options() -> Options {
+  cli.read<Options>("coupon", prints_help: false) catch e {
+    if e.reason is :help and Env.args().size > 1 {
+      fail cli.invalid("coupon", "-h or --help has to be the only argument")
+    }
+
+    fail e
+  }
+}
+
 fn main() -> u8 {
-  options = cli.read<Options>("coupon") catch e { return cli.report(e) }
+  options = read_options() catch e { return cli.report(e) }
   answer = run(options) catch e {
     return io.report(2, "coupon: {system.unquoted_line(e.message)}")
   }

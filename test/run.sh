@@ -44,3 +44,8 @@ expect_text err 'no such file or folder'
 
 expect_exit 0 "$PROGRAM" --help
 expect_text out usage
+
+expect_exit 2 "$PROGRAM" "$example/store.json" "$example/basket.json" --help
+expect_text err 'has to be the only argument'
+expect_exit 1 "$PROGRAM" --max-suggestions 2 -- "$example/store.json" - --help < larger.json
+expect_text out 'no promotion with the code "--help"'
