@@ -706,3 +706,34 @@ test "with a store and a basket, the exit code is 0 just when the code works" (s
     expect run.exit_code != 0 or words.has("COFFEE30")
   })
 }
+
+test "a code that's pasted with invisible characters gets the same answer" with scenarios {
+  pasted = each(
+    "COFFEE30\u{200b}",
+    "COFFEE30 \u{200b}",
+    "\u{feff}coffee30",
+    "COF\u{ad}FEE30",
+    "\u{200e}COFFEE30\u{200e}",
+  )
+  with_tool(() => {
+    plain = try_example("example basket COFFEE30", "house", 3)
+    expect plain.exit_code == 0 and try_example("example basket '{pasted}'", "house", 3) == plain
+  })
+}
+
+test "a space or punctuation inside a code still counts" with scenarios {
+  typed = each("COFFEE 30", "COFFEE-30")
+  with_tool(() => {
+    run = try_example("example basket '{typed}'", "house", 3)
+    expect run.exit_code == 1 and run.stdout.starts_with("There's no promotion with the code")
+  })
+}
+
+test "invisible characters in a listed code are ignored too" with scenarios {
+  with_tool(() => {
+    expect try_example("example basket tea", "house", 1, `{"code": "TEA\u200b"}`).exit_code == 0
+
+    twice = try_example("example basket tea", "house", 1, `{"code": "WELCOME\u200b"}`)
+    expect twice.exit_code == 2 and twice.stderr.ends_with("is listed twice\n")
+  })
+}
