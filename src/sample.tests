@@ -2,6 +2,7 @@
 
 import json
 import time { Date }
+import unicode
 import ./basket { Basket, Item }
 import ./catalog { Catalog, Product, ProductEntry }
 import ./categories { Category, CategoryEntry, Tree }
@@ -47,6 +48,20 @@ pub fn category(id: Str) -> Category { tree().find(id) else panic("the sample li
 pub fn product(sku: Str) -> Product { catalog().find(sku) else panic("the sample lists it") }
 
 pub fn date(text: Str) -> Date { Date.read(text) else panic("the test gives a real date") }
+
+// Returns all of Unicode's spaces, punctuation and invisible characters.
+pub fn fillers() -> List<Char> {
+  var found = List<Char>()
+  for number in 0..=0x10ffff {
+    char = Char.of(u32(number)) else continue
+    kind = unicode.category(char).label
+    if kind[0] is 'P' | 'Z' or kind == "Cc" or kind == "Cf" or unicode.is_default_ignorable(char) {
+      found.push(char)
+    }
+  }
+
+  found
+}
 
 // `promotions` is the inside of a JSON list.
 pub fn store_json(promotions: Str) -> Text {

@@ -40,22 +40,8 @@ fn is_taken_for(named: Str, listed: Product) -> Bool {
 
 fn mug_from(brand: Str) -> Product { Product { ..product("mug"), brand: Brand(brand) } }
 
-// Returns all of Unicode's spaces, punctuation and invisible characters.
-fn fillers() -> List<Char> {
-  var found = List<Char>()
-  for number in 0..=0x10ffff {
-    char = Char.of(u32(number)) else continue
-    kind = unicode.category(char).label
-    if kind[0] is 'P' | 'Z' or kind == "Cc" or kind == "Cf" or unicode.is_default_ignorable(char) {
-      found.push(char)
-    }
-  }
-
-  found
-}
-
 test "no space, punctuation or invisible character, anywhere in a name, makes another brand" {
-  all_fillers = fillers()
+  all_fillers = sample.fillers()
   expect all_fillers.size > 5_000
 
   // The last two each have a pair of characters that's joined into one if they're side by side.

@@ -67,6 +67,42 @@ test "a code is found however it's typed" {
   expect store.promotion(" sAVE10 ")?.code == "Save10" and store.promotion("save1") is none
 }
 
+fn store_listing(codes: [Str]) -> Store {
+  promotions = codes.map(code => PromotionEntry { code })
+  Store.of(StoreEntry { categories: [], catalog: [], promotions })
+}
+
+test "no invisible character, anywhere, makes another code, but inner spaces and punctuation do" {
+  // The last has a letter and an accent, which are joined into one if they're side by side.
+  code = each("AB", " A ", "e\u{301}")
+  plain = store_listing([code])
+  letters = code.char_list().map(char => "{char}")
+  for filler in sample.fillers() {
+    if filler.is_space() or unicode.category(filler).label[0] == 'P' {
+      expect store_listing(["AB", "A{filler}B"]).promotion("a{filler}b")?.code == "A{filler}B"
+      continue
+    }
+
+    for at in 0..=letters.size {
+      spelling = "{letters[..at].join("")}{filler}{letters[at..].join("")}"
+      expect plain.promotion(spelling)?.code == code
+      expect store_listing([spelling]).promotion(code)?.code == spelling
+      expect store_listing([code, spelling]) fails PromotionError { problem: :repeated, .. }
+    }
+  }
+}
+
+test "a symbol, an accent or a Turkish dot makes another code" {
+  (listed, typed) = each(
+    ("A+", "A"),
+    ("A\u{f8ff}", "A"),
+    ("A\u{fffd}", "A"),
+    ("ÉTÉ", "ete"),
+    ("İNDİRİM", "indirim"),
+  )
+  expect store_listing([listed]).promotion(typed) is none
+}
+
 test "a code with no minimum or combination needs one item that isn't excluded" {
   promotion = only(`{"code": "A", "excludes": {"brands": ["Lux", "Not sold here"]}}`)
   shopper = Shopper { previous_orders: 0, date: date("2027-01-06") }
