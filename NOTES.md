@@ -20,6 +20,7 @@ None.
 11. An answer never mixes two loads of the store, so an excluded item never counts, however old my
     basket is.
 12. When the command is given a store and a basket, its exit code is 0 only if the code works.
+13. An invisible character never changes which promotion a code finds.
 
 ## Other rules
 - A near miss is, by default, at most 3 more units, whose extra is no more than the basket costs. So
@@ -48,7 +49,11 @@ None.
   would stay short with as much of the combination filled as can be. Earlier places are filled
   first.
 - Spending is at the catalog's prices, which have two decimal places. The exact amount is enough.
-- Codes ignore case and surrounding spaces. SKUs and category ids are exact.
+- A character is invisible if Unicode calls it a control, a format character or ignorable by default,
+  and not a space. So a tab or a line break inside a code counts, and so does a character that's shown
+  as a box or as U+FFFD.
+- Two listed codes that differ only in what codes ignore are listed twice. SKUs and category ids are
+  exact.
 - Two brands are the same if their names look the same, by the rule for products' names below, in
   `excludes` and in `of`. A name with only spaces, punctuation or invisible characters has to match
   in all but the spaces around it.

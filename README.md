@@ -82,6 +82,10 @@ then capped. An amount is limited to their total. The lines share the saving in 
 cost, rounded down, and leftover cents go to the largest remainders, the earlier line winning a tie.
 Minimums go by the prices before the discount.
 
+Codes ignore case, the spaces around them, and invisible characters anywhere, both as typed and as
+listed. Spaces and punctuation inside a code count. Case follows Unicode's default rules, so "indirim"
+doesn't find the Turkish "İNDİRİM".
+
 Two brands are the same if their names differ only in case, spacing, punctuation, invisible
 characters or how they were typed, as "Dr Denim" and "DR. DENIM" do. That has its limits:
 - A real misspelling isn't caught. Excluding "Lewis" doesn't exclude "Levi's", and there's no warning.
@@ -155,6 +159,8 @@ has the main claims, in the store's own terms.
   That purchase may be far beyond the limits on suggestions, or too large to add up.
 - Loading keeps every product's price and stock, every condition, quantity and discount, and a code
   finds the promotion that was listed under it.
+- An invisible character, anywhere in a typed or listed code, doesn't make it another code. Which
+  characters are invisible is only tested.
 
 Those proofs have limits:
 - Brand names that differ only in case or outer spaces are proved to be one brand. Whether any other
@@ -184,7 +190,7 @@ that the check (src/vetting.stet) passes just those that meet these rules, and c
 - That the top-up passes the check, is offered whenever there is one, and is the right one. It's
   compared with the same model, and test/long_basket.sh tries a basket of 16,384 lines.
 - Which brands' names look the same. src/selection.tests tries each of Unicode's spaces, punctuation
-  marks and invisible characters, at each position in a few names.
+  marks and invisible characters, at each position in a few names. src/store.tests tries them in codes.
 - That a combination which can't be filled is said to lack as few units as it can, and just which
   conditions are named when a code is unattainable, or too little is in stock.
 - The rest of the text. src/reading.tests reads its marks, amounts and items back on those stores,

@@ -11,10 +11,11 @@ import ./catalog { Product, ProductEntry, brand_key }
 import ./categories { is_below }
 import ./coupon
 import ./discount { Saving }
+import ./lookalikes { is_invisible }
 import ./promotion { Assessment, Promotion, Shopper }
 import ./search { Limits }
 import ./selection { Exclusions, Mark, Scope }
-import ./store { PromotionEntry, ScopeEntry, Store, StoreEntry, places_of }
+import ./store { PromotionEntry, ScopeEntry, Store, StoreEntry, code_key, places_of }
 
 // One of a store's promotions.
 pub spec data Listing { store: StoreEntry, rules: PromotionEntry }
@@ -148,15 +149,38 @@ pub proof fn case_never_makes_another_brand(one: Str, other: Str) {
   claim brand_key(one) == brand_key(other)
 }
 
+// Codes with no invisible characters are the same just if they differ only in case or outer spaces.
+pub proof fn visible_codes_go_by_their_names(one: Str, other: Str) {
+  require not one.char_list().any(is_invisible) and not other.char_list().any(is_invisible)
+  claim (code_key(one) == code_key(other)) == (unicode.name_key(one) == unicode.name_key(other))
+
+  nothing_is_dropped(one)
+  nothing_is_dropped(other)
+}
+
+// Wherever an invisible character is put in a code, it finds the same promotion.
+pub proof fn invisible_characters_change_no_code(
+  shop: Store,
+  plain: Str,
+  pasted: Str,
+  at: Size,
+  char: Char,
+) {
+  spec chars = plain.char_list()
+
+  require is_invisible(char) and at <= chars.size
+  require pasted.char_list() == chars[..at] + [char] + chars[at..]
+
+  claim code_key(pasted) == code_key(plain) and shop.promotion(pasted) == shop.promotion(plain)
+}
+
 // A code finds a promotion exactly when the store listed one under some spelling of it.
 pub proof fn codes_find_their_promotions(entry: StoreEntry, code: Str) {
   claim if Store.of(entry) returns shop and shop.promotion(code) returns found {
     match found {
-      some(offer) => unicode.name_key(offer.code) == unicode.name_key(code)
+      some(offer) => code_key(offer.code) == code_key(code)
         and any rules in entry.promotions { rules.code == offer.code }
-      none => every rules in entry.promotions {
-        unicode.name_key(rules.code) != unicode.name_key(code)
-      }
+      none => every rules in entry.promotions { code_key(rules.code) != code_key(code) }
     }
   }
 }
@@ -171,7 +195,7 @@ pub proof fn explanations_follow_the_lists(
   shopper: Shopper,
   limits: Limits,
 ) {
-  require entry.promotions.has(rules) and unicode.name_key(rules.code) == unicode.name_key(code)
+  require entry.promotions.has(rules) and code_key(rules.code) == code_key(code)
 
   spec listing = Listing { store: entry, rules }
   claim if Store.of(entry) returns shop

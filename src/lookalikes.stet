@@ -38,3 +38,9 @@ fn is_noticed(char: Char) -> Bool {
     and not unicode.is_default_ignorable(char)
     and char != '\u{fffd}'  // A character that's unsafe to print is shown as this one.
 }
+
+// Of the characters that an outline drops, these are the ones that don't even show as a space.
+pub fn is_invisible(char: Char) -> Bool {
+  (unicode.category(char).label is "Cc" | "Cf" or unicode.is_default_ignorable(char))
+    and not char.is_space()
+}

@@ -8,6 +8,7 @@ import ./catalog { Brand, Catalog, ProductEntry, is_catalog_of }
 import ./categories { Category, CategoryEntry, Tree, is_tree_of }
 import ./combination { Place }
 import ./discount { Discount, Percent }
+import ./lookalikes
 import ./promotion { Promotion }
 import ./selection { Exclusions, Scope }
 import ./spending { Amount, Minimum }
@@ -99,7 +100,7 @@ pub fn Store.of(entry: StoreEntry) -> Store {
   for at, each in entry.promotions {
     invariant are_promotions_of(promotions, entry.promotions[..at], tree)
 
-    key = unicode.name_key(each.code)
+    key = code_key(each.code)
     if promotions.has(key) { fail PromotionError { code: each.code, problem: :repeated } }
     promotion = each.resolve(tree, catalog) catch problem {
       fail PromotionError { code: each.code, problem }
@@ -111,9 +112,17 @@ pub fn Store.of(entry: StoreEntry) -> Store {
   Store { currency_symbol: entry.currency_symbol, catalog, promotions, tree: proof_only(tree) }
 }
 
-// Shoppers type their codes, so case and surrounding spaces don't matter.
 pub fn Store.promotion(self, code: Str) -> read Frozen<Promotion>? {
-  @promotions.get(unicode.name_key(code))
+  @promotions.get(code_key(code))
+}
+
+// Shoppers type or paste their codes, so case, surrounding spaces and invisible characters don't
+// matter. The last are dropped first, since one could hide a space at the end or part an accent
+// from its letter.
+pub fn code_key(code: Str) -> Text {
+  unicode.name_key(
+    Text.from_chars(code.char_list().filter(char => not lookalikes.is_invisible(char)))
+  )
 }
 
 fn PromotionEntry.resolve(self, tree: Tree, catalog: Catalog) -> Promotion {
@@ -221,12 +230,10 @@ spec fn are_promotions_of(
   tree: Tree,
 ) -> Bool {
   (every entry in entries {
-    by_key.get(unicode.name_key(entry.code)) is some(promotion)
-      and is_promotion_of(promotion, entry, tree)
+    by_key.get(code_key(entry.code)) is some(promotion) and is_promotion_of(promotion, entry, tree)
   })
     and every key, promotion in by_key {
-      unicode.name_key(promotion.code) == key
-        and any entry in entries { entry.code == promotion.code }
+      code_key(promotion.code) == key and any entry in entries { entry.code == promotion.code }
     }
 }
 

@@ -194,3 +194,12 @@ proof fn same_assessment(
   same_discount(listing, shop, offer, lines, items)
   same_terms(listing, shop, offer, lines, items)
 }
+
+proof fn nothing_is_dropped(code: Str) {
+  require not code.char_list().any(is_invisible)
+  claim code_key(code) == unicode.name_key(code)
+
+  spec kept = code.char_list().filter(char => not is_invisible(char))
+  prove kept == code.char_list()
+  utf8_back(Text.from_chars(kept).bytes, code.bytes)
+}
