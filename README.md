@@ -94,21 +94,22 @@ characters or how they were typed, as "Dr Denim" and "DR. DENIM" do. That has it
   rules, by which the Turkish "IŞIK" isn't "Işık".
 
 ## The library
-It's all of src/ but main.stet, and it reads no file or clock. Load a store, and then call
-`coupon.try_code` for each basket:
+Add it to your project by giving the path of this folder. Do the same again to get a newer copy. The
+scope, `shop`, is yours to choose.
+
+    stet add ../path/to/this/folder shop/coupon
+
+It reads no file or clock, so it needs no permissions. coupon.stet lists all that you can use. Load a
+store, and then call `coupon.try_code` for each basket:
 
 ```stet
 import time { Date }
-import ./basket { Item }
-import ./coupon
-import ./promotion { Shopper }
-import ./report
-import ./store { Store }
+import shop/coupon { Item, Shopper, Store }
 
 fn answer(shop: Store, code: Str, items: [Item], previous_orders: Size, date: Date) -> Text {
   outcome = coupon.try_code(shop, code, Shopper { previous_orders, date }, items)
-    else return report.describe_unknown_code(code)
-  report.describe(outcome)
+    else return coupon.describe_unknown_code(code)
+  coupon.describe(outcome)
 }
 ```
 
@@ -124,7 +125,7 @@ and `dead_ends` has what the code asks for that the store doesn't sell. If it's 
 the basket wouldn't qualify even with all the rest of the stock, and `shortages` has the
 conditions that would stay short. `promotion.scope_of` gives what each asks for. Show a product or a
 category by its `label`, which says more than its name if another's looks the same. A last argument
-of `search.Limits` sets the options above.
+of `coupon.Limits` sets the options above.
 
 If the code works and has a discount, `saving` has its `total`, and `shares` with one for each line.
 Each suggestion has its `additions`, a `cost`, a `saving` and an `extra()`. So does `top_up`, which is

@@ -33,7 +33,7 @@ pub type Basket {
   claim @cost.units == @lines.sum(line => line.product.price.units * line.quantity)
   claim @units == @lines.sum(line => line.quantity)
 
-pub fn Basket.of(items: [Item], catalog: Catalog) -> Basket {
+internal fn Basket.of(items: [Item], catalog: Catalog) -> Basket {
   claim if succeeds { are_lines_of(result.lines, items, catalog) }
 
   lines = items.map(item => {
@@ -44,10 +44,10 @@ pub fn Basket.of(items: [Item], catalog: Catalog) -> Basket {
   Basket.empty().plus(lines)
 }
 
-pub fn Basket.empty() -> Basket { Basket { lines: [], cost: 0, units: 0 } }
+internal fn Basket.empty() -> Basket { Basket { lines: [], cost: 0, units: 0 } }
 
 // Returns this basket with more lines at its end.
-pub fn Basket.plus(self, additions: [Line]) -> Basket {
+internal fn Basket.plus(self, additions: [Line]) -> Basket {
   claim if succeeds { result.lines == @lines + additions }
   claim fails == (max(cents_of(@lines + additions), units_of(@lines + additions)) > Int.max_value())
 
@@ -67,7 +67,7 @@ pub fn Basket.units_with(self, sku: Str) -> Count {
 }
 
 // Returns `units_with` for each SKU in the basket, for a caller that will look up many.
-pub fn Basket.units_by_sku(self) -> Map<Text, Count> {
+internal fn Basket.units_by_sku(self) -> Map<Text, Count> {
   claim is_tally_of(result, @lines)
 
   var units = Map<Text, Count>()

@@ -59,7 +59,7 @@ pub type Catalog { pub readonly products: List<Product>, rows: Map<Text, Int> }
   claim every row, product in @products { @rows.get(product.sku) == row }
   claim every sku, row in @rows { 0 <= row < @products.size and @products[row].sku == sku }
 
-pub fn Catalog.of(entries: [ProductEntry], tree: Tree) -> Catalog {
+internal fn Catalog.of(entries: [ProductEntry], tree: Tree) -> Catalog {
   claim if succeeds { is_catalog_of(result, entries, tree) }
 
   has_lookalike = lookalikes.find(entries.map(entry => entry.name[..]))

@@ -17,7 +17,9 @@ pub data Category {
 }
 
 // Returns whether this is `other`, or is anywhere below it.
-pub fn Category.is_within(self, other: Category) -> Bool { other.position <= @position < other.end }
+internal fn Category.is_within(self, other: Category) -> Bool {
+  other.position <= @position < other.end
+}
 
 pub type TreeError = repeated(Text) | unknown_parent(id: Text, parent: Text) | circular(Text)
 

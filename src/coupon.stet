@@ -1,4 +1,4 @@
-// The library's entry point: says whether a code works, why not, and what would make it work.
+// Says whether a code works, why not, and what would make it work.
 
 import ./basket { Basket, Item, Line, are_lines_of }
 import ./catalog { Catalog }

@@ -28,7 +28,7 @@ pub data Saving {
 }
 
 // Returns none if the basket has nothing to discount.
-pub fn Discount.apply(self, basket: Basket, exclusions: Exclusions) -> Saving? {
+internal fn Discount.apply(self, basket: Basket, exclusions: Exclusions) -> Saving? {
   spec whole = cents_toward(basket.lines, @scope, exclusions)
   claim (result is none) == (whole == 0)
   claim if result is some(saving) {

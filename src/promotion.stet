@@ -57,7 +57,7 @@ pub fn Assessment.has_nothing_to_discount(self) -> Bool {
 }
 
 // Tests every condition, even after one has failed, so that the shopper learns all the reasons.
-pub fn Promotion.assess(self, shopper: Shopper, basket: Basket) -> Assessment {
+internal fn Promotion.assess(self, shopper: Shopper, basket: Basket) -> Assessment {
   claim result.obstacles.is_empty() == is_eligible(self, shopper)
   claim every obstacle: Obstacle {
     result.obstacles.has(obstacle) == applies(obstacle, self, shopper)
@@ -79,7 +79,7 @@ pub fn Promotion.assess(self, shopper: Shopper, basket: Basket) -> Assessment {
 
 // Returns whether the code would work with more lines in the basket. It gives the answer that
 // `assess` would for the larger basket, but starts from the work that's in `assessment`.
-pub fn Promotion.would_accept(
+internal fn Promotion.would_accept(
   self,
   shopper: Shopper,
   basket: Basket,
@@ -110,7 +110,7 @@ pub fn Promotion.would_accept(
 // Returns what's asked for by each condition that no purchase could meet. Stock is left out of it,
 // since a basket that holds more than the stock isn't refused for that. The discount's comes last,
 // unless it would repeat another's words.
-pub fn Promotion.dead_ends(self, catalog: Catalog) -> List<Scope> {
+internal fn Promotion.dead_ends(self, catalog: Catalog) -> List<Scope> {
   claim result.is_empty() == is_attainable(self, catalog)
 
   var found = List<Scope>()

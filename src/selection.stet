@@ -11,7 +11,7 @@ pub data Scope {
   skus: Set<Text> = Set(),
 }
 
-pub fn Scope.covers(self, product: Product) -> Bool {
+internal fn Scope.covers(self, product: Product) -> Bool {
   (@categories.is_empty() or @categories.any(category => product.category.is_within(category)))
     and (@brands.is_empty() or @brands.any(brand => is_from(product, brand)))
     and (@skus.is_empty() or @skus.has(product.sku))
@@ -31,7 +31,7 @@ pub data Exclusions {
 // Why a product is excluded. A brand is given by its name, and a category by its label.
 pub type Exclusion = brand(Text) | category(Text) | product
 
-pub fn Exclusions.reason(self, product: Product) -> Exclusion? {
+internal fn Exclusions.reason(self, product: Product) -> Exclusion? {
   claim (result is not none) == is_excluded(product, self)
   claim if result is some(reason) { is_true_reason(reason, product, self) }
 

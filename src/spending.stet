@@ -14,7 +14,7 @@ pub data Spending {
   shortfall: Price,
 }
 
-pub fn Minimum.test(self, basket: Basket, exclusions: Exclusions) -> Spending {
+internal fn Minimum.test(self, basket: Basket, exclusions: Exclusions) -> Spending {
   claim result.counted.units == cents_toward(basket.lines, @scope, exclusions)
   claim result.shortfall.units == max(@amount.units - result.counted.units, 0)
   claim result.marks.size == basket.lines.size
@@ -33,7 +33,7 @@ pub fn Minimum.test(self, basket: Basket, exclusions: Exclusions) -> Spending {
 }
 
 // Returns whether buying the product would bring a basket any closer to the minimum.
-pub fn Minimum.is_helped_by(self, product: Product, exclusions: Exclusions) -> Bool {
+internal fn Minimum.is_helped_by(self, product: Product, exclusions: Exclusions) -> Bool {
   claim result == (product.price > 0 and counts_toward(product, @scope, exclusions))
 
   product.price > 0 and mark(product, @scope, exclusions) is :counts

@@ -4,8 +4,8 @@ import json { Json }
 import time { Date }
 import unicode
 import ./basket { Quantity }
-import ./catalog { Brand, Catalog, ProductEntry, is_catalog_of }
-import ./categories { Category, CategoryEntry, Tree, is_tree_of }
+import ./catalog { Brand, Catalog, CatalogError, ProductEntry, is_catalog_of }
+import ./categories { Category, CategoryEntry, Tree, TreeError, is_tree_of }
 import ./combination { Place }
 import ./discount { Discount, Percent }
 import ./lookalikes
@@ -85,13 +85,17 @@ pub type Store {
   pub readonly catalog: Catalog,
   // Each is shared with its outcomes, as it may be large.
   promotions: Map<Text, Frozen<Promotion>>,
-  pub readonly tree: ProofOnly<Tree>,  // The products' and promotions' categories came from this.
+  // The products' and promotions' categories came from this.
+  internal readonly tree: ProofOnly<Tree>,
 }
 
 // Unknown fields are refused, since a misspelled condition would otherwise be dropped unnoticed.
-pub fn Store.from_json(source: [u8]) -> Store { Store.of(json.decode_strict<StoreEntry>(source)) }
+pub fn Store.from_json(source: [u8]) -> Store
+    fails json.Error | TreeError | CatalogError | PromotionError {
+  Store.of(json.decode_strict<StoreEntry>(source))
+}
 
-pub fn Store.of(entry: StoreEntry) -> Store {
+pub fn Store.of(entry: StoreEntry) -> Store fails TreeError | CatalogError | PromotionError {
   claim if succeeds { is_store_of(result, entry) }
 
   tree = Tree.of(entry.categories)

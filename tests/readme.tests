@@ -1,17 +1,13 @@
 // The library example in README.md.
 
+import coupon { Item, Shopper, Store }
 import time { Date }
-import ./basket { Item }
-import ./coupon
-import ./promotion { Shopper }
-import ./report
-import ./sample
-import ./store { Store }
+import ../src/sample
 
 fn answer(shop: Store, code: Str, items: [Item], previous_orders: Size, date: Date) -> Text {
   outcome = coupon.try_code(shop, code, Shopper { previous_orders, date }, items)
-    else return report.describe_unknown_code(code)
-  report.describe(outcome)
+    else return coupon.describe_unknown_code(code)
+  coupon.describe(outcome)
 }
 
 test "the README's example answers a shopper" {
