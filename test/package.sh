@@ -31,3 +31,36 @@ code=0
 "$PROGRAM" "$example/store.json" "$example/basket.json" COFFEE30 > from_command || code=$?
 [ "$code" = 1 ] || { echo "expected exit code 1 from the command, but got $code"; exit 1; }
 diff from_command from_library
+
+# A promotion that's kept from one load can be read, but not tested against another's products.
+check_with() {
+  cat > src/misuse.stet <<END
+import shop/coupon { Outcome, Promotion, Shopper }
+
+pub fn misuse(kept: Promotion, newer: Outcome, shopper: Shopper) {
+  product = newer.basket.lines[0].product
+  _ = (shopper, product)
+  _ = $1
+}
+END
+  stet check src/misuse.stet > checked 2>&1
+}
+
+expect_refused() {
+  if check_with "$2" || ! grep -q "error: $1" checked; then
+    echo "expected $2 to be refused as $1, but got: $(cat checked)"
+    exit 1
+  fi
+}
+
+check_with 'kept.scope_of(:minimum(0)).description' || { cat checked; exit 1; }
+expect_refused not-public 'kept.assess(shopper, newer.basket)'
+expect_refused not-public \
+  'kept.would_accept(shopper, newer.basket, newer.explanation.assessment, newer.basket)'
+expect_refused not-public 'kept.exclusions.reason(product)'
+expect_refused not-public 'kept.minimums[0].test(newer.basket, kept.exclusions)'
+expect_refused not-public 'kept.minimums[0].is_helped_by(product, kept.exclusions)'
+expect_refused not-public 'kept.minimums[0].scope.covers(product)'
+expect_refused not-public 'kept.discount?.apply(newer.basket, kept.exclusions)'
+expect_refused not-public 'product.category.is_within(kept.exclusions.categories[0])'
+expect_refused private-field 'Outcome { ..newer, promotion: Frozen.of(kept) }'
