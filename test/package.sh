@@ -24,6 +24,7 @@ fn main() {
 }
 END
 
+stet prove
 stet build src/main.stet --dev -o checkout
 ./checkout > from_library
 
