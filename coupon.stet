@@ -1,7 +1,9 @@
 // Why This Coupon Failed: all that another project can use of the library. README.md shows how.
 //
 // Naming a type here also gives callers its `pub` methods. So one that tests a part of a promotion
-// against products has to be `internal`, or a caller could mix two loads of the store.
+// against products has to be `internal`, or a caller could mix two loads of the store. So does any
+// function that has a `proved require`, or every project that adds the library would have to prove
+// it.
 
 pub module
 

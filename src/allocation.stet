@@ -64,7 +64,7 @@ pub fn allocate(supplies: [Supply], needs: [Quantity]) -> Grid {
 }
 
 // Carries on from an allocation that's been begun, which is quick if little is left to fill.
-pub fn top_up(supplies: [Supply], needs: [Quantity], take begun: Grid) -> Grid {
+internal fn top_up(supplies: [Supply], needs: [Quantity], take begun: Grid) -> Grid {
   proved require is_valid(supplies, needs, begun)
   claim is_valid(supplies, needs, result)
   claim every other: Grid {

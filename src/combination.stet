@@ -41,7 +41,7 @@ pub fn fill(places: [Place], basket: Basket, exclusions: Exclusions) -> Filling 
 
 // Returns whether the lines and the additions can fill every place between them. It carries on from
 // `used`, which is for the lines alone, so that a long basket isn't shared out all over again.
-pub fn can_complete_with(
+internal fn can_complete_with(
   places: [Place],
   lines: [Line],
   exclusions: Exclusions,

@@ -14,7 +14,7 @@ import ./vetting { are_in_stock }
 // Returns the minimums that would stay out of reach, then the places that would stay short with as
 // much of the combination filled as can be, and then the discount if nothing would get it.
 // `assessment` is the promotion's, of this basket.
-pub fn shortages(
+internal fn shortages(
   promotion: Promotion,
   assessment: Assessment,
   basket: Basket,

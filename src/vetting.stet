@@ -15,7 +15,7 @@ pub data Request {
   limits: Limits,
 }
 
-pub fn Request.approves(self, suggestion: Suggestion) -> Bool {
+internal fn Request.approves(self, suggestion: Suggestion) -> Bool {
   proved require is_sound(@assessment, @promotion, @basket.lines)
   claim result
     == (can_be_bought(suggestion, @basket.lines, @catalog)
