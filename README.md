@@ -201,3 +201,4 @@ that the check (src/vetting.stet) passes just those that meet these rules, and c
 - The command.
 - Adding the library as a package. test/package.sh runs the example above in a new project, and
   checks that code there can't test a kept promotion against another load's products.
+  slow/package_claim.sh, which is run by hand, proves a claim there about code that calls the library.

@@ -75,7 +75,6 @@ fn explain(
 ) -> Explanation {
   claim (result.verdict is :accepted) == qualifies(promotion, shopper, basket.lines)
   claim (result.verdict is :ineligible) == not is_eligible(promotion, shopper)
-  claim result.assessment == promotion.assess(shopper, basket)
   claim is_sound(result.assessment, promotion, basket.lines)
   claim is_rightly_marked(result.assessment, promotion, basket.lines)
 
@@ -194,6 +193,20 @@ fn explain(
     suggestions: findings.suggestions,
     top_up: findings.top_up,
     search_was_cut_short: findings.was_cut_short,
+  }
+}
+
+// This isn't among the claims of `explain`, since there it keeps other projects from proving their
+// own claims about code that calls the library.
+pub proof fn an_explanation_has_the_assessment(
+  promotion: Promotion,
+  shopper: Shopper,
+  basket: Basket,
+  catalog: Catalog,
+  limits: Limits,
+) {
+  claim if explain(promotion, shopper, basket, catalog, limits) returns explanation {
+    explanation.assessment == promotion.assess(shopper, basket)
   }
 }
 
