@@ -155,7 +155,7 @@ pub proof fn visible_codes_go_by_their_names(one: Str, other: Str) {
   claim (code_key(one) == code_key(other)) == (unicode.name_key(one) == unicode.name_key(other))
 
   nothing_is_dropped(one)
-  nothing_is_dropped(other)
+  nothing_is_dropped(other)  // So each code's key is just its name's.
 }
 
 // Wherever an invisible character is put in a code, it finds the same promotion.
