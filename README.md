@@ -199,6 +199,7 @@ that the check (src/vetting.stet) passes just those that meet these rules, and c
   look the same.
 - Reading the JSON, that a valid store or basket is loaded, and why an invalid one is refused.
 - The command.
-- Adding the library as a package. test/package.sh runs the example above in a new project, and
-  checks that code there can't test a kept promotion against another load's products.
-  slow/package_claim.sh, which is run by hand, proves a claim there about code that calls the library.
+- The package, and that the functions in coupon.stet pass their arguments on to those in src/.
+  test/package.sh runs the example above in a new project, and checks that code there can't test a kept
+  promotion against another load's products. slow/package_claim.sh, which is run by hand, proves a
+  claim there about code that calls the library.

@@ -196,6 +196,19 @@ fn explain(
   }
 }
 
+// All that's claimed of `explain` holds of an outcome, for the caller's own shopper and limits.
+pub proof fn an_outcome_has_the_explanation(
+  shop: Store,
+  code: Str,
+  shopper: Shopper,
+  items: [Item],
+  limits: Limits,
+) {
+  claim if try_code(shop, code, shopper, items, limits) returns some(outcome) {
+    outcome.explanation == explain(outcome.promotion, shopper, outcome.basket, shop.catalog, limits)
+  }
+}
+
 // This isn't among the claims of `explain`, since there it keeps other projects from proving their
 // own claims about code that calls the library.
 pub proof fn an_explanation_has_the_assessment(
