@@ -9,7 +9,7 @@ import ./spending { Minimum }
 import ./store { Store }
 import ./report
 
-fn try_welcome(items: [(Str, Int)], previous_orders: Int, day: Str = "2027-01-06") -> Explanation {
+fn try_welcome(items: [(Str, Int)], shopper: Shopper = sample.shopper()) -> Explanation {
   welcome = Promotion {
     code: "WELCOME",
     first_order_only: true,
@@ -17,26 +17,21 @@ fn try_welcome(items: [(Str, Int)], previous_orders: Int, day: Str = "2027-01-06
     minimums: [Minimum { amount: 25 }],
   }
 
-  shopper = Shopper { previous_orders, date: date(day) }
   explain(welcome, shopper, sample.basket(items), sample.catalog())
 }
 
 test "a near miss gets suggestions, and following one works" {
-  explanation = try_welcome([("house", 2)], 0)
+  explanation = try_welcome([("house", 2)])
   expect explanation.verdict == :falls_short
   expect explanation.suggestions[0].additions.map(line => line.product.sku) == ["filters"]
 
-  followed = try_welcome([("house", 2), ("filters", 1)], 0)
+  followed = try_welcome([("house", 2), ("filters", 1)])
   expect followed.verdict == :accepted and followed.suggestions.is_empty()
 }
 
 test "the same basket gets none from a returning shopper, or after the code has ended" {
-  explanation = if each(true, false) {
-    try_welcome([("house", 2)], 1)
-  } else {
-    try_welcome([("house", 2)], 0, "2027-02-01")
-  }
-
+  shopper = each(sample.shopper(previous_orders: 1), sample.shopper(day: "2027-02-01"))
+  explanation = try_welcome([("house", 2)], shopper)
   expect explanation.verdict == :ineligible and explanation.suggestions.is_empty()
   expect explanation.assessment.spending[0].shortfall == 1
 }
@@ -49,7 +44,7 @@ test "a caller can read which conditions the stock can't meet, and still read th
     combination: [Place { scope: cups }, Place { quantity: 2 }],
   }
 
-  shopper = Shopper { previous_orders: 0, date: date("2027-01-06") }
+  shopper = sample.shopper()
   limits = Limits { max_steps: each(0, 1_000) }
   explanation = explain(offer, shopper, sample.basket([("house", 1)]), sample.catalog(), limits)
   expect explanation.verdict == :too_little_stock
@@ -62,7 +57,7 @@ test "a caller can read which conditions the stock can't meet, and still read th
 test "a caller can read the top-up" {
   discount = Discount { percent: 10 }
   offer = Promotion { code: "A", minimums: [Minimum { amount: 25 }], discount }
-  shopper = Shopper { previous_orders: 0, date: date("2027-01-06") }
+  shopper = sample.shopper()
   basket = sample.basket([("house", 2)])
   explanation = explain(offer, shopper, basket, sample.catalog(), Limits { max_suggestions: 1 })
   top_up = explanation.top_up else panic("more House Blend would do")
@@ -106,7 +101,7 @@ test "the largest prices, amounts and quantities are explained, and the advice w
     }
 
     shop = Store.of(world.store_entry())
-    shopper = Shopper { previous_orders: world.previous_orders, date: world.date }
+    shopper = world.shopper()
     limits = Limits { ..world.limits, max_cost }
     found = try_code(shop, world.typed_code, shopper, items, limits) catch BasketError.too_large {
       continue

@@ -394,10 +394,10 @@ pub fn World.items(self) -> List<Item> {
   @basket.chunks_by(row => row).map(same => Item { sku: all_skus[same[0]], quantity: same.size })
 }
 
+pub fn World.shopper(self) -> Shopper { Shopper { previous_orders: @previous_orders, date: @date } }
+
 pub fn World.run(self) -> Outcome {
-  shop = Store.of(@store_entry())
-  shopper = Shopper { previous_orders: @previous_orders, date: @date }
-  coupon.try_code(shop, @typed_code, shopper, @items(), @limits)
+  coupon.try_code(Store.of(@store_entry()), @typed_code, @shopper(), @items(), @limits)
     else panic("that's a spelling of the code")
 }
 

@@ -11,7 +11,7 @@ fn obstacles_for(previous_orders: Count, day: Str) -> List<Obstacle> {
     ends: date("2027-01-31"),
   }
 
-  promotion.assess(Shopper { previous_orders, date: date(day) }, sample.basket([])).obstacles
+  promotion.assess(sample.shopper(previous_orders, day), sample.basket([])).obstacles
 }
 
 test "a code works from its first day through its last" {
@@ -35,7 +35,7 @@ test "every condition has to be met, and a unit may count toward several" {
     combination: [Place { scope: Scope { categories: [sample.category("mugs")] } }],
   }
 
-  shopper = Shopper { previous_orders: 3, date: date("2027-01-06") }
+  shopper = sample.shopper(previous_orders: 3)
   expect promotion.assess(shopper, sample.basket([("house", 1), ("mug", 1)])).is_accepted()
   expect not promotion.assess(shopper, sample.basket([("house", 1), ("cup", 1)])).is_accepted()
   expect not promotion.assess(shopper, sample.basket([("mug", 3)])).is_accepted()
@@ -49,7 +49,7 @@ test "trying additions agrees with assessing the larger basket" (seed: u64, spli
   lines = outcome.basket.lines
   at = Int(split) % (lines.size + 1)
   smaller = Basket.empty().plus(lines[..at])
-  shopper = Shopper { previous_orders: world.previous_orders, date: world.date }
+  shopper = world.shopper()
   assessment = outcome.promotion.assess(shopper, smaller)
   expect outcome.promotion.would_accept(
     shopper,

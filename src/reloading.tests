@@ -4,14 +4,12 @@ import json
 import ./basket { BasketError, Item }
 import ./categories { CategoryEntry }
 import ./coupon { Outcome }
-import ./promotion { Shopper }
 import ./report
 import ./sample
 import ./store { Store, StoreEntry }
 
 fn try_first_order(shop: Store, code: Str, items: [Item]) -> Outcome {
-  shopper = Shopper { previous_orders: 0, date: sample.date("2027-01-07") }
-  coupon.try_code(shop, code, shopper, items) else panic("the example has that code")
+  coupon.try_code(shop, code, sample.shopper(), items) else panic("the example has that code")
 }
 
 // Tries a basket before the change, and returns its text afterward.

@@ -1,11 +1,10 @@
-import ./promotion { Shopper }
 import ./sample
 import ./search { Limits }
 import ./store { Store }
 
 // The shopper has ordered before.
 fn text_for(shop: Store, code: Str, items: [(Str, Int)], limits: Limits = Limits {}) -> Text {
-  shopper = Shopper { previous_orders: 1, date: sample.date("2027-01-06") }
+  shopper = sample.shopper(previous_orders: 1)
   outcome = coupon.try_code(shop, code, shopper, sample.items(items), limits)
   describe(outcome else panic("the test lists its code"))
 }
@@ -59,15 +58,15 @@ test "a combination says where each unit went" {
 }
 
 test "a shopper who is ineligible hears why, and nothing about buying more" {
-  conditions = `"first_order_only": true, "ends": "2027-01-05", "minimums": [{"amount": 25}]`
+  conditions = `"first_order_only": true, "ends": "2027-01-06", "minimums": [{"amount": 25}]`
   expect report(conditions, [("house", 2)]) == """
     BREW can't be used, and changing the basket won't help.
 
     It's only for a first order, and you've ordered before.
-    It ended on 2027-01-05.
+    It ended on 2027-01-06.
 
     """
-  expect report(`"starts": "2027-01-07"`, []).ends_with("It doesn't start until 2027-01-07.\n")
+  expect report(`"starts": "2027-01-08"`, []).ends_with("It doesn't start until 2027-01-08.\n")
 }
 
 test "a code that no basket could meet says so, and nothing about buying more" {

@@ -4,8 +4,9 @@ import json
 import time { Date }
 import unicode
 import ./basket { Basket, Item }
-import ./catalog { Catalog, Product, ProductEntry }
+import ./catalog { Catalog, Count, Product, ProductEntry }
 import ./categories { Category, CategoryEntry, Tree }
+import ./promotion { Shopper }
 
 pub const categories_json = `
   [
@@ -48,6 +49,12 @@ pub fn category(id: Str) -> Category { tree().find(id) else panic("the sample li
 pub fn product(sku: Str) -> Product { catalog().find(sku) else panic("the sample lists it") }
 
 pub fn date(text: Str) -> Date { Date.read(text) else panic("the test gives a real date") }
+
+pub const today = "2027-01-07"
+
+pub fn shopper(previous_orders: Count = 0, day: Str = today) -> Shopper {
+  Shopper { previous_orders, date: date(day) }
+}
 
 // Returns all of Unicode's spaces, punctuation and invisible characters.
 pub fn fillers() -> List<Char> {

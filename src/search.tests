@@ -1,6 +1,5 @@
 import ./basket { Item }
 import ./catalog { ProductEntry }
-import ./promotion { Shopper }
 import ./sample
 import ./store { Store }
 
@@ -9,8 +8,7 @@ fn search(conditions: Str, items: [(Str, Int)], limits: Limits = Limits {}) -> F
   shop = Store.from_json(sample.store_json(`{"code": "A", ` + conditions + `}`))
   offer = shop.promotion("A") else panic("the code is A")
   basket = sample.basket(items)
-  shopper = Shopper { previous_orders: 0, date: sample.date("2027-01-06") }
-  find_additions(offer, offer.assess(shopper, basket), basket, shop.catalog, limits)
+  find_additions(offer, offer.assess(sample.shopper(), basket), basket, shop.catalog, limits)
 }
 
 fn Findings.sets(self) -> List<Text> {
@@ -90,8 +88,9 @@ test "one dear product doesn't make the search try every pair of cheap ones" {
   mugs = Catalog.of(entries, sample.tree())
   offer = Promotion { code: "A", minimums: [Minimum { amount: 150 }] }
   basket = Basket.of([Item { sku: "0" }], mugs)
-  shopper = Shopper { previous_orders: 0, date: sample.date("2027-01-06") }
-  findings =
-    find_additions(offer, offer.assess(shopper, basket), basket, mugs, Limits { max_steps: 100 })
+  findings = find_additions(offer, offer.assess(sample.shopper(), basket), basket, mugs, Limits {
+    max_steps: 100,
+  })
+
   expect findings.sets() == ["1 0 = 100.00"] and not findings.was_cut_short
 }

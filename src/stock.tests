@@ -1,6 +1,5 @@
 import ./basket { Item }
 import ./catalog { Money, ProductEntry }
-import ./promotion { Shopper }
 import ./sample
 
 const most = Int.max_value()
@@ -22,8 +21,7 @@ fn shortages_of(
 
   catalog = Catalog.of(entries, sample.tree())
   basket = Basket.of(held.map(quantity => Item { sku: "0", quantity }), catalog)
-  shopper = Shopper { previous_orders: 0, date: sample.date("2027-01-06") }
-  shortages(offer, offer.assess(shopper, basket), basket, catalog)
+  shortages(offer, offer.assess(sample.shopper(), basket), basket, catalog)
 }
 
 fn spend_and_buy(cents: Int, quantities: [Quantity]) -> Promotion {

@@ -1,6 +1,5 @@
 import random
 import ./model
-import ./promotion { Shopper }
 import ./sample { category, date }
 
 fn load(promotions: Str) -> Store { Store.from_json(sample.store_json(promotions)) }
@@ -105,7 +104,7 @@ test "a symbol, an accent or a Turkish dot makes another code" {
 
 test "a code with no minimum or combination needs one item that isn't excluded" {
   promotion = only(`{"code": "A", "excludes": {"brands": ["Lux", "Not sold here"]}}`)
-  shopper = Shopper { previous_orders: 0, date: date("2027-01-06") }
+  shopper = sample.shopper()
   expect not promotion.assess(shopper, sample.basket([])).is_accepted()
   expect not promotion.assess(shopper, sample.basket([("lux", 2)])).is_accepted()
   expect promotion.assess(shopper, sample.basket([("lux", 2), ("mug", 1)])).is_accepted()

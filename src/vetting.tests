@@ -15,7 +15,7 @@ fn is_approved(
   limits: Limits = Limits {},
 ) -> Bool {
   promotion = Promotion { code: "A", minimums: [Minimum { amount: 31 }] }
-  shopper = Shopper { previous_orders: 0, date: sample.date("2027-01-06") }
+  shopper = sample.shopper()
   basket = sample.basket(items)
   assessment = promotion.assess(shopper, basket)
   catalog = sample.catalog()
@@ -68,7 +68,7 @@ test "agrees with the model on every set of up to two units" (seed: u64) {
   outcome = world.run()
   request = Request {
     promotion: outcome.promotion,
-    shopper: Shopper { previous_orders: world.previous_orders, date: world.date },
+    shopper: world.shopper(),
     basket: outcome.basket,
     assessment: outcome.explanation.assessment,
     catalog: shop.catalog,

@@ -23,6 +23,7 @@ fn entry_with(rules: PromotionEntry) -> StoreEntry {
   }
 }
 
+// This doesn't come from src/sample.tests, since a caller has to be able to build one.
 fn shopper() -> Shopper {
   Shopper { previous_orders: 1, date: Date.read("2027-01-07") else panic("that's a real date") }
 }
