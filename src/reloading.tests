@@ -1,6 +1,5 @@
 // A shopper's basket is kept while the example store is changed and loaded again.
 
-import json
 import ./basket { BasketError, Item }
 import ./categories { CategoryEntry }
 import ./coupon { Outcome }
@@ -14,7 +13,7 @@ fn try_first_order(shop: Store, code: Str, items: [Item]) -> Outcome {
 
 // Tries a basket before the change, and returns its text afterward.
 fn after_reload(code: Str, wanted: [(Str, Int)], change: fn(edit StoreEntry)) -> Text {
-  var entry = json.decode_strict<StoreEntry>(sample.example_json())
+  var entry = copy sample.coffee_shop.entry
   var shop = Store.of(entry)
   kept = sample.items(wanted)
   earlier = try_first_order(shop, code, kept)

@@ -4,9 +4,10 @@ import json
 import time { Date }
 import unicode
 import ./basket { Basket, Item }
-import ./catalog { Catalog, Count, Product, ProductEntry }
+import ./catalog { Catalog, Count, Price, Product, ProductEntry }
 import ./categories { Category, CategoryEntry, Tree }
 import ./promotion { Shopper }
+import ./store { DiscountEntry, StoreEntry }
 
 pub const categories_json = `
   [
@@ -75,79 +76,66 @@ pub fn store_json(promotions: Str) -> Text {
   "\{\"categories\": {categories_json}, \"catalog\": {catalog_json}, \"promotions\": [{promotions}]}"
 }
 
-// A clothes shop, which has no Canvas Tote and `day_packs` of the Day Pack.
-pub fn outfitter_json(promotion: Str, day_packs: Int = 1) -> Text {
-  source = `
-    {
-      "categories": [
-        {"id": "jeans", "name": "Jeans"},
-        {"id": "socks", "name": "Socks"},
-        {"id": "bags", "name": "Bags"}
-      ],
-      "catalog": [
-        {"sku": "501", "name": "501 Jeans", "category": "jeans", "price": 60, "brand": "Levi’s"},
-        {"sku": "slim", "name": "Slim Jeans", "category": "jeans", "price": 55, "brand": "Dr. Denim"},
-        {"sku": "socks", "name": "Wool Socks", "category": "socks", "price": 6},
-        {"sku": "tote", "name": "Canvas Tote", "category": "bags", "price": 9, "stock": 0},
-        {"sku": "pack", "name": "Day Pack", "category": "bags", "price": 20, "stock": DAY_PACKS}
-      ],
-      "promotions": [PROMOTION]
-    }
-    `
-  source.replace("DAY_PACKS", "{day_packs}").replace("PROMOTION", promotion)
+// A store that a test can change. What a test adds is in JSON, so that it can be invalid.
+pub data Shop { entry: StoreEntry, added_promotions: List<Text> = [] }
+
+pub const example_json: [u8] = embed "../example/store.json"
+
+// This is example/store.json.
+pub const coffee_shop = Shop { entry: json.decode_strict<StoreEntry>(example_json) }
+
+const clothes_json = `
+  {
+    "categories": [
+      {"id": "jeans", "name": "Jeans"},
+      {"id": "socks", "name": "Socks"},
+      {"id": "bags", "name": "Bags"}
+    ],
+    "catalog": [
+      {"sku": "501", "name": "501 Jeans", "category": "jeans", "price": 60, "brand": "Levi’s"},
+      {"sku": "slim", "name": "Slim Jeans", "category": "jeans", "price": 55, "brand": "Dr. Denim"},
+      {"sku": "socks", "name": "Wool Socks", "category": "socks", "price": 6},
+      {"sku": "tote", "name": "Canvas Tote", "category": "bags", "price": 9, "stock": 0},
+      {"sku": "pack", "name": "Day Pack", "category": "bags", "price": 20, "stock": 1}
+    ],
+    "promotions": []
+  }
+  `
+
+pub const clothes_shop = Shop { entry: json.decode_strict<StoreEntry>(clothes_json) }
+
+// `fields` are all but the code, in JSON.
+pub fn Shop.with_promotion(take self, code: Str, fields: Str = "") -> Shop {
+  comma = if fields.is_empty() { "" } else { ", " }
+  @added_promotions.push("\{\"code\": \"{code}\"{comma}{fields}}")
+  self
 }
 
-// The example store's categories and catalog. `mug_stock` is for both of its mugs, in JSON.
-pub fn roastery_json(promotion: Str, mug_stock: Str = "null", decaf_price: Str = "10.50") -> Text {
-  source = `
-    {
-      "categories": [
-        {"id": "coffee", "name": "Coffee"},
-        {"id": "beans", "name": "Beans", "parent": "coffee"},
-        {"id": "pods", "name": "Pods", "parent": "coffee"},
-        {"id": "gear", "name": "Gear"},
-        {"id": "mugs", "name": "Mugs", "parent": "gear"},
-        {"id": "gift-cards", "name": "Gift Cards"}
-      ],
-      "catalog": [
-        {"sku": "house", "name": "House Blend", "category": "beans", "brand": "Ember", "price": 12},
-        {"sku": "decaf", "name": "Decaf", "category": "beans", "brand": "Ember", "price": DECAF},
-        {"sku": "taster", "name": "Taster Bag", "category": "beans", "price": 3.25, "stock": 2},
-        {"sku": "lux", "name": "Lux Pods", "category": "pods", "brand": "Lux", "price": 9},
-        {"sku": "mug", "name": "Ember Mug", "category": "mugs", "brand": "Ember", "price": 8,
-          "stock": MUG_STOCK},
-        {"sku": "cup", "name": "Tin Cup", "category": "mugs", "price": 5, "stock": MUG_STOCK},
-        {"sku": "filters", "name": "Paper Filters", "category": "gear", "price": 3.50},
-        {"sku": "card", "name": "Gift Card", "category": "gift-cards", "price": 25}
-      ],
-      "promotions": [PROMOTION]
-    }
-    `
-  source
-    .replace("MUG_STOCK", mug_stock)
-    .replace("DECAF", decaf_price)
-    .replace("PROMOTION", promotion)
+pub fn Shop.with_discount(take self, code: Str, discount: DiscountEntry) -> Shop {
+  row = @entry.promotions.find_where(each => each.code == code) else panic("the shop lists it")
+  @entry.promotions[row].discount = discount
+  self
 }
 
-// The example store. `fifth` is another promotion in JSON, if it isn't empty.
-pub fn example_json(fifth: Str = "") -> Text {
-  promotions = `
-    {
-      "code": "COFFEE30", "ends": "2027-01-31", "excludes": {"brands": ["Lux"]},
-      "minimums": [{"amount": 30, "of": {"categories": ["coffee"]}}]
-    },
-    {
-      "code": "EMBERSET",
-      "combination": [{"quantity": 3, "of": {"brands": ["Ember"]}}, {"of": {"categories": ["mugs"]}}]
-    },
-    {
-      "code": "WELCOME", "first_order_only": true, "excludes": {"categories": ["gift-cards"]},
-      "minimums": [{"amount": 45}]
-    },
-    {
-      "code": "BEANS20", "minimums": [{"amount": 30, "of": {"categories": ["beans"]}}],
-      "discount": {"percent": 20, "of": {"categories": ["beans"]}}
-    }
-    `
-  roastery_json(if fifth.is_empty() { promotions } else { "{promotions}, {fifth}" })
+pub fn Shop.with_price(take self, sku: Str, price: Price) -> Shop {
+  @entry.catalog[@row_of(sku)].price = price
+  self
+}
+
+pub fn Shop.with_stock(take self, sku: Str, stock: Count) -> Shop {
+  @entry.catalog[@row_of(sku)].stock = stock
+  self
+}
+
+fn Shop.row_of(self, sku: Str) -> Size {
+  @entry.catalog.find_where(product => product.sku == sku) else panic("the shop lists it")
+}
+
+pub fn Shop.json(self) -> Text {
+  var source = json.decode<json.Tree>(json.encode(@entry))
+  for promotion in @added_promotions {
+    expect source.push_at(["promotions"], json.decode<json.Tree>(promotion))
+  }
+
+  source.json()
 }
