@@ -100,16 +100,31 @@ scope, `shop`, is yours to choose.
     stet add ../path/to/this/folder shop/coupon
 
 It reads no file or clock, so it needs no permissions. coupon.stet lists all that you can use. Load a
-store, and then call `coupon.try_code` for each basket:
+store, and then call `coupon.try_code` for each basket. To run this example, save it as your
+src/main.stet, copy example/store.json beside it, and type `stet run src/main.stet`.
 
 ```stet
 import time { Date }
 import shop/coupon { Item, Shopper, Store }
 
-fn answer(shop: Store, code: Str, items: [Item], previous_orders: Size, date: Date) -> Text {
-  outcome = coupon.try_code(shop, code, Shopper { previous_orders, date }, items)
-    else return coupon.describe_unknown_code(code)
+const store_json: [u8] = embed "store.json"
+
+fn answer(shop: Store, code: Str, shopper: Shopper, items: [Item]) -> Text {
+  outcome =
+    coupon.try_code(shop, code, shopper, items) else return coupon.describe_unknown_code(code)
   coupon.describe(outcome)
+}
+
+fn main() {
+  shop = Store.from_json(store_json)
+  date = Date.read("2027-01-07") else panic("that's a real date")
+  shopper = Shopper { previous_orders: 0, date }
+  items = [Item { sku: "house", quantity: 3 }, Item { sku: "lux" }]
+
+  // The first code works, the second is a near miss, and the third is unknown.
+  for code in ["beans20", "EMBERSET", "HELLO"] {
+    Console.print(answer(shop, code, shopper, items))
+  }
 }
 ```
 

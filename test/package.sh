@@ -12,25 +12,23 @@ stet add "$library" shop/coupon
 
 sed -n '/^```stet$/,/^```$/p' "$library/README.md" | sed '/^```/d' > src/main.stet
 cp "$example/store.json" src/
-cat >> src/main.stet <<'END'
+stet prove
+stet run src/main.stet > from_library
 
-const store_json: [u8] = embed "store.json"
-
-// This is the example's basket.
-fn main() {
-  items = [Item { sku: "house", quantity: 2 }, Item { sku: "lux" }, Item { sku: "mug" }]
-  date = Date.read("2027-01-06") else panic("that's a real date")
-  Console.print(answer(Store.from_json(store_json), "COFFEE30", items, 2, date).trim_end())
-}
+# This is the shopper and the basket of README.md's example.
+cat > basket.json <<'END'
+{"date": "2027-01-07", "previous_orders": 0, "items": [{"sku": "house", "quantity": 3}, {"sku": "lux"}]}
 END
 
-stet prove
-stet build src/main.stet --dev -o checkout
-./checkout > from_library
+# The arguments are a code, and the exit code that it should get.
+print_answer() {
+  code=0
+  "$PROGRAM" "$example/store.json" basket.json "$1" || code=$?
+  [ "$code" = "$2" ] || { echo "$1: expected exit code $2, but got $code" >&2; exit 1; }
+  echo
+}
 
-code=0
-"$PROGRAM" "$example/store.json" "$example/basket.json" COFFEE30 > from_command || code=$?
-[ "$code" = 1 ] || { echo "expected exit code 1 from the command, but got $code"; exit 1; }
+{ print_answer beans20 0; print_answer EMBERSET 1; print_answer HELLO 1; } > from_command
 diff from_command from_library
 
 # A promotion that's kept from one load can be read, but not tested against another's products.
