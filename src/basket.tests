@@ -1,4 +1,4 @@
-import ./sample
+import ./sample { coffee_shop }
 
 test "a basket is priced from the catalog, and keeps repeated lines apart" {
   basket = sample.basket([("house", 2), ("filters", 1), ("house", 1)])
@@ -14,6 +14,8 @@ test "a basket whose cost or count would overflow is refused" {
   most = Int.max_value()
   expect sample.basket([("house", most)]) fails BasketError.too_large
   expect sample.basket([("house", most / 1200), ("house", 1)]) fails BasketError.too_large
-  expect sample.basket([("leaflet", most), ("leaflet", 1)]) fails BasketError.too_large
-  expect sample.basket([("leaflet", most)]).units == most
+
+  shop = coffee_shop.with_free_leaflet()
+  expect sample.basket([("leaflet", most), ("leaflet", 1)], shop) fails BasketError.too_large
+  expect sample.basket([("leaflet", most)], shop).units == most
 }

@@ -4,7 +4,7 @@ import ./catalog { Money, Price, ProductEntry }
 import ./combination { Place }
 import ./discount { Discount }
 import ./model
-import ./sample { date }
+import ./sample { coffee_shop, date }
 import ./spending { Minimum }
 import ./store { Store }
 import ./report
@@ -23,9 +23,9 @@ fn try_welcome(items: [(Str, Int)], shopper: Shopper = sample.shopper()) -> Expl
 test "a near miss gets suggestions, and following one works" {
   explanation = try_welcome([("house", 2)])
   expect explanation.verdict == :falls_short
-  expect explanation.suggestions[0].additions.map(line => line.product.sku) == ["filters"]
+  expect explanation.suggestions[0].additions.map(line => line.product.sku) == ["taster"]
 
-  followed = try_welcome([("house", 2), ("filters", 1)])
+  followed = try_welcome([("house", 2), ("taster", 1)])
   expect followed.verdict == :accepted and followed.suggestions.is_empty()
 }
 
@@ -46,7 +46,8 @@ test "a caller can read which conditions the stock can't meet, and still read th
 
   shopper = sample.shopper()
   limits = Limits { max_steps: each(0, 1_000) }
-  explanation = explain(offer, shopper, sample.basket([("house", 1)]), sample.catalog(), limits)
+  catalog = sample.catalog(coffee_shop.with_stock("cup", 0))
+  explanation = explain(offer, shopper, sample.basket([("house", 1)]), catalog, limits)
   expect explanation.verdict == :too_little_stock
   expect explanation.shortages == [:minimum(1), :place(0)]
   expect explanation.suggestions.is_empty() and not explanation.search_was_cut_short

@@ -1,5 +1,5 @@
 import ./catalog { Brand, Money }
-import ./sample
+import ./sample { coffee_shop }
 
 test "a percent goes to the nearest cent, with a half going up" {
   tenth = Discount { percent: 10 }
@@ -19,13 +19,14 @@ test "the largest total is discounted exactly" {
 }
 
 fn shares_of(discount: Discount, items: [(Str, Int)]) -> List<Int>? {
-  saving = try discount.apply(sample.basket(items), Exclusions { brands: [Brand("Lux")] })
+  basket = sample.basket(items, coffee_shop.with_free_leaflet())
+  saving = try discount.apply(basket, Exclusions { brands: [Brand("Lux")] })
   saving.shares.map(share => share.units)
 }
 
 test "leftover cents go to the largest remainders, and then to the earlier line" {
   cent = Discount { percent: 100, cap: 0.01 }
-  expect shares_of(cent, [("lux", 9), ("mug", 1), ("house", 1), ("taster", 3)]) == [0, 0, 1, 0]
+  expect shares_of(cent, [("lux", 9), ("mug", 1), ("decaf", 1), ("filters", 3)]) == [0, 0, 1, 0]
 }
 
 test "free and excluded lines are nothing to discount" {
@@ -34,5 +35,5 @@ test "free and excluded lines are nothing to discount" {
 
 test "the largest basket is shared exactly" {
   mugs = Int.max_value() / 800 - 1
-  expect shares_of(Discount { percent: 99 }, [("mug", mugs), ("taster", 1)]) == [mugs * 792, 396]
+  expect shares_of(Discount { percent: 99 }, [("mug", mugs), ("cup", 1)]) == [mugs * 792, 495]
 }

@@ -1,4 +1,5 @@
-import ./sample
+import ./catalog { ProductEntry }
+import ./sample { Shop, coffee_shop }
 import ./search { Limits }
 import ./store { Store }
 
@@ -10,14 +11,18 @@ fn text_for(shop: Store, code: Str, items: [(Str, Int)], limits: Limits = Limits
 }
 
 // `conditions` are a promotion's fields in JSON.
-fn report(conditions: Str, items: [(Str, Int)], limits: Limits = Limits {}) -> Text {
-  shop = Store.from_json(sample.store_json(`{"code": "BREW", ` + conditions + `}`))
-  text_for(shop, "BREW", items, limits)
+fn report(
+  conditions: Str,
+  items: [(Str, Int)],
+  limits: Limits = Limits {},
+  shop: Shop = coffee_shop,
+) -> Text {
+  text_for(shop.with_promotion("BREW", conditions).load(), "BREW", items, limits)
 }
 
 test "a minimum marks each line, and a near miss is told what to add" {
   conditions = `
-    "excludes": {"brands": ["Lux"], "categories": ["gifts"], "skus": ["cup"]},
+    "excludes": {"brands": ["Lux"], "categories": ["gift-cards"], "skus": ["cup"]},
     "minimums": [{"amount": 30, "of": {"categories": ["coffee"]}}]
     `
   expect report(conditions, [("house", 2), ("lux", 1), ("card", 40), ("cup", 1), ("mug", 1)]) == """
@@ -26,12 +31,13 @@ test "a minimum marks each line, and a near miss is told what to add" {
     Not met: spend $30.00 on anything in Coffee. $24.00 counts, so you're $6.00 short.
       2 x House Blend     $24.00  counts
       1 x Lux Pods         $9.00  excluded: the brand Lux doesn't count
-      40 x Gift Card   $1,000.00  excluded: nothing in Gift cards counts
+      40 x Gift Card   $1,000.00  excluded: nothing in Gift Cards counts
       1 x Tin Cup          $5.00  excluded: this product doesn't count
       1 x Ember Mug        $8.00  doesn't match
 
     Add any one of these, and the code will work:
-       $8.00  2 x Taster
+       $6.50  2 x Taster Bag
+      $10.50  1 x Decaf
       $12.00  1 x House Blend
 
     """
@@ -48,7 +54,8 @@ test "a combination says where each unit went" {
     Not met: buy 1 of anything in Mugs. You need 1 more.
       1 x Ember Mug  $8.00  already used for another part of the combination
 
-    Add this, and the code will work:
+    Add any one of these, and the code will work:
+      $5.00  1 x Tin Cup
       $8.00  1 x Ember Mug
 
     """
@@ -77,7 +84,7 @@ test "a code that no basket could meet says so, and nothing about buying more" {
     (`{"amount": 5}], "combination": [{"of": {"brands": ["Gone"]}}]`, "anything from Gone"),
   )
   conditions = `"excludes": {"brands": ["Lux"]}, "minimums": [{"amount": 25}, ` + condition
-  expect report(conditions, [("house", 2)]) == """
+  expect report(conditions, [("house", 2)], shop: coffee_shop.with_free_leaflet()) == """
     BREW can't be used, and changing the basket won't help.
 
     It asks for {words}, but nothing that the store sells counts toward that.
@@ -88,7 +95,8 @@ test "a code that no basket could meet says so, and nothing about buying more" {
 test "a discount that's only for a free product can't be had, which is only said once" {
   conditions = `"discount": {"percent": 10, "of": {"skus": ["leaflet"]}}`
     + each("", `, "minimums": [{"amount": 5, "of": {"skus": ["leaflet"]}}]`)
-  expect report(conditions, [("house", 2), ("leaflet", 1)]) == """
+  shop = coffee_shop.with_free_leaflet()
+  expect report(conditions, [("house", 2), ("leaflet", 1)], shop: shop) == """
     BREW can't be used, and changing the basket won't help.
 
     It asks for Leaflet, but nothing that the store sells counts toward that.
@@ -97,40 +105,33 @@ test "a discount that's only for a free product can't be had, which is only said
 }
 
 test "a code whose percent rounds to nothing still works" {
-  source = sample.store_json(`{"code": "ONE", "discount": {"percent": 1}}`)
-  shop = Store.from_json(source.replace("3.50", "0.25"))
-  text = text_for(shop, "ONE", [("filters", 1)])
-  expect text.starts_with("ONE works with this basket.\n")
-  expect text.ends_with("You save $0.00, and pay $0.25.\n  1 x Filters  $0.25  $0.00 off\n")
+  shop = coffee_shop.with_price("filters", 0.25)
+  text = report(`"discount": {"percent": 1}`, [("filters", 1)], shop: shop)
+  expect text.starts_with("BREW works with this basket.\n")
+  expect text.ends_with("You save $0.00, and pay $0.25.\n  1 x Paper Filters  $0.25  $0.00 off\n")
 }
 
-// Explains the code TEN, whose fields in JSON are `conditions`, in a store with two kinds of mug.
+// Tries one unit of a product, in a shop that only sells a cup and two kinds of mug.
 fn report_on_mugs(tin_name: Str, conditions: Str, sku: Str) -> Text {
-  source = `
-    {
-      "categories": [{"id": "mugs", "name": "Mugs"}],
-      "catalog": [
-        {"sku": "lux-mug", "name": "Mug", "category": "mugs", "price": 5, "brand": "Lux"},
-        {"sku": "tin-mug", "name": "TIN_NAME", "category": "mugs", "price": 5},
-        {"sku": "cup", "name": "Cup", "category": "mugs", "price": 6}
-      ],
-      "promotions": [{"code": "TEN", CONDITIONS}]
-    }
-    `
-  shop = Store.from_json(source.replace("TIN_NAME", tin_name).replace("CONDITIONS", conditions))
-  text_for(shop, "TEN", [(sku, 1)])
+  var shop = copy coffee_shop
+  shop.entry.catalog = [
+    ProductEntry { sku: "lux-mug", name: "Mug", category: "mugs", price: 5, brand: "Lux" },
+    ProductEntry { sku: "tin-mug", name: tin_name, category: "mugs", price: 5 },
+    ProductEntry { sku: "big-cup", name: "Cup", category: "mugs", price: 6 },
+  ]
+  report(conditions, [(sku, 1)], shop: shop)
 }
 
 test "a suggested product is given by its SKU too, if another's name looks the same" {
   name = each("Mug", "Mug ", "Mug\u{200b}", "MUG")
   conditions = `"excludes": {"brands": ["Lux"]}, "minimums": [{"amount": 10}]`
-  expect report_on_mugs(name, conditions, "cup")
+  expect report_on_mugs(name, conditions, "big-cup")
     .ends_with("  $5.00  1 x {name} (SKU tin-mug)\n  $6.00  1 x Cup\n")
 }
 
 test "a condition says which of two products with the same name it asks for" {
   expect report_on_mugs("Mug", `"combination": [{"of": {"skus": ["tin-mug"]}}]`, "lux-mug") == """
-    TEN doesn't work with this basket yet.
+    BREW doesn't work with this basket yet.
 
     Not met: buy 1 of Mug (SKU tin-mug). You need 1 more.
       1 x Mug (SKU lux-mug)  $5.00  doesn't match

@@ -1,82 +1,15 @@
-// The small shops that the tests share. Most use the first, a coffee shop.
+// The shops, baskets and shoppers that the tests share. Most use the coffee shop.
 
 import json
 import time { Date }
 import unicode
 import ./basket { Basket, Item }
 import ./catalog { Catalog, Count, Price, Product, ProductEntry }
-import ./categories { Category, CategoryEntry, Tree }
+import ./categories { Category, Tree }
 import ./promotion { Shopper }
-import ./store { DiscountEntry, StoreEntry }
+import ./store { DiscountEntry, Store, StoreEntry }
 
-pub const categories_json = `
-  [
-    {"id": "coffee", "name": "Coffee"},
-    {"id": "beans", "name": "Beans", "parent": "coffee"},
-    {"id": "pods", "name": "Pods", "parent": "coffee"},
-    {"id": "gear", "name": "Gear"},
-    {"id": "mugs", "name": "Mugs", "parent": "gear"},
-    {"id": "gifts", "name": "Gift cards"}
-  ]
-  `
-
-pub const catalog_json = `
-  [
-    {"sku": "house", "name": "House Blend", "category": "beans", "price": 12, "brand": "Ember"},
-    {"sku": "taster", "name": "Taster", "category": "beans", "price": 4, "stock": 2},
-    {"sku": "lux", "name": "Lux Pods", "category": "pods", "price": 9, "brand": "Lux"},
-    {"sku": "mug", "name": "Ember Mug", "category": "mugs", "price": 8, "brand": "Ember"},
-    {"sku": "cup", "name": "Tin Cup", "category": "mugs", "price": 5, "stock": 0},
-    {"sku": "filters", "name": "Filters", "category": "gear", "price": 3.50},
-    {"sku": "leaflet", "name": "Leaflet", "category": "gear", "price": 0},
-    {"sku": "card", "name": "Gift Card", "category": "gifts", "price": 25}
-  ]
-  `
-
-pub fn tree() -> Tree { Tree.of(json.decode<List<CategoryEntry>>(categories_json)) }
-
-pub fn catalog() -> Catalog {
-  Catalog.of(json.decode<List<ProductEntry>>(catalog_json), tree())
-}
-
-pub fn items(wanted: [(Str, Int)]) -> List<Item> {
-  wanted.map(((sku, quantity)) => Item { sku, quantity })
-}
-
-pub fn basket(wanted: [(Str, Int)]) -> Basket { Basket.of(items(wanted), catalog()) }
-
-pub fn category(id: Str) -> Category { tree().find(id) else panic("the sample lists it") }
-
-pub fn product(sku: Str) -> Product { catalog().find(sku) else panic("the sample lists it") }
-
-pub fn date(text: Str) -> Date { Date.read(text) else panic("the test gives a real date") }
-
-pub const today = "2027-01-07"
-
-pub fn shopper(previous_orders: Count = 0, day: Str = today) -> Shopper {
-  Shopper { previous_orders, date: date(day) }
-}
-
-// Returns all of Unicode's spaces, punctuation and invisible characters.
-pub fn fillers() -> List<Char> {
-  var found = List<Char>()
-  for number in 0..=0x10ffff {
-    char = Char.of(u32(number)) else continue
-    kind = unicode.category(char).label
-    if kind[0] is 'P' | 'Z' or kind == "Cc" or kind == "Cf" or unicode.is_default_ignorable(char) {
-      found.push(char)
-    }
-  }
-
-  found
-}
-
-// `promotions` is the inside of a JSON list.
-pub fn store_json(promotions: Str) -> Text {
-  "\{\"categories\": {categories_json}, \"catalog\": {catalog_json}, \"promotions\": [{promotions}]}"
-}
-
-// A store that a test can change. What a test adds is in JSON, so that it can be invalid.
+// A store that a test can change. The promotions that it adds are in JSON, so they may be invalid.
 pub data Shop { entry: StoreEntry, added_promotions: List<Text> = [] }
 
 pub const example_json: [u8] = embed "../example/store.json"
@@ -117,6 +50,16 @@ pub fn Shop.with_discount(take self, code: Str, discount: DiscountEntry) -> Shop
   self
 }
 
+pub fn Shop.with_product(take self, take product: ProductEntry) -> Shop {
+  @entry.catalog.push(product)
+  self
+}
+
+// The coffee shop has nothing that's free, so a test that needs such a product adds this one.
+pub fn Shop.with_free_leaflet(take self) -> Shop {
+  @with_product(ProductEntry { sku: "leaflet", name: "Leaflet", category: "gear", price: 0 })
+}
+
 pub fn Shop.with_price(take self, sku: Str, price: Price) -> Shop {
   @entry.catalog[@row_of(sku)].price = price
   self
@@ -138,4 +81,46 @@ pub fn Shop.json(self) -> Text {
   }
 
   source.json()
+}
+
+pub fn Shop.load(self) -> Store { Store.from_json(@json()) }
+
+pub fn tree(shop: Shop = coffee_shop) -> Tree { Tree.of(shop.entry.categories) }
+
+pub fn category(id: Str) -> Category { tree().find(id) else panic("the coffee shop lists it") }
+
+pub fn catalog(shop: Shop = coffee_shop) -> Catalog { Catalog.of(shop.entry.catalog, tree(shop)) }
+
+pub fn product(sku: Str, shop: Shop = coffee_shop) -> Product {
+  catalog(shop).find(sku) else panic("the shop lists it")
+}
+
+pub fn items(wanted: [(Str, Int)]) -> List<Item> {
+  wanted.map(((sku, quantity)) => Item { sku, quantity })
+}
+
+pub fn basket(wanted: [(Str, Int)], shop: Shop = coffee_shop) -> Basket {
+  Basket.of(items(wanted), catalog(shop))
+}
+
+pub fn date(text: Str) -> Date { Date.read(text) else panic("the test gives a real date") }
+
+pub const today = "2027-01-07"
+
+pub fn shopper(previous_orders: Count = 0, day: Str = today) -> Shopper {
+  Shopper { previous_orders, date: date(day) }
+}
+
+// Returns all of Unicode's spaces, punctuation and invisible characters.
+pub fn fillers() -> List<Char> {
+  var found = List<Char>()
+  for number in 0..=0x10ffff {
+    char = Char.of(u32(number)) else continue
+    kind = unicode.category(char).label
+    if kind[0] is 'P' | 'Z' or kind == "Cc" or kind == "Cf" or unicode.is_default_ignorable(char) {
+      found.push(char)
+    }
+  }
+
+  found
 }

@@ -1,14 +1,18 @@
 import ./basket { Item }
 import ./catalog { ProductEntry }
-import ./sample
-import ./store { Store }
+import ./sample { Shop, coffee_shop }
 
 // `conditions` are a promotion's fields in JSON.
-fn search(conditions: Str, items: [(Str, Int)], limits: Limits = Limits {}) -> Findings {
-  shop = Store.from_json(sample.store_json(`{"code": "A", ` + conditions + `}`))
-  offer = shop.promotion("A") else panic("the code is A")
-  basket = sample.basket(items)
-  find_additions(offer, offer.assess(sample.shopper(), basket), basket, shop.catalog, limits)
+fn search(
+  conditions: Str,
+  items: [(Str, Int)],
+  limits: Limits = Limits {},
+  shop: Shop = coffee_shop,
+) -> Findings {
+  store = shop.with_promotion("A", conditions).load()
+  offer = store.promotion("A") else panic("the code is A")
+  basket = sample.basket(items, shop)
+  find_additions(offer, offer.assess(sample.shopper(), basket), basket, store.catalog, limits)
 }
 
 fn Findings.sets(self) -> List<Text> {
@@ -28,12 +32,14 @@ test "the cheapest set comes first, and the others are those with the fewest uni
 }
 
 test "the chosen sets are listed cheapest first, and a tie goes to fewer units" {
-  expect search(spend_31, [("house", 2)], Limits { max_suggestions: 6 }).sets() == [
+  shop = coffee_shop.with_price("taster", 4)
+  expect search(spend_31, [("house", 2)], Limits { max_suggestions: 7 }, shop).sets() == [
     "2 filters = 7.00",
     "1 taster + 1 filters = 7.50",
     "1 mug = 8.00",
     "2 taster = 8.00",
     "1 lux = 9.00",
+    "1 decaf = 10.50",
     "1 house = 12.00",
   ]
 }
@@ -41,7 +47,7 @@ test "the chosen sets are listed cheapest first, and a tie goes to fewer units" 
 test "the limits say what's a near miss" {
   expect search(spend_31, [("house", 2)], Limits { max_cost: 7 }).sets() == ["2 filters = 7.00"]
   expect search(spend_31, [("house", 2)], Limits { max_units: 1 }).sets()
-    == ["1 mug = 8.00", "1 lux = 9.00", "1 house = 12.00"]
+    == ["1 mug = 8.00", "1 lux = 9.00", "1 decaf = 10.50"]
 
   // Any set would cost more than the basket does.
   expect search(spend_31, [("house", 1)]) == Findings { suggestions: [], was_cut_short: false }
@@ -49,18 +55,21 @@ test "the limits say what's a near miss" {
 
 test "nothing is suggested that's excluded or out of stock" {
   conditions = `"excludes": {"brands": ["Lux"]}, `
-    + `"minimums": [{"amount": 12, "of": {"categories": ["coffee"]}}]`
-  expect search(conditions, [("taster", 1), ("card", 1)]).sets() == ["1 house = 12.00"]
+    + `"minimums": [{"amount": 9.75, "of": {"categories": ["coffee"]}}]`
+  expect search(conditions, [("taster", 1), ("card", 1)]).sets()
+    == ["1 decaf = 10.50", "1 house = 12.00"]
 }
 
 test "one addition may fill a place and reach a minimum together" {
   conditions = spend_31 + `, "combination": [{"of": {"categories": ["mugs"]}}]`
-  expect search(conditions, [("house", 2)]).sets() == ["1 mug = 8.00"]
+  shop = coffee_shop.with_stock("cup", 0)
+  expect search(conditions, [("house", 2)], shop: shop).sets() == ["1 mug = 8.00"]
 }
 
 test "an addition may free a unit for the place that's short" {
   conditions = `"combination": [{"of": {"categories": ["gear"]}}, {"of": {"skus": ["mug"]}}]`
-  expect search(conditions, [("mug", 1)]).sets()
+  shop = coffee_shop.with_free_leaflet().with_stock("cup", 0)
+  expect search(conditions, [("mug", 1)], shop: shop).sets()
     == ["1 leaflet = 0.00", "1 filters = 3.50", "1 mug = 8.00"]
 }
 
@@ -72,8 +81,10 @@ test "a search that runs out of steps says so, and keeps what it found" {
 test "nothing is suggested that would make the basket too large to add up" {
   most = Int.max_value()
   mug = `"combination": [{"of": {"skus": ["mug"]}}]`
-  expect search(mug, [("leaflet", most)], Limits { max_cost: 8 }).sets().is_empty()
-  expect search(mug, [("leaflet", most - 1)], Limits { max_cost: 8 }).sets() == ["1 mug = 8.00"]
+  shop = coffee_shop.with_free_leaflet()
+  expect search(mug, [("leaflet", most)], Limits { max_cost: 8 }, shop).sets().is_empty()
+  expect search(mug, [("leaflet", most - 1)], Limits { max_cost: 8 }, shop).sets()
+    == ["1 mug = 8.00"]
   expect search(mug, [("house", most / 1200)]).sets().is_empty()
 }
 

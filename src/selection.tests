@@ -8,8 +8,9 @@ fn counted(scope: Scope, exclusions: Exclusions = Exclusions {}) -> List<Text> {
 
 test "a scope takes any entry of a list, and needs all of its lists" {
   expect counted(Scope {}).size == 8
-  expect counted(Scope { categories: [category("coffee")] }) == ["house", "taster", "lux"]
-  expect counted(Scope { brands: [Brand("ember"), Brand("lux")] }) == ["house", "lux", "mug"]
+  expect counted(Scope { categories: [category("coffee")] }) == ["house", "decaf", "taster", "lux"]
+  expect counted(Scope { brands: [Brand("ember"), Brand("lux")] })
+    == ["house", "decaf", "lux", "mug"]
   expect counted(Scope { categories: [category("gear")], brands: [Brand("Ember")] }) == ["mug"]
   expect counted(Scope { skus: Set.of(["mug", "card"]), brands: [Brand("Ember")] }) == ["mug"]
 }

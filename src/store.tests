@@ -1,27 +1,24 @@
 import random
 import ./model
-import ./sample { category, date }
+import ./sample { category, coffee_shop, date }
 
-fn load(promotions: Str) -> Store { Store.from_json(sample.store_json(promotions)) }
-
-fn only(promotion: Str) -> Promotion {
-  load(promotion).promotion("A") else panic("the test's code is A")
+// Adds the code A to the coffee shop, with these fields in JSON, and returns it as it's loaded.
+fn load(fields: Str) -> Promotion {
+  coffee_shop.with_promotion("A", fields).load().promotion("A") else panic("the code is A")
 }
 
 fn description(scope: Str) -> Text {
-  only(`{"code": "A", "combination": [{"of": ` + scope + `}]}`).combination[0].scope.description
+  load(`"combination": [{"of": ` + scope + `}]`).combination[0].scope.description
 }
 
 test "every kind of condition is read" {
-  source = `
-    {
-      "code": "A", "first_order_only": true, "starts": "2027-01-01", "ends": "2027-01-31",
-      "excludes": {"brands": ["Lux"], "categories": ["gifts"], "skus": ["cup"]},
-      "minimums": [{"amount": 19.99}],
-      "combination": [
-        {"quantity": 2, "of": {"categories": ["beans"], "brands": ["Ember"], "skus": ["house"]}}
-      ]
-    }
+  fields = `
+    "first_order_only": true, "starts": "2027-01-01", "ends": "2027-01-31",
+    "excludes": {"brands": ["Lux"], "categories": ["gift-cards"], "skus": ["cup"]},
+    "minimums": [{"amount": 19.99}],
+    "combination": [
+      {"quantity": 2, "of": {"categories": ["beans"], "brands": ["Ember"], "skus": ["house"]}}
+    ]
     `
   scope = Scope {
     description: "House Blend in Beans from Ember",
@@ -30,13 +27,13 @@ test "every kind of condition is read" {
     skus: Set.of(["house"]),
   }
 
-  expect only(source) == Promotion {
+  expect load(fields) == Promotion {
     code: "A",
     first_order_only: true,
     starts: date("2027-01-01"),
     ends: date("2027-01-31"),
     exclusions: Exclusions {
-      categories: [category("gifts")],
+      categories: [category("gift-cards")],
       brands: [Brand("Lux")],
       skus: Set.of(["cup"]),
     },
@@ -47,9 +44,8 @@ test "every kind of condition is read" {
 
 test "a discount is read, and an amount is all of the total up to that amount" {
   mugs = Scope { description: "anything in Mugs", categories: [category("mugs")] }
-  expect only(`{"code": "A", "discount": {"percent": 20, "cap": 5}}`).discount
-    == Discount { percent: 20, cap: 5 }
-  expect only(`{"code": "A", "discount": {"amount": 8, "of": {"categories": ["mugs"]}}}`).discount
+  expect load(`"discount": {"percent": 20, "cap": 5}`).discount == Discount { percent: 20, cap: 5 }
+  expect load(`"discount": {"amount": 8, "of": {"categories": ["mugs"]}}`).discount
     == Discount { percent: 100, cap: 8, scope: mugs }
 }
 
@@ -62,7 +58,7 @@ test "a scope is put in words" {
 }
 
 test "a code is found however it's typed" {
-  store = load(`{"code": "Save10"}`)
+  store = coffee_shop.with_promotion("Save10").load()
   expect store.promotion(" sAVE10 ")?.code == "Save10" and store.promotion("save1") is none
 }
 
@@ -103,7 +99,7 @@ test "a symbol, an accent or a Turkish dot makes another code" {
 }
 
 test "a code with no minimum or combination needs one item that isn't excluded" {
-  promotion = only(`{"code": "A", "excludes": {"brands": ["Lux", "Not sold here"]}}`)
+  promotion = load(`"excludes": {"brands": ["Lux", "Not sold here"]}`)
   shopper = sample.shopper()
   expect not promotion.assess(shopper, sample.basket([])).is_accepted()
   expect not promotion.assess(shopper, sample.basket([("lux", 2)])).is_accepted()
@@ -111,18 +107,19 @@ test "a code with no minimum or combination needs one item that isn't excluded" 
 }
 
 test "a promotion that can't be what the store meant is refused" {
-  expect load(`{"code": "A"}, {"code": "a"}`) fails PromotionError { code: "a", problem: :repeated }
-  expect load(`{"code": "A", "starts": "2027-01-02", "ends": "2027-01-01"}`) fails PromotionError {
+  twice = coffee_shop.with_promotion("A").with_promotion("a")
+  expect twice.load() fails PromotionError { code: "a", problem: :repeated }
+  expect load(`"starts": "2027-01-02", "ends": "2027-01-01"`) fails PromotionError {
     problem: :ends_before_start,
     ..,
   }
 
-  expect load(`{"code": "A", "excludes": {"categories": ["gift"]}}`) fails PromotionError {
+  expect load(`"excludes": {"categories": ["gift"]}`) fails PromotionError {
     problem: :unknown_category("gift"),
     ..,
   }
 
-  expect load(`{"code": "A", "combination": [{"of": {"skus": ["jug"]}}]}`) fails PromotionError {
+  expect load(`"combination": [{"of": {"skus": ["jug"]}}]`) fails PromotionError {
     problem: :unknown_product("jug"),
     ..,
   }
@@ -136,7 +133,7 @@ test "a misspelled field, an empty list or a number out of range is refused" {
     `"minimums": [{"amount": 5.001}]`,
     `"combination": [{"quantity": 0}]`,
   )
-  expect load(`{"code": "A", ` + field + `}`) fails json.Error { .. }
+  expect load(field) fails json.Error { .. }
 }
 
 // A place in some JSON, as `put_at` takes it and as a message shows it.

@@ -3,27 +3,31 @@
 import random
 import ./catalog { Money, Price }
 import ./model
-import ./sample { product }
+import ./sample { coffee_shop }
 import ./spending { Minimum }
 import ./store
 
-// The code needs $31 of anything.
+const shop = coffee_shop.with_free_leaflet().with_stock("cup", 0)
+
+// The code needs $30.50 of anything.
 fn is_approved(
   items: [(Str, Int)],
   additions: [Line],
   cost: Price,
   limits: Limits = Limits {},
 ) -> Bool {
-  promotion = Promotion { code: "A", minimums: [Minimum { amount: 31 }] }
+  promotion = Promotion { code: "A", minimums: [Minimum { amount: 30.50 }] }
   shopper = sample.shopper()
-  basket = sample.basket(items)
+  basket = sample.basket(items, shop)
   assessment = promotion.assess(shopper, basket)
-  catalog = sample.catalog()
+  catalog = sample.catalog(shop)
   request = Request { promotion, shopper, basket, assessment, catalog, limits }
   request.approves(Suggestion { additions, cost })
 }
 
-fn line(sku: Str, quantity: Int = 1) -> Line { Line { product: product(sku), quantity } }
+fn line(sku: Str, quantity: Int = 1) -> Line {
+  Line { product: sample.product(sku, shop), quantity }
+}
 
 test "a suggestion has to be enough, with nothing to spare" {
   expect is_approved([("house", 2)], [line("filters", 2)], 7)
@@ -34,7 +38,7 @@ test "a suggestion has to be enough, with nothing to spare" {
 }
 
 test "it has to be the catalog's product, at the catalog's price" {
-  mug = product("mug")
+  mug = sample.product("mug", shop)
   expect is_approved([("house", 2)], [line("mug")], 8)
   expect not is_approved([("house", 2)], [line("mug")], each(7.99, 8.01))
 
@@ -43,10 +47,10 @@ test "it has to be the catalog's product, at the catalog's price" {
 }
 
 test "the stock has to cover the basket and every line of the suggestion" {
-  expect is_approved([("house", 2)], [line("taster"), line("taster")], 8)
+  expect is_approved([("house", 2)], [line("taster"), line("taster")], 6.5)
   expect not is_approved([("house", 2), ("filters", 1)], [line("cup")], 5)
-  expect not is_approved([("taster", 1), ("house", 1), ("mug", 1)], [line("taster", 2)], 8)
-  expect not is_approved([("house", 1), ("mug", 1)], [line("taster", 2), line("taster")], 12)
+  expect not is_approved([("taster", 1), ("house", 1), ("lux", 1)], [line("taster", 2)], 6.5)
+  expect not is_approved([("house", 1), ("lux", 1)], [line("taster", 2), line("taster")], 9.75)
 }
 
 test "it has to be within the limits, and within what a basket can add up" {
@@ -64,21 +68,21 @@ test "it has to be within the limits, and within what a basket can add up" {
 test "agrees with the model on every set of up to two units" (seed: u64) {
   var rng = random.new(seed)
   world = model.random_world(edit rng)
-  shop = store.Store.of(world.store_entry())
+  catalog = store.Store.of(world.store_entry()).catalog
   outcome = world.run()
   request = Request {
     promotion: outcome.promotion,
     shopper: world.shopper(),
     basket: outcome.basket,
     assessment: outcome.explanation.assessment,
-    catalog: shop.catalog,
+    catalog,
     limits: world.limits,
   }
 
   for first in 0..world.products.size {
     for second in first..=world.products.size {
       set = [first, second].filter(row => row < world.products.size)
-      additions = set.map(row => Line { product: shop.catalog.products[row], quantity: 1 })
+      additions = set.map(row => Line { product: catalog.products[row], quantity: 1 })
       saving = Money.units(world.saving_with(set))
       suggestion = Suggestion { additions, cost: Money.units(world.cents(set)), saving }
       expect request.approves(suggestion)
