@@ -1,7 +1,10 @@
 # Notes
 
 ## Open questions
-None.
+- Should a repeated "It asks for" line always be judged by how it's printed? Say that a place and the
+  discount name brands that differ only in a control character, which is printed as U+FFFD. Today the
+  discount's line is left out if too little is in stock, but shown if the store sells nothing that
+  counts. Making the two agree would change one of those answers, so both are kept.
 
 ## Rules that must always hold
 1. If I add a suggested set of items or the top-up to my basket, the code works, and I save exactly

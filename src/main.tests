@@ -6,7 +6,7 @@ import server/scenarios { CommandResult, run_command, start_command, write_file 
 import ./model
 import ./sample { Shop, coffee_shop }
 
-fn basket_json(items: [(Str, Int)], previous_orders: Count = 0) -> Text {
+pub fn basket_json(items: [(Str, Int)], previous_orders: Count = 0) -> Text {
   json.encode(BasketFile {
     date: sample.date(sample.today),
     previous_orders,
@@ -15,7 +15,7 @@ fn basket_json(items: [(Str, Int)], previous_orders: Count = 0) -> Text {
 }
 
 // Runs the command on a machine that has the files "store" and "basket".
-fn run_with(arguments: Str, store: [u8], basket: Str, input: Str = "") -> CommandResult {
+pub fn run_with(arguments: Str, store: [u8], basket: Str, input: Str = "") -> CommandResult {
   var run: CommandResult? = none
   scenarios.run(main, autostart: false, files: [("store", store), ("basket", basket.bytes)], () => {
     run = run_command(arguments, input)
@@ -120,6 +120,11 @@ test "bad input exits with 2, and says where it is" with scenarios {
     == refusal("in the basket: \"items[0].quantity\": must be at least 1")
   expect run_with("store basket WELCOME", store, `{"date": "2027-01-07", "items": []}`)
     == refusal("in the basket: \"previous_orders\": is needed")
+}
+
+test "an unknown product is bad input, even if the code is unknown too" with scenarios {
+  expect try_code(coffee_shop, "HELLO", [("tea", 1)])
+    == refusal("in the basket: the product \"tea\" isn't in the catalog")
 }
 
 // Changes one byte of a valid store, or truncates it there.

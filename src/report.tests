@@ -4,10 +4,10 @@ import ./search { Limits }
 import ./store { Store }
 
 // The shopper has ordered before.
-fn text_for(shop: Store, code: Str, items: [(Str, Int)], limits: Limits = Limits {}) -> Text {
+fn outcome_for(shop: Store, code: Str, items: [(Str, Int)], limits: Limits = Limits {}) -> Outcome {
   shopper = sample.shopper(previous_orders: 1)
-  outcome = coupon.try_code(shop, code, shopper, sample.items(items), limits)
-  describe(outcome else panic("the test lists its code"))
+  coupon.try_code(shop, code, shopper, sample.items(items), limits)
+    else panic("the test lists its code")
 }
 
 // `conditions` are a promotion's fields in JSON.
@@ -17,7 +17,7 @@ fn report(
   limits: Limits = Limits {},
   shop: Shop = coffee_shop,
 ) -> Text {
-  text_for(shop.with_promotion("BREW", conditions).load(), "BREW", items, limits)
+  describe(outcome_for(shop.with_promotion("BREW", conditions).load(), "BREW", items, limits))
 }
 
 test "a minimum marks each line, and a near miss is told what to add" {
@@ -104,6 +104,33 @@ test "a discount that's only for a free product can't be had, which is only said
     """
 }
 
+const mug_and_discount = `"combination": [{"of": {"categories": ["mugs"]}}], `
+  + `"discount": {"percent": 10, "of": {"categories": ["mugs"]}}`
+
+test "a shortage that the discount repeats is said once, though a caller reads both" {
+  shop =
+    coffee_shop.with_promotion("MUG", mug_and_discount).with_stock("mug", 0).with_stock("cup", 0)
+  outcome = outcome_for(shop.load(), "MUG", [("house", 3)])
+  expect describe(outcome).count("It asks for anything in Mugs") == 1
+  expect outcome.explanation.shortages == [:place(0), :discount]
+}
+
+test "a dead end that the discount repeats is said once, and a caller reads it once" {
+  fields = `"excludes": {"categories": ["mugs"]}, ` + mug_and_discount
+  outcome = outcome_for(coffee_shop.with_promotion("MUG", fields).load(), "MUG", [("house", 3)])
+  expect describe(outcome).count("It asks for anything in Mugs") == 1
+  expect outcome.explanation.dead_ends.map(scope => scope.description) == ["anything in Mugs"]
+}
+
+// NOTES.md asks whether these two should agree.
+test "a repeat goes by the printed words for a shortage, and by the listed ones for a dead end" {
+  fields = `"combination": [{"of": {"brands": ["Lux\u0001"]}}], `
+    + `"discount": {"percent": 10, "of": {"brands": ["Lux\u0002"]}}`
+  line = "It asks for anything from Lux\u{fffd}"
+  expect report(fields, [], shop: coffee_shop.with_stock("lux", 0)).count(line) == 1
+  expect report(`"excludes": {"skus": ["lux"]}, ` + fields, []).count(line) == 2
+}
+
 test "a code whose percent rounds to nothing still works" {
   shop = coffee_shop.with_price("filters", 0.25)
   text = report(`"discount": {"percent": 1}`, [("filters", 1)], shop: shop)
@@ -162,7 +189,8 @@ test "categories with the same name are told apart by the ones above them" {
       }]
     }
     `
-  expect text_for(Store.from_json(source), "STEP", [("brogues", 1), ("wellies", 1)]) == """
+  outcome = outcome_for(Store.from_json(source), "STEP", [("brogues", 1), ("wellies", 1)])
+  expect describe(outcome) == """
     STEP doesn't work with this basket yet.
 
     Not met: spend $50.00 on anything in Women > Shoes. $0.00 counts, so you're $50.00 short.

@@ -42,6 +42,13 @@ expect_text out 'You save $6.10, and pay $41.40.'
 expect_exit 2 "$PROGRAM" missing "$example/basket.json" COFFEE30
 expect_text err 'no such file or folder'
 
+# The code works, but a checkout mustn't take an answer that was lost for one that was given.
+to_full_disk() { "$@" > /dev/full; }
+echo '{"date": "2027-01-07", "previous_orders": 0, "items": [{"sku": "house", "quantity": 3}]}' > three.json
+expect_exit 0 "$PROGRAM" "$example/store.json" three.json COFFEE30
+expect_exit 3 to_full_disk "$PROGRAM" "$example/store.json" three.json COFFEE30
+expect_text err 'coupon: the output is incomplete'
+
 expect_exit 0 "$PROGRAM" --help
 expect_text out usage
 

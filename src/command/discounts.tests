@@ -1,6 +1,7 @@
 // What a discount saves, and how that's shown.
 
 import server/scenarios { CommandResult }
+import ../catalog { ProductEntry }
 import ../main { try_code }
 import ../sample { Shop, coffee_shop }
 import ../spending { Amount }
@@ -82,6 +83,18 @@ test "a percent is taken once of all the lines, and the earlier ones get the lef
   items = [("taster", 1), ("taster", 1), ("taster", 1)]
   shop = coffee_shop.with_promotion("TENTH", `"discount": {"percent": 10}`)
   expect try_code(shop, "TENTH", items).stdout.ends_with(paragraph)
+}
+
+test "a free line that the discount is for shows a share of nothing" with scenarios {
+  paragraph = """
+    You save $7.20, and pay $28.80.
+      3 x House Blend  $36.00  $7.20 off
+      1 x Sample Tin    $0.00  $0.00 off
+
+    """
+  tin = ProductEntry { sku: "tin", name: "Sample Tin", category: "beans", price: 0 }
+  run = try_code(coffee_shop.with_product(tin), "BEANS20", [("house", 3), ("tin", 1)])
+  expect run.exit_code == 0 and run.stdout.ends_with(paragraph)
 }
 
 test "an amount is limited to what isn't excluded" with scenarios {

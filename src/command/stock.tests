@@ -83,3 +83,19 @@ test "the discount's shortage comes last" with scenarios {
   expect try_code(shop, "BAG40", [("pack", 1)])
     == too_little_stock("BAG40", ["anything in Bags", "Canvas Tote"])
 }
+
+test "units beyond the stock count, but no more of them are suggested" with scenarios {
+  ten = try_code(coffee_shop, "COFFEE30", [("taster", 10)])
+  expect ten.exit_code == 0 and ten.stdout.contains("$32.50 counts")
+
+  advice = """
+    Add any one of these, and the code will work:
+      $10.50  1 x Decaf
+      $12.00  1 x House Blend
+
+    """
+  nine = try_code(coffee_shop, "COFFEE30", [("taster", 9)])
+  expect nine.exit_code == 1
+    and nine.stdout.contains("$0.75 short")
+    and nine.stdout.ends_with(advice)
+}

@@ -1,7 +1,8 @@
 // Which store files are refused, and what null means in one.
 
+import json
 import server/scenarios
-import ../main { try_code }
+import ../main { basket_json, run_with, try_code }
 import ../sample { coffee_shop }
 
 test "a discount that can't be what the store meant makes it invalid" with scenarios {
@@ -43,4 +44,23 @@ test "a list that's left out allows anything, and a null cap is no cap" with sce
   shop = coffee_shop.with_promotion("HALF", `"discount": {"percent": 50, "of": {}, "cap": null}`)
   run = try_code(shop, "HALF", [("card", 2)])
   expect run.exit_code == 0 and run.stdout.contains("You save $25.00, and pay $25.00.")
+}
+
+test "null is the same as leaving out a date, a discount, a brand, a stock or a parent"
+    with scenarios {
+  shop = coffee_shop.with_promotion("ANY", `"starts": null, "ends": null, "discount": null`)
+  var store = json.decode<json.Tree>(shop.json())
+  expect store.put_at(["catalog", "0", "brand"], :null)
+  expect store.put_at(["catalog", "0", "stock"], :null)
+  expect store.put_at(["categories", "0", "parent"], :null)
+
+  run = run_with("store basket ANY", store.json(), basket_json([("house", 3)]))
+  expect run.exit_code == 0 and run.stdout.starts_with("ANY works with this basket.")
+  expect not run.stdout.contains("You save")
+}
+
+test "null for a whole `of` makes the store invalid" with scenarios {
+  shop = coffee_shop.with_promotion("ANY", `"discount": {"percent": 50, "of": null}`)
+  run = try_code(shop, "ANY", [("house", 3)])
+  expect run.exit_code == 2 and run.stderr.contains("\"promotions[4].discount.of\"")
 }

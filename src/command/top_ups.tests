@@ -114,3 +114,15 @@ test "a product is passed over if it would cover the minimum, and the code still
   run = try_code(shop, "SET", [("cup", 1), ("house", 2)], "--max-suggestions 1")
   expect (top_up_row(run) else "") == row
 }
+
+test "a top-up doesn't grow to finish a combination" with scenarios {
+  (mugs, suggestion, row) =
+    each((3, "$10.00  2 x Tin Cup", ""), (2, "$5.00  1 x Tin Cup", "$8.00  1 x Ember Mug"))
+  fields = `"minimums": [{"amount": 34.00}], `
+    + `"combination": [{"of": {"categories": ["mugs"]}, "quantity": `
+    + "{mugs}}]"
+  shop = coffee_shop.with_promotion("MUGS", fields)
+  run = try_code(shop, "MUGS", [("house", 2), ("mug", 1)], "--max-suggestions 1")
+  expect run.stdout.contains("\nAdd this, and the code will work:\n  {suggestion}\n")
+  expect (top_up_row(run) else "") == row
+}
