@@ -1,4 +1,4 @@
-// Shares out units among places, so that as much is filled as can be and no unit is used twice.
+// Allocates units to places, so that as much is filled as can be and no unit is used twice.
 //
 // Taking the first unit that fits isn't enough, since it may be the only one that fits a later
 // place. So this is a maximum flow: it fills a place by the shortest chain of moves that ends at a
@@ -60,11 +60,11 @@ pub fn allocate(supplies: [Supply], needs: [Quantity]) -> Grid {
     if is_valid(supplies, needs, other) and is_full(needs, other) { is_full(needs, result) }
   }
 
-  top_up(supplies, needs, List.filled(supplies.size, List<Count>.filled(needs.size, 0)))
+  resume(supplies, needs, List.filled(supplies.size, List<Count>.filled(needs.size, 0)))
 }
 
 // Carries on from an allocation that's been begun, which is quick if little is left to fill.
-internal fn top_up(supplies: [Supply], needs: [Quantity], take begun: Grid) -> Grid {
+internal fn resume(supplies: [Supply], needs: [Quantity], take begun: Grid) -> Grid {
   proved require is_valid(supplies, needs, begun)
   claim is_valid(supplies, needs, result)
   claim every other: Grid {

@@ -15,7 +15,7 @@ test "units are moved along a chain to make room" {
 }
 
 test "an allocation that's been begun is rearranged if it has to be" {
-  expect top_up([supply(1, "xx"), supply(1, "x.")], [1, 1], [[1, 0], [0, 0]]) == [[0, 1], [1, 0]]
+  expect resume([supply(1, "xx"), supply(1, "x.")], [1, 1], [[1, 0], [0, 0]]) == [[0, 1], [1, 0]]
 }
 
 test "the largest quantities are moved at once" {

@@ -40,7 +40,7 @@ pub fn fill(places: [Place], basket: Basket, exclusions: Exclusions) -> Filling 
 }
 
 // Returns whether the lines and the additions can fill every place between them. It carries on from
-// `used`, which is for the lines alone, so that a long basket isn't shared out all over again.
+// `used`, which is for the lines alone, so that a long basket isn't allocated all over again.
 internal fn can_complete_with(
   places: [Place],
   lines: [Line],
@@ -54,7 +54,7 @@ internal fn can_complete_with(
   supplies = supplies_of(lines, places, exclusions) + supplies_of(additions, places, exclusions)
   needs = places.map(place => place.quantity)
   begun = used + List.filled(additions.size, List<Count>.filled(places.size, 0))
-  finished = allocation.top_up(supplies, needs, begun)
+  finished = allocation.resume(supplies, needs, begun)
   for at, need in needs {
     if allocation.filled(finished, at) < need { return false }
   }

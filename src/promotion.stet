@@ -231,7 +231,7 @@ pub proof fn qualifying_shows_attainable(
   claim if qualifies(promotion, shopper, lines) { is_attainable(promotion, catalog) }
 }
 
-// The assessment has the right shortfalls and total to discount for these lines, and shares out
+// The assessment has the right shortfalls and total to discount for these lines, and allocates
 // their units fairly.
 pub spec fn is_sound(assessment: Assessment, promotion: Promotion, lines: [Line]) -> Bool {
   assessment.spending.size == promotion.minimums.size

@@ -58,7 +58,7 @@ pub data Findings {
 type Cents = i128
 
 // What the basket lacks, and what could make up for it.
-data Problem {
+data Search {
   unmet: List<Minimum>,         // The minimums that aren't met, including the discount's.
   gaps: List<Cents>,            // There's one for each of those.
   overshoots: List<List<Int>>,  // The least by which each gap is passed, by the number of units.
@@ -111,12 +111,12 @@ pub fn find_additions(
   // A basket that's too large to add up is refused, so additions that made one wouldn't help.
   max_units = min(limits.max_units, Int.max_value() - basket.units)
 
-  problem = Problem.of(promotion, assessment, basket, catalog, limits)
+  search = Search.of(promotion, assessment, basket, catalog, limits)
   var best = Best { found: [], room: limits.max_suggestions, steps_left: limits.max_steps }
 
   var was_cut_short = false
   for size in 1..=max_units {
-    problem.choose_kinds([], size, edit best) catch OutOfSteps {} {
+    search.choose_kinds([], size, edit best) catch OutOfSteps {} {
       was_cut_short = true
       break
     }
@@ -127,20 +127,20 @@ pub fn find_additions(
 
   var top_up: Suggestion? = none
   if not suggestions.is_empty() and assessment.spending.any(each => each.shortfall > 0) {
-    top_up = problem.best_top_up(promotion, basket, max_units)
+    top_up = search.best_top_up(promotion, basket, max_units)
     if top_up is some(set) and suggestions.has(set) { top_up = none }
   }
 
   Findings { suggestions, top_up, was_cut_short }
 }
 
-fn Problem.of(
+fn Search.of(
   promotion: Promotion,
   assessment: Assessment,
   basket: Basket,
   catalog: Catalog,
   limits: Limits,
-) -> Problem {
+) -> Search {
   var gaps = List<Cents>(), unmet = List<Minimum>()
   for at, spending in assessment.spending {
     if spending.shortfall == 0 { continue }
@@ -167,7 +167,7 @@ fn Problem.of(
   )
   prices = kinds.flat_map(kind => kind.tiers.map(tier => tier.price.units))
   price_endings = Endings.of(prices, limits.max_units)
-  Problem {
+  Search {
     overshoots: gaps.map(gap => price_endings.overshoots(Int(gap))),
     unmet,
     gaps,
@@ -196,7 +196,7 @@ fn budget_for(basket: Basket, discount: Discount?, max_cost: Price?) -> Price {
 
 // Extends `picks` to `size` units. Each stage keeps its choices in order, to try each set only
 // once.
-fn Problem.choose_kinds(self, picks: [Pick], size: Int, edit best: Best) {
+fn Search.choose_kinds(self, picks: [Pick], size: Int, edit best: Best) {
   if @unfilled(picks, edit best) > size - picks.size { return }
 
   if picks.size == size {
@@ -226,14 +226,14 @@ fn Problem.choose_kinds(self, picks: [Pick], size: Int, edit best: Best) {
 }
 
 // Returns how many units the combination would still lack.
-fn Problem.unfilled(self, picks: [Pick], edit best: Best) -> i128 {
+fn Search.unfilled(self, picks: [Pick], edit best: Best) -> i128 {
   best.spend(1 + (@supplies.size + picks.size) * @needs.size)
 
   added = picks.map(pick => Supply { units: 1, fits: @kinds[pick.kind].fits })
   @unfilled_by(allocation.allocate(@supplies + added, @needs))
 }
 
-fn Problem.unfilled_by(self, used: Grid) -> i128 {
+fn Search.unfilled_by(self, used: Grid) -> i128 {
   var units: i128 = 0
   for place, need in @needs { units += need - allocation.filled(used, place) }
   units
@@ -242,7 +242,7 @@ fn Problem.unfilled_by(self, used: Grid) -> i128 {
 // Gives each pick the range of prices that could be of use, or returns false if one has none. They
 // all start at their kinds' lowest. Without this, one dear product would make every pair of cheap
 // ones look worth trying.
-fn Problem.narrow_prices(self, edit picks: List<Pick>) -> Bool {
+fn Search.narrow_prices(self, edit picks: List<Pick>) -> Bool {
   for at in 0..picks.size {
     tiers = @kinds[picks[at].kind].tiers
     end = tiers.partition_point(tier => {
@@ -267,7 +267,7 @@ fn Problem.narrow_prices(self, edit picks: List<Pick>) -> Bool {
 }
 
 // Gives a price to each of `picks[at..]`.
-fn Problem.choose_prices(self, edit picks: List<Pick>, at: Size, edit best: Best) {
+fn Search.choose_prices(self, edit picks: List<Pick>, at: Size, edit best: Best) {
   if at == picks.size {
     rank = @rank(picks.size, total(picks), @discounted_total(picks)) else return
     return @choose_products(edit picks, 0, rank, edit best)
@@ -305,7 +305,7 @@ fn Problem.choose_prices(self, edit picks: List<Pick>, at: Size, edit best: Best
 }
 
 // Gives `picks[at]` a tier's price, and each later pick the lowest that it could then have.
-fn Problem.set_price(self, edit picks: List<Pick>, at: Size, tier: Size) {
+fn Search.set_price(self, edit picks: List<Pick>, at: Size, tier: Size) {
   kind = picks[at].kind
   for edit pick in picks[at..] {
     pick.tier = if pick.kind == kind { tier } else { pick.lowest_tier }
@@ -315,7 +315,7 @@ fn Problem.set_price(self, edit picks: List<Pick>, at: Size, tier: Size) {
 
 // Returns the price below which `picks[at]` leaves some minimum out of reach, however dear the
 // later picks are, or none if it does at any price.
-fn Problem.lowest_useful_price(self, picks: [Pick], at: Size) -> Cents? {
+fn Search.lowest_useful_price(self, picks: [Pick], at: Size) -> Cents? {
   var lowest: Cents = 0
   for minimum in 0..@gaps.size {
     var gap = @gap_after(picks[..at], minimum)
@@ -332,7 +332,7 @@ fn Problem.lowest_useful_price(self, picks: [Pick], at: Size) -> Cents? {
 
 // Returns a rank that the set can't beat, if `picks[at]` may rise to `highest` and the later picks
 // to their own highest. Returns none if it can't be within the limits.
-fn Problem.least_rank(self, picks: [Pick], at: Size, highest: Cents) -> Rank? {
+fn Search.least_rank(self, picks: [Pick], at: Size, highest: Cents) -> Rank? {
   // The prices have to rise by enough to close each gap, and the discounted ones only go so far.
   var rise: Cents = 0, undiscounted_rise: Cents = 0
   for minimum in 0..@gaps.size {
@@ -352,11 +352,11 @@ fn Problem.least_rank(self, picks: [Pick], at: Size, highest: Cents) -> Rank? {
 }
 
 // Returns whether some pick could be left out with no condition missing it.
-fn Problem.has_spare_unit(self, picks: [Pick]) -> Bool {
+fn Search.has_spare_unit(self, picks: [Pick]) -> Bool {
   picks.any(pick => not pick.is_needed_for_place and not @is_needed_for_minimum(pick, picks))
 }
 
-fn Problem.is_needed_for_minimum(self, pick: Pick, picks: [Pick]) -> Bool {
+fn Search.is_needed_for_minimum(self, pick: Pick, picks: [Pick]) -> Bool {
   for minimum, counts in @kinds[pick.kind].counts {
     if counts and @gap_after(picks, minimum) + pick.cents > 0 { return true }
   }
@@ -365,7 +365,7 @@ fn Problem.is_needed_for_minimum(self, pick: Pick, picks: [Pick]) -> Bool {
 }
 
 // The result is negative if the picks go past the minimum.
-fn Problem.gap_after(self, picks: [Pick], minimum: Size) -> Cents {
+fn Search.gap_after(self, picks: [Pick], minimum: Size) -> Cents {
   var gap = @gaps[minimum]
   for pick in picks {
     if @kinds[pick.kind].counts[minimum] { gap -= pick.cents }
@@ -375,7 +375,7 @@ fn Problem.gap_after(self, picks: [Pick], minimum: Size) -> Cents {
 }
 
 // Gives a product to each of `picks[at..]`.
-fn Problem.choose_products(self, edit picks: List<Pick>, at: Size, rank: Rank, edit best: Best) {
+fn Search.choose_products(self, edit picks: List<Pick>, at: Size, rank: Rank, edit best: Best) {
   if at == picks.size {
     catalog_rows =
       picks.map(pick => @kinds[pick.kind].tiers[pick.tier].offers[pick.offer].catalog_row)
@@ -399,12 +399,12 @@ fn Pick.is_in_tier_of(self, other: Pick) -> Bool { @kind == other.kind and @tier
 fn total(picks: [Pick]) -> Cents { picks.sum(pick => pick.cents) }
 
 // Returns the cost of the picks that the discount is for.
-fn Problem.discounted_total(self, picks: [Pick]) -> Cents {
+fn Search.discounted_total(self, picks: [Pick]) -> Cents {
   picks.sum(pick => if @kinds[pick.kind].is_discounted { pick.cents } else { 0 })
 }
 
 // Returns none if the set is beyond the limits. The discount is for `discounted` of its `cents`.
-fn Problem.rank(self, units: Int, cents: Cents, discounted: Cents) -> Rank? {
+fn Search.rank(self, units: Int, cents: Cents, discounted: Cents) -> Rank? {
   if cents > @budget { return none }
   saving = @discount?.saving_on(Money.units(Int(@discounted + discounted))).units else 0
   extra = cents - saving

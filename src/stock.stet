@@ -130,7 +130,7 @@ fn can_make_up(
 }
 
 // The units that fit just the same places, by a flag for each place. They're counted together,
-// since sharing out a whole catalog product by product would be slow.
+// since allocating a whole catalog product by product would be slow.
 type Pools = Map<List<Bool>, i128>
 
 // Returns how many units each place would still lack.
@@ -164,7 +164,7 @@ fn missing_units(promotion: Promotion, basket: Basket, catalog: Catalog) -> List
 
     // Most catalogs have enough long before their end, so try now and then with what's been seen.
     if row == next_try {
-      missing = share_out(pools, places, plenty)
+      missing = missing_from_pools(pools, places, plenty)
       proof full_pools_complete(pools, promotion, basket.lines, catalog, row)
       if missing.all(units => units == 0) { return missing }
       next_try = (row + 1) * 16
@@ -176,11 +176,11 @@ fn missing_units(promotion: Promotion, basket: Basket, catalog: Catalog) -> List
 
   proof full_pools_complete(pools, promotion, basket.lines, catalog, catalog.products.size)
   proof short_pools_cannot_complete(pools, promotion, basket.lines, catalog)
-  share_out(pools, places, plenty)
+  missing_from_pools(pools, places, plenty)
 }
 
 // Fills as much as can be, and returns what each place lacks. `plenty` is what they need in all.
-fn share_out(pools: Pools, places: [Place], plenty: i128) -> List<Count> {
+fn missing_from_pools(pools: Pools, places: [Place], plenty: i128) -> List<Count> {
   claim pools_fill(pools, places, plenty, is_nothing(result))
 
   needs = places.map(place => place.quantity)

@@ -182,7 +182,7 @@ fn ScopeEntry.resolve(self, tree: Tree, catalog: Catalog) -> Scope {
   categories = find_categories(@categories else [], tree)
   brands = (@brands else []).map(name => Brand(name))
   skus = find_skus(@skus else [], catalog)
-  Scope { description: describe(categories, brands, skus, catalog), categories, brands, skus }
+  Scope { description: describe_scope(categories, brands, skus, catalog), categories, brands, skus }
 }
 
 fn find_categories(ids: [Text], tree: Tree) -> List<Category> {
@@ -200,7 +200,12 @@ fn find_skus(skus: [Text], catalog: Catalog) -> Set<Text> {
 const most_products_named = 5
 
 // Words a scope for the shopper, as in "anything in Beans or Pods from Ember".
-fn describe(categories: [Category], brands: [Brand], skus: Set<Text>, catalog: Catalog) -> Text {
+fn describe_scope(
+  categories: [Category],
+  brands: [Brand],
+  skus: Set<Text>,
+  catalog: Catalog,
+) -> Text {
   var words: Text = if skus.is_empty() {
     "anything"
   } else if skus.size > most_products_named {

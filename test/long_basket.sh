@@ -1,6 +1,6 @@
 #!/bin/sh
 # Runs the built program, $PROGRAM, on a basket of 16,384 lines, no two of which fit the same places.
-# It takes about a second. Sharing out the combination afresh for each line's top-up takes minutes.
+# It takes about a second. Allocating the combination afresh for each line's top-up takes minutes.
 set -eu
 
 # There's a place for each bit of a product's number. The last place is short, and only the

@@ -5,24 +5,24 @@ part of search
 
 data TopUp { line: Line, rank: Rank }
 
-// The basket's own units are shared among the places just once, so that a long basket stays quick.
-data Sharing {
-  used: Grid,                  // This has a row for each of the problem's supplies.
+// The basket's own units are allocated to the places just once, so that a long basket stays quick.
+data OwnAllocation {
+  used: Grid,                  // This has a row for each of the search's supplies.
   spare: Set<List<Bool>>,      // The `fits` of those that have units left over.
   answers: Map<Supply, Bool>,  // Whether each addition that's been tried completed the combination.
 }
 
 // Returns the top-up that ranks first. A tie goes to the product that's earlier in the basket.
-fn Problem.best_top_up(self, promotion: Promotion, basket: Basket, max_units: Int) -> Suggestion? {
+fn Search.best_top_up(self, promotion: Promotion, basket: Basket, max_units: Int) -> Suggestion? {
   claim if result is some(top_up) { is_more_of_one_product(top_up.additions, basket.lines) }
 
   in_basket = basket.units_by_sku()
-  var sharing = @share_out()
+  var own = @allocate_own_units()
   var best: TopUp? = none
-  for own in basket.lines {
+  for line in basket.lines {
     invariant if best is some(found) { is_more_of_one_product([found.line], basket.lines) }
 
-    product = own.product
+    product = line.product
     units = @units_to_cover(product, promotion) else continue
     if units > max_units { continue }
     if stock.units_left(product, in_basket) is some(left) and units > left { continue }
@@ -33,7 +33,7 @@ fn Problem.best_top_up(self, promotion: Promotion, basket: Basket, max_units: In
     // Covering the minimums is no use if the combination would still be short.
     if not @needs.is_empty() {
       fits = combination.fits(product, promotion.combination, promotion.exclusions)
-      if not @is_completed_by(Supply { units, fits }, edit sharing) { continue }
+      if not @is_completed_by(Supply { units, fits }, edit own) { continue }
     }
 
     best = TopUp { line: Line { product, quantity: units }, rank }
@@ -44,41 +44,41 @@ fn Problem.best_top_up(self, promotion: Promotion, basket: Basket, max_units: In
 }
 
 // Returns the fewest units that close every gap, or none if the product doesn't help with them all.
-fn Problem.units_to_cover(self, product: Product, promotion: Promotion) -> Quantity? {
+fn Search.units_to_cover(self, product: Product, promotion: Promotion) -> Quantity? {
   if not @unmet.all(minimum => minimum.is_helped_by(product, promotion.exclusions)) { return none }
   Int(try @gaps.max()).ceil_div(product.price.units)
 }
 
 // Returns none if those units are beyond the limits on cost or extra.
-fn Problem.rank_of_more(self, product: Product, units: Quantity, promotion: Promotion) -> Rank? {
+fn Search.rank_of_more(self, product: Product, units: Quantity, promotion: Promotion) -> Rank? {
   cents = Cents(product.price.units) * units
   is_discounted =
     @discount?.minimum() is some(minimum) and minimum.is_helped_by(product, promotion.exclusions)
   @rank(units, cents, if is_discounted { cents } else { 0 })
 }
 
-fn Problem.share_out(self) -> Sharing {
+fn Search.allocate_own_units(self) -> OwnAllocation {
   used = allocation.allocate(@supplies, @needs)
   var spare = Set<List<Bool>>()
   for row, supply in @supplies {
     if used[row].sum() < supply.units { spare.add(supply.fits) }
   }
 
-  Sharing { used, spare, answers: Map() }
+  OwnAllocation { used, spare, answers: Map() }
 }
 
 // Returns whether the added units would complete the combination, which is short without them.
-fn Problem.is_completed_by(self, added: Supply, edit sharing: Sharing) -> Bool {
+fn Search.is_completed_by(self, added: Supply, edit own: OwnAllocation) -> Bool {
   require added.fits.size == @needs.size
-  proved require is_valid(@supplies, @needs, sharing.used)
+  proved require is_valid(@supplies, @needs, own.used)
 
   // More units can't help while others just like them are left over.
-  if sharing.spare.has(added.fits) { return false }
+  if own.spare.has(added.fits) { return false }
 
-  sharing.answers.get_or_insert_by(added, () => {
-    begun = sharing.used + [List<Count>.filled(@needs.size, 0)]
+  own.answers.get_or_insert_by(added, () => {
+    begun = own.used + [List<Count>.filled(@needs.size, 0)]
     supplies = copy @supplies + [copy added]
-    @unfilled_by(allocation.top_up(supplies, @needs, begun)) == 0
+    @unfilled_by(allocation.resume(supplies, @needs, begun)) == 0
   })
 }
 
