@@ -3,7 +3,7 @@
 import time { Date }
 import ./allocation { Grid }
 import ./basket { Basket, Line }
-import ./catalog { Catalog, Count, Product }
+import ./catalog { Catalog, Count, Price, Product }
 import ./combination { Filling, Place, completes, is_fair }
 import ./discount { Discount, cents_off }
 import ./selection { Exclusions, Scope, counts_toward, is_excluded, is_right_mark, mark }
@@ -32,6 +32,40 @@ pub fn Promotion.scope_of(self, condition: Condition) -> read Scope {
   }
 }
 
+// Lists the conditions in the order in which they're explained.
+internal fn Promotion.conditions(self) -> List<Condition> {
+  claim every condition: Condition { result.has(condition) == has_condition(self, condition) }
+
+  var all = List<Condition>.filled_by(@minimums.size, at => :minimum(at))
+  all += List<Condition>.filled_by(@combination.size, at => :place(at))
+  if @discount is not none { all.push(:discount) }
+  all
+}
+
+// Returns whether buying the product would bring a basket any closer to meeting the condition. A
+// free product can fill a place, but the other conditions need something to be spent.
+internal fn Promotion.is_helped_by(self, condition: Condition, product: Product) -> Bool {
+  claim result
+    == (counts_toward(product, @scope_of(condition), @exclusions)
+      and if condition is not :place(_) { product.price > 0 })
+
+  (product.price > 0 or condition is :place(_))
+    and mark(product, @scope_of(condition), @exclusions) is :counts
+}
+
+// A refusal has an "It asks for" line for each condition that can't be met, but not for the
+// discount if that would repeat an earlier one. `words` gives what's compared.
+internal fn Promotion.is_repeat(
+  self,
+  condition: Condition,
+  earlier: [Condition],
+  words: fn(Scope) -> Text,
+) -> Bool {
+  if condition is not :discount { return false }
+  own = words(@scope_of(condition))
+  earlier.any(other => words(@scope_of(other)) == own)
+}
+
 // Who is trying the code, and on which day of the store's calendar.
 pub data Shopper { previous_orders: Count, date: Date }
 
@@ -54,6 +88,16 @@ pub fn Assessment.is_accepted(self) -> Bool {
 
 pub fn Assessment.has_nothing_to_discount(self) -> Bool {
   @discountable is some(spending) and spending.counted == 0
+}
+
+// Returns how much more has to be spent on what the condition asks for. A place goes by units, so
+// it's never short of money.
+internal fn Assessment.shortfall(self, condition: Condition) -> Price {
+  match condition {
+    :minimum(at) => @spending[at].shortfall
+    :place(_) => 0
+    :discount => (@discountable else panic("the code has a discount")).shortfall
+  }
 }
 
 // Tests every condition, even after one has failed, so that the shopper learns all the reasons.
@@ -89,15 +133,9 @@ internal fn Promotion.would_accept(
   proved require is_sound(assessment, self, basket.lines)
   claim result == qualifies(self, shopper, basket.lines + additions.lines)
 
-  for at, minimum in @minimums {
-    added = minimum.test(additions, @exclusions).counted
-    if added < assessment.spending[at].shortfall { return false }
-  }
-
-  if @discount is some(discount)
-      and assessment.has_nothing_to_discount()
-      and discount.minimum().test(additions, @exclusions).counted == 0 {
-    return false
+  for condition in @conditions() {
+    shortfall = assessment.shortfall(condition)
+    if shortfall > 0 and @spent_toward(condition, additions) < shortfall { return false }
   }
 
   used = assessment.filling.used
@@ -107,43 +145,32 @@ internal fn Promotion.would_accept(
     )
 }
 
+// Returns the cost of the basket's lines that count toward the condition.
+internal fn Promotion.spent_toward(self, condition: Condition, basket: Basket) -> Price {
+  claim result.units == cents_toward(basket.lines, @scope_of(condition), @exclusions)
+
+  var spent: Price = 0
+  for line in basket.lines {
+    if @is_helped_by(condition, line.product) { spent += line.cost() }
+  }
+
+  spent
+}
+
 // Returns what's asked for by each condition that no purchase could meet. Stock is left out of it,
-// since a basket that holds more than the stock isn't refused for that. The discount's comes last,
-// unless it would repeat another's words.
+// since a basket that holds more than the stock isn't refused for that.
 internal fn Promotion.dead_ends(self, catalog: Catalog) -> List<Scope> {
   claim result.is_empty() == is_attainable(self, catalog)
 
-  var found = List<Scope>()
-  for minimum in @minimums {
-    if not @sells_toward(minimum, catalog) { found.push(minimum.scope) }
+  var found = List<Condition>()
+  for condition in @conditions() {
+    if @is_repeat(condition, found, scope => scope.description) { continue }
+    if not catalog.products.any(product => @is_helped_by(condition, product)) {
+      found.push(condition)
+    }
   }
 
-  for place in @combination {
-    if not @sells_for(place, catalog) { found.push(place.scope) }
-  }
-
-  if @discount?.minimum() is some(minimum)
-      and not found.any(scope => scope.description == minimum.scope.description)
-      and not @sells_toward(minimum, catalog) {
-    found.push(minimum.scope)
-  }
-
-  found
-}
-
-fn Promotion.sells_toward(self, minimum: Minimum, catalog: Catalog) -> Bool {
-  claim result == any product in catalog.products {
-    product.price > 0 and counts_toward(product, minimum.scope, @exclusions)
-  }
-
-  catalog.products.any(product => minimum.is_helped_by(product, @exclusions))
-}
-
-fn Promotion.sells_for(self, place: Place, catalog: Catalog) -> Bool {
-  claim result
-    == any product in catalog.products { counts_toward(product, place.scope, @exclusions) }
-
-  catalog.products.any(product => mark(product, place.scope, @exclusions) is :counts)
+  found.map(condition => @scope_of(condition))
 }
 
 fn Promotion.obstacles(self, shopper: Shopper) -> List<Obstacle> {
@@ -152,6 +179,14 @@ fn Promotion.obstacles(self, shopper: Shopper) -> List<Obstacle> {
   if @starts is some(first) and shopper.date < first { found.push(:not_started(first)) }
   if @ends is some(last) and shopper.date > last { found.push(:expired(last)) }
   found
+}
+
+pub spec fn has_condition(promotion: Promotion, condition: Condition) -> Bool {
+  match condition {
+    :minimum(at) => at < promotion.minimums.size
+    :place(at) => at < promotion.combination.size
+    :discount => promotion.discount is not none
+  }
 }
 
 pub spec fn is_eligible(promotion: Promotion, shopper: Shopper) -> Bool {
@@ -243,6 +278,7 @@ pub spec fn is_sound(assessment: Assessment, promotion: Promotion, lines: [Line]
     and (assessment.discountable is none) == (promotion.discount is none)
     and if promotion.discount is some(discount) and assessment.discountable is some(spending) {
       spending.counted.units == cents_toward(lines, discount.scope, promotion.exclusions)
+        and spending.shortfall.units == max(1 - spending.counted.units, 0)
     }
 }
 

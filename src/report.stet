@@ -6,7 +6,7 @@ import ./basket { Basket, Line }
 import ./catalog { Money }
 import ./combination { Filling }
 import ./coupon { Explanation, Outcome }
-import ./promotion { Condition, Obstacle, Promotion }
+import ./promotion { Assessment, Condition, Obstacle, Promotion }
 import ./search { Suggestion }
 import ./selection { Mark, Scope }
 import ./spending { Minimum, Spending }
@@ -19,7 +19,7 @@ pub fn describe(outcome: Outcome) -> Text {
   writer = Writer { promotion, basket: outcome.basket, currency_symbol: outcome.currency_symbol }
   paragraphs: List<Text> = match explanation.verdict {
     :accepted => [sentence("{promotion.code} works with this basket.")]
-      + writer.conditions(explanation)
+      + writer.conditions(explanation.assessment)
       + writer.saving(explanation)
 
     // These three leave the conditions out, since "you're $2 short" would invite a useless
@@ -31,7 +31,7 @@ pub fn describe(outcome: Outcome) -> Text {
       describe_shortages(promotion, explanation.shortages),
     ]
     :falls_short => [sentence("{promotion.code} doesn't work with this basket yet.")]
-      + writer.conditions(explanation)
+      + writer.conditions(explanation.assessment)
       + [writer.advice(explanation)]
       + writer.top_up(explanation)
   }
@@ -63,14 +63,17 @@ fn describe_dead_end(scope: Scope) -> Text {
 }
 
 fn describe_shortages(promotion: Promotion, shortages: [Condition]) -> Text {
-  var reasons = List<Text>()
-  for condition in shortages {
-    scope = promotion.scope_of(condition)
-    reason = sentence("It asks for {scope.description}, but there isn't enough in stock.")
-    if condition is not :discount or not reasons.has(reason) { reasons.push(reason) }
+  var text = ""
+  for at, condition in shortages {
+    if promotion.is_repeat(condition, shortages[..at], describe_shortage) { continue }
+    text += describe_shortage(promotion.scope_of(condition))
   }
 
-  reasons.join("")
+  text
+}
+
+fn describe_shortage(scope: Scope) -> Text {
+  sentence("It asks for {scope.description}, but there isn't enough in stock.")
 }
 
 fn describe_obstacle(obstacle: Obstacle) -> Text {
@@ -81,21 +84,12 @@ fn describe_obstacle(obstacle: Obstacle) -> Text {
   }
 }
 
-fn Writer.conditions(self, explanation: Explanation) -> List<Text> {
-  var paragraphs = List<Text>()
-  for at, spending in explanation.assessment.spending {
-    paragraphs.push(@minimum(@promotion.minimums[at], spending))
-  }
-
-  for at in 0..@promotion.combination.size {
-    paragraphs.push(@place(at, explanation.assessment.filling))
-  }
-
-  if explanation.assessment.discountable is some(spending) and spending.counted == 0 {
-    paragraphs.push(@nothing_to_discount(spending.marks))
-  }
-
-  paragraphs
+fn Writer.conditions(self, assessment: Assessment) -> List<Text> {
+  @promotion.conditions().filter_map(condition => match condition {
+    :minimum(at) => @minimum(@promotion.minimums[at], assessment.spending[at])
+    :place(at) => @place(at, assessment.filling)
+    :discount => @nothing_to_discount(assessment)
+  })
 }
 
 fn Writer.minimum(self, minimum: Minimum, spending: Spending) -> Text {
@@ -123,7 +117,10 @@ fn Writer.place(self, at: Size, filling: Filling) -> Text {
   })
 }
 
-fn Writer.nothing_to_discount(self, marks: [Mark]) -> Text {
+// This condition only gets a paragraph when it isn't met.
+fn Writer.nothing_to_discount(self, assessment: Assessment) -> Text? {
+  if not assessment.has_nothing_to_discount() { return none }
+  marks = (try assessment.discountable).marks
   wanted = @promotion.scope_of(:discount).description
   sentence("Not met: the discount is for {wanted}, and nothing in your basket gets it.")
     + @lines(row => describe_mark(marks[row]))

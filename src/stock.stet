@@ -71,28 +71,11 @@ internal fn shortages(
     all_the_rest_is_enough(promotion, basket.lines, catalog)
   }
 
-  var found = List<Condition>()
-  for at, minimum in promotion.minimums {
-    invariant are_found(found, at, promotion, basket.lines, catalog)
-
-    shortfall = assessment.spending[at].shortfall
-    if not can_make_up(shortfall, minimum, promotion, basket, catalog) { found.push(:minimum(at)) }
-  }
-
   missing = missing_units(promotion, basket, catalog)
-  for at, units in missing {
-    invariant if found.is_empty() { is_nothing(missing[..at]) }
-
-    if units > 0 { found.push(:place(at)) }
-  }
-
-  if promotion.discount?.minimum() is some(minimum)
-      and assessment.has_nothing_to_discount()
-      and not can_make_up(minimum.amount, minimum, promotion, basket, catalog) {
-    found.push(:discount)
-  }
-
-  found
+  promotion.conditions().filter(condition => {
+    if condition is :place(at) { return missing[at] > 0 }
+    not can_make_up(assessment.shortfall(condition), condition, promotion, basket, catalog)
+  })
 }
 
 // Returns the stock that the basket hasn't taken, or none if there's no limit. `in_basket` is its
@@ -102,15 +85,15 @@ pub fn units_left(product: Product, in_basket: Map<Text, Count>) -> Count? {
   max(stock - (in_basket.get(product.sku) else 0), 0)
 }
 
-// Returns whether the rest of the stock is worth at least the shortfall to the minimum.
+// Returns whether the rest of the stock is worth at least the shortfall to the condition.
 fn can_make_up(
   shortfall: Price,
-  minimum: Minimum,
+  condition: Condition,
   promotion: Promotion,
   basket: Basket,
   catalog: Catalog,
 ) -> Bool {
-  spec measure = Measure.cents(minimum.scope)
+  spec measure = Measure.cents(promotion.scope_of(condition))
   spec wanted = shortfall.units
   claim result == (worth_left(promotion, measure, catalog.products, basket.lines, wanted) >= wanted)
 
@@ -121,7 +104,7 @@ fn can_make_up(
       == wanted - worth_left(promotion, measure, catalog.products[..row], basket.lines, wanted)
 
     if gap <= 0 { return true }
-    if not minimum.is_helped_by(product, promotion.exclusions) { continue }
+    if not promotion.is_helped_by(condition, product) { continue }
     units = units_left(product, in_basket) else return true
     gap -= i128(product.price.units) * units
   }

@@ -55,7 +55,7 @@ fn Request.saving_with(self, added: Basket) -> Price {
 
   discount = @promotion.discount else return 0
   own = @assessment.discountable else panic("the assessment is this promotion's")
-  discount.saving_on(own.counted + discount.minimum().test(added, @promotion.exclusions).counted)
+  discount.saving_on(own.counted + @promotion.spent_toward(:discount, added))
 }
 
 fn Request.is_available(self, line: Line, added: Basket) -> Bool {

@@ -57,24 +57,6 @@ spec fn is_in_reach(
   worth_left(promotion, :cents(minimum.scope), catalog.products, lines, shortfall) >= shortfall
 }
 
-// Of the minimums before `end`, just those that are out of reach have been found.
-spec fn are_found(
-  found: [Condition],
-  end: Int,
-  promotion: Promotion,
-  lines: [Line],
-  catalog: Catalog,
-) -> Bool {
-  (every condition in found {
-    if condition is :minimum(at) { at < end }
-  })
-    and every at, minimum in promotion.minimums {
-      if at < end {
-        found.has(:minimum(at)) == not is_in_reach(promotion, minimum, lines, catalog)
-      }
-    }
-}
-
 proof fn cents_are_worth(promotion: Promotion, scope: Scope, lines: [Line]) {
   claim cents_toward(lines, scope, promotion.exclusions)
     == worth_of(promotion, :cents(scope), lines)
