@@ -4,14 +4,12 @@
 import ./basket { Basket, Quantity }
 import ./catalog { Catalog, Price }
 import ./combination { Place }
-import ./discount { Discount }
-import ./selection { Exclusions }
-import ./spending { Minimum }
+import ./promotion { Condition, Promotion }
 import ./stock
 
 // The products that help with just the same conditions, and that all get the discount or all don't.
 pub data Kind {
-  counts: List<Bool>,  // There's a flag for each minimum,
+  counts: List<Bool>,  // There's a flag for each condition that needs more to be spent,
   fits: List<Bool>,    // and one for each place.
   is_discounted: Bool,
   tiers: List<Tier>,  // The cheapest is first, and there's at least one.
@@ -26,16 +24,14 @@ pub data Offer { catalog_row: Size, available: Quantity? }
 // Returns the kinds in order of their lowest price. Products that help with nothing, cost more than
 // `budget` or can't be had are left out.
 pub fn find_kinds(
-  catalog: Catalog,
-  basket: Basket,
-  minimums: [Minimum],
+  promotion: Promotion,
+  underspent: [Condition],
   places: [Place],
-  exclusions: Exclusions,
+  basket: Basket,
+  catalog: Catalog,
   budget: Price,
-  discount: Discount? = none,
 ) -> List<Kind> {
   in_basket = basket.units_by_sku()
-  to_discount = discount?.minimum()
   var groups = Map<(List<Bool>, List<Bool>, Bool), Map<Price, List<Offer>>>()
   for catalog_row, product in catalog.products {
     if product.price > budget { continue }
@@ -45,11 +41,11 @@ pub fn find_kinds(
       available = Quantity.of(units) else continue
     }
 
-    counts = minimums.map(minimum => minimum.is_helped_by(product, exclusions))
-    fits = combination.fits(product, places, exclusions)
+    counts = underspent.map(condition => promotion.is_helped_by(condition, product))
+    fits = combination.fits(product, places, promotion.exclusions)
     if not counts.has(true) and not fits.has(true) { continue }
 
-    is_discounted = to_discount is some(minimum) and minimum.is_helped_by(product, exclusions)
+    is_discounted = promotion.discounts(product)
     edit by_price = groups.get_or_insert((counts, fits, is_discounted), Map())
     by_price.get_or_insert(product.price, []).push(Offer { catalog_row, available })
   }

@@ -1,15 +1,22 @@
 import ./catalog { Brand }
 import ./sample { coffee_shop }
-import ./selection { Scope }
+import ./selection { Exclusions, Scope }
+import ./spending { Minimum }
 
 const shop = coffee_shop.with_free_leaflet().with_stock("cup", 0)
 
 // The conditions are a minimum on anything but Lux, and a place for a mug.
 fn kinds_for(items: [(Str, Int)], budget: Price) -> List<Kind> {
-  places = [Place { scope: Scope { categories: [sample.category("mugs")] } }]
+  places: List<Place> = [Place { scope: Scope { categories: [sample.category("mugs")] } }]
   exclusions = Exclusions { brands: [Brand("Lux")] }
-  minimums = [Minimum { amount: 50 }]
-  find_kinds(sample.catalog(shop), sample.basket(items, shop), minimums, places, exclusions, budget)
+  offer = Promotion {
+    code: "A",
+    exclusions,
+    minimums: [Minimum { amount: 50 }],
+    combination: places,
+  }
+
+  find_kinds(offer, [:minimum(0)], places, sample.basket(items, shop), sample.catalog(shop), budget)
 }
 
 fn skus_of(kind: Kind) -> List<Text> {

@@ -53,6 +53,11 @@ internal fn Promotion.is_helped_by(self, condition: Condition, product: Product)
     and mark(product, @scope_of(condition), @exclusions) is :counts
 }
 
+// Returns whether the code has a discount that would take something off the product.
+internal fn Promotion.discounts(self, product: Product) -> Bool {
+  @discount is not none and @is_helped_by(:discount, product)
+}
+
 // A refusal has an "It asks for" line for each condition that can't be met, but not for the
 // discount if that would repeat an earlier one. `words` gives what's compared.
 internal fn Promotion.is_repeat(

@@ -1,7 +1,7 @@
 // Finds the best small sets of additions that meet a promotion's remaining conditions.
 //
 // It tries sets of one unit, then of two, and so on. For each size it chooses the units' kinds,
-// which settles the combination, then their prices, which settles the minimums, and only then the
+// which settles the combination, then their prices, which settles the spending, and only then the
 // products. A choice is dropped as soon as it can't beat the sets that have been found.
 //
 // A cent more on a price saves at most a cent more, so a dearer unit never lowers a set's extra.
@@ -15,8 +15,7 @@ import ./catalog { Catalog, Count, Money, Price, Product }
 import ./combination { Place }
 import ./discount { Discount }
 import ./endings { Endings }
-import ./promotion { Assessment, Promotion }
-import ./spending { Minimum }
+import ./promotion { Assessment, Condition, Promotion }
 import ./stock
 
 pub type Few = Int where 1 <= it <= 10
@@ -59,16 +58,22 @@ type Cents = i128
 
 // What the basket lacks, and what could make up for it.
 data Search {
-  unmet: List<Minimum>,         // The minimums that aren't met, including the discount's.
-  gaps: List<Cents>,            // There's one for each of those.
-  overshoots: List<List<Int>>,  // The least by which each gap is passed, by the number of units.
-  needs: List<Quantity>,        // This is empty if the combination is complete.
-  supplies: List<Supply>,       // These are the basket's own units.
+  promotion: read Promotion,
+  gaps: List<Gap>,
+  needs: List<Quantity>,   // This is empty if the combination is complete.
+  supplies: List<Supply>,  // These are the basket's own units.
   kinds: List<Kind>,
-  discount: Discount?,
   discounted: Cents,  // The cost of the basket's own lines that the discount is for.
   budget: Cents,      // The most that a set may cost,
   max_extra: Cents,   // and the most that its extra may be.
+}
+
+// What's still to be spent on one condition.
+data Gap {
+  condition: Condition,
+  cents: Cents,
+  overshoots: List<Int>,       // The least by which it's passed, by the number of units.
+  counts_by_kind: List<Bool>,  // Whether each of the search's kinds counts toward it.
 }
 
 // One added unit, whose later fields are filled in by the later stages. Until its price is chosen,
@@ -127,7 +132,7 @@ pub fn find_additions(
 
   var top_up: Suggestion? = none
   if not suggestions.is_empty() and assessment.spending.any(each => each.shortfall > 0) {
-    top_up = search.best_top_up(promotion, basket, max_units)
+    top_up = search.best_top_up(basket, max_units)
     if top_up is some(set) and suggestions.has(set) { top_up = none }
   }
 
@@ -141,17 +146,7 @@ fn Search.of(
   catalog: Catalog,
   limits: Limits,
 ) -> Search {
-  var gaps = List<Cents>(), unmet = List<Minimum>()
-  for at, spending in assessment.spending {
-    if spending.shortfall == 0 { continue }
-    gaps.push(spending.shortfall.units)
-    unmet.push(promotion.minimums[at])
-  }
-
-  if promotion.discount?.minimum() is some(minimum) and assessment.has_nothing_to_discount() {
-    gaps.push(minimum.amount.units)
-    unmet.push(minimum)
-  }
+  underspent = promotion.conditions().filter(condition => assessment.shortfall(condition) > 0)
 
   // Lines that fit the same places are merged, so that a long basket doesn't slow every step.
   places: [Place] = if assessment.filling.is_complete() { [] } else { promotion.combination }
@@ -162,19 +157,25 @@ fn Search.of(
   }
 
   budget = budget_for(basket, promotion.discount, limits.max_cost)
-  kinds = candidates.find_kinds(
-    catalog, basket, unmet, places, promotion.exclusions, budget, promotion.discount,
-  )
+  kinds = candidates.find_kinds(promotion, underspent, places, basket, catalog, budget)
   prices = kinds.flat_map(kind => kind.tiers.map(tier => tier.price.units))
   price_endings = Endings.of(prices, limits.max_units)
+  gaps = List.filled_by(underspent.size, at => {
+    cents = assessment.shortfall(underspent[at]).units
+    Gap {
+      condition: underspent[at],
+      cents,
+      overshoots: price_endings.overshoots(cents),
+      counts_by_kind: kinds.map(kind => kind.counts[at]),
+    }
+  })
+
   Search {
-    overshoots: gaps.map(gap => price_endings.overshoots(Int(gap))),
-    unmet,
+    promotion,
     gaps,
     needs: places.map(place => place.quantity),
     supplies: units_by_fit.map((fits, units) => Supply { units, fits }),
     kinds,
-    discount: promotion.discount,
     discounted: assessment.discountable?.counted.units else 0,
     budget: budget.units,
     max_extra: (limits.max_cost else basket.cost).units,  // No extra is more than its price.
@@ -200,9 +201,7 @@ fn Search.choose_kinds(self, picks: [Pick], size: Int, edit best: Best) {
   if @unfilled(picks, edit best) > size - picks.size { return }
 
   if picks.size == size {
-    for minimum in 0..@gaps.size {
-      if not picks.any(pick => @kinds[pick.kind].counts[minimum]) { return }
-    }
+    if not @gaps.all(gap => picks.any(pick => gap.counts(pick))) { return }
 
     var chosen = copy picks
     for at in 0..size {
@@ -313,18 +312,18 @@ fn Search.set_price(self, edit picks: List<Pick>, at: Size, tier: Size) {
   }
 }
 
-// Returns the price below which `picks[at]` leaves some minimum out of reach, however dear the
+// Returns the price below which `picks[at]` leaves some gap open, however dear the
 // later picks are, or none if it does at any price.
 fn Search.lowest_useful_price(self, picks: [Pick], at: Size) -> Cents? {
   var lowest: Cents = 0
-  for minimum in 0..@gaps.size {
-    var gap = @gap_after(picks[..at], minimum)
+  for gap in @gaps {
+    var left = gap.left_after(picks[..at])
     for later in picks[at + 1..] {
-      if @kinds[later.kind].counts[minimum] { gap -= later.highest_cents }
+      if gap.counts(later) { left -= later.highest_cents }
     }
 
-    if gap > 0 and not @kinds[picks[at].kind].counts[minimum] { return none }
-    lowest = max(lowest, gap)
+    if left > 0 and not gap.counts(picks[at]) { return none }
+    lowest = max(lowest, left)
   }
 
   lowest
@@ -335,17 +334,16 @@ fn Search.lowest_useful_price(self, picks: [Pick], at: Size) -> Cents? {
 fn Search.least_rank(self, picks: [Pick], at: Size, highest: Cents) -> Rank? {
   // The prices have to rise by enough to close each gap, and the discounted ones only go so far.
   var rise: Cents = 0, undiscounted_rise: Cents = 0
-  for minimum in 0..@gaps.size {
-    units = picks.count(pick => @kinds[pick.kind].counts[minimum])
-    var gap = @gap_after(picks, minimum) + @overshoots[minimum][units]
-    rise = max(rise, gap)
+  for gap in @gaps {
+    units = picks.count(pick => gap.counts(pick))
+    var left = gap.left_after(picks) + gap.overshoots[units]
+    rise = max(rise, left)
     for later, pick in picks[at..] {
-      kind = @kinds[pick.kind]
-      if not kind.is_discounted or not kind.counts[minimum] { continue }
-      gap -= (if later == 0 { highest } else { pick.highest_cents }) - pick.cents
+      if not @kinds[pick.kind].is_discounted or not gap.counts(pick) { continue }
+      left -= (if later == 0 { highest } else { pick.highest_cents }) - pick.cents
     }
 
-    undiscounted_rise = max(undiscounted_rise, gap)
+    undiscounted_rise = max(undiscounted_rise, left)
   }
 
   @rank(picks.size, total(picks) + rise, @discounted_total(picks) + rise - undiscounted_rise)
@@ -353,25 +351,24 @@ fn Search.least_rank(self, picks: [Pick], at: Size, highest: Cents) -> Rank? {
 
 // Returns whether some pick could be left out with no condition missing it.
 fn Search.has_spare_unit(self, picks: [Pick]) -> Bool {
-  picks.any(pick => not pick.is_needed_for_place and not @is_needed_for_minimum(pick, picks))
+  picks.any(pick => not pick.is_needed_for_place and not @gaps.any(gap => gap.needs(pick, picks)))
 }
 
-fn Search.is_needed_for_minimum(self, pick: Pick, picks: [Pick]) -> Bool {
-  for minimum, counts in @kinds[pick.kind].counts {
-    if counts and @gap_after(picks, minimum) + pick.cents > 0 { return true }
-  }
+fn Gap.counts(self, pick: Pick) -> Bool { @counts_by_kind[pick.kind] }
 
-  false
-}
-
-// The result is negative if the picks go past the minimum.
-fn Search.gap_after(self, picks: [Pick], minimum: Size) -> Cents {
-  var gap = @gaps[minimum]
+// The result is negative if the picks go past the gap.
+fn Gap.left_after(self, picks: [Pick]) -> Cents {
+  var left = @cents
   for pick in picks {
-    if @kinds[pick.kind].counts[minimum] { gap -= pick.cents }
+    if @counts(pick) { left -= pick.cents }
   }
 
-  gap
+  left
+}
+
+// Returns whether the gap would be open if `pick` were taken out of `picks`.
+fn Gap.needs(self, pick: Pick, picks: [Pick]) -> Bool {
+  @counts(pick) and @left_after(picks) + pick.cents > 0
 }
 
 // Gives a product to each of `picks[at..]`.
@@ -406,7 +403,7 @@ fn Search.discounted_total(self, picks: [Pick]) -> Cents {
 // Returns none if the set is beyond the limits. The discount is for `discounted` of its `cents`.
 fn Search.rank(self, units: Int, cents: Cents, discounted: Cents) -> Rank? {
   if cents > @budget { return none }
-  saving = @discount?.saving_on(Money.units(Int(@discounted + discounted))).units else 0
+  saving = @promotion.discount?.saving_on(Money.units(Int(@discounted + discounted))).units else 0
   extra = cents - saving
   if extra > @max_extra { none } else { Rank { extra, units, cents } }
 }

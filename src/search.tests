@@ -1,6 +1,7 @@
 import ./basket { Item }
 import ./catalog { ProductEntry }
 import ./sample { Shop, coffee_shop }
+import ./spending { Minimum }
 
 // `conditions` are a promotion's fields in JSON.
 fn findings_for(

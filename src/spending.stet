@@ -1,7 +1,7 @@
 // Tests a basket against a minimum spend.
 
 import ./basket { Basket, Line }
-import ./catalog { Money, Price, Product }
+import ./catalog { Money, Price }
 import ./selection { Exclusions, Mark, Scope, counts_toward, is_excluded, is_right_mark, mark }
 
 pub type Amount = Money where it > 0, "must be more than 0"
@@ -30,13 +30,6 @@ internal fn Minimum.test(self, basket: Basket, exclusions: Exclusions) -> Spendi
   }
 
   Spending { marks, counted, shortfall: max(@amount - counted, 0) }
-}
-
-// Returns whether buying the product would bring a basket any closer to the minimum.
-internal fn Minimum.is_helped_by(self, product: Product, exclusions: Exclusions) -> Bool {
-  claim result == (product.price > 0 and counts_toward(product, @scope, exclusions))
-
-  product.price > 0 and mark(product, @scope, exclusions) is :counts
 }
 
 pub spec fn cents_toward(lines: [Line], scope: Scope, exclusions: Exclusions) -> Int {

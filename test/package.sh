@@ -60,7 +60,7 @@ expect_refused not-public 'kept.is_helped_by(:minimum(0), product)'
 expect_refused not-public 'kept.spent_toward(:minimum(0), newer.basket)'
 expect_refused not-public 'kept.exclusions.reason(product)'
 expect_refused not-public 'kept.minimums[0].test(newer.basket, kept.exclusions)'
-expect_refused not-public 'kept.minimums[0].is_helped_by(product, kept.exclusions)'
+expect_refused not-public 'kept.discounts(product)'
 expect_refused not-public 'kept.minimums[0].scope.covers(product)'
 expect_refused not-public 'kept.discount?.apply(newer.basket, kept.exclusions)'
 expect_refused not-public 'product.category.is_within(kept.exclusions.categories[0])'

@@ -13,7 +13,7 @@ data OwnAllocation {
 }
 
 // Returns the top-up that ranks first. A tie goes to the product that's earlier in the basket.
-fn Search.best_top_up(self, promotion: Promotion, basket: Basket, max_units: Int) -> Suggestion? {
+fn Search.best_top_up(self, basket: Basket, max_units: Int) -> Suggestion? {
   claim if result is some(top_up) { is_more_of_one_product(top_up.additions, basket.lines) }
 
   in_basket = basket.units_by_sku()
@@ -23,16 +23,16 @@ fn Search.best_top_up(self, promotion: Promotion, basket: Basket, max_units: Int
     invariant if best is some(found) { is_more_of_one_product([found.line], basket.lines) }
 
     product = line.product
-    units = @units_to_cover(product, promotion) else continue
+    units = @units_to_cover(product) else continue
     if units > max_units { continue }
     if stock.units_left(product, in_basket) is some(left) and units > left { continue }
 
-    rank = @rank_of_more(product, units, promotion) else continue
+    rank = @rank_of_more(product, units) else continue
     if best is some(other) and other.rank <= rank { continue }
 
     // Covering the minimums is no use if the combination would still be short.
     if not @needs.is_empty() {
-      fits = combination.fits(product, promotion.combination, promotion.exclusions)
+      fits = combination.fits(product, @promotion.combination, @promotion.exclusions)
       if not @is_completed_by(Supply { units, fits }, edit own) { continue }
     }
 
@@ -44,17 +44,16 @@ fn Search.best_top_up(self, promotion: Promotion, basket: Basket, max_units: Int
 }
 
 // Returns the fewest units that close every gap, or none if the product doesn't help with them all.
-fn Search.units_to_cover(self, product: Product, promotion: Promotion) -> Quantity? {
-  if not @unmet.all(minimum => minimum.is_helped_by(product, promotion.exclusions)) { return none }
-  Int(try @gaps.max()).ceil_div(product.price.units)
+fn Search.units_to_cover(self, product: Product) -> Quantity? {
+  if not @gaps.all(gap => @promotion.is_helped_by(gap.condition, product)) { return none }
+  widest = try @gaps.max_by(gap => gap.cents)
+  Int(widest.cents).ceil_div(product.price.units)
 }
 
 // Returns none if those units are beyond the limits on cost or extra.
-fn Search.rank_of_more(self, product: Product, units: Quantity, promotion: Promotion) -> Rank? {
+fn Search.rank_of_more(self, product: Product, units: Quantity) -> Rank? {
   cents = Cents(product.price.units) * units
-  is_discounted =
-    @discount?.minimum() is some(minimum) and minimum.is_helped_by(product, promotion.exclusions)
-  @rank(units, cents, if is_discounted { cents } else { 0 })
+  @rank(units, cents, if @promotion.discounts(product) { cents } else { 0 })
 }
 
 fn Search.allocate_own_units(self) -> OwnAllocation {
