@@ -6,7 +6,7 @@
 //
 // A cent more on a price saves at most a cent more, so a dearer unit never lowers a set's extra.
 
-part search/top_up
+part search/setup, search/top_up
 
 import ./allocation { Grid, Supply, is_valid }
 import ./basket { Basket, Line, Quantity }
@@ -16,6 +16,7 @@ import ./combination { Place }
 import ./discount { Discount }
 import ./endings { Endings }
 import ./promotion { Assessment, Condition, Promotion }
+import ./selection { Exclusions }
 import ./stock
 
 pub type Few = Int where 1 <= it <= 10
@@ -64,9 +65,11 @@ data Search {
   supplies: List<Supply>,  // These are the basket's own units.
   kinds: List<Kind>,
   discounted: Cents,  // The cost of the basket's own lines that the discount is for.
-  budget: Cents,      // The most that a set may cost,
-  max_extra: Cents,   // and the most that its extra may be.
+  budget: Budget,
 }
+
+// The most that a set may cost, and the most that its extra may be.
+data Budget { cost: Price, extra: Price }
 
 // What's still to be spent on one condition.
 data Gap {
@@ -137,62 +140,6 @@ pub fn find_additions(
   }
 
   Findings { suggestions, top_up, was_cut_short }
-}
-
-fn Search.of(
-  promotion: Promotion,
-  assessment: Assessment,
-  basket: Basket,
-  catalog: Catalog,
-  limits: Limits,
-) -> Search {
-  underspent = promotion.conditions().filter(condition => assessment.shortfall(condition) > 0)
-
-  // Lines that fit the same places are merged, so that a long basket doesn't slow every step.
-  places: [Place] = if assessment.filling.is_complete() { [] } else { promotion.combination }
-  var units_by_fit = Map<List<Bool>, Int>()
-  for line in basket.lines {
-    fits = combination.fits(line.product, places, promotion.exclusions)
-    if fits.has(true) { units_by_fit.get_or_insert(fits, 0) += line.quantity }
-  }
-
-  budget = budget_for(basket, promotion.discount, limits.max_cost)
-  kinds = candidates.find_kinds(promotion, underspent, places, basket, catalog, budget)
-  prices = kinds.flat_map(kind => kind.tiers.map(tier => tier.price.units))
-  price_endings = Endings.of(prices, limits.max_units)
-  gaps = List.filled_by(underspent.size, at => {
-    cents = assessment.shortfall(underspent[at]).units
-    Gap {
-      condition: underspent[at],
-      cents,
-      overshoots: price_endings.overshoots(cents),
-      counts_by_kind: kinds.map(kind => kind.counts[at]),
-    }
-  })
-
-  Search {
-    promotion,
-    gaps,
-    needs: places.map(place => place.quantity),
-    supplies: units_by_fit.map((fits, units) => Supply { units, fits }),
-    kinds,
-    discounted: assessment.discountable?.counted.units else 0,
-    budget: budget.units,
-    max_extra: (limits.max_cost else basket.cost).units,  // No extra is more than its price.
-  }
-}
-
-// Returns a cost above which no set is a near miss, or leaves a basket that can be added up.
-fn budget_for(basket: Basket, discount: Discount?, max_cost: Price?) -> Price {
-  most = Money.units(Int.max_value())
-  largest_saving = discount?.saving_on(most).units else 0
-  limit: Cents = if max_cost is some(cost) {
-    cost.units
-  } else {
-    i128(basket.cost.units) + largest_saving
-  }
-
-  Money.units(Int(min(limit, (most - basket.cost).units)))
 }
 
 // Extends `picks` to `size` units. Each stage keeps its choices in order, to try each set only
@@ -402,10 +349,10 @@ fn Search.discounted_total(self, picks: [Pick]) -> Cents {
 
 // Returns none if the set is beyond the limits. The discount is for `discounted` of its `cents`.
 fn Search.rank(self, units: Int, cents: Cents, discounted: Cents) -> Rank? {
-  if cents > @budget { return none }
+  if cents > @budget.cost.units { return none }
   saving = @promotion.discount?.saving_on(Money.units(Int(@discounted + discounted))).units else 0
   extra = cents - saving
-  if extra > @max_extra { none } else { Rank { extra, units, cents } }
+  if extra > @budget.extra.units { none } else { Rank { extra, units, cents } }
 }
 
 fn Best.spend(edit self, steps: Count) {
