@@ -12,7 +12,7 @@ import ./selection { Scope }
 import ./spending { cents_toward }
 import ./stock { can_be_listed }
 import ./store { Store }
-import ./vetting { Request, are_in_stock, can_be_bought, has_nothing_needless, is_within_limits }
+import ./vetting { Request, are_in_stock, is_good_advice }
 
 pub type Verdict =
   | accepted
@@ -86,33 +86,17 @@ fn explain(
       and is_shared_fairly(saving, basket.lines, discount.scope, promotion.exclusions)
   }
 
-  // Adding a suggested set always makes the basket qualify, and saves what it says.
-  claim every suggestion in result.suggestions {
-    qualifies(promotion, shopper, basket.lines + suggestion.additions)
-      and suggestion.saving.units == cents_saved(promotion, basket.lines + suggestion.additions)
-  }
-
-  // Nobody is told to buy what they can't get, at the wrong price, or more than the code needs.
+  // Whatever I'm told to add makes the code work, as I was told it would.
   claim result.suggestions.size <= limits.max_suggestions
-  claim every suggestion in result.suggestions {
-    can_be_bought(suggestion, basket.lines, catalog)
-      and is_within_limits(suggestion, basket.lines, limits)
-      and has_nothing_needless(suggestion.additions, promotion, shopper, basket.lines)
+  claim every set in advice_in(result) {
+    is_good_advice(set, promotion, shopper, basket.lines, catalog, limits)
   }
 
-  // A top-up is only ever more of one product in the basket, and keeps a suggestion's promises.
+  // A top-up is only ever more of one product in the basket. It's only for a shopper who is short
+  // of a minimum and has suggestions, and repeats none.
   claim if result.top_up is some(top_up) {
     is_more_of_one_product(top_up.additions, basket.lines)
-      and qualifies(promotion, shopper, basket.lines + top_up.additions)
-      and top_up.saving.units == cents_saved(promotion, basket.lines + top_up.additions)
-      and can_be_bought(top_up, basket.lines, catalog)
-      and is_within_limits(top_up, basket.lines, limits)
-      and has_nothing_needless(top_up.additions, promotion, shopper, basket.lines)
-  }
-
-  // It's only for a shopper who is short of a minimum and has suggestions, and repeats none.
-  claim if result.top_up is some(top_up) {
-    not result.suggestions.is_empty()
+      and not result.suggestions.is_empty()
       and (every suggestion in result.suggestions { suggestion.additions != top_up.additions })
       and any minimum in promotion.minimums {
         cents_toward(basket.lines, minimum.scope, promotion.exclusions) < minimum.amount.units
@@ -164,17 +148,7 @@ fn explain(
     return Explanation { verdict: :unattainable, assessment, dead_ends }
   }
 
-  // The search isn't proved, so each set is put to a test that is.
-  findings = search.find_additions(promotion, assessment, basket, catalog, limits)
-  request = Request { promotion, shopper, basket, assessment, catalog, limits }
-  if findings.suggestions.size > limits.max_suggestions
-      or not findings.suggestions.all(suggestion => request.approves(suggestion)) {
-    panic("the search only finds sets that are worth suggesting, and no more than were asked for")
-  }
-
-  if findings.top_up is some(top_up) and not request.approves(top_up) {
-    panic("a top-up is only found if it's worth suggesting")
-  }
+  findings = Request { promotion, shopper, basket, assessment, catalog, limits }.vetted_findings()
 
   // A suggestion shows that there's enough in stock, which saves another pass over the catalog.
   if findings.suggestions.is_empty() {
@@ -194,6 +168,12 @@ fn explain(
     top_up: findings.top_up,
     search_was_cut_short: findings.was_cut_short,
   }
+}
+
+// Every set that the shopper is told they could add.
+spec fn advice_in(explanation: Explanation) -> [Suggestion] {
+  top_up = explanation.top_up else return explanation.suggestions
+  explanation.suggestions + [top_up]
 }
 
 // All that's claimed of `explain` holds of an outcome, for the caller's own shopper and limits.
@@ -223,7 +203,8 @@ pub proof fn an_explanation_has_the_assessment(
   }
 }
 
-// If I add a suggested set and try again, the code works, and I save exactly what I was told.
+// If I add a suggested set or the top-up and try again, the code works, and I save exactly what I
+// was told.
 pub proof fn advice_keeps_its_promise(
   promotion: Promotion,
   shopper: Shopper,
@@ -233,25 +214,9 @@ pub proof fn advice_keeps_its_promise(
   choice: Size,
 ) {
   claim if explain(promotion, shopper, basket, catalog, limits) returns refusal
-      and refusal.suggestions.get(choice) is some(suggestion)
-      and basket.plus(suggestion.additions) returns larger
+      and advice_in(refusal).get(choice) is some(set)
+      and basket.plus(set.additions) returns larger
       and explain(promotion, shopper, larger, catalog, limits) returns answer {
-    answer.verdict is :accepted and (answer.saving?.total else 0) == suggestion.saving
-  }
-}
-
-// The same goes for the top-up.
-pub proof fn a_top_up_keeps_its_promise(
-  promotion: Promotion,
-  shopper: Shopper,
-  basket: Basket,
-  catalog: Catalog,
-  limits: Limits,
-) {
-  claim if explain(promotion, shopper, basket, catalog, limits) returns refusal
-      and refusal.top_up is some(top_up)
-      and basket.plus(top_up.additions) returns larger
-      and explain(promotion, shopper, larger, catalog, limits) returns answer {
-    answer.verdict is :accepted and (answer.saving?.total else 0) == top_up.saving
+    answer.verdict is :accepted and (answer.saving?.total else 0) == set.saving
   }
 }

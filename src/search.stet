@@ -54,6 +54,11 @@ pub data Findings {
   was_cut_short: Bool,
 }
 
+// Returns the suggestions, and then any top-up.
+pub fn Findings.sets(self) -> List<Suggestion> {
+  if @top_up is some(top_up) { @suggestions + [top_up] } else { @suggestions }
+}
+
 // Several prices may add up to more than Money holds.
 type Cents = i128
 

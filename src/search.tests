@@ -16,7 +16,7 @@ fn findings_for(
   find_additions(offer, offer.assess(sample.shopper(), basket), basket, store.catalog, limits)
 }
 
-fn Findings.sets(self) -> List<Text> {
+fn Findings.rows(self) -> List<Text> {
   @suggestions.map(each => {
     lines = each.additions.map(line => "{line.quantity} {line.product.sku}")
     "{lines.join(" + ")} = {each.cost}"
@@ -26,15 +26,15 @@ fn Findings.sets(self) -> List<Text> {
 const spend_31 = `"minimums": [{"amount": 31}]`
 
 test "the cheapest set comes first, and the others are those with the fewest units" {
-  expect findings_for(spend_31, [("house", 2)], Limits { max_suggestions: 1 }).sets()
+  expect findings_for(spend_31, [("house", 2)], Limits { max_suggestions: 1 }).rows()
     == ["2 filters = 7.00"]
-  expect findings_for(spend_31, [("house", 2)]).sets()
+  expect findings_for(spend_31, [("house", 2)]).rows()
     == ["2 filters = 7.00", "1 mug = 8.00", "1 lux = 9.00"]
 }
 
 test "the chosen sets are listed cheapest first, and a tie goes to fewer units" {
   shop = coffee_shop.with_price("taster", 4)
-  expect findings_for(spend_31, [("house", 2)], Limits { max_suggestions: 7 }, shop).sets() == [
+  expect findings_for(spend_31, [("house", 2)], Limits { max_suggestions: 7 }, shop).rows() == [
     "2 filters = 7.00",
     "1 taster + 1 filters = 7.50",
     "1 mug = 8.00",
@@ -46,9 +46,9 @@ test "the chosen sets are listed cheapest first, and a tie goes to fewer units" 
 }
 
 test "the limits say what's a near miss" {
-  expect findings_for(spend_31, [("house", 2)], Limits { max_cost: 7 }).sets()
+  expect findings_for(spend_31, [("house", 2)], Limits { max_cost: 7 }).rows()
     == ["2 filters = 7.00"]
-  expect findings_for(spend_31, [("house", 2)], Limits { max_units: 1 }).sets()
+  expect findings_for(spend_31, [("house", 2)], Limits { max_units: 1 }).rows()
     == ["1 mug = 8.00", "1 lux = 9.00", "1 decaf = 10.50"]
 
   // Any set would cost more than the basket does.
@@ -59,36 +59,36 @@ test "the limits say what's a near miss" {
 test "nothing is suggested that's excluded or out of stock" {
   conditions = `"excludes": {"brands": ["Lux"]}, `
     + `"minimums": [{"amount": 9.75, "of": {"categories": ["coffee"]}}]`
-  expect findings_for(conditions, [("taster", 1), ("card", 1)]).sets()
+  expect findings_for(conditions, [("taster", 1), ("card", 1)]).rows()
     == ["1 decaf = 10.50", "1 house = 12.00"]
 }
 
 test "one addition may fill a place and reach a minimum together" {
   conditions = spend_31 + `, "combination": [{"of": {"categories": ["mugs"]}}]`
   shop = coffee_shop.with_stock("cup", 0)
-  expect findings_for(conditions, [("house", 2)], shop: shop).sets() == ["1 mug = 8.00"]
+  expect findings_for(conditions, [("house", 2)], shop: shop).rows() == ["1 mug = 8.00"]
 }
 
 test "an addition may free a unit for the place that's short" {
   conditions = `"combination": [{"of": {"categories": ["gear"]}}, {"of": {"skus": ["mug"]}}]`
   shop = coffee_shop.with_free_leaflet().with_stock("cup", 0)
-  expect findings_for(conditions, [("mug", 1)], shop: shop).sets()
+  expect findings_for(conditions, [("mug", 1)], shop: shop).rows()
     == ["1 leaflet = 0.00", "1 filters = 3.50", "1 mug = 8.00"]
 }
 
 test "a search that runs out of steps says so, and keeps what it found" {
   findings = findings_for(spend_31, [("house", 2)], Limits { max_steps: 7 })
-  expect findings.was_cut_short and findings.sets() == ["1 mug = 8.00"]
+  expect findings.was_cut_short and findings.rows() == ["1 mug = 8.00"]
 }
 
 test "nothing is suggested that would make the basket too large to add up" {
   most = Int.max_value()
   mug = `"combination": [{"of": {"skus": ["mug"]}}]`
   shop = coffee_shop.with_free_leaflet()
-  expect findings_for(mug, [("leaflet", most)], Limits { max_cost: 8 }, shop).sets().is_empty()
-  expect findings_for(mug, [("leaflet", most - 1)], Limits { max_cost: 8 }, shop).sets()
+  expect findings_for(mug, [("leaflet", most)], Limits { max_cost: 8 }, shop).rows().is_empty()
+  expect findings_for(mug, [("leaflet", most - 1)], Limits { max_cost: 8 }, shop).rows()
     == ["1 mug = 8.00"]
-  expect findings_for(mug, [("house", most / 1200)]).sets().is_empty()
+  expect findings_for(mug, [("house", most / 1200)]).rows().is_empty()
 }
 
 test "one dear product doesn't make the search try every pair of cheap ones" {
@@ -106,5 +106,5 @@ test "one dear product doesn't make the search try every pair of cheap ones" {
     max_steps: 100,
   })
 
-  expect findings.sets() == ["1 0 = 100.00"] and not findings.was_cut_short
+  expect findings.rows() == ["1 0 = 100.00"] and not findings.was_cut_short
 }

@@ -1,9 +1,9 @@
-// Checks the search's suggestions before they're offered. The search isn't proved, and this is.
+// Runs the search, and checks each set before it's offered. The search isn't proved, and this is.
 
 import ./basket { Basket, Line, cents_of, units_held, units_of }
 import ./catalog { Catalog, Price, Product }
 import ./promotion { Assessment, Promotion, Shopper, cents_saved, is_sound, qualifies }
-import ./search { Limits, Suggestion }
+import ./search { Findings, Limits, Suggestion }
 
 // What a suggestion is for. `assessment` is the promotion's, of this basket.
 pub data Request {
@@ -15,14 +15,26 @@ pub data Request {
   limits: Limits,
 }
 
-internal fn Request.approves(self, suggestion: Suggestion) -> Bool {
+// Returns what the search finds. It's a panic if any of that fails the check.
+internal fn Request.vetted_findings(self) -> Findings {
   proved require is_sound(@assessment, @promotion, @basket.lines)
-  claim result
-    == (can_be_bought(suggestion, @basket.lines, @catalog)
-      and suggestion.saving.units == cents_saved(@promotion, @basket.lines + suggestion.additions)
-      and is_within_limits(suggestion, @basket.lines, @limits)
-      and qualifies(@promotion, @shopper, @basket.lines + suggestion.additions)
-      and has_nothing_needless(suggestion.additions, @promotion, @shopper, @basket.lines))
+  claim result.suggestions.size <= @limits.max_suggestions
+  claim every set in result.sets() {
+    is_good_advice(set, @promotion, @shopper, @basket.lines, @catalog, @limits)
+  }
+
+  findings = search.find_additions(@promotion, @assessment, @basket, @catalog, @limits)
+  if findings.suggestions.size > @limits.max_suggestions
+      or not findings.sets().all(set => @approves(set)) {
+    panic("the search only finds sets that are worth suggesting, and no more than were asked for")
+  }
+
+  findings
+}
+
+fn Request.approves(self, suggestion: Suggestion) -> Bool {
+  proved require is_sound(@assessment, @promotion, @basket.lines)
+  claim result == is_good_advice(suggestion, @promotion, @shopper, @basket.lines, @catalog, @limits)
 
   added = Basket.empty().plus(suggestion.additions) catch _ { return false }
   added.cost == suggestion.cost
@@ -86,6 +98,24 @@ fn with_one_fewer(added: Basket, at: Size) -> Basket {
   var lines = copy added.lines
   if lines[at].quantity > 1 { lines[at].quantity -= 1 } else { _ = lines.remove(at) }
   Basket.empty().plus(lines) catch _ { panic("it's smaller than a basket that could be added up") }
+}
+
+// All that's promised of a suggestion or a top-up. Adding it makes the basket qualify, and saves
+// what it says. Nobody is told to buy what they can't get, at the wrong price, or more than the
+// code needs.
+pub spec fn is_good_advice(
+  set: Suggestion,
+  promotion: Promotion,
+  shopper: Shopper,
+  lines: [Line],
+  catalog: Catalog,
+  limits: Limits,
+) -> Bool {
+  qualifies(promotion, shopper, lines + set.additions)
+    and set.saving.units == cents_saved(promotion, lines + set.additions)
+    and can_be_bought(set, lines, catalog)
+    and is_within_limits(set, lines, limits)
+    and has_nothing_needless(set.additions, promotion, shopper, lines)
 }
 
 // Each addition is a product of the catalog, with enough in stock, and the price is their total.
