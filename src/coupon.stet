@@ -50,7 +50,7 @@ pub fn try_code(
   code: Str,
   shopper: Shopper,
   items: [Item],
-  limits: Limits = Limits {},
+  limits: Limits,
 ) -> Outcome? {
   claim if succeeds { (result is none) == (shop.promotion(code) is none) }
   claim if succeeds and result is some(outcome) {
@@ -71,7 +71,7 @@ fn explain(
   shopper: Shopper,
   basket: Basket,
   catalog: Catalog,
-  limits: Limits = Limits {},
+  limits: Limits,
 ) -> Explanation {
   claim (result.verdict is :accepted) == qualifies(promotion, shopper, basket.lines)
   claim (result.verdict is :ineligible) == not is_eligible(promotion, shopper)
@@ -105,9 +105,6 @@ fn explain(
 
   // Nobody is told to buy something for a code that they can't use, or that already works.
   claim if result.verdict is not :falls_short { result.suggestions.is_empty() }
-  claim if promotion.first_order_only and shopper.previous_orders > 0 {
-    result.suggestions.is_empty()
-  }
 
   // Nobody is led on by a code that can't be met, or turned away from one that can.
   claim if result.verdict is :falls_short | :too_little_stock { is_attainable(promotion, catalog) }

@@ -17,7 +17,7 @@ fn try_welcome(items: [(Str, Int)], shopper: Shopper = sample.shopper()) -> Expl
     minimums: [Minimum { amount: 25 }],
   }
 
-  explain(welcome, shopper, sample.basket(items), sample.catalog())
+  explain(welcome, shopper, sample.basket(items), sample.catalog(), Limits {})
 }
 
 test "a near miss gets suggestions, and following one works" {
@@ -119,7 +119,7 @@ test "the largest prices, amounts and quantities are explained, and the advice w
 
     for suggestion in advice {
       basket = outcome.basket.plus(suggestion.additions)
-      larger = explain(outcome.promotion, shopper, basket, shop.catalog)
+      larger = explain(outcome.promotion, shopper, basket, shop.catalog, Limits {})
       expect larger.verdict == :accepted and (larger.saving?.total else 0) == suggestion.saving
       followed += 1
     }

@@ -5,10 +5,12 @@ import ./categories { CategoryEntry }
 import ./coupon { Outcome }
 import ./report
 import ./sample
+import ./search { Limits }
 import ./store { Store, StoreEntry }
 
 fn try_first_order(shop: Store, code: Str, items: [Item]) -> Outcome {
-  coupon.try_code(shop, code, sample.shopper(), items) else panic("the example has that code")
+  coupon.try_code(shop, code, sample.shopper(), items, Limits {})
+    else panic("the example has that code")
 }
 
 // Tries a basket before the change, and returns its text afterward.
