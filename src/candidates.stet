@@ -5,6 +5,7 @@ import ./basket { Basket, Quantity }
 import ./catalog { Catalog, Price }
 import ./combination { Place }
 import ./promotion { Condition, Promotion }
+import ./selection { Scope }
 import ./stock
 
 // The products that help with just the same conditions, and that all get the discount or all don't.
@@ -32,6 +33,7 @@ pub fn find_kinds(
   budget: Price,
 ) -> List<Kind> {
   in_basket = basket.units_by_sku()
+  scopes: List<read Scope> = underspent.map(condition => promotion.scope_of(condition))
   var groups = Map<(List<Bool>, List<Bool>, Bool), Map<Price, List<Offer>>>()
   for catalog_row, product in catalog.products {
     if product.price > budget { continue }
@@ -41,7 +43,7 @@ pub fn find_kinds(
       available = Quantity.of(units) else continue
     }
 
-    counts = underspent.map(condition => promotion.is_helped_by(condition, product))
+    counts = scopes.map(scope => promotion.adds_to(scope, product))
     fits = combination.fits(product, places, promotion.exclusions)
     if not counts.has(true) and not fits.has(true) { continue }
 

@@ -42,20 +42,16 @@ internal fn Promotion.conditions(self) -> List<Condition> {
   all
 }
 
-// Returns whether buying the product would bring a basket any closer to meeting the condition. A
-// free product can fill a place, but the other conditions need something to be spent.
-internal fn Promotion.is_helped_by(self, condition: Condition, product: Product) -> Bool {
-  claim result
-    == (counts_toward(product, @scope_of(condition), @exclusions)
-      and if condition is not :place(_) { product.price > 0 })
+// Returns whether buying the product would add to what's spent on one of the promotion's scopes.
+internal fn Promotion.adds_to(self, scope: Scope, product: Product) -> Bool {
+  claim result == (product.price > 0 and counts_toward(product, scope, @exclusions))
 
-  (product.price > 0 or condition is :place(_))
-    and mark(product, @scope_of(condition), @exclusions) is :counts
+  product.price > 0 and mark(product, scope, @exclusions) is :counts
 }
 
 // Returns whether the code has a discount that would take something off the product.
 internal fn Promotion.discounts(self, product: Product) -> Bool {
-  @discount is not none and @is_helped_by(:discount, product)
+  @discount is some(discount) and @adds_to(discount.scope, product)
 }
 
 // A refusal has an "It asks for" line for each condition that can't be met, but not for the
@@ -154,9 +150,10 @@ internal fn Promotion.would_accept(
 internal fn Promotion.spent_toward(self, condition: Condition, basket: Basket) -> Price {
   claim result.units == cents_toward(basket.lines, @scope_of(condition), @exclusions)
 
+  scope = @scope_of(condition)
   var spent: Price = 0
   for line in basket.lines {
-    if @is_helped_by(condition, line.product) { spent += line.cost() }
+    if @adds_to(scope, line.product) { spent += line.cost() }
   }
 
   spent
@@ -170,12 +167,25 @@ internal fn Promotion.dead_ends(self, catalog: Catalog) -> List<Scope> {
   var found = List<Condition>()
   for condition in @conditions() {
     if @is_repeat(condition, found, scope => scope.description) { continue }
-    if not catalog.products.any(product => @is_helped_by(condition, product)) {
-      found.push(condition)
-    }
+    if not @sells_for(condition, catalog) { found.push(condition) }
   }
 
   found.map(condition => @scope_of(condition))
+}
+
+// A free product can fill a place, but the other conditions need something to be spent.
+fn Promotion.sells_for(self, condition: Condition, catalog: Catalog) -> Bool {
+  claim result == any product in catalog.products {
+    counts_toward(product, @scope_of(condition), @exclusions)
+      and (condition is :place(_) or product.price > 0)
+  }
+
+  scope = @scope_of(condition)
+  if condition is :place(_) {
+    catalog.products.any(product => mark(product, scope, @exclusions) is :counts)
+  } else {
+    catalog.products.any(product => @adds_to(scope, product))
+  }
 }
 
 fn Promotion.obstacles(self, shopper: Shopper) -> List<Obstacle> {

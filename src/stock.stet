@@ -74,7 +74,8 @@ internal fn shortages(
   missing = missing_units(promotion, basket, catalog)
   promotion.conditions().filter(condition => {
     if condition is :place(at) { return missing[at] > 0 }
-    not can_make_up(assessment.shortfall(condition), condition, promotion, basket, catalog)
+    shortfall = assessment.shortfall(condition)
+    not can_make_up(shortfall, promotion.scope_of(condition), promotion, basket, catalog)
   })
 }
 
@@ -85,15 +86,15 @@ pub fn units_left(product: Product, in_basket: Map<Text, Count>) -> Count? {
   max(stock - (in_basket.get(product.sku) else 0), 0)
 }
 
-// Returns whether the rest of the stock is worth at least the shortfall to the condition.
+// Returns whether the rest of the stock is worth at least the shortfall to the scope.
 fn can_make_up(
   shortfall: Price,
-  condition: Condition,
+  scope: Scope,
   promotion: Promotion,
   basket: Basket,
   catalog: Catalog,
 ) -> Bool {
-  spec measure = Measure.cents(promotion.scope_of(condition))
+  spec measure = Measure.cents(scope)
   spec wanted = shortfall.units
   claim result == (worth_left(promotion, measure, catalog.products, basket.lines, wanted) >= wanted)
 
@@ -104,7 +105,7 @@ fn can_make_up(
       == wanted - worth_left(promotion, measure, catalog.products[..row], basket.lines, wanted)
 
     if gap <= 0 { return true }
-    if not promotion.is_helped_by(condition, product) { continue }
+    if not promotion.adds_to(scope, product) { continue }
     units = units_left(product, in_basket) else return true
     gap -= i128(product.price.units) * units
   }

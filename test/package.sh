@@ -56,7 +56,7 @@ check_with 'kept.scope_of(:minimum(0)).description' || { cat checked; exit 1; }
 expect_refused not-public 'kept.assess(shopper, newer.basket)'
 expect_refused not-public \
   'kept.would_accept(shopper, newer.basket, newer.explanation.assessment, newer.basket)'
-expect_refused not-public 'kept.is_helped_by(:minimum(0), product)'
+expect_refused not-public 'kept.adds_to(kept.minimums[0].scope, product)'
 expect_refused not-public 'kept.spent_toward(:minimum(0), newer.basket)'
 expect_refused not-public 'kept.exclusions.reason(product)'
 expect_refused not-public 'kept.minimums[0].test(newer.basket, kept.exclusions)'

@@ -45,7 +45,10 @@ fn Search.best_top_up(self, basket: Basket, max_units: Int) -> Suggestion? {
 
 // Returns the fewest units that close every gap, or none if the product doesn't help with them all.
 fn Search.units_to_cover(self, product: Product) -> Quantity? {
-  if not @gaps.all(gap => @promotion.is_helped_by(gap.condition, product)) { return none }
+  if not @gaps.all(gap => @promotion.adds_to(@promotion.scope_of(gap.condition), product)) {
+    return none
+  }
+
   widest = try @gaps.max_by(gap => gap.cents)
   Int(widest.cents).ceil_div(product.price.units)
 }
