@@ -1,5 +1,7 @@
 // Tests a shopper and their basket against all of a promotion's conditions.
 
+part proofs/promotion
+
 import time { Date }
 import ./allocation { Grid }
 import ./basket { Basket, Line }
@@ -165,20 +167,22 @@ internal fn Promotion.dead_ends(self, catalog: Catalog) -> List<Scope> {
   claim result.is_empty() == is_attainable(self, catalog)
 
   var found = List<Condition>()
-  for condition in @conditions() {
+  conditions = @conditions()
+  for at, condition in conditions {
+    invariant found.is_empty()
+      == every done in conditions[..at] { is_sold_for(self, done, catalog) }
+
     if @is_repeat(condition, found, scope => scope.description) { continue }
     if not @sells_for(condition, catalog) { found.push(condition) }
   }
 
+  proof attainable_by_conditions(self, catalog)
   found.map(condition => @scope_of(condition))
 }
 
 // A free product can fill a place, but the other conditions need something to be spent.
 fn Promotion.sells_for(self, condition: Condition, catalog: Catalog) -> Bool {
-  claim result == any product in catalog.products {
-    counts_toward(product, @scope_of(condition), @exclusions)
-      and (condition is :place(_) or product.price > 0)
-  }
+  claim result == is_sold_for(self, condition, catalog)
 
   scope = @scope_of(condition)
   if condition is :place(_) {

@@ -72,11 +72,22 @@ internal fn shortages(
   }
 
   missing = missing_units(promotion, basket, catalog)
-  promotion.conditions().filter(condition => {
+  found = promotion.conditions().filter(condition => {
     if condition is :place(at) { return missing[at] > 0 }
     shortfall = assessment.shortfall(condition)
     not can_make_up(shortfall, promotion.scope_of(condition), promotion, basket, catalog)
   })
+
+  prove every at, units in missing { found.has(:place(at)) == (units > 0) }
+  prove every at, minimum in promotion.minimums {
+    found.has(:minimum(at)) == not is_in_reach(promotion, minimum, basket.lines, catalog)
+  }
+
+  prove if promotion.discount is some(discount) {
+    found.has(:discount) == not is_in_reach(promotion, discount.minimum(), basket.lines, catalog)
+  }
+
+  found
 }
 
 // Returns the stock that the basket hasn't taken, or none if there's no limit. `in_basket` is its
@@ -119,6 +130,7 @@ type Pools = Map<List<Bool>, i128>
 
 // Returns how many units each place would still lack.
 fn missing_units(promotion: Promotion, basket: Basket, catalog: Catalog) -> List<Count> {
+  claim result.size == promotion.combination.size
   claim every additions: List<Line> {
     if not is_nothing(result) and are_in_stock(additions, basket.lines, catalog) {
       not can_complete(promotion, basket.lines + additions)
