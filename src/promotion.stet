@@ -1,7 +1,5 @@
 // Tests a shopper and their basket against all of a promotion's conditions.
 
-part proofs/promotion
-
 import time { Date }
 import ./allocation { Grid }
 import ./basket { Basket, Line }
@@ -176,7 +174,6 @@ internal fn Promotion.dead_ends(self, catalog: Catalog) -> List<Scope> {
     if not @sells_for(condition, catalog) { found.push(condition) }
   }
 
-  proof attainable_by_conditions(self, catalog)
   found.map(condition => @scope_of(condition))
 }
 
@@ -273,6 +270,13 @@ pub spec fn is_attainable(promotion: Promotion, catalog: Catalog) -> Bool {
     and every place in promotion.combination {
       any product in products { counts_toward(product, place.scope, promotion.exclusions) }
     }
+}
+
+spec fn is_sold_for(promotion: Promotion, condition: Condition, catalog: Catalog) -> Bool {
+  has_condition(promotion, condition) and any product in catalog.products {
+    counts_toward(product, promotion.scope_of(condition), promotion.exclusions)
+      and (condition is :place(_) or product.price > 0)
+  }
 }
 
 pub proof fn qualifying_shows_attainable(

@@ -78,6 +78,7 @@ internal fn shortages(
     not can_make_up(shortfall, promotion.scope_of(condition), promotion, basket, catalog)
   })
 
+  // Each condition is named just when the rest of the stock wouldn't meet it.
   prove every at, units in missing { found.has(:place(at)) == (units > 0) }
   prove every at, minimum in promotion.minimums {
     found.has(:minimum(at)) == not is_in_reach(promotion, minimum, basket.lines, catalog)
