@@ -1,11 +1,12 @@
 # Why This Coupon Failed
 
-A Stet library, with a small command, that tests a basket against a promotion. It marks the items
-that count toward each condition, says what the code saves, explains a refusal, and for a near miss
-finds the best few additions that would make the code work.
+Shoppers keep asking support why a code didn't work, and this program tells them. It tests a basket
+against one of a store's promotions, marks the items that count toward each condition, and says what
+the code saves or why it's refused. If a small purchase would make the code work, it suggests a few.
+It's a Stet library, with a small command that drives it.
 
-## The command
-Build it with `stet build`, and try it on the example store:
+## Try it
+Build the command with `stet build`. Then give it a store, a basket and the code that was typed:
 
     $ tmp/main example/store.json example/basket.json COFFEE30
     COFFEE30 doesn't work with this basket yet.
@@ -20,45 +21,25 @@ Build it with `stet build`, and try it on the example store:
       $10.50  1 x Decaf
       $12.00  1 x House Blend
 
-If the code has a discount, as `BEANS20` does, each row says what it would save:
+The example store has three more codes. `EMBERSET` needs a combination of items, `WELCOME` is for a
+first order, and `BEANS20` gives a discount.
 
-       $6.50  2 x Taster Bag   saves $6.10, so you pay $0.40 more
+## What's in a store and a basket
+A *store* has a tree of categories, a catalog of products and a list of promotions. A *basket* has the
+shopper's items, the date, and how many orders they've made before. A promotion has a code, and may
+have any of these:
+- It may be only for a first order, or only from the day that it `starts` through the day that it
+  `ends`. A shopper who doesn't meet those is *ineligible*, and no purchase can change that.
+- It may *exclude* some categories, brands or products, which then count toward nothing.
+- A *minimum* is an amount that has to be spent, on anything or on certain products. It goes by the
+  catalog's prices, before any discount, and the exact amount is enough.
+- A *combination* is a list of things that have to be bought together, and each entry in it is a
+  *place*. `EMBERSET` has one place for three items from Ember, and another for one mug. A unit can
+  fill only one place, but it also counts toward every minimum that it fits.
+- A *discount* is a percent or an amount off, on anything or on certain products.
 
-That last amount is the set's *extra*: its price, less the saving on the whole basket. Sets are
-listed by lowest extra, then fewest units, then lowest price. The first is always suggested, and the
-others are those with the fewest units. Once the code works, the text ends with the saving and each
-line's share of it.
-
-A shopper who is short of a minimum, and is given suggestions, is offered one *top-up* as well. With
-`--max-suggestions 2`, the text for `COFFEE30` ends:
-
-    Or add more of what's in your basket:
-      $12.00  1 x House Blend
-
-It's the fewest further units of one product in the basket that cover every shortfall. Like a
-suggestion, it has to be in stock, be within the limits on units and cost, and make the code work. If
-several products would do, it's the first in the order of sets, and then in the basket. If that set is
-already a suggestion, the paragraph is left out, and the next best doesn't replace it.
-
-The example also has `EMBERSET`, a combination, and `WELCOME`, for a first order. Give `-` as the
-basket to read it from standard input. The exit code is 0 if the code works, 1 if it's refused or
-unknown, 2 for bad input and 3 if the output couldn't be written. `-h` or `--help` prints the
-usage and exits with 0 only if it's the sole argument. With any other, it's bad input.
-
-**A checkout should put `--` before the store, the basket and the code,** and after any options. Then
-whatever the shopper typed is taken as a code, even if it starts with a dash:
-
-    tmp/main --max-suggestions 2 -- store.json basket.json "$code"
-
-| Option | Limits | By default |
-|-|-|-|
-| `--max-units` | the units in one suggestion or top-up, from 1 to 10 | 3 |
-| `--max-cost` | what one suggestion or top-up may cost | any price whose extra is at most what the basket costs |
-| `--max-suggestions` | how many are listed, from 1 to 10, not counting the top-up | 3 |
-| `--max-steps` | the search's work. If it runs out, the answer says so | 5,000,000, about a second, or a few for sets of 10 units |
-
-## The files
-Both are JSON, as in example/. A field with `?` may be left out, and an unknown field is refused.
+Both files are JSON, like those in example/. A field with `?` may be left out, and an unknown field is
+refused. Prices and amounts have at most two decimal places.
 
 | What | Its fields |
 |-|-|
@@ -66,32 +47,92 @@ Both are JSON, as in example/. A field with `?` may be left out, and an unknown 
 | A category | `id`, `name`, `parent`? |
 | A product | `sku`, `name`, `category`, `price`, `brand`?, `stock`? (unlimited if it's left out) |
 | A promotion | `code`, `first_order_only`?, `starts`?, `ends`?, `excludes`?, `minimums`?, `combination`?, `discount`? |
-| A discount | either a whole `percent` from 1 to 100 and a `cap`?, or an `amount`; and `of`? |
 | A minimum | `amount`, `of`? |
 | A place in the combination | `quantity`? (1 if it's left out), `of`? |
+| A discount | either a whole `percent` from 1 to 100 and a `cap`?, or an `amount`; and `of`? |
 | `of` and `excludes` | lists of `categories`?, `brands`? and `skus`? |
 | The basket | `date`, `previous_orders`, and `items`, each with `sku` and `quantity`? |
 
-A category includes those below it. A product has to match every list that `of` gives, and is
-excluded if it matches any list in `excludes`. To allow anything, leave a list out of `of`. If it's `[]`
-or `null` there, the store is refused.
+The field `of` says which products a minimum, a place or a discount is for. A product has to match
+every list that `of` gives, and is excluded if it matches any list in `excludes`. A category includes
+those below it. To allow anything, leave a list out of `of`. If it's `[]` or `null` there, the store is
+refused, since that could mean everything or nothing.
 
-A discount is for the lines that match its `of` and aren't excluded, and the code needs one that
-isn't free. A percent is taken once, of their total, to the nearest cent with a half going up, and
-then capped. An amount is limited to their total. The lines share the saving in proportion to their
-cost, rounded down, and leftover cents go to the largest remainders, the earlier line winning a tie.
-Minimums go by the prices before the discount.
+## What the shopper is told
+### The saving
+Once a code with a discount works, the text ends with the saving and each line's share of it.
 
+A discount is for the lines that match its `of` and aren't excluded, and the code needs one such line
+that isn't free. A percent is taken once, of their total, to the nearest cent with a half going up,
+and is then capped. An amount is limited to their total. The lines share the saving in proportion to
+their cost, rounded down. Leftover cents go to the largest remainders, and the earlier line wins a tie.
+
+### Suggestions
+A *near miss* is a basket that a small purchase would make qualify, and each *suggestion* is a set of
+items that would do. If the code has a discount, each row says what it would save:
+
+    $ tmp/main example/store.json example/basket.json BEANS20 | tail -n 4
+    Add any one of these, and the code will work:
+       $6.50  2 x Taster Bag   saves $6.10, so you pay $0.40 more
+      $10.50  1 x Decaf        saves $6.90, so you pay $3.60 more
+      $12.00  1 x House Blend  saves $7.20, so you pay $4.80 more
+
+That last amount is the set's *extra*, which is its price less the saving on the whole basket. By
+default, a purchase is small if it has at most three units, and its extra is at most what the basket
+costs.
+
+Sets are ranked by lowest extra, then by fewest units, and then by lowest price. The first is always
+suggested. The other suggestions are the sets with the fewest units, and a tie goes to the better rank.
+They're all listed in order of rank.
+
+### The top-up
+A shopper who is short of a minimum, and is given suggestions, may be offered one *top-up* as well.
+It's the fewest further units of one product in the basket that cover every shortfall:
+
+    $ tmp/main --max-suggestions 2 example/store.json example/basket.json COFFEE30 | tail -n 2
+    Or add more of what's in your basket:
+      $12.00  1 x House Blend
+
+Like a suggestion, it has to be in stock, be a small purchase, and make the code work. If several
+products would do, the top-up is the one that ranks first, or the earlier in the basket if they tie.
+If that set is already a suggestion, the paragraph is left out, and the next best doesn't replace it.
+
+## Using the command
+Give `-` as the basket to read it from standard input. The exit code is 0 if the code works, 1 if it's
+refused or unknown, 2 for bad input and 3 if the output couldn't be written. `-h` or `--help` prints
+the usage and exits with 0 only if it's the sole argument. With any other, it's bad input.
+
+**A checkout should put `--` before the store, the basket and the code,** and after any options. Then
+whatever the shopper typed is taken as a code, even if it starts with a dash:
+
+    $ tmp/main --max-suggestions 2 -- example/store.json example/basket.json --help
+    There's no promotion with the code "--help". Please check its spelling.
+
+| Option | What it limits | By default |
+|-|-|-|
+| `--max-units` | the units in one suggestion or top-up, from 1 to 10 | 3 |
+| `--max-cost` | what one suggestion or top-up may cost | any price whose extra is at most what the basket costs |
+| `--max-suggestions` | how many are listed, from 1 to 10, not counting the top-up | 3 |
+| `--max-steps` | the steps that the search for suggestions may take | 5,000,000 |
+
+If the search runs out of steps, the answer says so. But **`--max-steps` doesn't bound all of the
+time.** Some steps take longer than others, and loading the store and testing its catalog against the
+conditions take no steps at all. A combination of 200 places has taken 3 seconds. One of 12 places, on
+200,000 products with 2,500 exclusions, has taken 9 seconds even with `--max-steps 0`.
+
+## How codes and brands are matched
 Codes ignore case, the spaces around them, and invisible characters anywhere, both as typed and as
 listed. Spaces and punctuation inside a code count. Case follows Unicode's default rules, so "indirim"
 doesn't find the Turkish "İNDİRİM".
 
-Two brands are the same if their names differ only in case, spacing, punctuation, invisible
-characters or how they were typed, as "Dr Denim" and "DR. DENIM" do. That has its limits:
+Two brands are the same, in `of` and in `excludes`, if their names *look the same*. That means that
+they differ only in case, spacing, punctuation, invisible characters or how they were typed, as
+"Dr Denim" and "DR. DENIM" do. That has its limits:
 - A real misspelling isn't caught. Excluding "Lewis" doesn't exclude "Levi's", and there's no warning.
 - Two brands that differ only in spacing or punctuation, such as "A&B" and "AB", are taken as one.
-- Accents and symbols count, so "Levi´s" and "Levi's®" aren't "Levi's". Case follows Unicode's default
-  rules, by which the Turkish "IŞIK" isn't "Işık".
+- Accents and symbols count, so "Levi´s" and "Levi's®" aren't "Levi's". Unicode says which is which,
+  and it takes ´ and `` ` `` for symbols and ʼ for a letter.
+- Case follows Unicode's default rules, by which the Turkish "IŞIK" isn't "Işık".
 
 ## The library
 Add it to your project by giving the path of this folder. Do the same again to get a newer copy. The
@@ -146,9 +187,9 @@ If the code works and has a discount, `saving` has its `total`, and `shares` wit
 Each suggestion has its `additions`, a `cost`, a `saving` and an `extra()`. So does `top_up`, which is
 none unless the text shows one.
 
-## How far it's checked
-**Proved,** from the records given to `Store.of` and `try_code` to the `Explanation`. src/listing.stet
-has the main claims, in the store's own terms.
+## What's proved, and what's only tested
+**These rules are proved,** all the way from the records given to `Store.of` and `try_code` to the
+`Explanation`. src/listing.stet has the main claims, in the store's own terms.
 - An outcome's promotion, products and prices all come from the store that `try_code` was given.
 - A code is accepted exactly when the shopper is eligible, every minimum is reached, there's some
   way to fill the combination, and any discount is for something in the basket that isn't free. A code
@@ -187,7 +228,7 @@ Those proofs have limits:
 - The rule on falling short supposes that products times places, plus the basket's lines, stay below
   about 10^14.
 
-**Checked on every call,** of each suggestion and of the top-up:
+**These rules are checked on every call,** for each suggestion and for the top-up:
 - Adding it makes the basket qualify, and it wouldn't with any one unit fewer.
 - Trying the code again with it added saves exactly what it says.
 - Its products are the catalog's, and its cost is their total at the catalog's prices.
@@ -196,25 +237,30 @@ Those proofs have limits:
   asked for.
 
 The search itself isn't proved, and a set that failed this check would be a panic. It's proved
-that the check (src/vetting.stet) passes just those that meet these rules, and can't be skipped.
+that the check (src/vetting.stet) passes just the sets that meet these rules, and can't be skipped.
 
-**Only tested:**
-- That the search's suggestions pass the check, are found when they exist, and are the right ones, in
-  order and all different, and that it says when it stopped early. src/model.tests compares them with
-  a brute-force model on thousands of small stores, with any tree, several spellings, dates and limits
-  on steps. Other tests try the largest numbers, and test/large.sh tries 200,000 products.
-- That the top-up passes the check, is offered whenever there is one, and is the right one. It's
-  compared with the same model, and test/long_basket.sh tries a basket of 16,384 lines.
-- Which brands' names look the same. src/selection.tests tries each of Unicode's spaces, punctuation
-  marks and invisible characters, at each position in a few names. src/store.tests tries them in codes.
-- That a combination which can't be filled is said to lack as few units as it can, and just which
-  conditions are named when a code is unattainable, or too little is in stock.
-- The rest of the text. src/reading.tests reads its marks, amounts and items back on those stores,
-  and buys what it suggests. That includes telling apart products, and categories, whose names
-  look the same.
-- Reading the JSON, that a valid store or basket is loaded, and why an invalid one is refused.
-- The command.
-- The package, and that the functions in coupon.stet pass their arguments on to those in src/.
-  test/package.sh runs the example above in a new project, and checks that code there can't test a kept
-  promotion against another load's products. slow/package_claim.sh, which is run by hand, proves a
-  claim there about code that calls the library.
+**The rest is only tested:**
+- The search is compared with a brute-force model (src/model.tests) on thousands of small stores, with
+  any tree, several spellings, dates and limits on steps. That tests that its suggestions pass the
+  check, are found when they exist, and are the right ones, in order and all different, and that it
+  says when it stopped early. Other tests try the largest numbers, and test/large.sh tries 200,000
+  products.
+- The same model tests that the top-up passes the check, is offered whenever there is one, and is the
+  right one. test/long_basket.sh tries a basket of 16,384 lines.
+- The model also tests just which conditions are named when a code is unattainable, or too little is
+  in stock. src/allocation.tests checks that a combination which can't be filled is said to lack as
+  few units as it can.
+- To test which brands' names look the same, src/selection.tests tries each of Unicode's spaces,
+  punctuation marks and invisible characters, at each position in a few names. src/store.tests tries
+  them in codes.
+- src/reading.tests reads the text's marks, amounts and items back on the model's stores, and buys what
+  it suggests. That includes telling apart products, and categories, whose names look the same.
+- Examples test that the JSON is read, that a valid store or basket is loaded, and why an invalid one
+  is refused.
+- src/main.tests and src/command/ run the command, and test/readme.sh runs this page's examples of it.
+- test/package.sh runs the library's example in a new project, which tests that the functions in
+  coupon.stet pass their arguments on to those in src/. It also checks that code there can't test a
+  kept promotion against another load's products. slow/package_claim.sh, which is run by hand, proves
+  a claim there about code that calls the library.
+
+To check all of this, run `stet prove --thorough`, and then `stet test --thorough --scripts`.
